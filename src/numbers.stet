@@ -1,0 +1,9 @@
+// The kinds of number that the package works with. None of them can be NaN or infinite.
+
+// Finite numbers can still overflow when they're added or multiplied. This bound rules that out,
+// and has room for every finite F32.
+pub const largest = 1e40
+
+pub type Number = F64 where -largest <= it <= largest
+pub type Magnitude = F64 where 0.0 <= it <= largest
+pub type Share = F64 where 0.0 <= it <= 1.0
