@@ -1,20 +1,20 @@
 // One side of the grid: its breakpoints, and where a value lies among them.
-import ./numbers { Number, Share, largest }
+import ./numbers { Number, Share, are_numbers }
 
 pub type Axis { pub readonly breakpoints: List<F64> } where is_axis(breakpoints)
 
 // The breakpoints around a value, which lies `fraction` of the way from `first` to `last`. There's
 // only one if the value is on a breakpoint, or beyond an end of the axis.
-pub data Span { first: Size, last: Size, fraction: Share }
+internal data Span { first: Size, last: Size, fraction: Share }
   where last == first + 1 or (last == first and fraction == 0.0)
 
-pub fn is_axis(breakpoints: [F64]) -> Bool {
+internal fn is_axis(breakpoints: [F64]) -> Bool {
   breakpoints.size > 0
-    and breakpoints.all(breakpoint => -largest <= breakpoint <= largest)
+    and are_numbers(breakpoints)
     and every i in 1..breakpoints.size { breakpoints[i - 1] < breakpoints[i] }
 }
 
-pub fn Axis.from_breakpoints(breakpoints: [F64]) -> Axis? {
+internal fn Axis.from_breakpoints(breakpoints: [F64]) -> Axis? {
   claim (result is not none) == is_axis(breakpoints)
   claim if result is some(axis) { identical(axis.breakpoints, breakpoints) }
 
@@ -28,13 +28,13 @@ pub fn Axis.covers(self, value: F64) -> Bool {
 }
 
 // A breakpoint is beside a value unless the value is at or past one of its neighbors.
-pub spec fn Axis.is_beside(self, index: Int, value: F64) -> Bool {
+internal spec fn Axis.is_beside(self, index: Int, value: F64) -> Bool {
   0 <= index < @breakpoints.size
     and (index == 0 or @breakpoints[index - 1] < value)
     and (index == @breakpoints.size - 1 or value < @breakpoints[index + 1])
 }
 
-pub fn Axis.locate(self, value: Number) -> Span {
+internal fn Axis.locate(self, value: Number) -> Span {
   claim result.last < @size()
   claim @is_beside(result.first, value) and @is_beside(result.last, value)
 
@@ -49,6 +49,6 @@ pub fn Axis.locate(self, value: Number) -> Span {
 }
 
 // Interpolates between the values at the span's two ends.
-pub fn Span.blend(self, at_first: F64, at_last: F64) -> F64 {
+internal fn Span.blend(self, at_first: F64, at_last: F64) -> F64 {
   (1.0 - @fraction) * at_first + @fraction * at_last
 }

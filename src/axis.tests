@@ -1,3 +1,5 @@
+import ./numbers { largest }
+
 fn axis_of(breakpoints: [F64]) -> Axis {
   Axis.from_breakpoints(breakpoints) else panic("the test's breakpoints are in order")
 }

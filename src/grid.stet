@@ -1,0 +1,66 @@
+// The base table. Nothing here edits one, and other modules can't.
+import ./axis { Axis, Span }
+import ./numbers { Number, are_numbers }
+import ./reading { BadReading, Point }
+
+pub type GridError =
+  | bad_x_axis
+  | bad_y_axis
+  | wrong_row_count
+  | wrong_row_size(Size)
+  | bad_setting(Size)
+
+pub GridError is Shown {
+  fn text(self) -> Text {
+    match self {
+      :bad_x_axis => "the x axis needs one or more rising breakpoints, from -1e40 to 1e40"
+      :bad_y_axis => "the y axis needs one or more rising breakpoints, from -1e40 to 1e40"
+      :wrong_row_count => "the base table needs one row for each y breakpoint"
+      :wrong_row_size(row) => "row {row} needs one setting for each x breakpoint"
+      :bad_setting(row) => "row {row} has a setting that isn't a number from -1e40 to 1e40"
+    }
+  }
+}
+
+pub type Grid { pub readonly x: Axis, pub readonly y: Axis, pub readonly rows: List<List<F64>> }
+  where rows.size == y.size() and every row in rows { row.size == x.size() and are_numbers(row) }
+
+// The one, two or four cells that surround a point.
+internal data Patch { rows: Span, columns: Span }
+
+// `rows` has a row for each breakpoint of `y`, and each row has a setting for each one of `x`.
+pub fn Grid.new(x: [F64], y: [F64], rows: [List<F64>]) -> Grid fails GridError {
+  claim if succeeds {
+    identical(result.x.breakpoints, x)
+      and identical(result.y.breakpoints, y)
+      and identical(result.rows, rows)
+  }
+
+  x_axis = Axis.from_breakpoints(x) else fail :bad_x_axis
+  y_axis = Axis.from_breakpoints(y) else fail :bad_y_axis
+  if rows.size != y.size { fail :wrong_row_count }
+  if rows.find_where(row => row.size != x.size) is some(at) { fail :wrong_row_size(at) }
+  if rows.find_where(row => not are_numbers(row)) is some(at) { fail :bad_setting(at) }
+  Grid { x: x_axis, y: y_axis, rows }
+}
+
+// Returns the base setting, interpolated between the surrounding cells. Beyond the grid's edge,
+// it's the setting at the edge.
+pub fn Grid.setting(self, point: Point) -> F64 fails BadReading {
+  @patch(point).blend((row, column) => @rows[row][column])
+}
+
+internal fn Grid.patch(self, point: Point) -> Patch fails BadReading {
+  x = Number.of(point.x) else fail :bad_point
+  y = Number.of(point.y) else fail :bad_point
+  Patch { rows: @y.locate(y), columns: @x.locate(x) }
+}
+
+// Interpolates between the values that `value_at` gives for the patch's rows and columns.
+internal fn Patch.blend(self, value_at: fn(Size, Size) -> F64) -> F64 {
+  Patch { rows, columns } = self
+  rows.blend(
+    columns.blend(value_at(rows.first, columns.first), value_at(rows.first, columns.last)),
+    columns.blend(value_at(rows.last, columns.first), value_at(rows.last, columns.last)),
+  )
+}

@@ -1,0 +1,14 @@
+// What a controller reports, and why a report may be refused.
+
+// An operating point, such as a speed and a load.
+pub data Point { x: F64, y: F64 }
+
+pub type BadReading = | bad_point
+
+pub BadReading is Shown {
+  fn text(self) -> Text {
+    match self {
+      :bad_point => "the operating point isn't a pair of numbers from -1e40 to 1e40"
+    }
+  }
+}
