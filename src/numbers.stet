@@ -7,5 +7,6 @@ pub const largest = 1e40
 pub type Number = F64 where -largest <= it <= largest
 pub type Magnitude = F64 where 0.0 <= it <= largest
 pub type Share = F64 where 0.0 <= it <= 1.0
+pub type Period = Duration where it > 0s
 
 pub fn are_numbers(values: [F64]) -> Bool { values.all(value => -largest <= value <= largest) }
