@@ -4,11 +4,31 @@
 pub module
 
 import ./src/axis
+import ./src/cell
 import ./src/grid
+import ./src/numbers
 import ./src/reading
+import ./src/steadiness
+import ./src/trim_table
+import ./src/tuning
+
+pub type TrimTable = trim_table.TrimTable
+pub type Cell = cell.Cell
 
 pub type Grid = grid.Grid
 pub type Axis = axis.Axis
 pub type GridError = grid.GridError
+
+pub type Tuning = tuning.Tuning
+pub type Limit = tuning.Limit
+pub type Steadiness = steadiness.Steadiness
+
 pub type Point = reading.Point
 pub type BadReading = reading.BadReading
+pub type Outcome = trim_table.Outcome
+pub type Activity = trim_table.Activity
+
+pub type Number = numbers.Number
+pub type Magnitude = numbers.Magnitude
+pub type Share = numbers.Share
+pub type Period = numbers.Period

@@ -52,3 +52,14 @@ internal fn Axis.locate(self, value: Number) -> Span {
 internal fn Span.blend(self, at_first: F64, at_last: F64) -> F64 {
   (1.0 - @fraction) * at_first + @fraction * at_last
 }
+
+// The weight that `blend` gives to one of the span's ends.
+internal fn Span.nearness(self, index: Size) -> Share {
+  if index == @first { 1.0 - @fraction } else { @fraction }
+}
+
+// The sum of the squares of the two weights. It's 1 at an end, and a half midway.
+internal fn Span.concentration(self) -> F64 {
+  off_center = @fraction - 0.5
+  0.5 + 2.0 * (off_center * off_center)
+}

@@ -1,6 +1,6 @@
 // The base table. Nothing here edits one, and other modules can't.
 import ./axis { Axis, Span }
-import ./numbers { Number, are_numbers }
+import ./numbers { Number, Share, are_numbers }
 import ./reading { BadReading, Point }
 
 pub type GridError =
@@ -50,6 +50,8 @@ pub fn Grid.setting(self, point: Point) -> F64 fails BadReading {
   @patch(point).blend((row, column) => @rows[row][column])
 }
 
+pub fn Grid.covers(self, point: Point) -> Bool { @x.covers(point.x) and @y.covers(point.y) }
+
 internal fn Grid.patch(self, point: Point) -> Patch fails BadReading {
   x = Number.of(point.x) else fail :bad_point
   y = Number.of(point.y) else fail :bad_point
@@ -64,3 +66,12 @@ internal fn Patch.blend(self, value_at: fn(Size, Size) -> F64) -> F64 {
     columns.blend(value_at(rows.last, columns.first), value_at(rows.last, columns.last)),
   )
 }
+
+// The weight that `blend` gives to one of the patch's cells.
+internal fn Patch.nearness(self, row: Size, column: Size) -> Share {
+  @rows.nearness(row) * @columns.nearness(column)
+}
+
+// How far the blend moves if each cell moves by its nearness. Dividing by this makes a point in the
+// middle of four cells learn as fast as one that's on a cell.
+internal fn Patch.concentration(self) -> F64 { @rows.concentration() * @columns.concentration() }

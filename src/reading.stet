@@ -3,12 +3,14 @@
 // An operating point, such as a speed and a load.
 pub data Point { x: F64, y: F64 }
 
-pub type BadReading = | bad_point
+pub type BadReading = bad_point | bad_correction | negative_time
 
 pub BadReading is Shown {
   fn text(self) -> Text {
     match self {
       :bad_point => "the operating point isn't a pair of numbers from -1e40 to 1e40"
+      :bad_correction => "the correction isn't a number from -1e40 to 1e40"
+      :negative_time => "the time since the last report is negative"
     }
   }
 }

@@ -1,4 +1,4 @@
-import selftrim { Grid, Point }
+import selftrim { Grid, Point, Steadiness, TrimTable, Tuning }
 
 pub fn at(x: F64, y: F64) -> Point { Point { x, y } }
 
@@ -13,4 +13,40 @@ pub fn sample_grid() -> Grid {
     [0.0, 4.0, 6.0],
     [[0.0, 10.0, 20.0, 30.0], [20.0, 40.0, 60.0, 80.0], [-40.0, 50.0, 90.0, 100.0]],
   )
+}
+
+// A steady report that covers one second moves a quarter of its correction.
+pub const sample_tuning = Tuning {
+  limit: :fixed(5.0),
+  steadiness: Steadiness { x_tolerance: 1.0, y_tolerance: 0.25, settle_time: 2s },
+  learning_time: 3s,
+}
+
+pub fn sample_table() -> TrimTable { TrimTable(sample_grid(), sample_tuning) }
+
+// Arrives at a point, and waits until the next report of one second will be the first to learn.
+pub fn arrive(edit trims: TrimTable, point: Point) {
+  trims.interrupt()
+  var correction = 0.0
+  for _ in 0..2 { _ = trims.learn(point, edit correction, 1s) }
+}
+
+// Runs at a point where the base table is short by `error`, with feedback that's always right.
+pub fn run_at(edit trims: TrimTable, point: Point, error: F64, seconds: Int = 120) {
+  for _ in 0..seconds {
+    var correction = trims.base.setting(point) + error - trims.setting(point)
+    _ = trims.learn(point, edit correction, 1s)
+  }
+}
+
+// Returns the row and column of each cell that has a trim.
+pub fn trimmed_cells(trims: TrimTable) -> List<(Int, Int)> {
+  var found = List<(Int, Int)>()
+  for row, cells in trims.cells {
+    for column, cell in cells {
+      if cell.trim != 0.0 { found.push((row, column)) }
+    }
+  }
+
+  found
 }

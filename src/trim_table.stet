@@ -1,0 +1,98 @@
+// A base table, and the trims that have been learned for it.
+import ./cell { Cell }
+import ./grid { Grid, Patch }
+import ./numbers { Number, Share }
+import ./reading { BadReading, Point }
+import ./steadiness { Dwell }
+import ./tuning { Limit, Tuning }
+
+pub type TrimTable {
+  pub readonly base: Grid,
+  pub readonly tuning: Tuning,
+  // These are laid out like the base table's rows.
+  pub readonly cells: List<List<Cell>>,
+  dwell: Dwell? = none,
+}
+
+// What the table made of a report. It only changes its cells while it's `learning`.
+pub type Activity =
+  | late  // More than the settle time has passed since the last report, so the wait starts again.
+  | off_grid  // No cells surround the point.
+  | settling  // The point hasn't been steady for long enough.
+  | learning
+
+pub data Outcome {
+  activity: Activity,
+  // How much the setting at the point rose, and so how much was taken off the correction.
+  moved: F64 = 0.0,
+}
+
+pub fn TrimTable.new(take base: Grid, tuning: Tuning) -> TrimTable {
+  cells = blank_cells(base, tuning.limit)
+  TrimTable { base, tuning, cells }
+}
+
+// Returns the base setting plus the trim, interpolated between the surrounding cells. Beyond the
+// grid's edge, it's the setting at the edge.
+pub fn TrimTable.setting(self, point: Point) -> F64 fails BadReading {
+  @setting_in(@base.patch(point))
+}
+
+// Returns the trimmed setting of every cell, laid out like the base table's rows.
+pub fn TrimTable.trimmed_rows(self) -> List<List<F64>> {
+  List.filled_by(@base.y.size(), row => {
+    List.filled_by(@base.x.size(), column => @trimmed(row, column))
+  })
+}
+
+// Reports that feedback is adding `correction` to the setting at `point`, `elapsed` after the last
+// report. If the point is steady, this moves part of the correction into the table, and takes that
+// part off `correction`. So pass the variable that the loop keeps, such as its integral term.
+pub fn TrimTable.learn(edit self, point: Point, edit correction: F64, elapsed: Duration) -> Outcome
+    fails BadReading {
+  // A refused report ends the stay, since the point could be anywhere while a sensor is out.
+  earlier = @dwell.take()
+  patch = @base.patch(point)
+  needed = Number.of(correction) else fail :bad_correction
+  if elapsed < 0s { fail :negative_time }
+
+  dwell = @tuning.steadiness.follow(earlier, point, elapsed)
+  @dwell = dwell
+  if @tuning.steadiness.is_late(elapsed) { return Outcome { activity: :late } }
+  if not @base.covers(point) { return Outcome { activity: :off_grid } }
+  if not @tuning.steadiness.has_settled(dwell) { return Outcome { activity: :settling } }
+
+  // The move is measured, since a cell at its limit takes less than it's offered.
+  before = @setting_in(patch)
+  @spread(patch, needed, @tuning.rate(elapsed))
+  moved = @setting_in(patch) - before
+  correction -= moved
+  Outcome { activity: :learning, moved }
+}
+
+// Starts the wait for steadiness again. Call this in place of `learn` while the correction says
+// nothing about the table, as when the loop is open, warming up or saturated.
+pub fn TrimTable.interrupt(edit self) { @dwell = none }
+
+// Shares a correction among the patch's cells by nearness, so that the setting at its point moves
+// by `rate` of it if no limit is in the way.
+fn TrimTable.spread(edit self, patch: Patch, correction: Number, rate: Share) {
+  step = rate * correction / patch.concentration()
+  for row in patch.rows.first..patch.rows.last + 1 {
+    for column in patch.columns.first..patch.columns.last + 1 {
+      @cells[row][column].nudge(patch.nearness(row, column) * step)
+    }
+  }
+}
+
+fn TrimTable.setting_in(self, patch: Patch) -> F64 {
+  patch.blend((row, column) => @trimmed(row, column))
+}
+
+fn TrimTable.trimmed(self, row: Size, column: Size) -> F64 {
+  @base.rows[row][column] + @cells[row][column].trim
+}
+
+fn blank_cells(base: Grid, limit: Limit) -> List<List<Cell>> {
+  base.rows.map(row => row.map(setting => Cell.blank(limit.for_setting(setting))))
+}

@@ -1,0 +1,29 @@
+// How a table learns. Amounts are in the units of the base table's settings.
+import ./numbers { Magnitude, Number, Period, Share }
+import ./steadiness { Steadiness }
+
+// How far a cell's trim may go, in either direction.
+pub type Limit = fixed(Magnitude) | share_of_base(Share)
+
+pub data Tuning {
+  limit: Limit,
+  steadiness: Steadiness,
+  // About two thirds of a correction moves into the table in this much steady time. It should be
+  // several times as long as the feedback loop takes to respond.
+  learning_time: Period,
+}
+
+internal fn Limit.for_setting(self, base: Number) -> Magnitude {
+  match self {
+    :fixed(amount) => amount
+    :share_of_base(share) => share * base.abs()
+  }
+}
+
+// The share of the correction that one report moves. It never passes 1, however long `elapsed` is.
+internal fn Tuning.rate(self, elapsed: Duration) -> Share {
+  require elapsed >= 0s
+
+  time = F64(elapsed.micros())
+  time / (time + F64(@learning_time.micros()))
+}
