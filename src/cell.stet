@@ -1,15 +1,35 @@
 // What one cell of the table has learned.
-import ./numbers { Magnitude, Number }
+import ./numbers { Magnitude, Number, Share }
 
-// The trim is added to the cell's base setting.
-pub type Cell { pub readonly limit: Magnitude, pub readonly trim: Number = 0.0 }
+pub type Cell {
+  pub readonly limit: Magnitude,
+  // This is added to the cell's base setting.
+  pub readonly trim: Number = 0.0,
+  // This rises while feedback has little to do near the cell, and falls while it has more.
+  pub readonly confidence: Share = 0.0,
+}
   claim @trim.abs() <= @limit
 
 internal fn Cell.blank(limit: Magnitude) -> Cell { Cell { limit } }
+
+pub fn Cell.is_well_learned(self) -> Bool { @confidence > 0.5 }
 
 // Moves the trim by `step`, or by as much of it as the limit allows.
 internal fn Cell.nudge(edit self, step: F64) {
   require not step.is_nan()
 
   @trim = (@trim + step).clamp(-@limit, @limit)
+}
+
+// Records that the table was right at a point. Confidence only rises as far as the point's
+// nearness, since farther away a neighbor's error could be canceling this cell's.
+internal fn Cell.confirm(edit self, nearness: Share, rate: Share) {
+  if @confidence < nearness {
+    @confidence = min(@confidence + rate * (nearness - @confidence), nearness)
+  }
+}
+
+// Records that the table was wrong at a point.
+internal fn Cell.doubt(edit self, nearness: Share, rate: Share) {
+  @confidence *= 1.0 - rate * nearness
 }

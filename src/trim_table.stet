@@ -78,9 +78,13 @@ pub fn TrimTable.interrupt(edit self) { @dwell = none }
 // by `rate` of it if no limit is in the way.
 fn TrimTable.spread(edit self, patch: Patch, correction: Number, rate: Share) {
   step = rate * correction / patch.concentration()
+  is_accurate = correction.abs() <= @tuning.accuracy
   for row in patch.rows.first..patch.rows.last + 1 {
     for column in patch.columns.first..patch.columns.last + 1 {
-      @cells[row][column].nudge(patch.nearness(row, column) * step)
+      nearness = patch.nearness(row, column)
+      edit cell = @cells[row][column]
+      cell.nudge(nearness * step)
+      if is_accurate { cell.confirm(nearness, rate) } else { cell.doubt(nearness, rate) }
     }
   }
 }

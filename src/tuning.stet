@@ -11,6 +11,8 @@ pub data Tuning {
   // About two thirds of a correction moves into the table in this much steady time. It should be
   // several times as long as the feedback loop takes to respond.
   learning_time: Period,
+  // A correction no larger than this means that the table is right. Keep it above the loop's noise.
+  accuracy: Magnitude,
 }
 
 internal fn Limit.for_setting(self, base: Number) -> Magnitude {

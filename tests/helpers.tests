@@ -1,4 +1,4 @@
-import selftrim { Grid, Point, Steadiness, TrimTable, Tuning }
+import selftrim { Cell, Grid, Point, Steadiness, TrimTable, Tuning }
 
 pub fn at(x: F64, y: F64) -> Point { Point { x, y } }
 
@@ -20,6 +20,7 @@ pub const sample_tuning = Tuning {
   limit: :fixed(5.0),
   steadiness: Steadiness { x_tolerance: 1.0, y_tolerance: 0.25, settle_time: 2s },
   learning_time: 3s,
+  accuracy: 0.1,
 }
 
 pub fn sample_table() -> TrimTable { TrimTable(sample_grid(), sample_tuning) }
@@ -39,14 +40,18 @@ pub fn run_at(edit trims: TrimTable, point: Point, error: F64, seconds: Int = 12
   }
 }
 
-// Returns the row and column of each cell that has a trim.
-pub fn trimmed_cells(trims: TrimTable) -> List<(Int, Int)> {
+// Returns the row and column of each cell that passes the test.
+pub fn cells_where(trims: TrimTable, matches: fn(Cell) -> Bool) -> List<(Int, Int)> {
   var found = List<(Int, Int)>()
   for row, cells in trims.cells {
     for column, cell in cells {
-      if cell.trim != 0.0 { found.push((row, column)) }
+      if matches(cell) { found.push((row, column)) }
     }
   }
 
   found
+}
+
+pub fn trimmed_cells(trims: TrimTable) -> List<(Int, Int)> {
+  cells_where(trims, cell => cell.trim != 0.0)
 }

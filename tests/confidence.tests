@@ -1,0 +1,51 @@
+import selftrim { TrimTable }
+import ./helpers { at, cells_where, is_close, run_at, sample_table }
+
+fn well_learned(trims: TrimTable) -> List<(Int, Int)> {
+  cells_where(trims, cell => cell.is_well_learned())
+}
+
+test "a cell is well learned once feedback has little left to do near it" {
+  var trims = sample_table()
+  run_at(edit trims, at(12.0, 4.2), 2.0, seconds: 10)
+  expect well_learned(trims).is_empty()
+  run_at(edit trims, at(12.0, 4.2), 2.0, seconds: 10)
+  expect well_learned(trims) == [(1, 1)]
+}
+
+test "a cell that never needed a trim is well learned too, but not at once" {
+  var trims = sample_table()
+  run_at(edit trims, at(30.0, 0.0), 0.0, seconds: 4)
+  expect trims.cells[0][2].confidence == 0.4375 and well_learned(trims).is_empty()
+  run_at(edit trims, at(30.0, 0.0), 0.0, seconds: 1)
+  expect well_learned(trims) == [(0, 2)]
+}
+
+test "a point midway between cells can't vouch for any of them" {
+  var trims = sample_table()
+  (point, nearness) = each((at(5.0, 2.0), 0.25), (at(5.0, 0.0), 0.5))
+  run_at(edit trims, point, 2.0, seconds: 1000)
+  expect well_learned(trims).is_empty() and is_close(trims.cells[0][0].confidence, nearness)
+}
+
+test "a cell that its limit holds back isn't well learned" {
+  var trims = sample_table()
+  run_at(edit trims, at(10.0, 4.0), each(6.0, -6.0))
+  expect well_learned(trims).is_empty()
+}
+
+test "confidence is lost when the plant changes, and then earned again" {
+  var trims = sample_table()
+  run_at(edit trims, at(10.0, 4.0), 2.0)
+  run_at(edit trims, at(10.0, 4.0), -2.0, seconds: 5)
+  expect well_learned(trims).is_empty()
+  run_at(edit trims, at(10.0, 4.0), -2.0)
+  expect well_learned(trims) == [(1, 1)]
+}
+
+test "a cell stays well learned while a point near its neighbor learns" {
+  var trims = sample_table()
+  run_at(edit trims, at(10.0, 4.0), 2.0)
+  run_at(edit trims, at(28.0, 4.0), 2.0)
+  expect well_learned(trims) == [(1, 1), (1, 2)]
+}
