@@ -14,6 +14,7 @@ import ./src/tuning
 
 pub type TrimTable = trim_table.TrimTable
 pub type Cell = cell.Cell
+pub type Fault = trim_table.Fault
 
 pub type Grid = grid.Grid
 pub type Axis = axis.Axis

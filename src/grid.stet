@@ -52,6 +52,12 @@ pub fn Grid.setting(self, point: Point) -> F64 fails BadReading {
 
 pub fn Grid.covers(self, point: Point) -> Bool { @x.covers(point.x) and @y.covers(point.y) }
 
+internal fn Grid.point_at(self, row: Size, column: Size) -> Point {
+  require row < @y.size(), column < @x.size()
+
+  Point { x: @x.breakpoints[column], y: @y.breakpoints[row] }
+}
+
 internal fn Grid.patch(self, point: Point) -> Patch fails BadReading {
   x = Number.of(point.x) else fail :bad_point
   y = Number.of(point.y) else fail :bad_point

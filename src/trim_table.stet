@@ -25,7 +25,13 @@ pub data Outcome {
   activity: Activity,
   // How much the setting at the point rose, and so how much was taken off the correction.
   moved: F64 = 0.0,
+  // Whether the trim and the correction together reach the fault level at this point. This shows a
+  // sudden fault before it has been learned. It's only judged while the table is `learning`.
+  suggests_fault: Bool = false,
 }
+
+// A cell whose trim is large enough to suggest a fault.
+pub data Fault { row: Size, column: Size, point: Point, trim: F64 }
 
 pub fn TrimTable.new(take base: Grid, tuning: Tuning) -> TrimTable {
   cells = blank_cells(base, tuning.limit)
@@ -45,6 +51,20 @@ pub fn TrimTable.trimmed_rows(self) -> List<List<F64>> {
   })
 }
 
+// Lists the cells whose trims suggest a fault, row by row.
+pub fn TrimTable.faults(self) -> List<Fault> {
+  var faults = List<Fault>()
+  for row, cells in @cells {
+    for column, cell in cells {
+      if @tuning.suggests_fault(cell.trim, cell.limit) {
+        faults.push(Fault { row, column, point: @base.point_at(row, column), trim: cell.trim })
+      }
+    }
+  }
+
+  faults
+}
+
 // Reports that feedback is adding `correction` to the setting at `point`, `elapsed` after the last
 // report. If the point is steady, this moves part of the correction into the table, and takes that
 // part off `correction`. So pass the variable that the loop keeps, such as its integral term.
@@ -62,12 +82,14 @@ pub fn TrimTable.learn(edit self, point: Point, edit correction: F64, elapsed: D
   if not @base.covers(point) { return Outcome { activity: :off_grid } }
   if not @tuning.steadiness.has_settled(dwell) { return Outcome { activity: :settling } }
 
+  suggests_fault = @is_excessive(patch, needed)
+
   // The move is measured, since a cell at its limit takes less than it's offered.
   before = @setting_in(patch)
   @spread(patch, needed, @tuning.rate(elapsed))
   moved = @setting_in(patch) - before
   correction -= moved
-  Outcome { activity: :learning, moved }
+  Outcome { activity: :learning, moved, suggests_fault }
 }
 
 // Starts the wait for steadiness again. Call this in place of `learn` while the correction says
@@ -87,6 +109,13 @@ fn TrimTable.spread(edit self, patch: Patch, correction: Number, rate: Share) {
       if is_accurate { cell.confirm(nearness, rate) } else { cell.doubt(nearness, rate) }
     }
   }
+}
+
+// Learning moves an amount from the correction to the trim, so it's their sum that's judged.
+fn TrimTable.is_excessive(self, patch: Patch, correction: Number) -> Bool {
+  trim = patch.blend((row, column) => @cells[row][column].trim)
+  limit = patch.blend((row, column) => @cells[row][column].limit)
+  @tuning.suggests_fault(trim + correction, limit)
 }
 
 fn TrimTable.setting_in(self, patch: Patch) -> F64 {

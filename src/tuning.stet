@@ -13,6 +13,8 @@ pub data Tuning {
   learning_time: Period,
   // A correction no larger than this means that the table is right. Keep it above the loop's noise.
   accuracy: Magnitude,
+  // A correction suggests a fault once it reaches this share of the limit.
+  fault_share: Share = 0.8,
 }
 
 internal fn Limit.for_setting(self, base: Number) -> Magnitude {
@@ -28,4 +30,9 @@ internal fn Tuning.rate(self, elapsed: Duration) -> Share {
 
   time = F64(elapsed.micros())
   time / (time + F64(@learning_time.micros()))
+}
+
+// Zero is left out so that a cell whose limit is zero isn't flagged from the start.
+internal fn Tuning.suggests_fault(self, correction: F64, limit: F64) -> Bool {
+  correction != 0.0 and correction.abs() >= @fault_share * limit
 }
