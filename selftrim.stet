@@ -8,6 +8,7 @@ import ./src/cell
 import ./src/grid
 import ./src/numbers
 import ./src/reading
+import ./src/snapshot
 import ./src/steadiness
 import ./src/trim_table
 import ./src/tuning
@@ -28,6 +29,10 @@ pub type Point = reading.Point
 pub type BadReading = reading.BadReading
 pub type Outcome = trim_table.Outcome
 pub type Activity = trim_table.Activity
+
+pub type Snapshot = snapshot.Snapshot
+pub type SavedCell = snapshot.SavedCell
+pub type RestoreError = snapshot.RestoreError
 
 pub type Number = numbers.Number
 pub type Magnitude = numbers.Magnitude

@@ -12,6 +12,11 @@ pub type Cell {
 
 internal fn Cell.blank(limit: Magnitude) -> Cell { Cell { limit } }
 
+internal fn Cell.restore(limit: Magnitude, trim: F64, confidence: F64) -> Cell? {
+  if not (-limit <= trim <= limit) { return none }
+  Cell { limit, trim, confidence: try Share.of(confidence) }
+}
+
 pub fn Cell.is_well_learned(self) -> Bool { @confidence > 0.5 }
 
 // Moves the trim by `step`, or by as much of it as the limit allows.

@@ -52,6 +52,10 @@ pub fn Grid.setting(self, point: Point) -> F64 fails BadReading {
 
 pub fn Grid.covers(self, point: Point) -> Bool { @x.covers(point.x) and @y.covers(point.y) }
 
+internal fn Grid.has_shape_of<T>(self, rows: [List<T>]) -> Bool {
+  rows.size == @y.size() and rows.all(row => row.size == @x.size())
+}
+
 internal fn Grid.point_at(self, row: Size, column: Size) -> Point {
   require row < @y.size(), column < @x.size()
 

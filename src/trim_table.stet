@@ -3,6 +3,7 @@ import ./cell { Cell }
 import ./grid { Grid, Patch }
 import ./numbers { Number, Share }
 import ./reading { BadReading, Point }
+import ./snapshot { RestoreError, Snapshot }
 import ./steadiness { Dwell }
 import ./tuning { Limit, Tuning }
 
@@ -37,6 +38,16 @@ pub fn TrimTable.new(take base: Grid, tuning: Tuning) -> TrimTable {
   cells = blank_cells(base, tuning.limit)
   TrimTable { base, tuning, cells }
 }
+
+// Makes a table that carries on from a snapshot. The tuning may have changed since then, as long as
+// every trim is within its new limit.
+pub fn TrimTable.restore(take base: Grid, tuning: Tuning, saved: Snapshot) -> TrimTable
+    fails RestoreError {
+  cells = saved.to_cells(base, tuning.limit)
+  TrimTable { base, tuning, cells }
+}
+
+pub fn TrimTable.snapshot(self) -> Snapshot { Snapshot.of_cells(@base, @cells) }
 
 // Returns the base setting plus the trim, interpolated between the surrounding cells. Beyond the
 // grid's edge, it's the setting at the edge.

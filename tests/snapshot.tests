@@ -1,0 +1,50 @@
+import json
+import selftrim { Snapshot, TrimTable, Tuning }
+import ./helpers { at, bad_numbers, run_at, sample_grid, sample_table, sample_tuning }
+
+fn used_table() -> TrimTable {
+  var trims = sample_table()
+  run_at(edit trims, at(3.0, 1.0), -1.0)
+  run_at(edit trims, at(30.0, 4.0), 9.0)
+  trims
+}
+
+fn restore(saved: Snapshot) -> TrimTable { TrimTable.restore(sample_grid(), sample_tuning, saved) }
+
+test "every trim and confidence comes back exactly from JSON" {
+  trims = used_table()
+  expect restore(json.decode<Snapshot>(json.encode(trims.snapshot()))).cells == trims.cells
+}
+
+test "a restored table waits for the point to settle again" {
+  var trims = restore(used_table().snapshot()), correction = 1.0
+  expect trims.learn(at(30.0, 4.0), edit correction, 1s).activity == :settling
+}
+
+test "a snapshot of another table, or with cells missing, is refused" {
+  var saved = used_table().snapshot()
+  match each(0..5) {
+    0 => saved.x[1] += 1.0
+    1 => saved.y[1] += 1.0
+    2 => saved.base[2][3] += 1.0
+    3 => saved.cells.truncate(2)
+    else => saved.cells[2].truncate(3)
+  }
+
+  expect restore(saved) fails :different_table
+}
+
+test "a damaged cell is refused" {
+  var saved = used_table().snapshot()
+  bad = each(bad_numbers + [5.1, -5.1])
+  if each(true, false) { saved.cells[2][3].trim = bad } else { saved.cells[2][3].confidence = bad }
+  expect restore(saved) fails :bad_cell(2, 3)
+}
+
+test "the limit may change, unless a trim would then exceed it" {
+  saved = used_table().snapshot()
+  wider = Tuning { ..sample_tuning, limit: :fixed(6.0) }
+  narrower = Tuning { ..sample_tuning, limit: :fixed(4.0) }
+  expect TrimTable.restore(sample_grid(), wider, saved).cells[1][2].limit == 6.0
+  expect TrimTable.restore(sample_grid(), narrower, saved) fails :bad_cell(1, 2)
+}
