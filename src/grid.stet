@@ -62,10 +62,24 @@ internal fn Grid.point_at(self, row: Size, column: Size) -> Point {
   Point { x: @x.breakpoints[column], y: @y.breakpoints[row] }
 }
 
+pub spec fn Grid.surrounds(self, row: Int, column: Int, point: Point) -> Bool {
+  @y.is_beside(row, point.y) and @x.is_beside(column, point.x)
+}
+
+internal fn Grid.has(self, patch: Patch) -> Bool {
+  patch.rows.last < @y.size() and patch.columns.last < @x.size()
+}
+
 internal fn Grid.patch(self, point: Point) -> Patch fails BadReading {
+  claim if succeeds { @has(result) }
+
   x = Number.of(point.x) else fail :bad_point
   y = Number.of(point.y) else fail :bad_point
   Patch { rows: @y.locate(y), columns: @x.locate(x) }
+}
+
+internal spec fn Patch.has(self, row: Int, column: Int) -> Bool {
+  @rows.first <= row <= @rows.last and @columns.first <= column <= @columns.last
 }
 
 // Interpolates between the values that `value_at` gives for the patch's rows and columns.

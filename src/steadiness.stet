@@ -11,6 +11,20 @@ pub data Steadiness { x_tolerance: Magnitude, y_tolerance: Magnitude, settle_tim
 // steady if it were compared with the one before.
 internal data Dwell { anchor: Point, time: Duration }
 
+// A report is steady if it follows promptly on a stay, is near where that began, and makes it last
+// for the settle time.
+internal spec fn Steadiness.is_steady(
+  self,
+  current: Dwell?,
+  point: Point,
+  elapsed: Duration,
+) -> Bool {
+  current is some(dwell)
+    and elapsed <= @settle_time <= dwell.time + elapsed
+    and (point.x - dwell.anchor.x).abs() <= @x_tolerance
+    and (point.y - dwell.anchor.y).abs() <= @y_tolerance
+}
+
 // Returns the stay that a report belongs to: the current one, made longer, or else a new one.
 internal fn Steadiness.follow(self, current: Dwell?, point: Point, elapsed: Duration) -> Dwell {
   if current is some(dwell) and not @is_late(elapsed) and @is_near(dwell.anchor, point) {

@@ -1,7 +1,7 @@
 // A base table, and the trims that have been learned for it.
 import ./cell { Cell }
 import ./grid { Grid, Patch }
-import ./numbers { Number, Share }
+import ./numbers { Number, Share, is_number }
 import ./reading { BadReading, Point }
 import ./snapshot { RestoreError, Snapshot }
 import ./steadiness { Dwell }
@@ -13,6 +13,20 @@ pub type TrimTable {
   // These are laid out like the base table's rows.
   pub readonly cells: List<List<Cell>>,
   dwell: Dwell? = none,
+}
+  claim are_cells_for(@cells, @base, @tuning.limit)
+  // The base table never changes, and nor do the limits.
+  claim every method {
+    identical(@base, old @base) and identical(@tuning, old @tuning)
+  }
+
+// There's a cell for each base setting, and it has that setting's limit.
+spec fn are_cells_for(cells: [List<Cell>], base: Grid, limit: Limit) -> Bool {
+  cells.size == base.y.size() and every row in 0..cells.size {
+    cells[row].size == base.x.size() and every column, cell in cells[row] {
+      cell.limit == limit.for_setting(base.rows[row][column])
+    }
+  }
 }
 
 // What the table made of a report. It only changes its cells while it's `learning`.
@@ -81,6 +95,28 @@ pub fn TrimTable.faults(self) -> List<Fault> {
 // part off `correction`. So pass the variable that the loop keeps, such as its integral term.
 pub fn TrimTable.learn(edit self, point: Point, edit correction: F64, elapsed: Duration) -> Outcome
     fails BadReading {
+  // Only the cells that surround the point change.
+  claim every row in 0..@base.y.size() {
+    every column in 0..@base.x.size() {
+      @base.surrounds(row, column, point)
+        or identical(@cells[row][column], (old @cells)[row][column])
+    }
+  }
+
+  // A report is refused exactly when it has a bad number.
+  claim succeeds
+    == (is_number(point.x) and is_number(point.y) and is_number(old correction) and elapsed >= 0s)
+
+  // The table learns exactly when the point is steady and on the grid.
+  claim if succeeds {
+    (result.activity == :learning)
+      == (@base.covers(point) and @tuning.steadiness.is_steady(old @dwell, point, elapsed))
+  }
+
+  claim if fails or result.activity != :learning {
+    identical(@cells, old @cells) and identical(correction, old correction)
+  }
+
   // A refused report ends the stay, since the point could be anywhere while a sensor is out.
   earlier = @dwell.take()
   patch = @base.patch(point)
@@ -110,6 +146,14 @@ pub fn TrimTable.interrupt(edit self) { @dwell = none }
 // Shares a correction among the patch's cells by nearness, so that the setting at its point moves
 // by `rate` of it if no limit is in the way.
 fn TrimTable.spread(edit self, patch: Patch, correction: Number, rate: Share) {
+  require @base.has(patch)
+
+  claim every row in 0..@base.y.size() {
+    every column in 0..@base.x.size() {
+      patch.has(row, column) or identical(@cells[row][column], (old @cells)[row][column])
+    }
+  }
+
   step = rate * correction / patch.concentration()
   is_accurate = correction.abs() <= @tuning.accuracy
   for row in patch.rows.first..patch.rows.last + 1 {
