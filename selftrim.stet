@@ -3,6 +3,9 @@
 
 pub module
 
+// A control loop can't afford to stop.
+must not panic
+
 import ./src/axis
 import ./src/cell
 import ./src/grid

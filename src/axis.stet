@@ -54,7 +54,9 @@ internal fn Span.blend(self, at_first: F64, at_last: F64) -> F64 {
 }
 
 // The weight that `blend` gives to one of the span's ends.
-internal fn Span.nearness(self, index: Size) -> Share {
+internal fn Span.nearness(self, index: Size) -> F64 {
+  claim 0.0 <= result <= 1.0
+
   if index == @first { 1.0 - @fraction } else { @fraction }
 }
 

@@ -23,6 +23,9 @@ pub fn Cell.is_well_learned(self) -> Bool { @confidence > 0.5 }
 internal fn Cell.nudge(edit self, step: F64) {
   require not step.is_nan()
 
+  claim step > 0.0 or @trim <= old @trim
+  claim step < 0.0 or @trim >= old @trim
+
   @trim = (@trim + step).clamp(-@limit, @limit)
 }
 

@@ -46,14 +46,30 @@ pub fn Grid.new(x: [F64], y: [F64], rows: [List<F64>]) -> Grid fails GridError {
 
 // Returns the base setting, interpolated between the surrounding cells. Beyond the grid's edge,
 // it's the setting at the edge.
-pub fn Grid.setting(self, point: Point) -> F64 fails BadReading {
-  @patch(point).blend((row, column) => @rows[row][column])
+pub fn Grid.setting(self, point: Point) -> F64 fails BadReading { @setting_in(@patch(point)) }
+
+fn Grid.setting_in(self, patch: Patch) -> F64 {
+  require @has(patch)
+
+  patch.blend((row, column) => @setting_at(row, column))
 }
 
-pub fn Grid.covers(self, point: Point) -> Bool { @x.covers(point.x) and @y.covers(point.y) }
+pub fn Grid.covers(self, point: Point) -> Bool {
+  claim result
+    == (@x.breakpoints[0] <= point.x <= @x.breakpoints[@x.size() - 1]
+      and @y.breakpoints[0] <= point.y <= @y.breakpoints[@y.size() - 1])
+
+  @x.covers(point.x) and @y.covers(point.y)
+}
 
 internal fn Grid.has_shape_of<T>(self, rows: [List<T>]) -> Bool {
   rows.size == @y.size() and rows.all(row => row.size == @x.size())
+}
+
+internal fn Grid.setting_at(self, row: Size, column: Size) -> Number {
+  require row < @y.size(), column < @x.size()
+
+  @rows[row][column]
 }
 
 internal fn Grid.point_at(self, row: Size, column: Size) -> Point {
@@ -83,7 +99,7 @@ internal spec fn Patch.has(self, row: Int, column: Int) -> Bool {
 }
 
 // Interpolates between the values that `value_at` gives for the patch's rows and columns.
-internal fn Patch.blend(self, value_at: fn(Size, Size) -> F64) -> F64 {
+internal inline fn Patch.blend(self, value_at: fn(Size, Size) -> F64) -> F64 {
   Patch { rows, columns } = self
   rows.blend(
     columns.blend(value_at(rows.first, columns.first), value_at(rows.first, columns.last)),
@@ -92,7 +108,9 @@ internal fn Patch.blend(self, value_at: fn(Size, Size) -> F64) -> F64 {
 }
 
 // The weight that `blend` gives to one of the patch's cells.
-internal fn Patch.nearness(self, row: Size, column: Size) -> Share {
+internal fn Patch.nearness(self, row: Size, column: Size) -> F64 {
+  claim 0.0 <= result <= 1.0
+
   @rows.nearness(row) * @columns.nearness(column)
 }
 

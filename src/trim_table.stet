@@ -1,4 +1,7 @@
 // A base table, and the trims that have been learned for it.
+
+part trim_table_specs
+
 import ./cell { Cell }
 import ./grid { Grid, Patch }
 import ./numbers { Number, Share, is_number }
@@ -20,15 +23,6 @@ pub type TrimTable {
     identical(@base, old @base) and identical(@tuning, old @tuning)
   }
 
-// There's a cell for each base setting, and it has that setting's limit.
-spec fn are_cells_for(cells: [List<Cell>], base: Grid, limit: Limit) -> Bool {
-  cells.size == base.y.size() and every row in 0..cells.size {
-    cells[row].size == base.x.size() and every column, cell in cells[row] {
-      cell.limit == limit.for_setting(base.rows[row][column])
-    }
-  }
-}
-
 // What the table made of a report. It only changes its cells while it's `learning`.
 pub type Activity =
   | late  // More than the settle time has passed since the last report, so the wait starts again.
@@ -49,6 +43,8 @@ pub data Outcome {
 pub data Fault { row: Size, column: Size, point: Point, trim: F64 }
 
 pub fn TrimTable.new(take base: Grid, tuning: Tuning) -> TrimTable {
+  claim identical(result.base, old base) and identical(result.tuning, tuning)
+
   cells = blank_cells(base, tuning.limit)
   TrimTable { base, tuning, cells }
 }
@@ -57,6 +53,10 @@ pub fn TrimTable.new(take base: Grid, tuning: Tuning) -> TrimTable {
 // every trim is within its new limit.
 pub fn TrimTable.restore(take base: Grid, tuning: Tuning, saved: Snapshot) -> TrimTable
     fails RestoreError {
+  claim if succeeds {
+    identical(result.base, old base) and identical(result.tuning, tuning)
+  }
+
   cells = saved.to_cells(base, tuning.limit)
   TrimTable { base, tuning, cells }
 }
@@ -78,9 +78,29 @@ pub fn TrimTable.trimmed_rows(self) -> List<List<F64>> {
 
 // Lists the cells whose trims suggest a fault, row by row.
 pub fn TrimTable.faults(self) -> List<Fault> {
+  // A trim that has run into its limit is always listed.
+  claim every row, cells in @cells {
+    every column, cell in cells {
+      if cell.limit > 0.0 and cell.trim.abs() == cell.limit {
+        result.any(fault => fault.row == row and fault.column == column)
+      }
+    }
+  }
+
+  // The list has the cells at the fault level, and no others.
+  claim every row, cells in @cells { @are_listed(row, cells, result) }
+  claim every fault in result { @is_real(fault) }
+
   var faults = List<Fault>()
   for row, cells in @cells {
+    invariant every fault in faults { @is_real(fault) }
+    invariant every done in 0..row { @are_listed(done, @cells[done], faults) }
+
     for column, cell in cells {
+      invariant every fault in faults { @is_real(fault) }
+      invariant every done in 0..row { @are_listed(done, @cells[done], faults) }
+      invariant @are_listed(row, cells[..column], faults)
+
       if @tuning.suggests_fault(cell.trim, cell.limit) {
         faults.push(Fault { row, column, point: @base.point_at(row, column), trim: cell.trim })
       }
@@ -95,6 +115,16 @@ pub fn TrimTable.faults(self) -> List<Fault> {
 // part off `correction`. So pass the variable that the loop keeps, such as its integral term.
 pub fn TrimTable.learn(edit self, point: Point, edit correction: F64, elapsed: Duration) -> Outcome
     fails BadReading {
+  claim never allocates
+
+  // The combined output doesn't jump.
+  claim if succeeds {
+    is_bumpless((old self).setting(point), old correction, @setting(point), correction)
+  }
+
+  // No trim moves against the correction.
+  claim if succeeds { have_followed(old @cells, @cells, old correction) }
+
   // Only the cells that surround the point change.
   claim every row in 0..@base.y.size() {
     every column in 0..@base.x.size() {
@@ -113,6 +143,7 @@ pub fn TrimTable.learn(edit self, point: Point, edit correction: F64, elapsed: D
       == (@base.covers(point) and @tuning.steadiness.is_steady(old @dwell, point, elapsed))
   }
 
+  // Otherwise the cells and the correction are left alone.
   claim if fails or result.activity != :learning {
     identical(@cells, old @cells) and identical(correction, old correction)
   }
@@ -135,6 +166,7 @@ pub fn TrimTable.learn(edit self, point: Point, edit correction: F64, elapsed: D
   before = @setting_in(patch)
   @spread(patch, needed, @tuning.rate(elapsed))
   moved = @setting_in(patch) - before
+  proof hand_over_is_bumpless(before, @setting_in(patch), correction)
   correction -= moved
   Outcome { activity: :learning, moved, suggests_fault }
 }
@@ -148,6 +180,7 @@ pub fn TrimTable.interrupt(edit self) { @dwell = none }
 fn TrimTable.spread(edit self, patch: Patch, correction: Number, rate: Share) {
   require @base.has(patch)
 
+  claim have_followed(old @cells, @cells, correction)
   claim every row in 0..@base.y.size() {
     every column in 0..@base.x.size() {
       patch.has(row, column) or identical(@cells[row][column], (old @cells)[row][column])
@@ -157,7 +190,11 @@ fn TrimTable.spread(edit self, patch: Patch, correction: Number, rate: Share) {
   step = rate * correction / patch.concentration()
   is_accurate = correction.abs() <= @tuning.accuracy
   for row in patch.rows.first..patch.rows.last + 1 {
+    invariant have_followed(old @cells, @cells, correction)
+
     for column in patch.columns.first..patch.columns.last + 1 {
+      invariant have_followed(old @cells, @cells, correction)
+
       nearness = patch.nearness(row, column)
       edit cell = @cells[row][column]
       cell.nudge(nearness * step)
@@ -168,17 +205,31 @@ fn TrimTable.spread(edit self, patch: Patch, correction: Number, rate: Share) {
 
 // Learning moves an amount from the correction to the trim, so it's their sum that's judged.
 fn TrimTable.is_excessive(self, patch: Patch, correction: Number) -> Bool {
-  trim = patch.blend((row, column) => @cells[row][column].trim)
-  limit = patch.blend((row, column) => @cells[row][column].limit)
+  require @base.has(patch)
+
+  trim = patch.blend((row, column) => @cell_at(row, column).trim)
+  limit = patch.blend((row, column) => @cell_at(row, column).limit)
   @tuning.suggests_fault(trim + correction, limit)
 }
 
 fn TrimTable.setting_in(self, patch: Patch) -> F64 {
+  require @base.has(patch)
+
+  claim result.abs() <= 1e42
+
   patch.blend((row, column) => @trimmed(row, column))
 }
 
 fn TrimTable.trimmed(self, row: Size, column: Size) -> F64 {
-  @base.rows[row][column] + @cells[row][column].trim
+  require row < @base.y.size(), column < @base.x.size()
+
+  @base.setting_at(row, column) + @cell_at(row, column).trim
+}
+
+fn TrimTable.cell_at(self, row: Size, column: Size) -> Cell {
+  require row < @base.y.size(), column < @base.x.size()
+
+  @cells[row][column]
 }
 
 fn blank_cells(base: Grid, limit: Limit) -> List<List<Cell>> {

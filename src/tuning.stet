@@ -1,5 +1,5 @@
 // How a table learns. Amounts are in the units of the base table's settings.
-import ./numbers { Magnitude, Number, Period, Share }
+import ./numbers { Magnitude, Number, Period, Share, largest }
 import ./steadiness { Steadiness }
 
 // How far a cell's trim may go, in either direction.
@@ -17,7 +17,11 @@ pub data Tuning {
   fault_share: Share = 0.8,
 }
 
-internal fn Limit.for_setting(self, base: Number) -> Magnitude {
+internal fn Limit.for_setting(self, base: Number) -> F64 {
+  claim 0.0 <= result <= largest
+  claim if self is :fixed(amount) { result == amount }
+  claim if self is :share_of_base(share) { result == share * base.abs() }
+
   match self {
     :fixed(amount) => amount
     :share_of_base(share) => share * base.abs()
@@ -25,8 +29,10 @@ internal fn Limit.for_setting(self, base: Number) -> Magnitude {
 }
 
 // The share of the correction that one report moves. It never passes 1, however long `elapsed` is.
-internal fn Tuning.rate(self, elapsed: Duration) -> Share {
+internal fn Tuning.rate(self, elapsed: Duration) -> F64 {
   require elapsed >= 0s
+
+  claim 0.0 <= result <= 1.0
 
   time = F64(elapsed.micros())
   time / (time + F64(@learning_time.micros()))

@@ -1,0 +1,53 @@
+// The terms that TrimTable's claims use.
+
+part of trim_table
+
+// There's a cell for each base setting, and it has that setting's limit.
+spec fn are_cells_for(cells: [List<Cell>], base: Grid, limit: Limit) -> Bool {
+  cells.size == base.y.size() and every row in 0..cells.size {
+    cells[row].size == base.x.size() and every column, cell in cells[row] {
+      cell.limit == limit.for_setting(base.rows[row][column])
+    }
+  }
+}
+
+// The two sums are equal, apart from rounding.
+spec fn is_bumpless(setting: F64, correction: F64, new_setting: F64, new_correction: F64) -> Bool {
+  jump = (new_setting + new_correction) - (setting + correction)
+  jump.abs() <= 1e-14 * (setting.abs() + new_setting.abs() + correction.abs()) + 1e-50
+}
+
+// No trim has risen unless the correction is positive, or fallen unless it's negative.
+spec fn have_followed(before: [List<Cell>], after: [List<Cell>], correction: F64) -> Bool {
+  after.size == before.size and every row in 0..before.size {
+    after[row].size == before[row].size and every column, cell in before[row] {
+      (correction > 0.0 or after[row][column].trim <= cell.trim)
+        and (correction < 0.0 or after[row][column].trim >= cell.trim)
+    }
+  }
+}
+
+proof fn hand_over_is_bumpless(before: F64, after: F64, correction: F64) {
+  require before.abs() <= 1e42, after.abs() <= 1e42, correction.abs() <= 1e42
+
+  claim is_bumpless(before, correction, after, correction - (after - before))
+}
+
+spec fn TrimTable.is_at_fault_level(self, cell: Cell) -> Bool {
+  cell.trim != 0.0 and cell.trim.abs() >= @tuning.fault_share * cell.limit
+}
+
+spec fn TrimTable.is_real(self, fault: Fault) -> Bool {
+  @cells.get(fault.row) is some(cells)
+    and cells.get(fault.column) is some(cell)
+    and @is_at_fault_level(cell)
+}
+
+// Each of these cells of a row is in `faults` if it's at the fault level.
+spec fn TrimTable.are_listed(self, row: Int, cells: [Cell], faults: [Fault]) -> Bool {
+  every column, cell in cells {
+    if @is_at_fault_level(cell) {
+      faults.any(fault => fault.row == row and fault.column == column)
+    }
+  }
+}
