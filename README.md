@@ -1,3 +1,83 @@
 # selftrim
 
 A lookup table that learns lasting corrections from the effort that a feedback loop keeps spending.
+
+You supply a grid of base settings, and report the operating point and the correction that feedback is making. While the point is steady, the table moves that correction into the surrounding cells as *trims*, so that the next visit starts right. It shows which cells are well learned, and flags corrections that suggest a fault. It reads no clock and no files.
+
+## Using it
+
+Add it with `stet add PATH_TO_THIS_FOLDER control/selftrim`.
+
+```stet
+import control/selftrim { Grid, Point, Steadiness, TrimTable, Tuning }
+
+fn main() {
+  speeds = [1000.0, 3000.0, 6000.0]  // x, along a row
+  loads = [20.0, 100.0]  // y, one for each row
+  base = Grid(speeds, loads, [[2.5, 3.0, 3.5], [9.0, 10.0, 12.0]])
+  var trims = TrimTable(base, Tuning {
+    limit: :share_of_base(0.2),
+    steadiness: Steadiness { x_tolerance: 100.0, y_tolerance: 3.0, settle_time: 1s },
+    learning_time: 5s,
+    accuracy: 0.03,
+  })
+
+  point = Point { x: 2800.0, y: 25.0 }
+  var correction = 0.0
+  for _ in 0..3000 {
+    output = trims.setting(point) + correction
+    correction += 0.1 * (3.6 - output)  // This stands for your feedback loop.
+    _ = trims.learn(point, edit correction, 20ms)
+  }
+
+  Console.print(trims.setting(point).to_fixed(3))  // 3.600
+  Console.print(correction.to_fixed(3))  // 0.000
+  Console.print("{trims.cells[0][1].is_well_learned()}")  // true
+}
+```
+
+`learn` takes whatever it moves off `correction`, so **pass the variable that your loop keeps**, such as a PI controller's integral term, and not a copy. The correction is added to the setting, and has the same units.
+
+demo/main.stet is a whole program, in which a worn engine learns its fuel table and then springs a leak. Build it with `stet build demo/main.stet -o tmp/demo`, and run `tmp/demo`.
+
+| Call | What it gives |
+|-|-|
+| `setting(point)` | The base setting plus the trim, interpolated. Beyond the grid, the edge's setting holds. |
+| `learn(point, edit correction, elapsed)` | An `Outcome`, with the `activity` (`:learning`, `:settling`, `:off_grid` or `:late`), how much `moved`, and whether the trim plus the correction `suggests_fault` there. |
+| `interrupt()` | Starts the wait for steadiness again. Call it in place of `learn` while your loop is open, warming up or saturated. |
+| `cells[row][column]` | A cell's `trim`, `limit`, `confidence` and `is_well_learned()`. |
+| `trimmed_rows()` | Every cell's trimmed setting. The base settings are in `base.rows`. |
+| `faults()` | The cells whose trims suggest a fault. |
+| `snapshot()` | What has been learned, as a `Snapshot` that `json.encode` can write. |
+| `TrimTable.restore(base, tuning, snapshot)` | A table that carries on from there. It fails if the base table differs, or a trim is over its limit. |
+
+To forget everything, as after a repair, make a new table. For a curve, give the grid one row and `[0.0]` as its y axis, and use `y: 0.0` in each point. A grid or a reading is refused if it has a NaN, an infinity or a number beyond ±1e40.
+
+| Tuning | What it sets |
+|-|-|
+| `limit` | How far a trim may go either way: `:fixed(amount)`, or `:share_of_base(share)` of each cell's base setting. |
+| `steadiness` | A point is steady once it has stayed within both tolerances of where it arrived for `settle_time`. Report at least that often, since a longer gap is `:late` and starts the wait again. |
+| `learning_time` | About two thirds of a correction moves in this much steady time. Make it several times your loop's response time. |
+| `accuracy` | The largest correction at which the table counts as right. Keep it above your loop's noise. |
+| `fault_share` | The share of the limit from which a correction suggests a fault. It's 0.8 unless you set it. |
+
+A cell's *nearness* to a point is its weight in the interpolation, from 0 to 1, and it learns in proportion to that. While a steady correction is within `accuracy`, the cell's confidence rises toward its nearness, and otherwise it falls. It's well learned above 0.5, so only a point that's close to a cell can vouch for it.
+
+`setting` and `learn` together take about 0.1 µs.
+
+## What's proved
+
+The proofs are about the real floating-point arithmetic.
+
+- The base table is the one that you gave, and never changes.
+- No trim exceeds its limit, even in a restored table.
+- A report changes only the cells that surround its point, and only if that point is steady and on the grid. Otherwise the correction is left alone too. Keeping track of how long the point has stayed is only tested.
+- At the reported point, the setting plus the correction is the same after `learn` as before, apart from rounding. That's at most 1e-14 of the combined sizes of the correction and the two settings, plus 1e-50.
+- No trim moves against the correction.
+- A report is refused exactly when it has a bad number or a negative time, and then changes no cell.
+- `faults()` names just the cells at the fault level, and so every cell whose trim has run into a limit other than zero.
+- No call panics, and `learn` doesn't allocate.
+
+**Only tested:** the interpolation, how much each cell learns and how fast (all against a slow model), confidence, an `Outcome`'s `moved` and `suggests_fault`, that a snapshot reads back, and that a closed loop converges.
+
+**Checked at run time:** the ranges of a `Tuning`'s fields, in the code that builds one. Times are positive, shares are from 0 to 1, and amounts aren't negative. For a number from outside, use `Period.of`, `Share.of` or `Magnitude.of`, which return none where a plain value would panic.
