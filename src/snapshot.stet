@@ -2,6 +2,7 @@
 import json { Json }
 import ./cell { Cell }
 import ./grid { Grid }
+import ./numbers { are_numbers }
 import ./tuning { Limit }
 
 // It includes the base table, since the trims would be wrong for any other.
@@ -42,9 +43,23 @@ internal fn Snapshot.to_cells(self, base: Grid, limit: Limit) -> List<List<Cell>
   is_same_base = @x == base.x.breakpoints and @y == base.y.breakpoints and @base == base.rows
   if not is_same_base or not base.has_shape_of(@cells) { fail :different_table }
 
-  List.filled_by(base.y.size(), row => List.filled_by(base.x.size(), column => {
-    saved = @cells[row][column]
-    Cell.restore(limit.for_setting(base.rows[row][column]), saved.trim, saved.confidence)
-      else fail RestoreError.bad_cell(row, column)
-  }))
+  List.filled_by(base.y.size(), row => restore_row(@cells[row], row, base.rows[row], limit))
+}
+
+fn restore_row(saved: [SavedCell], row: Size, settings: [F64], limit: Limit) -> List<Cell>
+    fails RestoreError {
+  require saved.size == settings.size, are_numbers(settings)
+
+  claim if succeeds {
+    result.size == settings.size
+      and every column, cell in result { cell.limit == limit.for_setting(settings[column]) }
+  }
+
+  var cells = List<Cell>()
+  for column, cell in saved {
+    restored = Cell.restore(limit.for_setting(settings[column]), cell.trim, cell.confidence)
+    cells.push(restored else fail :bad_cell(row, column))
+  }
+
+  cells
 }
