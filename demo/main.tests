@@ -10,3 +10,15 @@ test "in a closed loop, the table takes over feedback's work, and only a leak is
   for _ in 0..2 { _ = drive(edit trims, edit motor) }
   expect trims.faults().map(fault => fault.point) == [Point { x: 1000.0, y: 20.0 }]
 }
+
+test "a long idle with a leak flags the nearest cell, and spares those around it" {
+  var trims = TrimTable(factory_table(), tuning), correction = 0.7
+  for _ in 0..30_000 {
+    _ = trims.learn(Point { x: 1050.0, y: 21.0 }, edit correction, 20ms)
+  }
+
+  expect trims.cells[..2].map(row => row[..2].map(cell => cell.trim.to_fixed(4)))
+    == [["0.5400", "0.0284"], ["0.0284", "0.0015"]]
+  expect correction.to_fixed(4) == "0.2099"
+  expect trims.faults().map(fault => fault.point) == [Point { x: 1000.0, y: 20.0 }]
+}

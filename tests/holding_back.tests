@@ -1,0 +1,89 @@
+// In a report that suggests a fault, a cell's limit holds back the cells that are farther away.
+import selftrim { Grid, Limit, Point, Steadiness, TrimTable, Tuning }
+import ./helpers { at, is_close, sample_tuning }
+
+// Makes a table that has these trims, row by row, and is already steady at `point`.
+fn steady_table(base: Grid, limit: Limit, start: [F64], point: Point) -> TrimTable {
+  steadiness = Steadiness { ..sample_tuning.steadiness, settle_time: 1s }
+  tuning = Tuning { ..sample_tuning, limit, steadiness }
+  var saved = TrimTable(base, tuning).snapshot()
+  for i, trim in start {
+    saved.cells[i / base.x.size()][i % base.x.size()].trim = trim
+  }
+
+  var trims = TrimTable.restore(base, tuning, saved), correction = 0.0
+  _ = trims.learn(point, edit correction, 1s)
+  trims
+}
+
+fn steady_curve(start: [F64], point: Point) -> TrimTable {
+  steady_table(Grid([0.0, 8.0], [0.0], [[100.0, 100.0]]), :fixed(5.0), start, point)
+}
+
+fn steady_square(x: [F64], y: [F64], start: [F64], point: Point) -> TrimTable {
+  steady_table(Grid(x, y, [[100.0, 100.0], [100.0, 100.0]]), :fixed(5.0), start, point)
+}
+
+fn has_trims(trims: TrimTable, expected: [F64]) -> Bool {
+  cells = trims.cells.flat_map(row => copy row)
+  every i, cell in cells { is_close(cell.trim, expected[i]) }
+}
+
+test "a farther cell takes the same part of its share as the nearer, and then no more" {
+  sign = each(1.0, -1.0)
+  point = at(2.0, 0.0)
+  var trims = steady_curve([0.0, 0.0], point), correction = 10.0 * sign
+  _ = trims.learn(point, edit correction, 1s)
+  expect has_trims(trims, [3.0 * sign, sign]) and is_close(correction, 7.5 * sign)
+
+  _ = trims.learn(point, edit correction, 1s)
+  for _ in 0..100 {
+    outcome = trims.learn(point, edit correction, 1s)
+    expect outcome.activity == :learning and outcome.suggests_fault and outcome.moved == 0.0
+  }
+
+  expect has_trims(trims, [5.0 * sign, 5.0 / 3.0 * sign])
+  expect is_close(correction, 35.0 / 6.0 * sign)
+  expect trims.faults().map(fault => fault.column) == [0]
+}
+
+test "a farther cell doesn't hold back a nearer one" {
+  point = at(2.0, 0.0)
+  var trims = steady_curve([0.0, 5.0], point), correction = 10.0
+  _ = trims.learn(point, edit correction, 1s)
+  expect has_trims(trims, [3.0, 5.0]) and is_close(correction, 7.75)
+}
+
+test "a cell doesn't hold back an equally near one" {
+  point = at(4.0, 0.0)
+  var trims = steady_curve([5.0, 0.0], point), correction = 10.0
+  _ = trims.learn(point, edit correction, 1s)
+  expect has_trims(trims, [5.0, 2.5]) and is_close(correction, 8.75)
+}
+
+test "a cell that's moving away from its limit holds nothing back" {
+  point = at(2.0, 0.0)
+  var trims = steady_curve([5.0, 5.0], point), correction = -0.625
+  expect trims.learn(point, edit correction, 1s).suggests_fault
+  expect has_trims(trims, [4.8125, 4.9375]) and is_close(correction, -0.46875)
+}
+
+test "a limit of zero holds a farther cell back, but only in a report that suggests a fault" {
+  (needed, is_fault, trim, left) = each((0.25, false, 1.0, 0.0), (1.0, true, 0.0, 1.0))
+  point = at(2.0, 0.0)
+  base = Grid([0.0, 8.0], [0.0], [[0.0, 10.0]])
+  var trims = steady_table(base, :share_of_base(0.2), [0.0, 0.0], point), correction = needed
+  for _ in 0..1000 {
+    expect trims.learn(point, edit correction, 1s).suggests_fault == is_fault
+  }
+
+  expect has_trims(trims, [0.0, trim]) and is_close(correction, left)
+}
+
+test "a cell that isn't the nearest holds back those beyond it" {
+  point = at(2.0, 1.0)
+  var trims = steady_square([0.0, 8.0], [0.0, 8.0], [0.0, 4.5625, 0.0, 0.0], point)
+  var correction = 7.8125
+  _ = trims.learn(point, edit correction, 1s)
+  expect has_trims(trims, [2.625, 5.0, 0.1875, 0.0625]) and is_close(correction, 5.974609375)
+}
