@@ -125,6 +125,11 @@ pub fn TrimTable.learn(edit self, point: Point, edit correction: F64, elapsed: D
   // No trim moves against the correction.
   claim if succeeds { have_followed(old @cells, @cells, old correction) }
 
+  // A fault pushes no cell that's farther away than one that has run into its limit.
+  claim if succeeds and result.suggests_fault {
+    are_spared(old @cells, @cells, @base.patch(point), old correction)
+  }
+
   // Only the cells that surround the point change.
   claim every row in 0..@base.y.size() {
     every column in 0..@base.x.size() {

@@ -27,6 +27,42 @@ spec fn have_followed(before: [List<Cell>], after: [List<Cell>], correction: F64
   }
 }
 
+// The cell can't go any further the way that the correction pushes it.
+spec fn is_stopped(cell: Cell, correction: F64) -> Bool {
+  (correction >= 0.0 and cell.trim == cell.limit)
+    or (correction <= 0.0 and cell.trim == -cell.limit)
+}
+
+// One of the patch's cells is stopped, and is nearer than `nearness` by more than rounding.
+spec fn is_nearer_stopped(
+  cells: [List<Cell>],
+  patch: Patch,
+  nearness: F64,
+  correction: F64,
+) -> Bool {
+  any row in patch.rows.first..patch.rows.last + 1 {
+    any column in patch.columns.first..patch.columns.last + 1 {
+      patch.nearness(row, column) > nearness + 1e-12 and is_stopped(cells[row][column], correction)
+    }
+  }
+}
+
+// Each of the patch's cells has kept its trim if a nearer one was stopped.
+spec fn are_spared(
+  before: [List<Cell>],
+  after: [List<Cell>],
+  patch: Patch,
+  correction: F64,
+) -> Bool {
+  every row in patch.rows.first..patch.rows.last + 1 {
+    every column in patch.columns.first..patch.columns.last + 1 {
+      if is_nearer_stopped(before, patch, patch.nearness(row, column), correction) {
+        after[row][column].trim == before[row][column].trim
+      }
+    }
+  }
+}
+
 proof fn hand_over_is_bumpless(before: F64, after: F64, correction: F64) {
   require before.abs() <= 1e42, after.abs() <= 1e42, correction.abs() <= 1e42
 

@@ -87,3 +87,57 @@ test "a cell that isn't the nearest holds back those beyond it" {
   _ = trims.learn(point, edit correction, 1s)
   expect has_trims(trims, [2.625, 5.0, 0.1875, 0.0625]) and is_close(correction, 5.974609375)
 }
+
+// Tenths are inexact, so rounding often tells apart two cells that are equally near.
+test "anywhere between four cells, one at its limit stops just those that are farther" {
+  (x, y, full) = (each(1..10), each(1..10), each(0..4))
+  nearness = [(10 - x) * (10 - y), x * (10 - y), (10 - x) * y, x * y]
+  point = at(F64(11 + x) / 10.0, F64(y))
+  start = List.filled_by(4, i => if i == full { 5.0 } else { 0.0 })
+  var trims = steady_square([1.1, 2.1], [0.0, 10.0], start, point), correction = 4.5
+  expect trims.learn(point, edit correction, 1s).suggests_fault
+
+  step = 4.5 / 4.0 * 100.0 / F64(nearness.sum(near => near * near))
+  expect has_trims(trims, List.filled_by(4, i => {
+    if i == full or nearness[i] < nearness[full] { start[i] } else { step * F64(nearness[i]) }
+  }))
+}
+
+test "a cell that's only just nearer holds the other back" {
+  point = at(4.0 - 1e-10, 0.0)
+  var trims = steady_curve([5.0, 0.0], point), correction = 10.0
+  _ = trims.learn(point, edit correction, 1s)
+  expect has_trims(trims, [5.0, 0.0]) and correction == 10.0
+}
+
+type Tenths = Int where 0 <= it <= 10
+
+test "however long a fault lasts, no cell learns more for its nearness than a nearer one" (
+  x: Tenths,
+  y: Tenths,
+  settings: [i8; 4],
+  excess: u8,
+  is_negative: Bool,
+) {
+  nearness = [(10 - x) * (10 - y), x * (10 - y), (10 - x) * y, x * y]
+  point = at(F64(x), F64(y))
+  base = Grid([0.0, 10.0], [0.0, 10.0], settings.chunks(2).map(row => row.map(n => F64(n))))
+  var trims = steady_table(base, :share_of_base(0.2), [], point)
+
+  // This is over the fault level of the largest limit that a cell can have.
+  var correction = (21.0 + F64(excess)) * if is_negative { -1.0 } else { 1.0 }
+  output = trims.setting(point) + correction
+  for _ in 0..200 {
+    expect trims.learn(point, edit correction, 1s).suggests_fault
+  }
+
+  expect is_close(trims.setting(point) + correction, output)
+  learned = trims.cells.flat_map(row => row.map(cell => cell.trim.abs()))
+  for near in 0..4 {
+    for far in 0..4 {
+      if nearness[far] < nearness[near] {
+        expect learned[far] <= learned[near] * F64(nearness[far]) / F64(nearness[near]) + 1e-9
+      }
+    }
+  }
+}

@@ -24,8 +24,19 @@ fn dot(a: [F64], b: [F64]) -> F64 {
 
 type Model { limits: List<F64>, trims: List<F64>, stay: List<(Point, Duration)> = [] }
 
+// How far the trim and the correction together are above the fault level.
+fn Model.excess(self, point: Point, correction: F64) -> F64 {
+  (dot(weights(point), @trims) + correction).abs() - 0.8 * dot(weights(point), @limits)
+}
+
+// The part of a share that a cell's limit lets it take.
+fn Model.part_allowed(self, i: Int, share: F64) -> F64 {
+  room = if share > 0.0 { @limits[i] - @trims[i] } else { @limits[i] + @trims[i] }
+  if share.abs() <= room { 1.0 } else { room / share.abs() }
+}
+
 // Returns how much was moved. The numbers here are those of the sample grid and tuning.
-fn Model.learn(edit self, point: Point, correction: F64, elapsed: Duration) -> F64 {
+fn Model.learn(edit self, point: Point, correction: F64, elapsed: Duration, is_fault: Bool) -> F64 {
   if @stay.first() is some((start, _)) {
     has_left = (point.x - start.x).abs() > 1.0 or (point.y - start.y).abs() > 0.25
     if has_left or elapsed > 2s { @stay.clear() }
@@ -38,8 +49,15 @@ fn Model.learn(edit self, point: Point, correction: F64, elapsed: Duration) -> F
   near = weights(point)
   before = dot(near, @trims)
   wanted = correction * elapsed.float_seconds() / (elapsed + 3s).float_seconds()
-  for i, limit in @limits {
-    @trims[i] = (@trims[i] + wanted * near[i] / dot(near, near)).clamp(-limit, limit)
+  shares = near.map(weight => wanted * weight / dot(near, near))
+  allowed = List.filled_by(12, i => @part_allowed(i, shares[i]))
+  for i, share in shares {
+    var taken = allowed[i]
+    for other, weight in near {
+      if is_fault and weight > near[i] { taken = min(taken, allowed[other]) }
+    }
+
+    @trims[i] += taken * share
   }
 
   dot(near, @trims) - before
@@ -74,8 +92,14 @@ test "a table agrees with the model" (visits: List<Visit>, is_limit_fixed: Bool)
       var correction = F64(report.correction) / 4.0
       output = dot(weights(point), base) + dot(weights(point), model.trims) + correction
 
-      moved = model.learn(point, correction, elapsed)
-      expect is_close(trims.learn(point, edit correction, elapsed).moved, moved)
+      needed = correction
+      outcome = trims.learn(point, edit correction, elapsed)
+
+      // Right at the fault level, rounding decides, so there the model takes the table's word.
+      excess = model.excess(point, needed)
+      is_fault = if is_close(excess, 0.0) { outcome.suggests_fault } else { excess > 0.0 }
+      expect outcome.suggests_fault == (is_fault and outcome.activity == :learning)
+      expect is_close(outcome.moved, model.learn(point, needed, elapsed, is_fault))
       expect is_close(trims.setting(point) + correction, output)
       for i, trim in model.trims { expect is_close(trims.cells[i / 4][i % 4].trim, trim) }
     }
