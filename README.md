@@ -61,7 +61,9 @@ To forget everything, as after a repair, make a new table. For a curve, give the
 | `accuracy` | The largest correction at which the table counts as right. Keep it above your loop's noise. |
 | `fault_share` | The share of the limit from which a correction suggests a fault. It's 0.8 unless you set it. |
 
-A cell's *nearness* to a point is its weight in the interpolation, from 0 to 1, and it learns in proportion to that. While a steady correction is within `accuracy`, the cell's confidence rises toward its nearness, and otherwise it falls. It's well learned above 0.5, so only a point that's close to a cell can vouch for it.
+A cell's *nearness* to a point is its weight in the interpolation, from 0 to 1, and it's offered a share of the correction in proportion to that. While a steady correction is within `accuracy`, the cell's confidence rises toward its nearness, and otherwise it falls. It's well learned above 0.5, so only a point that's close to a cell can vouch for it.
+
+A cell takes as much of its share as its limit allows. If that's only a part, or none, and the report suggests a fault, every farther cell takes at most that same part of its own share. So a lasting fault at one point doesn't drive the cells around it to their limits. In any other report, each cell is held by its own limit alone. Whatever isn't taken stays in the correction.
 
 `setting` and `learn` together take about 0.1 µs.
 
@@ -74,10 +76,11 @@ The proofs are about the real floating-point arithmetic.
 - A report changes only the cells that surround its point, and only if that point is steady and on the grid. Otherwise the correction is left alone too. Keeping track of how long the point has stayed is only tested.
 - At the reported point, the setting plus the correction is the same after `learn` as before, apart from rounding. That's at most 1e-14 of the combined sizes of the correction and the two settings, plus 1e-50.
 - No trim moves against the correction.
+- If a surrounding cell is at its limit in the correction's direction, a report that suggests a fault moves no farther cell's trim. A cell is farther if its nearness is less by over 1e-12. Working out nearness, and which reports suggest a fault, is only tested.
 - A report is refused exactly when it has a bad number or a negative time, and then changes no cell.
 - `faults()` names just the cells at the fault level, and so every cell whose trim has run into a limit other than zero.
 - No call panics, and `learn` doesn't allocate.
 
-**Only tested:** the interpolation, how much each cell learns and how fast (all against a slow model), confidence, an `Outcome`'s `moved` and `suggests_fault`, that a snapshot reads back, and that a closed loop converges.
+**Only tested:** the interpolation, how much each cell learns and how fast (all against a slow model), the part that a held-back cell takes, that no cell holds back a nearer or equally near one, confidence, an `Outcome`'s `moved` and `suggests_fault`, that a snapshot reads back, and that a closed loop converges.
 
 **Checked at run time:** the ranges of a `Tuning`'s fields, in the code that builds one. Times are positive, shares are from 0 to 1, and amounts aren't negative. For a number from outside, use `Period.of`, `Share.of` or `Magnitude.of`, which return none where a plain value would panic.

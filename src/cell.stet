@@ -29,6 +29,17 @@ internal fn Cell.nudge(edit self, step: F64) {
   @trim = (@trim + step).clamp(-@limit, @limit)
 }
 
+// Cuts `step` down so that the limit has room for `nearness` times the result.
+internal fn Cell.fit(self, step: F64, nearness: F64) -> F64 {
+  require nearness > 0.0, not step.is_nan()
+
+  claim 0.0 <= result <= step or step <= result <= 0.0
+  claim @trim != @limit or result <= 0.0
+  claim @trim != -@limit or result >= 0.0
+
+  step.clamp((-@limit - @trim) / nearness, (@limit - @trim) / nearness)
+}
+
 // Records that the table was right at a point. Confidence only rises as far as the point's
 // nearness, since farther away a neighbor's error could be canceling this cell's.
 internal fn Cell.confirm(edit self, nearness: Share, rate: Share) {

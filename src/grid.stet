@@ -107,12 +107,24 @@ internal inline fn Patch.blend(self, value_at: fn(Size, Size) -> F64) -> F64 {
   )
 }
 
+// Returns the values that `value_at` gives for the patch's cells, counting from its first.
+internal inline fn Patch.map(self, value_at: fn(Size, Size) -> F64) -> [[F64; 2]; 2] {
+  Patch { rows, columns } = self
+  [
+    [value_at(rows.first, columns.first), value_at(rows.first, columns.last)],
+    [value_at(rows.last, columns.first), value_at(rows.last, columns.last)],
+  ]
+}
+
 // The weight that `blend` gives to one of the patch's cells.
 internal fn Patch.nearness(self, row: Size, column: Size) -> F64 {
   claim 0.0 <= result <= 1.0
 
   @rows.nearness(row) * @columns.nearness(column)
 }
+
+// Rounding can leave two cells that are equally near with weights that differ in the last digits.
+internal fn is_nearer(nearness: F64, other: F64) -> Bool { nearness > other + 1e-12 }
 
 // How far the blend moves if each cell moves by its nearness. Dividing by this makes a point in the
 // middle of four cells learn as fast as one that's on a cell.

@@ -3,7 +3,7 @@
 part trim_table_specs
 
 import ./cell { Cell }
-import ./grid { Grid, Patch }
+import ./grid { Grid, Patch, is_nearer }
 import ./numbers { Number, Share, is_number }
 import ./reading { BadReading, Point }
 import ./snapshot { RestoreError, Snapshot }
@@ -169,7 +169,7 @@ pub fn TrimTable.learn(edit self, point: Point, edit correction: F64, elapsed: D
 
   // The move is measured, since a cell at its limit takes less than it's offered.
   before = @setting_in(patch)
-  @spread(patch, needed, @tuning.rate(elapsed))
+  @spread(patch, needed, @tuning.rate(elapsed), suggests_fault)
   moved = @setting_in(patch) - before
   proof hand_over_is_bumpless(before, @setting_in(patch), correction)
   correction -= moved
@@ -180,32 +180,87 @@ pub fn TrimTable.learn(edit self, point: Point, edit correction: F64, elapsed: D
 // nothing about the table, as when the loop is open, warming up or saturated.
 pub fn TrimTable.interrupt(edit self) { @dwell = none }
 
-// Shares a correction among the patch's cells by nearness, so that the setting at its point moves
-// by `rate` of it if no limit is in the way.
-fn TrimTable.spread(edit self, patch: Patch, correction: Number, rate: Share) {
+// Moves each of the patch's cells by its share of a correction, and updates its confidence.
+fn TrimTable.spread(edit self, patch: Patch, correction: Number, rate: Share, is_fault: Bool) {
   require @base.has(patch)
 
   claim have_followed(old @cells, @cells, correction)
+  claim if is_fault { are_spared(old @cells, @cells, patch, correction) }
   claim every row in 0..@base.y.size() {
     every column in 0..@base.x.size() {
       patch.has(row, column) or identical(@cells[row][column], (old @cells)[row][column])
     }
   }
 
-  step = rate * correction / patch.concentration()
+  // The shares are all worked out first, since each depends on the room that other cells start
+  // with.
+  shares = patch.map(
+    (row, column) => @share(patch, patch.nearness(row, column), correction, rate, is_fault)
+  )
   is_accurate = correction.abs() <= @tuning.accuracy
   for row in patch.rows.first..patch.rows.last + 1 {
     invariant have_followed(old @cells, @cells, correction)
+    invariant if is_fault { are_spared(old @cells, @cells, patch, correction) }
 
     for column in patch.columns.first..patch.columns.last + 1 {
       invariant have_followed(old @cells, @cells, correction)
+      invariant if is_fault { are_spared(old @cells, @cells, patch, correction) }
 
       nearness = patch.nearness(row, column)
+      share = shares[row - patch.rows.first][column - patch.columns.first]
+      prove correction > 0.0 or share <= 0.0
+      prove correction < 0.0 or share >= 0.0
+      prove if is_fault and is_nearer_stopped(old @cells, patch, nearness, correction) {
+        share == 0.0
+      }
+
       edit cell = @cells[row][column]
-      cell.nudge(nearness * step)
+      cell.nudge(share)
       if is_accurate { cell.confirm(nearness, rate) } else { cell.doubt(nearness, rate) }
     }
   }
+}
+
+// Shares a correction by nearness, so that the setting at the patch's point moves by `rate` of it
+// if no limit is in the way.
+fn TrimTable.share(
+  self,
+  patch: Patch,
+  nearness: Share,
+  correction: Number,
+  rate: Share,
+  is_fault: Bool,
+) -> F64 {
+  require @base.has(patch)
+
+  claim not result.is_nan()
+  claim correction > 0.0 or result <= 0.0
+  claim correction < 0.0 or result >= 0.0
+  claim if is_fault and is_nearer_stopped(@cells, patch, nearness, correction) { result == 0.0 }
+
+  step = rate * correction / patch.concentration()
+  nearness * if is_fault { @held_back(step, patch, nearness) } else { step }
+}
+
+// Cuts `step` down to what there's room for in each of the patch's cells that's nearer than `own`.
+// Without this, what they can't take of a lasting fault would be offered to the farther cells again
+// and again, until those were at their limits too.
+fn TrimTable.held_back(self, step: F64, patch: Patch, own: Share) -> F64 {
+  require @base.has(patch), not step.is_nan()
+
+  claim 0.0 <= result <= step or step <= result <= 0.0
+  claim if is_nearer_stopped(@cells, patch, own, 1.0) { result <= 0.0 }
+  claim if is_nearer_stopped(@cells, patch, own, -1.0) { result >= 0.0 }
+
+  var held = step
+  for row in [patch.rows.first, patch.rows.last] {
+    for column in [patch.columns.first, patch.columns.last] {
+      nearness = patch.nearness(row, column)
+      if is_nearer(nearness, own) { held = @cell_at(row, column).fit(held, nearness) }
+    }
+  }
+
+  held
 }
 
 // Learning moves an amount from the correction to the trim, so it's their sum that's judged.

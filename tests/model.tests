@@ -57,7 +57,7 @@ fn Model.learn(edit self, point: Point, correction: F64, elapsed: Duration, is_f
       if is_fault and weight > near[i] { taken = min(taken, allowed[other]) }
     }
 
-    @trims[i] += taken * share
+    @trims[i] = (@trims[i] + taken * share).clamp(-@limits[i], @limits[i])
   }
 
   dot(near, @trims) - before
