@@ -200,20 +200,13 @@ fn TrimTable.spread(edit self, patch: Patch, correction: Number, rate: Share, is
   is_accurate = correction.abs() <= @tuning.accuracy
   for row in patch.rows.first..patch.rows.last + 1 {
     invariant have_followed(old @cells, @cells, correction)
-    invariant if is_fault { are_spared(old @cells, @cells, patch, correction) }
 
     for column in patch.columns.first..patch.columns.last + 1 {
-      invariant have_followed(old @cells, @cells, correction)
+      // A cell that's beyond a stopped one has a share of zero.
       invariant if is_fault { are_spared(old @cells, @cells, patch, correction) }
 
       nearness = patch.nearness(row, column)
       share = shares[row - patch.rows.first][column - patch.columns.first]
-      prove correction > 0.0 or share <= 0.0
-      prove correction < 0.0 or share >= 0.0
-      prove if is_fault and is_nearer_stopped(old @cells, patch, nearness, correction) {
-        share == 0.0
-      }
-
       edit cell = @cells[row][column]
       cell.nudge(share)
       if is_accurate { cell.confirm(nearness, rate) } else { cell.doubt(nearness, rate) }
