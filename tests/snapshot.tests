@@ -1,5 +1,5 @@
 import json
-import selftrim { Snapshot, TrimTable, Tuning }
+import selftrim { Grid, Snapshot, TrimTable, Tuning }
 import ./helpers { at, bad_numbers, run_at, sample_grid, sample_table, sample_tuning }
 
 fn used_table() -> TrimTable {
@@ -47,4 +47,14 @@ test "the limit may change, unless a trim would then exceed it" {
   narrower = Tuning { ..sample_tuning, limit: :fixed(4.0) }
   expect TrimTable.restore(sample_grid(), wider, saved).cells[1][2].limit == 6.0
   expect TrimTable.restore(sample_grid(), narrower, saved) fails :bad_cell(1, 2)
+}
+
+test "a snapshot that an earlier version saved still loads" {
+  saved = json.decode<Snapshot>(
+    `{"x":[0,8],"y":[0],"base":[[100,100]],`
+      + `"cells":[[{"trim":5,"confidence":0},{"trim":5,"confidence":0}]]}`
+  )
+
+  trims = TrimTable.restore(Grid([0.0, 8.0], [0.0], [[100.0, 100.0]]), sample_tuning, saved)
+  expect trims.trimmed_rows() == [[105.0, 105.0]]
 }
