@@ -11,7 +11,7 @@
 5. A trim never moves against my correction.
 6. A bad reading, such as a NaN, is refused and spoils nothing that was learned.
 7. A trim that has grown to its limit is always flagged.
-8. Each report offers a nearer cell more than a farther one. If the report suggests a fault, the nearer cell also learns more, unless neither learns anything. In any other report it learns more unless its own limit leaves it no more room than the farther cell takes.
+8. A report that offers anything offers a nearer cell more than a farther one. If the report suggests a fault, the nearer cell also learns more, unless neither learns anything. In any other report it learns more unless its own limit leaves it no more room than the farther cell takes.
 9. However long a fault lasts at one point, once the nearest cell is at its limit, reports that suggest the fault push no farther cell in that direction.
 10. No cell holds back a nearer cell, or an equally near one.
 

@@ -63,7 +63,7 @@ To forget everything, as after a repair, make a new table. For a curve, give the
 
 A cell's *nearness* to a point is its weight in the interpolation, from 0 to 1, and it's offered a share of the correction in proportion to that. While a steady correction is within `accuracy`, the cell's confidence rises toward its nearness, and otherwise it falls. It's well learned above 0.5, so only a point that's close to a cell can vouch for it.
 
-A cell takes as much of its share as its limit allows. If that's only a part, or none, and the report suggests a fault, every farther cell takes at most that same part of its own share. So a lasting fault at one point doesn't drive the cells around it to their limits. In any other report, each cell is held by its own limit alone. Whatever isn't taken stays in the correction.
+A cell takes as much of its share as its limit allows. If that's only a part, or none, and the report suggests a fault, every farther cell takes at most that same part of its own share. So once the nearest cell is at its limit, such reports stop pushing the farther ones that way. In any other report, each cell is held by its own limit alone. Whatever isn't taken stays in the correction.
 
 `setting` and `learn` together take about 0.1 µs.
 
