@@ -1,19 +1,15 @@
 // Compares the package with a slow model, which gives every cell of the grid a weight and keeps
 // every report of a stay.
-import selftrim { Point, TrimTable, Tuning }
-import ./helpers { at, is_close, sample_grid, sample_tuning }
+import selftrim { Activity, Grid, Outcome, Point, Steadiness, TrimTable, Tuning }
+import ./helpers { at, bad_numbers, is_close, sample_grid, sample_tuning }
 
-// The weight is 1 at a breakpoint, and falls to 0 at each of its neighbors.
+// This is greatest at a breakpoint, and falls to 0 at each of its neighbors.
 fn tent(axis: [F64], index: Int, value: F64) -> F64 {
-  neighbor = axis.get(if value < axis[index] { index - 1 } else { index + 1 }) else return 1.0
-  max(0.0, (value - neighbor) / (axis[index] - neighbor))
-}
-
-fn weights(point: Point) -> List<F64> {
-  grid = sample_grid()
-  List.filled_by(12, i => {
-    tent(grid.y.breakpoints, i / 4, point.y) * tent(grid.x.breakpoints, i % 4, point.x)
-  })
+  if value < axis[index] {
+    max(0.0, value - (axis.get(index - 1) else return 1.0))
+  } else {
+    max(0.0, (axis.get(index + 1) else return 1.0) - value)
+  }
 }
 
 fn dot(a: [F64], b: [F64]) -> F64 {
@@ -22,11 +18,45 @@ fn dot(a: [F64], b: [F64]) -> F64 {
   total
 }
 
-type Model { limits: List<F64>, trims: List<F64>, stay: List<(Point, Duration)> = [] }
+// It has an item in each list for every cell, row by row.
+type Model {
+  x: List<F64>,
+  y: List<F64>,
+  tuning: Tuning,
+  base: List<F64>,
+  limits: List<F64>,
+  trims: List<F64>,
+  confidences: List<F64>,
+  stay: List<(Point, Duration)> = [],
+}
 
-// How far the trim and the correction together are above the fault level.
-fn Model.excess(self, point: Point, correction: F64) -> F64 {
-  (dot(weights(point), @trims) + correction).abs() - 0.8 * dot(weights(point), @limits)
+fn Model.new(grid: Grid, tuning: Tuning) -> Model {
+  base = grid.rows.flat_map(row => copy row)
+  limits = base.map(setting => match tuning.limit {
+    :fixed(amount) => F64(amount)
+    :share_of_base(share) => share * setting.abs()
+  })
+
+  zeros = base.map(_ => 0.0)
+  (x, y) = (grid.x.breakpoints, grid.y.breakpoints)
+  Model { x, y, tuning, base, limits, trims: zeros, confidences: zeros }
+}
+
+// Points and breakpoints are multiples of a quarter, so only the last division rounds, and cells
+// that are equally near get exactly equal weights.
+fn Model.weights(self, point: Point) -> List<F64> {
+  heights = List.filled_by(@base.size, i => {
+    tent(@y, i / @x.size, point.y) * tent(@x, i % @x.size, point.x)
+  })
+
+  total = dot(heights, heights.map(_ => 1.0))
+  heights.map(height => height / total)
+}
+
+// Returns none right at the fault level, where rounding decides.
+fn Model.is_excessive(self, amount: F64, limit: F64) -> Bool? {
+  excess = amount.abs() - @tuning.fault_share * limit
+  if is_close(excess, 0.0) { none } else { excess > 0.0 }
 }
 
 // The part of a share that a cell's limit lets it take.
@@ -35,22 +65,37 @@ fn Model.part_allowed(self, i: Int, share: F64) -> F64 {
   if share.abs() <= room { 1.0 } else { room / share.abs() }
 }
 
-// Returns how much was moved. The numbers here are those of the sample grid and tuning.
-fn Model.learn(edit self, point: Point, correction: F64, elapsed: Duration, is_fault: Bool) -> F64 {
+fn Model.watch(edit self, point: Point, elapsed: Duration) -> Activity {
+  Steadiness { x_tolerance, y_tolerance, settle_time } = @tuning.steadiness
   if @stay.first() is some((start, _)) {
-    has_left = (point.x - start.x).abs() > 1.0 or (point.y - start.y).abs() > 0.25
-    if has_left or elapsed > 2s { @stay.clear() }
+    has_left = (point.x - start.x).abs() > x_tolerance or (point.y - start.y).abs() > y_tolerance
+    if has_left or elapsed > settle_time { @stay.clear() }
   }
 
   @stay.push((point, elapsed))
-  is_steady = @stay[1..].sum(report => report.1.ms()) >= 2000
-  if not (is_steady and 0.0 <= point.x <= 40.0 and 0.0 <= point.y <= 6.0) { return 0.0 }
+  if elapsed > settle_time { return :late }
+  if @x.all(x => x < point.x) or @x.all(x => x > point.x) { return :off_grid }
+  if @y.all(y => y < point.y) or @y.all(y => y > point.y) { return :off_grid }
+  if @stay[1..].sum(report => report.1.ms()) < settle_time.ms() { :settling } else { :learning }
+}
 
-  near = weights(point)
+// Right at the fault level, the model takes the table's word, which is `is_fault_if_tied`.
+fn Model.learn(
+  edit self,
+  point: Point,
+  correction: F64,
+  elapsed: Duration,
+  is_fault_if_tied: Bool,
+) -> Outcome {
+  activity = @watch(point, elapsed)
+  if activity != :learning { return Outcome { activity } }
+
+  near = @weights(point)
   before = dot(near, @trims)
-  wanted = correction * elapsed.float_seconds() / (elapsed + 3s).float_seconds()
-  shares = near.map(weight => wanted * weight / dot(near, near))
-  allowed = List.filled_by(12, i => @part_allowed(i, shares[i]))
+  is_fault = @is_excessive(before + correction, dot(near, @limits)) else is_fault_if_tied
+  rate = elapsed.float_seconds() / (elapsed + @tuning.learning_time).float_seconds()
+  shares = near.map(weight => rate * correction * weight / dot(near, near))
+  allowed = List.filled_by(shares.size, i => @part_allowed(i, shares[i]))
   for i, share in shares {
     var taken = allowed[i]
     for other, weight in near {
@@ -58,9 +103,29 @@ fn Model.learn(edit self, point: Point, correction: F64, elapsed: Duration, is_f
     }
 
     @trims[i] = (@trims[i] + taken * share).clamp(-@limits[i], @limits[i])
+    @confidences[i] += rate
+      * if correction.abs() <= @tuning.accuracy {
+        max(0.0, near[i] - @confidences[i])
+      } else {
+        -near[i] * @confidences[i]
+      }
   }
 
-  dot(near, @trims) - before
+  Outcome { activity, moved: dot(near, @trims) - before, suggests_fault: is_fault }
+}
+
+fn expect_same_cells(trims: TrimTable, model: Model) {
+  faults = trims.faults()
+  rows = trims.trimmed_rows()
+  for i, trim in model.trims {
+    (row, column) = (i / model.x.size, i % model.x.size)
+    cell = trims.cells[row][column]
+    expect is_close(cell.trim, trim) and is_close(rows[row][column], model.base[i] + trim)
+    expect is_close(cell.confidence, model.confidences[i])
+
+    is_listed = faults.any(fault => fault.point == at(model.x[column], model.y[row]))
+    expect is_listed == (model.is_excessive(trim, model.limits[i]) else is_listed)
+  }
 }
 
 // Points are on a coarse lattice, so that they often fall on a grid line or at a tolerance.
@@ -69,44 +134,102 @@ type Jitter = Int where -1 <= it <= 1
 type Ticks = Int where 0 <= it <= 5
 
 data Report { x: Jitter, y: Jitter, correction: i8, ticks: Ticks }
-data Visit { x: Position, y: Position, reports: List<Report>, is_interrupted: Bool }
+type Ending = moves_on | interrupted | bad_reading | restored
+data Visit { x: Position, y: Position, reports: List<Report>, ending: Ending }
+
+// `stride` is how many quarters apart the lattice's positions are, along x and along y.
+fn expect_agreement(grid: Grid, tuning: Tuning, visits: [Visit], stride: (Int, Int)) {
+  var trims = TrimTable(grid, tuning), model = Model(grid, tuning)
+  for visit in visits {
+    // Each report is repeated, so that many of them are steady.
+    for report in visit.reports.flat_map(once => List.filled(3, once)) {
+      point = at(
+        model.x[0] + F64(visit.x * stride.0 + report.x) / 4.0,
+        model.y[0] + F64(visit.y * stride.1 + report.y) / 4.0,
+      )
+      elapsed = 500ms * report.ticks
+      needed = F64(report.correction) / 4.0
+      near = model.weights(point)
+      output = dot(near, model.base) + dot(near, model.trims) + needed
+
+      var correction = needed
+      outcome = trims.learn(point, edit correction, elapsed)
+      expected = model.learn(point, needed, elapsed, outcome.suggests_fault)
+      expect outcome.activity == expected.activity
+      expect outcome.suggests_fault == expected.suggests_fault
+      expect is_close(outcome.moved, expected.moved)
+      expect is_close(trims.setting(point) + correction, output)
+      expect_same_cells(trims, model)
+    }
+
+    match visit.ending {
+      :moves_on => continue
+      :interrupted => trims.interrupt()
+      :bad_reading => {
+        var bad = bad_numbers[0]
+        expect trims.learn(at(0.0, 0.0), edit bad, 1s) fails :bad_correction
+      }
+      :restored => trims = TrimTable.restore(grid, tuning, trims.snapshot())
+    }
+
+    model.stay.clear()
+    expect_same_cells(trims, model)
+  }
+}
 
 test "a table agrees with the model" (visits: List<Visit>, is_limit_fixed: Bool) {
-  base = sample_grid().rows.flat_map(row => copy row)
   tuning = Tuning {
     ..sample_tuning,
     limit: if is_limit_fixed { :fixed(5.0) } else { :share_of_base(0.1) },
   }
 
-  var trims = TrimTable(sample_grid(), tuning)
-  var model = Model {
-    limits: base.map(setting => if is_limit_fixed { 5.0 } else { setting.abs() / 10.0 }),
-    trims: base.map(_ => 0.0),
+  expect_agreement(sample_grid(), tuning, visits, (5, 2))
+}
+
+type Gap = Int where 1 <= it <= 7
+type Gaps = List<Gap> where it.size <= 3
+type Tenths = Int where 0 <= it <= 10
+type Wait = Int where 1 <= it <= 5
+
+data Side { start: i8, gaps: Gaps, tolerance: Ticks }
+
+data Setup {
+  x: Side,
+  y: Side,
+  settings: [[i8; 4]; 4],
+  is_limit_fixed: Bool,
+  limit: Tenths,
+  fault_share: Tenths,
+  accuracy: Tenths,
+  settle_ticks: Wait,
+  learning_ticks: Wait,
+}
+
+fn Side.breakpoints(self) -> List<F64> {
+  List.filled_by(@gaps.size + 1, i => F64(Int(@start) + @gaps[..i].sum()) / 2.0)
+}
+
+// Twelve strides cross the side.
+fn Side.stride(self) -> Int { (2 * @gaps.sum()).ceil_div(12) }
+
+test "a table agrees with the model, whatever its grid and tuning" (
+  setup: Setup,
+  visits: List<Visit>,
+) {
+  (x, y) = (setup.x.breakpoints(), setup.y.breakpoints())
+  grid = Grid(x, y, setup.settings[..y.size].map(row => row[..x.size].map(n => F64(n))))
+  limit = F64(setup.limit)
+  tuning = Tuning {
+    limit: if setup.is_limit_fixed { :fixed(limit) } else { :share_of_base(limit / 10.0) },
+    steadiness: Steadiness {
+      x_tolerance: F64(setup.x.tolerance) / 4.0,
+      y_tolerance: F64(setup.y.tolerance) / 4.0,
+      settle_time: 500ms * setup.settle_ticks,
+    },
+    learning_time: 500ms * setup.learning_ticks,
+    accuracy: F64(setup.accuracy) / 4.0,
+    fault_share: F64(setup.fault_share) / 10.0,
   }
 
-  for visit in visits {
-    // Each report is repeated, so that many of them are steady.
-    for report in visit.reports.flat_map(once => List.filled(3, once)) {
-      point = at(F64(visit.x * 5 + report.x), F64(visit.y * 2 + report.y) / 4.0)
-      elapsed = 500ms * report.ticks
-      var correction = F64(report.correction) / 4.0
-      output = dot(weights(point), base) + dot(weights(point), model.trims) + correction
-
-      needed = correction
-      outcome = trims.learn(point, edit correction, elapsed)
-
-      // Right at the fault level, rounding decides, so there the model takes the table's word.
-      excess = model.excess(point, needed)
-      is_fault = if is_close(excess, 0.0) { outcome.suggests_fault } else { excess > 0.0 }
-      expect outcome.suggests_fault == (is_fault and outcome.activity == :learning)
-      expect is_close(outcome.moved, model.learn(point, needed, elapsed, is_fault))
-      expect is_close(trims.setting(point) + correction, output)
-      for i, trim in model.trims { expect is_close(trims.cells[i / 4][i % 4].trim, trim) }
-    }
-
-    if visit.is_interrupted {
-      trims.interrupt()
-      model.stay.clear()
-    }
-  }
+  expect_agreement(grid, tuning, visits, (setup.x.stride(), setup.y.stride()))
 }
