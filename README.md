@@ -79,8 +79,9 @@ The proofs are about the real floating-point arithmetic.
 - If a surrounding cell is at its limit in the correction's direction, a report that suggests a fault moves no farther cell's trim. A cell is farther if its nearness is less by over 1e-12. Working out nearness, and which reports suggest a fault, is only tested.
 - A report is refused exactly when it has a bad number or a negative time, and then changes no cell.
 - `faults()` names just the cells at the fault level, and so every cell whose trim has run into a limit other than zero.
+- A new table has no trims and no confidence. A snapshot has exactly the table's trims and confidences, and a restored table has exactly the snapshot's. A snapshot is refused just when it's for another base table or has a cell outside its limits, so a table's own always restores.
 - No call panics, and `learn` doesn't allocate.
 
-**Only tested:** the interpolation, how much each cell learns and how fast (all against a slow model), the part that a held-back cell takes, that no cell holds back a nearer or equally near one, confidence, an `Outcome`'s `moved` and `suggests_fault`, that a snapshot reads back, and that a closed loop converges.
+**Only tested:** the interpolation, how much each cell learns and how fast (all against a slow model), the part that a held-back cell takes, that no cell holds back a nearer or equally near one, confidence, an `Outcome`'s `moved` and `suggests_fault`, that a snapshot reads back from JSON, and that a closed loop converges.
 
 **Checked at run time:** the ranges of a `Tuning`'s fields, in the code that builds one. Times are positive, shares are from 0 to 1, and amounts aren't negative. For a number from outside, use `Period.of`, `Share.of` or `Magnitude.of`, which return none where a plain value would panic.

@@ -26,6 +26,42 @@ pub RestoreError is Shown {
   }
 }
 
+// The snapshot has this base table, and a saved cell for each of its settings.
+pub spec fn Snapshot.is_for(self, base: Grid) -> Bool {
+  @x == base.x.breakpoints
+    and @y == base.y.breakpoints
+    and @base == base.rows
+    and @cells.size == base.rows.size
+    and every row in @cells { row.size == base.x.breakpoints.size }
+}
+
+// Every saved cell is within the limit that it would have.
+pub spec fn Snapshot.is_within(self, base: Grid, limit: Limit) -> Bool {
+  require @is_for(base)
+
+  every row in 0..@cells.size { are_within(@cells[row], base.rows[row], limit) }
+}
+
+spec fn are_within(saved: [SavedCell], settings: [F64], limit: Limit) -> Bool {
+  require saved.size == settings.size, are_numbers(settings)
+
+  every column, cell in saved {
+    cell.trim.abs() <= limit.for_setting(settings[column]) and 0.0 <= cell.confidence <= 1.0
+  }
+}
+
+// The snapshot has exactly these cells' trims and confidences.
+pub spec fn Snapshot.holds(self, cells: [List<Cell>]) -> Bool {
+  @cells.size == cells.size and every row in 0..cells.size { are_saved(@cells[row], cells[row]) }
+}
+
+spec fn are_saved(saved: [SavedCell], cells: [Cell]) -> Bool {
+  saved.size == cells.size and every column, cell in cells {
+    identical(saved[column].trim, cell.trim)
+      and identical(saved[column].confidence, cell.confidence)
+  }
+}
+
 internal fn Snapshot.of_cells(base: Grid, cells: [List<Cell>]) -> Snapshot {
   Snapshot {
     x: base.x.breakpoints,
@@ -50,6 +86,8 @@ fn restore_row(saved: [SavedCell], row: Size, settings: [F64], limit: Limit) -> 
     fails RestoreError {
   require saved.size == settings.size, are_numbers(settings)
 
+  claim succeeds == are_within(saved, settings, limit)
+  claim if succeeds { are_saved(saved, result) }
   claim if succeeds {
     result.size == settings.size
       and every column, cell in result { cell.limit == limit.for_setting(settings[column]) }

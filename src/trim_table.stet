@@ -44,6 +44,9 @@ pub data Fault { row: Size, column: Size, point: Point, trim: F64 }
 
 pub fn TrimTable.new(take base: Grid, tuning: Tuning) -> TrimTable {
   claim identical(result.base, old base) and identical(result.tuning, tuning)
+  claim every cells in result.cells {
+    every cell in cells { cell.trim == 0.0 and cell.confidence == 0.0 }
+  }
 
   cells = blank_cells(base, tuning.limit)
   TrimTable { base, tuning, cells }
@@ -57,11 +60,23 @@ pub fn TrimTable.restore(take base: Grid, tuning: Tuning, saved: Snapshot) -> Tr
     identical(result.base, old base) and identical(result.tuning, tuning)
   }
 
+  claim succeeds == (saved.is_for(old base) and saved.is_within(old base, tuning.limit))
+  claim if succeeds { saved.holds(result.cells) }
+
   cells = saved.to_cells(base, tuning.limit)
   TrimTable { base, tuning, cells }
 }
 
-pub fn TrimTable.snapshot(self) -> Snapshot { Snapshot.of_cells(@base, @cells) }
+pub fn TrimTable.snapshot(self) -> Snapshot {
+  claim result.is_for(@base) and result.holds(@cells)
+
+  Snapshot.of_cells(@base, @cells)
+}
+
+// A table's own snapshot is never refused, and nothing that was learned is lost.
+pub proof fn snapshot_restores(trims: TrimTable) {
+  claim TrimTable.restore(trims.base, trims.tuning, trims.snapshot()).cells == trims.cells
+}
 
 // Returns the base setting plus the trim, interpolated between the surrounding cells. Beyond the
 // grid's edge, it's the setting at the edge.
