@@ -78,7 +78,7 @@ The proofs are about the real floating-point arithmetic.
 - No trim moves against the correction.
 - If a surrounding cell is at its limit in the correction's direction, a report that suggests a fault moves no farther cell's trim. A cell is farther if its nearness is less by over 1e-12. Working out nearness, and which reports suggest a fault, is only tested.
 - A report is refused exactly when it has a bad number or a negative time, and then changes no cell.
-- `faults()` names just the cells at the fault level, and so every cell whose trim has run into a limit other than zero.
+- `faults()` names just the cells at the fault level, and so every cell whose trim has run into a limit other than zero. It lists each once, row by row, with that cell's own point and trim.
 - A new table has no trims and no confidence. A snapshot has exactly the table's trims and confidences, and a restored table has exactly the snapshot's. A snapshot is refused just when it's for another base table or has a cell outside its limits, so a table's own always restores.
 - No call panics, and `learn` doesn't allocate.
 

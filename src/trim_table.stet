@@ -105,16 +105,19 @@ pub fn TrimTable.faults(self) -> List<Fault> {
   // The list has the cells at the fault level, and no others.
   claim every row, cells in @cells { @are_listed(row, cells, result) }
   claim every fault in result { @is_real(fault) }
+  claim are_in_order(result)
 
   var faults = List<Fault>()
   for row, cells in @cells {
     invariant every fault in faults { @is_real(fault) }
     invariant every done in 0..row { @are_listed(done, @cells[done], faults) }
+    invariant are_in_order(faults) and every fault in faults { fault.row < row }
 
     for column, cell in cells {
       invariant every fault in faults { @is_real(fault) }
       invariant every done in 0..row { @are_listed(done, @cells[done], faults) }
       invariant @are_listed(row, cells[..column], faults)
+      invariant are_in_order(faults) and every fault in faults { comes_before(fault, row, column) }
 
       if @tuning.suggests_fault(cell.trim, cell.limit) {
         faults.push(Fault { row, column, point: @base.point_at(row, column), trim: cell.trim })

@@ -73,10 +73,23 @@ spec fn TrimTable.is_at_fault_level(self, cell: Cell) -> Bool {
   cell.trim != 0.0 and cell.trim.abs() >= @tuning.fault_share * cell.limit
 }
 
+// The fault names a cell that's at the fault level, and has that cell's point and trim.
 spec fn TrimTable.is_real(self, fault: Fault) -> Bool {
   @cells.get(fault.row) is some(cells)
     and cells.get(fault.column) is some(cell)
     and @is_at_fault_level(cell)
+    and fault.trim == cell.trim
+    and @base.x.breakpoints.get(fault.column) == fault.point.x
+    and @base.y.breakpoints.get(fault.row) == fault.point.y
+}
+
+spec fn comes_before(fault: Fault, row: Int, column: Int) -> Bool {
+  fault.row < row or (fault.row == row and fault.column < column)
+}
+
+// They go row by row, so no cell is there twice.
+spec fn are_in_order(faults: [Fault]) -> Bool {
+  every i in 1..faults.size { comes_before(faults[i - 1], faults[i].row, faults[i].column) }
 }
 
 // Each of these cells of a row is in `faults` if it's at the fault level.
