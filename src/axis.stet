@@ -34,10 +34,38 @@ internal spec fn Axis.is_beside(self, index: Int, value: F64) -> Bool {
     and (index == @breakpoints.size - 1 or value < @breakpoints[index + 1])
 }
 
+// A breakpoint's weight is 1 on it, and falls in a straight line to 0 at each of its neighbors.
+// Beyond an end of the axis, that end has all the weight.
+internal spec fn Axis.weight(self, index: Int, value: F64) -> F64 {
+  if not @is_beside(index, value) { return 0.0 }
+
+  here = @breakpoints[index]
+  if value < here and @breakpoints.get(index - 1) is some(below) {
+    (value - below) / (here - below)
+  } else if value > here and @breakpoints.get(index + 1) is some(above) {
+    1.0 - (value - here) / (above - here)
+  } else {
+    1.0
+  }
+}
+
+proof fn breakpoints_rise(axis: Axis) {
+  claim every high in 0..axis.breakpoints.size {
+    every low in 0..high { axis.breakpoints[low] < axis.breakpoints[high] }
+  }
+}
+
 internal fn Axis.locate(self, value: Number) -> Span {
   claim result.last < @size()
   claim @is_beside(result.first, value) and @is_beside(result.last, value)
+  claim every index in 0..@size() {
+    if @is_beside(index, value) { result.first <= index <= result.last }
+  }
 
+  claim result.nearness(result.first) == @weight(result.first, value)
+  claim result.nearness(result.last) == @weight(result.last, value)
+
+  proof breakpoints_rise(self)
   next = @breakpoints.partition_point(breakpoint => breakpoint <= value)
   if next == 0 { return Span { first: 0, last: 0, fraction: 0.0 } }
 

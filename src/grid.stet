@@ -1,6 +1,6 @@
 // The base table. Nothing here edits one, and other modules can't.
 import ./axis { Axis, Span }
-import ./numbers { Number, Share, are_numbers }
+import ./numbers { Number, Share, are_numbers, is_number }
 import ./reading { BadReading, Point }
 
 pub type GridError =
@@ -30,6 +30,11 @@ internal data Patch { rows: Span, columns: Span }
 
 // `rows` has a row for each breakpoint of `y`, and each row has a setting for each one of `x`.
 pub fn Grid.new(x: [F64], y: [F64], rows: [List<F64>]) -> Grid fails GridError {
+  claim succeeds
+    == (are_breakpoints(x) and are_breakpoints(y) and rows.size == y.size and every row in rows {
+      row.size == x.size and every setting in row { setting.abs() <= 1e40 }
+    })
+
   claim if succeeds {
     identical(result.x.breakpoints, x)
       and identical(result.y.breakpoints, y)
@@ -42,6 +47,12 @@ pub fn Grid.new(x: [F64], y: [F64], rows: [List<F64>]) -> Grid fails GridError {
   if rows.find_where(row => row.size != x.size) is some(at) { fail :wrong_row_size(at) }
   if rows.find_where(row => not are_numbers(row)) is some(at) { fail :bad_setting(at) }
   Grid { x: x_axis, y: y_axis, rows }
+}
+
+// There's at least one, each is within bounds, and each is above the one before.
+spec fn are_breakpoints(values: [F64]) -> Bool {
+  values.size > 0
+    and every i, value in values { value.abs() <= 1e40 and (i == 0 or values[i - 1] < value) }
 }
 
 // Returns the base setting, interpolated between the surrounding cells. Beyond the grid's edge,
@@ -82,12 +93,30 @@ pub spec fn Grid.surrounds(self, row: Int, column: Int, point: Point) -> Bool {
   @y.is_beside(row, point.y) and @x.is_beside(column, point.x)
 }
 
+// A cell's weight in the interpolation at a point.
+pub spec fn Grid.nearness(self, row: Int, column: Int, point: Point) -> F64 {
+  @y.weight(row, point.y) * @x.weight(column, point.x)
+}
+
 internal fn Grid.has(self, patch: Patch) -> Bool {
   patch.rows.last < @y.size() and patch.columns.last < @x.size()
 }
 
 internal fn Grid.patch(self, point: Point) -> Patch fails BadReading {
+  claim succeeds == (is_number(point.x) and is_number(point.y))
   claim if succeeds { @has(result) }
+
+  // The patch has the cells that surround the point and no others, and gives each its nearness.
+  claim if succeeds {
+    every row in 0..@rows.size {
+      every column in 0..@x.breakpoints.size {
+        result.has(row, column) == @surrounds(row, column, point)
+          and if result.has(row, column) {
+            result.nearness(row, column) == @nearness(row, column, point)
+          }
+      }
+    }
+  }
 
   x = Number.of(point.x) else fail :bad_point
   y = Number.of(point.y) else fail :bad_point

@@ -9,6 +9,10 @@ pub type Magnitude = F64 where 0.0 <= it <= largest
 pub type Share = F64 where 0.0 <= it <= 1.0
 pub type Period = Duration where it > 0s
 
-pub fn is_number(value: F64) -> Bool { -largest <= value <= largest }
+pub fn is_number(value: F64) -> Bool {
+  claim result == (value.abs() <= 1e40)
+
+  -largest <= value <= largest
+}
 
 pub fn are_numbers(values: [F64]) -> Bool { values.all(is_number) }
