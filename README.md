@@ -74,6 +74,7 @@ The proofs are about the real floating-point arithmetic.
 - The base table is the one that you gave, and never changes.
 - A grid is refused exactly when it's malformed.
 - A cell's nearness is the product of a weight for each axis, which is 1 at the cell and falls in a straight line to 0 at its neighbors.
+- `setting` is the interpolation, by those weights, of the surrounding cells' base settings plus their trims. On a cell it's exactly that cell's, and elsewhere it's between the surrounding cells' lowest and highest, apart from rounding. It refuses only a bad point. `trimmed_rows()` is each base setting plus its trim.
 - No trim exceeds its limit, even in a restored table.
 - A report changes only the cells that surround its point, and only if that point is steady and on the grid. Otherwise the correction is left alone too. Keeping track of how long the point has stayed is only tested.
 - At the reported point, the setting plus the correction is the same after `learn` as before, apart from rounding. That's at most 1e-14 of the combined sizes of the correction and the two settings, plus 1e-50.
@@ -84,6 +85,6 @@ The proofs are about the real floating-point arithmetic.
 - A new table has no trims and no confidence. A snapshot has exactly the table's trims and confidences, and a restored table has exactly the snapshot's. A snapshot is refused just when it's for another base table or has a cell outside its limits, so a table's own always restores.
 - No call panics, and `learn` doesn't allocate.
 
-**Only tested:** the interpolation, how much each cell learns and how fast (all against a slow model), the part that a held-back cell takes, that no cell holds back a nearer or equally near one, confidence, an `Outcome`'s `moved` and `suggests_fault`, that a snapshot reads back from JSON, and that a closed loop converges.
+**Only tested:** how much each cell learns and how fast (against a slow model), the part that a held-back cell takes, that no cell holds back a nearer or equally near one, confidence, an `Outcome`'s `moved` and `suggests_fault`, that a snapshot reads back from JSON, and that a closed loop converges.
 
 **Checked at run time:** the ranges of a `Tuning`'s fields, in the code that builds one. Times are positive, shares are from 0 to 1, and amounts aren't negative. For a number from outside, use `Period.of`, `Share.of` or `Magnitude.of`, which return none where a plain value would panic.

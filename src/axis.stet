@@ -49,6 +49,23 @@ internal spec fn Axis.weight(self, index: Int, value: F64) -> F64 {
   }
 }
 
+// The last breakpoint that isn't above a value, or else the first.
+internal spec fn Axis.floor(self, value: F64) -> Size {
+  @breakpoints.find_last_where(breakpoint => breakpoint <= value) else 0
+}
+
+// Adds up what `value_at` gives for the one or two breakpoints beside a value, each times its
+// weight.
+internal spec fn Axis.interpolate(self, value: F64, value_at: fn(Size) -> F64) -> F64 {
+  first = @floor(value)
+  own = @weight(first, value) * value_at(first)
+  if @is_beside(first + 1, value) {
+    own + @weight(first + 1, value) * value_at(first + 1)
+  } else {
+    own
+  }
+}
+
 proof fn breakpoints_rise(axis: Axis) {
   claim every high in 0..axis.breakpoints.size {
     every low in 0..high { axis.breakpoints[low] < axis.breakpoints[high] }
@@ -62,6 +79,7 @@ internal fn Axis.locate(self, value: Number) -> Span {
     if @is_beside(index, value) { result.first <= index <= result.last }
   }
 
+  claim result.first == @floor(value)
   claim result.nearness(result.first) == @weight(result.first, value)
   claim result.nearness(result.last) == @weight(result.last, value)
 

@@ -57,7 +57,14 @@ spec fn are_breakpoints(values: [F64]) -> Bool {
 
 // Returns the base setting, interpolated between the surrounding cells. Beyond the grid's edge,
 // it's the setting at the edge.
-pub fn Grid.setting(self, point: Point) -> F64 fails BadReading { @setting_in(@patch(point)) }
+pub fn Grid.setting(self, point: Point) -> F64 fails BadReading {
+  claim succeeds == (is_number(point.x) and is_number(point.y))
+  claim if succeeds {
+    result == @interpolate(point, (row, column) => @rows[row][column])
+  }
+
+  @setting_in(@patch(point))
+}
 
 fn Grid.setting_in(self, patch: Patch) -> F64 {
   require @has(patch)
@@ -96,6 +103,11 @@ pub spec fn Grid.surrounds(self, row: Int, column: Int, point: Point) -> Bool {
 // A cell's weight in the interpolation at a point.
 pub spec fn Grid.nearness(self, row: Int, column: Int, point: Point) -> F64 {
   @y.weight(row, point.y) * @x.weight(column, point.x)
+}
+
+// Interpolates between the values that `value_at` gives for the cells that surround a point.
+pub spec fn Grid.interpolate(self, point: Point, value_at: fn(Size, Size) -> F64) -> F64 {
+  @y.interpolate(point.y, row => @x.interpolate(point.x, column => value_at(row, column)))
 }
 
 internal fn Grid.has(self, patch: Patch) -> Bool {

@@ -1,11 +1,12 @@
 // A base table, and the trims that have been learned for it.
 
-part trim_table_specs
+part trim_table_specs, trim_table_laws
 
 import ./cell { Cell }
 import ./grid { Grid, Patch, is_nearer }
 import ./numbers { Number, Share, is_number }
 import ./reading { BadReading, Point }
+import ./rounding { blend, blend_at_an_end, blend_is_between, corners_of }
 import ./snapshot { RestoreError, Snapshot }
 import ./steadiness { Dwell }
 import ./tuning { Limit, Tuning }
@@ -73,19 +74,24 @@ pub fn TrimTable.snapshot(self) -> Snapshot {
   Snapshot.of_cells(@base, @cells)
 }
 
-// A table's own snapshot is never refused, and nothing that was learned is lost.
-pub proof fn snapshot_restores(trims: TrimTable) {
-  claim TrimTable.restore(trims.base, trims.tuning, trims.snapshot()).cells == trims.cells
-}
-
 // Returns the base setting plus the trim, interpolated between the surrounding cells. Beyond the
 // grid's edge, it's the setting at the edge.
 pub fn TrimTable.setting(self, point: Point) -> F64 fails BadReading {
+  claim succeeds == (is_number(point.x) and is_number(point.y))
+  claim if succeeds {
+    result == @base.interpolate(point, (row, column) => @base_plus_trim(row, column))
+  }
+
   @setting_in(@base.patch(point))
 }
 
 // Returns the trimmed setting of every cell, laid out like the base table's rows.
 pub fn TrimTable.trimmed_rows(self) -> List<List<F64>> {
+  claim result.size == @cells.size and every row in 0..@cells.size {
+    result[row].size == @cells[row].size
+      and every column, setting in result[row] { setting == @base_plus_trim(row, column) }
+  }
+
   List.filled_by(@base.y.size(), row => {
     List.filled_by(@base.x.size(), column => @trimmed(row, column))
   })

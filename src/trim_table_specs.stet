@@ -11,6 +11,10 @@ spec fn are_cells_for(cells: [List<Cell>], base: Grid, limit: Limit) -> Bool {
   }
 }
 
+spec fn TrimTable.base_plus_trim(self, row: Int, column: Int) -> F64 {
+  @base.rows[row][column] + @cells[row][column].trim
+}
+
 // The two sums are equal, apart from rounding.
 spec fn is_bumpless(setting: F64, correction: F64, new_setting: F64, new_correction: F64) -> Bool {
   jump = (new_setting + new_correction) - (setting + correction)
