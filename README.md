@@ -78,13 +78,15 @@ The proofs are about the real floating-point arithmetic.
 - No trim exceeds its limit, even in a restored table.
 - A report changes only the cells that surround its point, and only if that point is steady and on the grid. Otherwise the correction is left alone too. Keeping track of how long the point has stayed is only tested.
 - At the reported point, the setting plus the correction is the same after `learn` as before, apart from rounding. That's at most 1e-14 of the combined sizes of the correction and the two settings, plus 1e-50.
+- `moved` is exactly how far the setting at the point rose, and exactly what was subtracted from the correction.
 - No trim moves against the correction.
-- If a surrounding cell is at its limit in the correction's direction, a report that suggests a fault moves no farther cell's trim. A cell is farther if its nearness is less by over 1e-12. Which reports suggest a fault is only tested.
+- A report suggests a fault exactly when the table learns from it, and the interpolated trim plus the correction isn't zero and reaches `fault_share` of the interpolated limit.
+- If a surrounding cell is at its limit in the correction's direction, a report that suggests a fault moves no farther cell's trim. A cell is farther if its nearness is less by over 1e-12.
 - A report is refused exactly when it has a bad number or a negative time, and then changes no cell.
 - `faults()` names just the cells at the fault level, and so every cell whose trim has run into a limit other than zero. It lists each once, row by row, with that cell's own point and trim.
 - A new table has no trims and no confidence. A snapshot has exactly the table's trims and confidences, and a restored table has exactly the snapshot's. A snapshot is refused just when it's for another base table or has a cell outside its limits, so a table's own always restores.
 - No call panics, and `learn` doesn't allocate.
 
-**Only tested:** how much each cell learns and how fast (against a slow model), the part that a held-back cell takes, that no cell holds back a nearer or equally near one, confidence, an `Outcome`'s `moved` and `suggests_fault`, that a snapshot reads back from JSON, and that a closed loop converges.
+**Only tested:** how much each cell learns and how fast (against a slow model), the part that a held-back cell takes, that no cell holds back a nearer or equally near one, confidence, that a snapshot reads back from JSON, and that a closed loop converges.
 
 **Checked at run time:** the ranges of a `Tuning`'s fields, in the code that builds one. Times are positive, shares are from 0 to 1, and amounts aren't negative. For a number from outside, use `Period.of`, `Share.of` or `Magnitude.of`, which return none where a plain value would panic.

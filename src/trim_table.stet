@@ -146,6 +146,18 @@ pub fn TrimTable.learn(edit self, point: Point, edit correction: F64, elapsed: D
     is_bumpless((old self).setting(point), old correction, @setting(point), correction)
   }
 
+  // `moved` is how far the setting rose, and it's what came off the correction.
+  claim if succeeds {
+    result.moved == @setting(point) - (old self).setting(point)
+      and correction == old correction - result.moved
+  }
+
+  // A report suggests a fault exactly when it's learned from, and is at the fault level.
+  claim if succeeds {
+    result.suggests_fault
+      == (result.activity == :learning and (old self).needs_too_much(point, old correction))
+  }
+
   // No trim moves against the correction.
   claim if succeeds { have_followed(old @cells, @cells, old correction) }
 
@@ -283,6 +295,12 @@ fn TrimTable.held_back(self, step: F64, patch: Patch, own: Share) -> F64 {
 // Learning moves an amount from the correction to the trim, so it's their sum that's judged.
 fn TrimTable.is_excessive(self, patch: Patch, correction: Number) -> Bool {
   require @base.has(patch)
+
+  claim every point: Point {
+    if @base.patch(point) returns found and identical(found, patch) {
+      result == @needs_too_much(point, correction)
+    }
+  }
 
   trim = patch.blend((row, column) => @cell_at(row, column).trim)
   limit = patch.blend((row, column) => @cell_at(row, column).limit)

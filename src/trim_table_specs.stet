@@ -77,6 +77,13 @@ spec fn TrimTable.is_at_fault_level(self, cell: Cell) -> Bool {
   cell.trim != 0.0 and cell.trim.abs() >= @tuning.fault_share * cell.limit
 }
 
+// The trim at the point and the correction add up to the fault level of the limit there.
+spec fn TrimTable.needs_too_much(self, point: Point, correction: F64) -> Bool {
+  trim = @base.interpolate(point, (row, column) => @cells[row][column].trim)
+  limit = @base.interpolate(point, (row, column) => @cells[row][column].limit)
+  trim + correction != 0.0 and (trim + correction).abs() >= @tuning.fault_share * limit
+}
+
 // The fault names a cell that's at the fault level, and has that cell's point and trim.
 spec fn TrimTable.is_real(self, fault: Fault) -> Bool {
   @cells.get(fault.row) is some(cells)
