@@ -76,7 +76,8 @@ The proofs are about the real floating-point arithmetic.
 - A cell's nearness is the product of a weight for each axis, which is 1 at the cell and falls in a straight line to 0 at its neighbors.
 - `setting` is the interpolation, by those weights, of the surrounding cells' base settings plus their trims. On a cell it's exactly that cell's, and elsewhere it's between the surrounding cells' lowest and highest, apart from rounding. It refuses only a bad point. `trimmed_rows()` is each base setting plus its trim.
 - No trim exceeds its limit, even in a restored table.
-- A report changes only the cells that surround its point, and only if that point is steady and on the grid. Otherwise the correction is left alone too. Keeping track of how long the point has stayed is only tested.
+- A report changes only the cells that surround its point, and only if that point is steady and on the grid. Otherwise the correction is left alone too.
+- A point is steady exactly when the reports since it arrived add up to `settle_time`, not counting the first. Each of those came within `settle_time` of the one before, and was within both tolerances of the first. Any other report is a new arrival, and so is the first one after a refused report, an `interrupt()` or a restore. `activity` is `:learning` just when the point is steady and on the grid, and otherwise gives a true reason.
 - At the reported point, the setting plus the correction is the same after `learn` as before, apart from rounding. That's at most 1e-14 of the combined sizes of the correction and the two settings, plus 1e-50.
 - `moved` is exactly how far the setting at the point rose, and exactly what was subtracted from the correction.
 - No trim moves against the correction.

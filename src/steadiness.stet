@@ -11,18 +11,41 @@ pub data Steadiness { x_tolerance: Magnitude, y_tolerance: Magnitude, settle_tim
 // steady if it were compared with the one before.
 internal data Dwell { anchor: Point, time: Duration }
 
-// A report is steady if it follows promptly on a stay, is near where that began, and makes it last
-// for the settle time.
-internal spec fn Steadiness.is_steady(
-  self,
-  current: Dwell?,
-  point: Point,
-  elapsed: Duration,
-) -> Bool {
-  current is some(dwell)
-    and elapsed <= @settle_time <= dwell.time + elapsed
-    and (point.x - dwell.anchor.x).abs() <= @x_tolerance
-    and (point.y - dwell.anchor.y).abs() <= @y_tolerance
+// Only proofs keep these. For them, a stay is the list of all its reports.
+internal data Report { point: Point, elapsed: Duration }
+
+// A report carries a stay on if it's prompt, and is near where the stay began.
+spec fn Steadiness.carries_on(self, first: Report, report: Report) -> Bool {
+  0s <= report.elapsed <= @settle_time
+    and (report.point.x - first.point.x).abs() <= @x_tolerance
+    and (report.point.y - first.point.y).abs() <= @y_tolerance
+}
+
+// Any other report begins a new stay.
+internal spec fn Steadiness.stay_after(self, stay: [Report], report: Report) -> [Report] {
+  if stay.size > 0 and @carries_on(stay[0], report) { stay + [report] } else { [report] }
+}
+
+// Every report has been prompt and near the first.
+internal spec fn Steadiness.is_stay(self, reports: [Report]) -> Bool {
+  every i in 1..reports.size { @carries_on(reports[0], reports[i]) }
+}
+
+// In microseconds. The time before the first report was spent somewhere else, so it doesn't count.
+spec fn length_of(stay: [Report]) -> Int {
+  if stay.size == 0 { 0 } else { stay[1..].sum(report => report.elapsed.micros()) }
+}
+
+internal spec fn Steadiness.is_steady(self, stay: [Report]) -> Bool {
+  length_of(stay) >= @settle_time.micros()
+}
+
+// The dwell has the stay's first point, and its length as far as a Duration goes.
+internal spec fn sums_up(current: Dwell?, stay: [Report]) -> Bool {
+  dwell = current else return stay.size == 0
+  stay.size > 0
+    and identical(dwell.anchor, stay[0].point)
+    and dwell.time.micros() == min(length_of(stay), 1 << 60)
 }
 
 // Returns the stay that a report belongs to: the current one, made longer, or else a new one.

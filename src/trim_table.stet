@@ -8,7 +8,7 @@ import ./numbers { Number, Share, is_number }
 import ./reading { BadReading, Point }
 import ./rounding { blend, blend_at_an_end, blend_is_between, corners_of }
 import ./snapshot { RestoreError, Snapshot }
-import ./steadiness { Dwell }
+import ./steadiness { Dwell, Report, sums_up }
 import ./tuning { Limit, Tuning }
 
 pub type TrimTable {
@@ -17,8 +17,11 @@ pub type TrimTable {
   // These are laid out like the base table's rows.
   pub readonly cells: List<List<Cell>>,
   dwell: Dwell? = none,
+  // The reports that `dwell` stands for.
+  stay: ProofOnly<List<Report>> = proof_only([]),
 }
   claim are_cells_for(@cells, @base, @tuning.limit)
+  claim @tuning.steadiness.is_stay(@stay) and sums_up(@dwell, @stay)
   // The base table never changes, and nor do the limits.
   claim every method {
     identical(@base, old @base) and identical(@tuning, old @tuning)
@@ -45,6 +48,7 @@ pub data Fault { row: Size, column: Size, point: Point, trim: F64 }
 
 pub fn TrimTable.new(take base: Grid, tuning: Tuning) -> TrimTable {
   claim identical(result.base, old base) and identical(result.tuning, tuning)
+  claim result.stay.size == 0
   claim every cells in result.cells {
     every cell in cells { cell.trim == 0.0 and cell.confidence == 0.0 }
   }
@@ -62,7 +66,7 @@ pub fn TrimTable.restore(take base: Grid, tuning: Tuning, saved: Snapshot) -> Tr
   }
 
   claim succeeds == (saved.is_for(old base) and saved.is_within(old base, tuning.limit))
-  claim if succeeds { saved.holds(result.cells) }
+  claim if succeeds { saved.holds(result.cells) and result.stay.size == 0 }
 
   cells = saved.to_cells(base, tuning.limit)
   TrimTable { base, tuning, cells }
@@ -178,10 +182,25 @@ pub fn TrimTable.learn(edit self, point: Point, edit correction: F64, elapsed: D
   claim succeeds
     == (is_number(point.x) and is_number(point.y) and is_number(old correction) and elapsed >= 0s)
 
-  // The table learns exactly when the point is steady and on the grid.
+  // A report carries the stay on or begins a new one, and one that's refused ends it.
+  spec steadiness = (old @tuning).steadiness
   claim if succeeds {
-    (result.activity == :learning)
-      == (@base.covers(point) and @tuning.steadiness.is_steady(old @dwell, point, elapsed))
+    identical(@stay, steadiness.stay_after(old @stay, Report { point, elapsed }))
+  } else {
+    @stay.size == 0
+  }
+
+  // The table learns exactly when the point is steady and on the grid, and otherwise says why not.
+  claim if succeeds {
+    match result.activity {
+      :late => elapsed > steadiness.settle_time
+      :off_grid => elapsed <= steadiness.settle_time and not @base.covers(point)
+      :settling => elapsed <= steadiness.settle_time
+        and @base.covers(point)
+        and not steadiness.is_steady(@stay)
+      :learning =>
+        elapsed <= steadiness.settle_time and @base.covers(point) and steadiness.is_steady(@stay)
+    }
   }
 
   // Otherwise the cells and the correction are left alone.
@@ -191,12 +210,14 @@ pub fn TrimTable.learn(edit self, point: Point, edit correction: F64, elapsed: D
 
   // A refused report ends the stay, since the point could be anywhere while a sensor is out.
   earlier = @dwell.take()
+  earlier_stay = replace(edit @stay, proof_only([]))
   patch = @base.patch(point)
   needed = Number.of(correction) else fail :bad_correction
   if elapsed < 0s { fail :negative_time }
 
   dwell = @tuning.steadiness.follow(earlier, point, elapsed)
   @dwell = dwell
+  @stay = proof_only(steadiness.stay_after(earlier_stay, Report { point, elapsed }))
   if @tuning.steadiness.is_late(elapsed) { return Outcome { activity: :late } }
   if not @base.covers(point) { return Outcome { activity: :off_grid } }
   if not @tuning.steadiness.has_settled(dwell) { return Outcome { activity: :settling } }
@@ -214,7 +235,12 @@ pub fn TrimTable.learn(edit self, point: Point, edit correction: F64, elapsed: D
 
 // Starts the wait for steadiness again. Call this in place of `learn` while the correction says
 // nothing about the table, as when the loop is open, warming up or saturated.
-pub fn TrimTable.interrupt(edit self) { @dwell = none }
+pub fn TrimTable.interrupt(edit self) {
+  claim @stay.size == 0 and identical(@cells, old @cells)
+
+  @dwell = none
+  @stay = proof_only([])
+}
 
 // Moves each of the patch's cells by its share of a correction, and updates its confidence.
 fn TrimTable.spread(edit self, patch: Patch, correction: Number, rate: Share, is_fault: Bool) {
