@@ -19,10 +19,24 @@ internal fn Cell.restore(limit: Magnitude, trim: F64, confidence: F64) -> Cell? 
 
 pub fn Cell.is_well_learned(self) -> Bool { @confidence > 0.5 }
 
+// The trim that a cell has once it has taken as much of `share` as its limit allows.
+internal spec fn trim_after(cell: Cell, share: F64) -> F64 {
+  wanted = cell.trim + share
+  if wanted > cell.limit { cell.limit } else if wanted < -cell.limit { -cell.limit } else { wanted }
+}
+
+// The largest part of `step` that a cell has room for, when it's multiplied by `nearness`.
+internal spec fn step_within(cell: Cell, nearness: F64, step: F64) -> F64 {
+  highest = (cell.limit - cell.trim) / nearness
+  lowest = (-cell.limit - cell.trim) / nearness
+  if step > highest { highest } else if step < lowest { lowest } else { step }
+}
+
 // Moves the trim by `step`, or by as much of it as the limit allows.
 internal fn Cell.nudge(edit self, step: F64) {
   require not step.is_nan()
 
+  claim @trim == trim_after(old self, step)
   claim step > 0.0 or @trim <= old @trim
   claim step < 0.0 or @trim >= old @trim
 
@@ -33,6 +47,7 @@ internal fn Cell.nudge(edit self, step: F64) {
 internal fn Cell.fit(self, step: F64, nearness: F64) -> F64 {
   require nearness > 0.0, not step.is_nan()
 
+  claim result == step_within(self, nearness, step)
   claim 0.0 <= result <= step or step <= result <= 0.0
   claim @trim != @limit or result <= 0.0
   claim @trim != -@limit or result >= 0.0

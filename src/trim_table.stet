@@ -2,7 +2,8 @@
 
 part trim_table_specs, trim_table_laws
 
-import ./cell { Cell }
+import ./axis { Span }
+import ./cell { Cell, step_within, trim_after }
 import ./grid { Grid, Patch, is_nearer }
 import ./numbers { Number, Share, is_number }
 import ./reading { BadReading, Point }
@@ -162,6 +163,17 @@ pub fn TrimTable.learn(edit self, point: Point, edit correction: F64, elapsed: D
       == (result.activity == :learning and (old self).needs_too_much(point, old correction))
   }
 
+  // Each surrounding cell takes its share.
+  claim if succeeds and result.activity == :learning {
+    have_learned(
+      old @cells,
+      @cells,
+      @base.patch(point),
+      step_for(@base.patch(point), old correction, @tuning.rate(elapsed)),
+      result.suggests_fault,
+    )
+  }
+
   // No trim moves against the correction.
   claim if succeeds { have_followed(old @cells, @cells, old correction) }
 
@@ -246,6 +258,8 @@ pub fn TrimTable.interrupt(edit self) {
 fn TrimTable.spread(edit self, patch: Patch, correction: Number, rate: Share, is_fault: Bool) {
   require @base.has(patch)
 
+  spec step = step_for(patch, correction, rate)
+  claim have_learned(old @cells, @cells, patch, step, is_fault)
   claim have_followed(old @cells, @cells, correction)
   claim if is_fault { are_spared(old @cells, @cells, patch, correction) }
   claim every row in 0..@base.y.size() {
@@ -262,14 +276,19 @@ fn TrimTable.spread(edit self, patch: Patch, correction: Number, rate: Share, is
   is_accurate = correction.abs() <= @tuning.accuracy
   for row in patch.rows.first..patch.rows.last + 1 {
     invariant have_followed(old @cells, @cells, correction)
+    invariant have_taken(old @cells, @cells, patch, step, is_fault, row, patch.columns.first)
 
     for column in patch.columns.first..patch.columns.last + 1 {
       // A cell that's beyond a stopped one has a share of zero.
       invariant if is_fault { are_spared(old @cells, @cells, patch, correction) }
+      invariant have_taken(old @cells, @cells, patch, step, is_fault, row, column)
 
       nearness = patch.nearness(row, column)
       share = shares[row - patch.rows.first][column - patch.columns.first]
+      spec offered = share_for(old @cells, patch, nearness, step, is_fault)
+      prove share == offered
       edit cell = @cells[row][column]
+      proof equal_shares(cell, share, offered)
       cell.nudge(share)
       if is_accurate { cell.confirm(nearness, rate) } else { cell.doubt(nearness, rate) }
     }
@@ -288,6 +307,7 @@ fn TrimTable.share(
 ) -> F64 {
   require @base.has(patch)
 
+  claim result == share_for(@cells, patch, nearness, step_for(patch, correction, rate), is_fault)
   claim not result.is_nan()
   claim correction > 0.0 or result <= 0.0
   claim correction < 0.0 or result >= 0.0
@@ -303,6 +323,7 @@ fn TrimTable.share(
 fn TrimTable.held_back(self, step: F64, patch: Patch, own: Share) -> F64 {
   require @base.has(patch), not step.is_nan()
 
+  claim result == held_step(@cells, patch, own, step)
   claim 0.0 <= result <= step or step <= result <= 0.0
   claim if is_nearer_stopped(@cells, patch, own, 1.0) { result <= 0.0 }
   claim if is_nearer_stopped(@cells, patch, own, -1.0) { result >= 0.0 }

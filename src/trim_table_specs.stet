@@ -31,6 +31,58 @@ spec fn have_followed(before: [List<Cell>], after: [List<Cell>], correction: F64
   }
 }
 
+// A cell's share of a correction is its nearness times this.
+spec fn step_for(patch: Patch, correction: F64, rate: F64) -> F64 {
+  rate * correction / patch.concentration()
+}
+
+// The largest part of `step` for which there's room in every cell that's nearer than `own`.
+spec fn held_step(cells: [List<Cell>], patch: Patch, own: F64, step: F64) -> F64 {
+  opaque
+
+  past_first = step_past_row(cells, patch, patch.rows.first, own, step)
+  step_past_row(cells, patch, patch.rows.last, own, past_first)
+}
+
+spec fn step_past_row(cells: [List<Cell>], patch: Patch, row: Size, own: F64, step: F64) -> F64 {
+  Span { first, last, .. } = patch.columns
+  past_first = step_past(cells[row][first], patch.nearness(row, first), own, step)
+  step_past(cells[row][last], patch.nearness(row, last), own, past_first)
+}
+
+// The part of `step` that one cell lets through to a cell whose nearness is `own`.
+spec fn step_past(cell: Cell, nearness: F64, own: F64, step: F64) -> F64 {
+  if nearness > own + 1e-12 { step_within(cell, nearness, step) } else { step }
+}
+
+spec fn share_for(
+  cells: [List<Cell>],
+  patch: Patch,
+  nearness: F64,
+  step: F64,
+  is_fault: Bool,
+) -> F64 {
+  nearness * if is_fault { held_step(cells, patch, nearness, step) } else { step }
+}
+
+// Each of the patch's cells has taken as much of its share as its limit allows.
+spec fn have_learned(
+  before: [List<Cell>],
+  after: [List<Cell>],
+  patch: Patch,
+  step: F64,
+  is_fault: Bool,
+) -> Bool {
+  every row in patch.rows.first..patch.rows.last + 1 {
+    every column in patch.columns.first..patch.columns.last + 1 {
+      after[row][column].trim == trim_after(
+        before[row][column],
+        share_for(before, patch, patch.nearness(row, column), step, is_fault),
+      )
+    }
+  }
+}
+
 // The cell can't go any further the way that the correction pushes it.
 spec fn is_stopped(cell: Cell, correction: F64) -> Bool {
   (correction >= 0.0 and cell.trim == cell.limit)
@@ -110,4 +162,33 @@ spec fn TrimTable.are_listed(self, row: Int, cells: [Cell], faults: [Fault]) -> 
       faults.any(fault => fault.row == row and fault.column == column)
     }
   }
+}
+
+// The patch's cells have taken their shares up to this row and column, and no other has changed.
+spec fn have_taken(
+  before: [List<Cell>],
+  after: [List<Cell>],
+  patch: Patch,
+  step: F64,
+  is_fault: Bool,
+  next_row: Int,
+  next_column: Int,
+) -> Bool {
+  every row in 0..before.size {
+    every column, cell in before[row] {
+      if patch.has(row, column) and (row < next_row or (row == next_row and column < next_column)) {
+        after[row][column].trim
+          == trim_after(cell, share_for(before, patch, patch.nearness(row, column), step, is_fault))
+      } else {
+        identical(after[row][column], cell)
+      }
+    }
+  }
+}
+
+// Equal floats can still differ, in the sign of a zero.
+proof fn equal_shares(cell: Cell, share: F64, other: F64) {
+  require share == other
+
+  claim trim_after(cell, share) == trim_after(cell, other)
 }

@@ -33,6 +33,7 @@ internal fn Tuning.rate(self, elapsed: Duration) -> F64 {
   require elapsed >= 0s
 
   claim 0.0 <= result <= 1.0
+  claim result == F64(elapsed.micros()) / (F64(elapsed.micros()) + F64(@learning_time.micros()))
 
   time = F64(elapsed.micros())
   time / (time + F64(@learning_time.micros()))
