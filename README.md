@@ -81,6 +81,7 @@ The proofs are about the real floating-point arithmetic.
 - At the reported point, the setting plus the correction is the same after `learn` as before, apart from rounding. That's at most 1e-14 of the combined sizes of the correction and the two settings, plus 1e-50.
 - `moved` is exactly how far the setting at the point rose, and exactly what was subtracted from the correction.
 - Each surrounding cell takes exactly as much of its share as its limit allows. In a report that suggests a fault, the share is first cut to the part that every nearer cell has room for.
+- If a report doesn't suggest a fault and leaves no surrounding cell at its limit, the setting at its point moves by `elapsed / (elapsed + learning_time)` of the correction, apart from rounding.
 - No trim moves against the correction.
 - A report suggests a fault exactly when the table learns from it, and the interpolated trim plus the correction isn't zero and reaches `fault_share` of the interpolated limit.
 - If a surrounding cell is at its limit in the correction's direction, a report that suggests a fault moves no farther cell's trim. A cell is farther if its nearness is less by over 1e-12.
@@ -89,6 +90,6 @@ The proofs are about the real floating-point arithmetic.
 - A new table has no trims and no confidence. A snapshot has exactly the table's trims and confidences, and a restored table has exactly the snapshot's. A snapshot is refused just when it's for another base table or has a cell outside its limits, so a table's own always restores.
 - No call panics, and `learn` doesn't allocate.
 
-**Only tested:** that the shares add up to the right speed (against a slow model), that no cell holds back a nearer or equally near one, confidence, that a snapshot reads back from JSON, and that a closed loop converges.
+**Only tested:** that no cell holds back a nearer or equally near one, confidence, that a snapshot reads back from JSON, and that a closed loop converges.
 
 **Checked at run time:** the ranges of a `Tuning`'s fields, in the code that builds one. Times are positive, shares are from 0 to 1, and amounts aren't negative. For a number from outside, use `Period.of`, `Share.of` or `Magnitude.of`, which return none where a plain value would panic.

@@ -7,7 +7,10 @@ import ./cell { Cell, step_within, trim_after }
 import ./grid { Grid, Patch, is_nearer }
 import ./numbers { Number, Share, is_number }
 import ./reading { BadReading, Point }
-import ./rounding { blend, blend_at_an_end, blend_is_between, corners_of }
+import ./rounding {
+  Corners, blend, blend_at_an_end, blend_is_between, blend_moves_as_wanted, corners_of, have_moved,
+  plus, rounding, size_of,
+}
 import ./snapshot { RestoreError, Snapshot }
 import ./steadiness { Dwell, Report, sums_up }
 import ./tuning { Limit, Tuning }
@@ -174,6 +177,13 @@ pub fn TrimTable.learn(edit self, point: Point, edit correction: F64, elapsed: D
     )
   }
 
+  // With no limit in the way, those shares move the setting by `rate` of the correction.
+  claim if succeeds and result.activity == :learning and not result.suggests_fault {
+    if are_free(@cells, @base.patch(point)) {
+      (old self).is_about(@base.patch(point), result.moved, @tuning.rate(elapsed) * old correction)
+    }
+  }
+
   // No trim moves against the correction.
   claim if succeeds { have_followed(old @cells, @cells, old correction) }
 
@@ -238,7 +248,12 @@ pub fn TrimTable.learn(edit self, point: Point, edit correction: F64, elapsed: D
 
   // The move is measured, since a cell at its limit takes less than it's offered.
   before = @setting_in(patch)
+  spec untaught = self
   @spread(patch, needed, @tuning.rate(elapsed), suggests_fault)
+  proof if not suggests_fault and are_free(@cells, patch) {
+    shares_add_up(untaught, self, patch, needed, @tuning.rate(elapsed))
+  }
+
   moved = @setting_in(patch) - before
   proof hand_over_is_bumpless(before, @setting_in(patch), correction)
   correction -= moved

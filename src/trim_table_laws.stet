@@ -48,3 +48,36 @@ pub proof fn setting_is_between_cells(trims: TrimTable, point: Point, low: F64, 
   blend_is_between(patch, corners, low, high)
   prove trims.setting_in(patch) == blend(patch, corners)
 }
+
+proof fn shares_add_up(
+  before: TrimTable,
+  after: TrimTable,
+  patch: Patch,
+  correction: Number,
+  rate: Share,
+) {
+  require identical(before.base, after.base),
+    identical(before.tuning, after.tuning),
+    before.base.has(patch)
+  require have_learned(before.cells, after.cells, patch, step_for(patch, correction, rate), false)
+  require are_free(after.cells, patch)
+
+  claim before.is_about(
+    patch,
+    after.setting_in(patch) - before.setting_in(patch),
+    rate * correction,
+  )
+
+  spec step = step_for(patch, correction, rate)
+  spec base = before.base_in(patch)
+  prove have_moved(patch, before.trims_in(patch), after.trims_in(patch), step)
+  blend_moves_as_wanted(
+    patch,
+    base,
+    before.trims_in(patch),
+    after.trims_in(patch),
+    rate * correction,
+  )
+  prove identical(before.setting_in(patch), blend(patch, plus(base, before.trims_in(patch))))
+  prove identical(after.setting_in(patch), blend(patch, plus(base, after.trims_in(patch))))
+}

@@ -83,6 +83,31 @@ spec fn have_learned(
   }
 }
 
+// None of the patch's cells is at its limit.
+spec fn are_free(cells: [List<Cell>], patch: Patch) -> Bool {
+  every row in patch.rows.first..patch.rows.last + 1 {
+    every column in patch.columns.first..patch.columns.last + 1 {
+      cells[row][column].trim.abs() < cells[row][column].limit
+    }
+  }
+}
+
+spec fn TrimTable.base_in(self, patch: Patch) -> Corners {
+  corners_of(patch, (row, column) => @base.rows[row][column])
+}
+
+spec fn TrimTable.trims_in(self, patch: Patch) -> Corners {
+  corners_of(patch, (row, column) => @cells[row][column].trim)
+}
+
+// The two are equal, apart from the rounding of numbers as large as the patch's.
+spec fn TrimTable.is_about(self, patch: Patch, moved: F64, wanted: F64) -> Bool {
+  opaque
+
+  size = size_of(@base_in(patch)) + size_of(@trims_in(patch))
+  (moved - wanted).abs() <= 3.0 * rounding(size + (wanted / patch.concentration()).abs())
+}
+
 // The cell can't go any further the way that the correction pushes it.
 spec fn is_stopped(cell: Cell, correction: F64) -> Bool {
   (correction >= 0.0 and cell.trim == cell.limit)
