@@ -192,6 +192,16 @@ pub fn TrimTable.learn(edit self, point: Point, edit correction: F64, elapsed: D
     are_spared(old @cells, @cells, @base.patch(point), old correction)
   }
 
+  // No cell holds back a nearer cell, or an equally near one.
+  claim if succeeds and result.activity == :learning {
+    are_unhindered(
+      old @cells,
+      @cells,
+      @base.patch(point),
+      step_for(@base.patch(point), old correction, @tuning.rate(elapsed)),
+    )
+  }
+
   // Only the cells that surround the point change.
   claim every row in 0..@base.y.size() {
     every column in 0..@base.x.size() {
@@ -254,6 +264,14 @@ pub fn TrimTable.learn(edit self, point: Point, edit correction: F64, elapsed: D
     shares_add_up(untaught, self, patch, needed, @tuning.rate(elapsed))
   }
 
+  proof only_nearer_cells_hold_back(
+    untaught,
+    self,
+    patch,
+    needed,
+    @tuning.rate(elapsed),
+    suggests_fault,
+  )
   moved = @setting_in(patch) - before
   proof hand_over_is_bumpless(before, @setting_in(patch), correction)
   correction -= moved

@@ -81,3 +81,33 @@ proof fn shares_add_up(
   prove identical(before.setting_in(patch), blend(patch, plus(base, before.trims_in(patch))))
   prove identical(after.setting_in(patch), blend(patch, plus(base, after.trims_in(patch))))
 }
+
+proof fn only_nearer_cells_hold_back(
+  before: TrimTable,
+  after: TrimTable,
+  patch: Patch,
+  correction: Number,
+  rate: Share,
+  is_fault: Bool,
+) {
+  require identical(before.base, after.base), before.base.has(patch)
+
+  spec step = step_for(patch, correction, rate)
+
+  require have_learned(before.cells, after.cells, patch, step, is_fault)
+
+  claim are_unhindered(before.cells, after.cells, patch, step)
+
+  step_is_bounded(patch, correction, rate)
+  prove every row in patch.rows.first..patch.rows.last + 1 {
+    every column in patch.columns.first..patch.columns.last + 1 {
+      if have_nearer_room(before.cells, patch, patch.nearness(row, column), step) {
+        identical(held_step(before.cells, patch, patch.nearness(row, column), step), step)
+      }
+    }
+  }
+}
+
+proof fn step_is_bounded(patch: Patch, correction: Number, rate: Share) {
+  claim step_for(patch, correction, rate).abs() <= 1e41
+}

@@ -83,6 +83,31 @@ spec fn have_learned(
   }
 }
 
+// Every one of the patch's cells that's nearer than `own` has room for its whole share.
+spec fn have_nearer_room(cells: [List<Cell>], patch: Patch, own: F64, step: F64) -> Bool {
+  every row in patch.rows.first..patch.rows.last + 1 {
+    every column in patch.columns.first..patch.columns.last + 1 {
+      if patch.nearness(row, column) > own + 1e-12 {
+        step_within(cells[row][column], patch.nearness(row, column), step) == step
+      }
+    }
+  }
+}
+
+// If all the nearer cells had room, a cell has been held by its own limit alone.
+spec fn are_unhindered(before: [List<Cell>], after: [List<Cell>], patch: Patch, step: F64) -> Bool {
+  opaque
+
+  every row in patch.rows.first..patch.rows.last + 1 {
+    every column in patch.columns.first..patch.columns.last + 1 {
+      if have_nearer_room(before, patch, patch.nearness(row, column), step) {
+        after[row][column].trim
+          == trim_after(before[row][column], patch.nearness(row, column) * step)
+      }
+    }
+  }
+}
+
 // None of the patch's cells is at its limit.
 spec fn are_free(cells: [List<Cell>], patch: Patch) -> Bool {
   every row in patch.rows.first..patch.rows.last + 1 {
