@@ -85,6 +85,7 @@ The proofs are about the real floating-point arithmetic.
 - No trim moves against the correction.
 - A report suggests a fault exactly when the table learns from it, and the interpolated trim plus the correction isn't zero and reaches `fault_share` of the interpolated limit.
 - If a surrounding cell is at its limit in the correction's direction, a report that suggests a fault moves no farther cell's trim. A cell is farther if its nearness is less by over 1e-12.
+- A nearer cell is offered more than a farther one, and learns more by at least the ratio of their nearnesses, apart from rounding. The one exception is a nearer cell that ends at its own limit, in a report that doesn't suggest a fault.
 - No cell holds back a nearer or an equally near one: if every nearer cell has room for its share, a cell is held by its own limit alone.
 - A report is refused exactly when it has a bad number or a negative time, and then changes no cell.
 - `faults()` names just the cells at the fault level, and so every cell whose trim has run into a limit other than zero. It lists each once, row by row, with that cell's own point and trim.

@@ -4,6 +4,7 @@ part trim_table_specs, trim_table_laws
 
 import ./axis { Span }
 import ./cell { Cell, step_within, trim_after }
+import ./gains { gains_more, is_part_of, nearer_gains_more }
 import ./grid { Grid, Patch, is_nearer }
 import ./numbers { Number, Share, is_number }
 import ./reading { BadReading, Point }
@@ -192,6 +193,11 @@ pub fn TrimTable.learn(edit self, point: Point, edit correction: F64, elapsed: D
     are_spared(old @cells, @cells, @base.patch(point), old correction)
   }
 
+  // A nearer cell learns more than a farther one.
+  claim if succeeds and result.activity == :learning {
+    favor_nearer(old @cells, @cells, @base.patch(point), result.suggests_fault)
+  }
+
   // No cell holds back a nearer cell, or an equally near one.
   claim if succeeds and result.activity == :learning {
     are_unhindered(
@@ -265,6 +271,14 @@ pub fn TrimTable.learn(edit self, point: Point, edit correction: F64, elapsed: D
   }
 
   proof only_nearer_cells_hold_back(
+    untaught,
+    self,
+    patch,
+    needed,
+    @tuning.rate(elapsed),
+    suggests_fault,
+  )
+  proof nearer_cells_learn_more(
     untaught,
     self,
     patch,

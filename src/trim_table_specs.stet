@@ -108,6 +108,53 @@ spec fn are_unhindered(before: [List<Cell>], after: [List<Cell>], patch: Patch, 
   }
 }
 
+// Of any two of the patch's cells, the nearer has learned more. Outside a fault, it may instead
+// have run into its own limit.
+spec fn favor_nearer(
+  before: [List<Cell>],
+  after: [List<Cell>],
+  patch: Patch,
+  is_fault: Bool,
+) -> Bool {
+  opaque
+
+  every row in patch.rows.first..patch.rows.last + 1 {
+    every column in patch.columns.first..patch.columns.last + 1 {
+      every far_row in patch.rows.first..patch.rows.last + 1 {
+        every far_column in patch.columns.first..patch.columns.last + 1 {
+          is_favored(before, after, patch, (row, column), (far_row, far_column), is_fault)
+        }
+      }
+    }
+  }
+}
+
+spec fn is_favored(
+  before: [List<Cell>],
+  after: [List<Cell>],
+  patch: Patch,
+  near: (Int, Int),
+  far: (Int, Int),
+  is_fault: Bool,
+) -> Bool {
+  opaque
+
+  (nearness, farness) = (patch.nearness(near.0, near.1), patch.nearness(far.0, far.1))
+  taught = after[near.0][near.1]
+  if nearness > farness + 1e-12 and (is_fault or taught.trim.abs() < taught.limit) {
+    gains_more(
+      before[near.0][near.1],
+      taught.trim,
+      nearness,
+      before[far.0][far.1],
+      after[far.0][far.1].trim,
+      farness,
+    )
+  } else {
+    true
+  }
+}
+
 // None of the patch's cells is at its limit.
 spec fn are_free(cells: [List<Cell>], patch: Patch) -> Bool {
   every row in patch.rows.first..patch.rows.last + 1 {
