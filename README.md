@@ -87,11 +87,12 @@ The proofs are about the real floating-point arithmetic.
 - If a surrounding cell is at its limit in the correction's direction, a report that suggests a fault moves no farther cell's trim. A cell is farther if its nearness is less by over 1e-12.
 - A nearer cell is offered more than a farther one, and learns more by at least the ratio of their nearnesses, apart from rounding. The one exception is a nearer cell that ends at its own limit, in a report that doesn't suggest a fault.
 - No cell holds back a nearer or an equally near one: if every nearer cell has room for its share, a cell is held by its own limit alone.
+- A cell's confidence changes by an exact formula. It rises only in a report whose correction is within `accuracy`, and then no higher than the cell's nearness. It falls only in one whose correction isn't. So only a point whose nearness is over 0.5 can make a cell well learned.
 - A report is refused exactly when it has a bad number or a negative time, and then changes no cell.
 - `faults()` names just the cells at the fault level, and so every cell whose trim has run into a limit other than zero. It lists each once, row by row, with that cell's own point and trim.
 - A new table has no trims and no confidence. A snapshot has exactly the table's trims and confidences, and a restored table has exactly the snapshot's. A snapshot is refused just when it's for another base table or has a cell outside its limits, so a table's own always restores.
 - No call panics, and `learn` doesn't allocate.
 
-**Only tested:** confidence, that a snapshot reads back from JSON, and that a closed loop converges.
+**Only tested:** that a snapshot reads back from JSON, and that a closed loop converges.
 
 **Checked at run time:** the ranges of a `Tuning`'s fields, in the code that builds one. Times are positive, shares are from 0 to 1, and amounts aren't negative. For a number from outside, use `Period.of`, `Share.of` or `Magnitude.of`, which return none where a plain value would panic.

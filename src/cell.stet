@@ -17,7 +17,11 @@ internal fn Cell.restore(limit: Magnitude, trim: F64, confidence: F64) -> Cell? 
   Cell { limit, trim, confidence: try Share.of(confidence) }
 }
 
-pub fn Cell.is_well_learned(self) -> Bool { @confidence > 0.5 }
+pub fn Cell.is_well_learned(self) -> Bool {
+  claim result == (@confidence > 0.5)
+
+  @confidence > 0.5
+}
 
 // The trim that a cell has once it has taken as much of `share` as its limit allows.
 internal spec fn trim_after(cell: Cell, share: F64) -> F64 {
@@ -53,6 +57,14 @@ internal fn Cell.fit(self, step: F64, nearness: F64) -> F64 {
   claim @trim != -@limit or result >= 0.0
 
   step.clamp((-@limit - @trim) / nearness, (@limit - @trim) / nearness)
+}
+
+// Confidence covers `rate` of the way up to the cell's nearness if the table was right, and
+// otherwise loses `rate` times its nearness of what it had.
+internal spec fn confidence_after(cell: Cell, nearness: F64, rate: F64, is_right: Bool) -> F64 {
+  if not is_right { return cell.confidence * (1.0 - rate * nearness) }
+  if cell.confidence >= nearness { return cell.confidence }
+  min(cell.confidence + rate * (nearness - cell.confidence), nearness)
 }
 
 // Records that the table was right at a point. Confidence only rises as far as the point's

@@ -3,7 +3,7 @@
 part trim_table_specs, trim_table_laws
 
 import ./axis { Span }
-import ./cell { Cell, step_within, trim_after }
+import ./cell { Cell, confidence_after, step_within, trim_after }
 import ./gains { gains_more, is_part_of, nearer_gains_more }
 import ./grid { Grid, Patch, is_nearer }
 import ./numbers { Number, Share, is_number }
@@ -208,6 +208,22 @@ pub fn TrimTable.learn(edit self, point: Point, edit correction: F64, elapsed: D
     )
   }
 
+  // Each surrounding cell's confidence follows whether the correction was within the accuracy.
+  claim if succeeds and result.activity == :learning {
+    have_judged(
+      old @cells,
+      @cells,
+      @base.patch(point),
+      @tuning.rate(elapsed),
+      (old correction).abs() <= @tuning.accuracy,
+    )
+  }
+
+  // No cell is trusted for a report that showed the table to be wrong, or that was far from it.
+  claim if succeeds and result.activity == :learning {
+    have_earned(old @cells, @cells, @base.patch(point), (old correction).abs() <= @tuning.accuracy)
+  }
+
   // Only the cells that surround the point change.
   claim every row in 0..@base.y.size() {
     every column in 0..@base.x.size() {
@@ -286,6 +302,13 @@ pub fn TrimTable.learn(edit self, point: Point, edit correction: F64, elapsed: D
     @tuning.rate(elapsed),
     suggests_fault,
   )
+  proof confidence_is_earned(
+    untaught,
+    self,
+    patch,
+    @tuning.rate(elapsed),
+    needed.abs() <= @tuning.accuracy,
+  )
   moved = @setting_in(patch) - before
   proof hand_over_is_bumpless(before, @setting_in(patch), correction)
   correction -= moved
@@ -307,6 +330,7 @@ fn TrimTable.spread(edit self, patch: Patch, correction: Number, rate: Share, is
 
   spec step = step_for(patch, correction, rate)
   claim have_learned(old @cells, @cells, patch, step, is_fault)
+  claim have_judged(old @cells, @cells, patch, rate, correction.abs() <= @tuning.accuracy)
   claim have_followed(old @cells, @cells, correction)
   claim if is_fault { are_spared(old @cells, @cells, patch, correction) }
   claim every row in 0..@base.y.size() {
@@ -324,11 +348,21 @@ fn TrimTable.spread(edit self, patch: Patch, correction: Number, rate: Share, is
   for row in patch.rows.first..patch.rows.last + 1 {
     invariant have_followed(old @cells, @cells, correction)
     invariant have_taken(old @cells, @cells, patch, step, is_fault, row, patch.columns.first)
+    invariant are_judged_up_to(
+      old @cells,
+      @cells,
+      patch,
+      rate,
+      is_accurate,
+      row,
+      patch.columns.first,
+    )
 
     for column in patch.columns.first..patch.columns.last + 1 {
       // A cell that's beyond a stopped one has a share of zero.
       invariant if is_fault { are_spared(old @cells, @cells, patch, correction) }
       invariant have_taken(old @cells, @cells, patch, step, is_fault, row, column)
+      invariant are_judged_up_to(old @cells, @cells, patch, rate, is_accurate, row, column)
 
       nearness = patch.nearness(row, column)
       share = shares[row - patch.rows.first][column - patch.columns.first]

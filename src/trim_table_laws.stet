@@ -277,3 +277,36 @@ proof fn part_fits(cell: Cell, nearness: Share, piece: F64, whole: F64) {
     step_within(cell, nearness, piece) == piece
   }
 }
+
+proof fn confidence_is_earned(
+  before: TrimTable,
+  after: TrimTable,
+  patch: Patch,
+  rate: Share,
+  is_right: Bool,
+) {
+  require identical(before.base, after.base), before.base.has(patch)
+  require have_judged(before.cells, after.cells, patch, rate, is_right)
+
+  claim have_earned(before.cells, after.cells, patch, is_right)
+
+  prove every row in patch.rows.first..patch.rows.last + 1 {
+    every column in patch.columns.first..patch.columns.last + 1 {
+      is_earned(
+        before.cells[row][column],
+        after.cells[row][column].confidence,
+        patch.nearness(row, column),
+        is_right,
+      )
+    }
+  } by {
+    cell_earns(before.cells[row][column], patch.nearness(row, column), rate, is_right)
+  }
+}
+
+proof fn cell_earns(cell: Cell, nearness: Share, rate: Share, is_right: Bool) {
+  claim is_earned(cell, confidence_after(cell, nearness, rate, is_right), nearness, is_right)
+
+  prove 0.0 <= 1.0 - rate * nearness <= 1.0
+  prove cell.confidence * (1.0 - rate * nearness) <= cell.confidence * 1.0
+}

@@ -180,6 +180,51 @@ spec fn TrimTable.is_about(self, patch: Patch, moved: F64, wanted: F64) -> Bool 
   (moved - wanted).abs() <= 3.0 * rounding(size + (wanted / patch.concentration()).abs())
 }
 
+spec fn have_judged(
+  before: [List<Cell>],
+  after: [List<Cell>],
+  patch: Patch,
+  rate: F64,
+  is_right: Bool,
+) -> Bool {
+  every row in patch.rows.first..patch.rows.last + 1 {
+    every column in patch.columns.first..patch.columns.last + 1 {
+      after[row][column].confidence
+        == confidence_after(before[row][column], patch.nearness(row, column), rate, is_right)
+    }
+  }
+}
+
+// Confidence has risen only if the table was right, and then no higher than the cell's nearness.
+// It has fallen only if the table was wrong.
+spec fn have_earned(
+  before: [List<Cell>],
+  after: [List<Cell>],
+  patch: Patch,
+  is_right: Bool,
+) -> Bool {
+  opaque
+
+  every row in patch.rows.first..patch.rows.last + 1 {
+    every column in patch.columns.first..patch.columns.last + 1 {
+      is_earned(
+        before[row][column],
+        after[row][column].confidence,
+        patch.nearness(row, column),
+        is_right,
+      )
+    }
+  }
+}
+
+spec fn is_earned(cell: Cell, confidence: F64, nearness: F64, is_right: Bool) -> Bool {
+  if is_right {
+    cell.confidence <= confidence <= max(cell.confidence, nearness)
+  } else {
+    confidence <= cell.confidence
+  }
+}
+
 // The cell can't go any further the way that the correction pushes it.
 spec fn is_stopped(cell: Cell, correction: F64) -> Bool {
   (correction >= 0.0 and cell.trim == cell.limit)
@@ -288,4 +333,24 @@ proof fn equal_shares(cell: Cell, share: F64, other: F64) {
   require share == other
 
   claim trim_after(cell, share) == trim_after(cell, other)
+}
+
+// The same for their confidences.
+spec fn are_judged_up_to(
+  before: [List<Cell>],
+  after: [List<Cell>],
+  patch: Patch,
+  rate: F64,
+  is_right: Bool,
+  next_row: Int,
+  next_column: Int,
+) -> Bool {
+  every row in patch.rows.first..patch.rows.last + 1 {
+    every column in patch.columns.first..patch.columns.last + 1 {
+      if row < next_row or (row == next_row and column < next_column) {
+        after[row][column].confidence
+          == confidence_after(before[row][column], patch.nearness(row, column), rate, is_right)
+      }
+    }
+  }
 }
