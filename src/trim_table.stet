@@ -1,6 +1,6 @@
 // A base table, and the trims that have been learned for it.
 
-part trim_table_specs, trim_table_laws
+part trim_table_specs, trim_table_laws, trim_table_lemmas
 
 import ./axis { Span }
 import ./cell { Cell, confidence_after, step_within, trim_after }
@@ -282,33 +282,7 @@ pub fn TrimTable.learn(edit self, point: Point, edit correction: F64, elapsed: D
   before = @setting_in(patch)
   spec untaught = self
   @spread(patch, needed, @tuning.rate(elapsed), suggests_fault)
-  proof if not suggests_fault and are_free(@cells, patch) {
-    shares_add_up(untaught, self, patch, needed, @tuning.rate(elapsed))
-  }
-
-  proof only_nearer_cells_hold_back(
-    untaught,
-    self,
-    patch,
-    needed,
-    @tuning.rate(elapsed),
-    suggests_fault,
-  )
-  proof nearer_cells_learn_more(
-    untaught,
-    self,
-    patch,
-    needed,
-    @tuning.rate(elapsed),
-    suggests_fault,
-  )
-  proof confidence_is_earned(
-    untaught,
-    self,
-    patch,
-    @tuning.rate(elapsed),
-    needed.abs() <= @tuning.accuracy,
-  )
+  proof rules_follow(untaught, self, patch, needed, @tuning.rate(elapsed), suggests_fault)
   moved = @setting_in(patch) - before
   proof hand_over_is_bumpless(before, @setting_in(patch), correction)
   correction -= moved

@@ -261,12 +261,6 @@ spec fn are_spared(
   }
 }
 
-proof fn hand_over_is_bumpless(before: F64, after: F64, correction: F64) {
-  require before.abs() <= 1e42, after.abs() <= 1e42, correction.abs() <= 1e42
-
-  claim is_bumpless(before, correction, after, correction - (after - before))
-}
-
 spec fn TrimTable.is_at_fault_level(self, cell: Cell) -> Bool {
   cell.trim != 0.0 and cell.trim.abs() >= @tuning.fault_share * cell.limit
 }
@@ -302,55 +296,6 @@ spec fn TrimTable.are_listed(self, row: Int, cells: [Cell], faults: [Fault]) -> 
   every column, cell in cells {
     if @is_at_fault_level(cell) {
       faults.any(fault => fault.row == row and fault.column == column)
-    }
-  }
-}
-
-// The patch's cells have taken their shares up to this row and column, and no other has changed.
-spec fn have_taken(
-  before: [List<Cell>],
-  after: [List<Cell>],
-  patch: Patch,
-  step: F64,
-  is_fault: Bool,
-  next_row: Int,
-  next_column: Int,
-) -> Bool {
-  every row in 0..before.size {
-    every column, cell in before[row] {
-      if patch.has(row, column) and (row < next_row or (row == next_row and column < next_column)) {
-        after[row][column].trim
-          == trim_after(cell, share_for(before, patch, patch.nearness(row, column), step, is_fault))
-      } else {
-        identical(after[row][column], cell)
-      }
-    }
-  }
-}
-
-// Equal floats can still differ, in the sign of a zero.
-proof fn equal_shares(cell: Cell, share: F64, other: F64) {
-  require share == other
-
-  claim trim_after(cell, share) == trim_after(cell, other)
-}
-
-// The same for their confidences.
-spec fn are_judged_up_to(
-  before: [List<Cell>],
-  after: [List<Cell>],
-  patch: Patch,
-  rate: F64,
-  is_right: Bool,
-  next_row: Int,
-  next_column: Int,
-) -> Bool {
-  every row in patch.rows.first..patch.rows.last + 1 {
-    every column in patch.columns.first..patch.columns.last + 1 {
-      if row < next_row or (row == next_row and column < next_column) {
-        after[row][column].confidence
-          == confidence_after(before[row][column], patch.nearness(row, column), rate, is_right)
-      }
     }
   }
 }
