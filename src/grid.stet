@@ -169,4 +169,8 @@ internal fn is_nearer(nearness: F64, other: F64) -> Bool { nearness > other + 1e
 
 // How far the blend moves if each cell moves by its nearness. Dividing by this makes a point in the
 // middle of four cells learn as fast as one that's on a cell.
-internal fn Patch.concentration(self) -> F64 { @rows.concentration() * @columns.concentration() }
+internal fn Patch.concentration(self) -> F64 {
+  claim 0.25 <= result <= 1.0
+
+  @rows.concentration() * @columns.concentration()
+}

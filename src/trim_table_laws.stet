@@ -56,3 +56,10 @@ pub proof fn nearer_cells_are_offered_more(nearness: Share, farness: Share, step
 
   claim (nearness * step).abs() > (farness * step).abs()
 }
+
+// Only a report that's close to a cell, and finds the table right, can make it well learned.
+pub proof fn well_learned_is_earned(before: Cell, after: Cell, nearness: Share, is_right: Bool) {
+  require is_earned(before, after.confidence, nearness, is_right)
+
+  claim if after.is_well_learned() and not before.is_well_learned() { is_right and nearness > 0.5 }
+}
