@@ -1,4 +1,4 @@
-import selftrim { Grid }
+import selftrim { Grid, GridError }
 import ./helpers { at, bad_numbers, sample_grid }
 
 test "a point on a cell gets exactly that cell's setting" {
@@ -31,6 +31,14 @@ test "a malformed grid is refused" {
   expect Grid([0.0], [0.0], [[1.0], [1.0]]) fails :wrong_row_count
   expect Grid([0.0], [0.0, 1.0], [[1.0], []]) fails :wrong_row_size(1)
   expect Grid([0.0], [0.0, 1.0], [[1.0], [each(bad_numbers)]]) fails :bad_setting(1)
+}
+
+test "a refused grid says which part is wrong" {
+  expect "{GridError.bad_x_axis}".starts_with("the x axis needs")
+  expect "{GridError.bad_y_axis}".starts_with("the y axis needs")
+  expect "{GridError.wrong_row_count}" == "the base table needs one row for each y breakpoint"
+  expect "{GridError.wrong_row_size(2)}" == "row 2 needs one setting for each x breakpoint"
+  expect "{GridError.bad_setting(2)}".starts_with("row 2 has a setting that isn't a number")
 }
 
 test "a point that isn't a pair of numbers has no setting" {

@@ -1,4 +1,4 @@
-import selftrim { Grid, Outcome, TrimTable, Tuning }
+import selftrim { BadReading, Grid, Outcome, TrimTable, Tuning }
 import ./helpers {
   arrive, at, bad_numbers, is_close, run_at, sample_grid, sample_table, sample_tuning,
   trimmed_cells,
@@ -101,6 +101,12 @@ test "a bad reading is refused, and teaches nothing" {
   expect trims.learn(point, edit bad, 1s) fails :bad_correction
   expect trims.learn(point, edit correction, -1us) fails :negative_time
   expect correction == 1.0 and trimmed_cells(trims).is_empty()
+}
+
+test "a refused reading says which number is wrong" {
+  expect "{BadReading.bad_point}".starts_with("the operating point isn't")
+  expect "{BadReading.bad_correction}".starts_with("the correction isn't")
+  expect "{BadReading.negative_time}" == "the time since the last report is negative"
 }
 
 test "the point has to settle again after a bad reading" {

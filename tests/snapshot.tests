@@ -1,5 +1,5 @@
 import json
-import selftrim { Grid, Snapshot, TrimTable, Tuning }
+import selftrim { Grid, Number, RestoreError, Share, Snapshot, TrimTable, Tuning }
 import ./helpers { at, bad_numbers, run_at, sample_grid, sample_table, sample_tuning }
 
 fn used_table() -> TrimTable {
@@ -14,6 +14,28 @@ fn restore(saved: Snapshot) -> TrimTable { TrimTable.restore(sample_grid(), samp
 test "every trim and confidence comes back exactly from JSON" {
   trims = used_table()
   expect restore(json.decode<Snapshot>(json.encode(trims.snapshot()))).cells == trims.cells
+}
+
+// Saves a table that has `number` as a breakpoint, a base setting and a trim, and reads it back.
+fn check_round_trip(number: F64, confidence: F64) {
+  base = Grid([number], [-number], [[number]])
+  tuning = Tuning { ..sample_tuning, limit: :share_of_base(1.0) }
+  var saved = TrimTable(base, tuning).snapshot()
+  saved.cells[0][0].trim = number
+  saved.cells[0][0].confidence = confidence
+
+  text = json.encode(TrimTable.restore(base, tuning, saved).snapshot())
+  cell = TrimTable.restore(base, tuning, json.decode<Snapshot>(text)).cells[0][0]
+  expect cell.trim == number and cell.confidence == confidence
+}
+
+test "the largest, smallest and most awkward numbers come back exactly from JSON" {
+  number = each(0.0, F64.from_bits(1), 2.2250738585072014e-308, 0.1 + 0.2, 9007199254740994.0, 1e40)
+  check_round_trip(number * each(1.0, -1.0), min(number, 1.0 - F64.epsilon() / 2.0))
+}
+
+test "any numbers come back exactly from JSON" (number: Number, confidence: Share) {
+  check_round_trip(number, confidence)
 }
 
 test "a restored table waits for the point to settle again" {
@@ -39,6 +61,12 @@ test "a damaged cell is refused" {
   bad = each(bad_numbers + [5.1, -5.1])
   if each(true, false) { saved.cells[2][3].trim = bad } else { saved.cells[2][3].confidence = bad }
   expect restore(saved) fails :bad_cell(2, 3)
+}
+
+test "a refused snapshot says why" {
+  expect "{RestoreError.different_table}" == "the snapshot doesn't match this base table"
+  expect "{RestoreError.bad_cell(2, 3)}"
+    == "the saved cell in row 2, column 3 is outside its limits"
 }
 
 test "the limit may change, unless a trim would then exceed it" {
