@@ -77,8 +77,6 @@ proof fn gain_is_at_most(cell: Cell, share: F64) {
 
   claim (trim_after(cell, share) - cell.trim).abs() <= most(cell.trim, share)
 
-  prove (trim_after(cell, share) - cell.trim).abs() <= ((cell.trim + share) - cell.trim).abs()
-
   sum_is_close(cell.trim, share)
 }
 
@@ -107,8 +105,6 @@ proof fn least_rises(trim: F64, nearness: F64, piece: F64, whole: F64) {
   require trim.abs() <= 1e40, 0.0 <= nearness <= 1.0, whole.abs() <= 1e53, is_part_of(piece, whole)
 
   claim least(trim, nearness * piece) <= least(trim, nearness * whole)
-
-  prove (nearness * piece).abs() <= (nearness * whole).abs()
 }
 
 proof fn room_is_enough(trim: F64, room: F64, nearness: F64, step: F64) {
@@ -116,9 +112,6 @@ proof fn room_is_enough(trim: F64, room: F64, nearness: F64, step: F64) {
   require is_part_of(step, room / nearness)
 
   claim least(trim, nearness * step) <= room.abs()
-
-  least_rises(trim, nearness, step, room / nearness)
-  prove least(trim, nearness * (room / nearness)) <= room.abs()
 }
 
 proof fn gains_compare(

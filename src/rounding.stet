@@ -165,9 +165,6 @@ proof fn errors_agree(after: F64, ideal: F64, before: F64, wanted: F64) {
   require after == ideal, after.abs() <= 1e42, before.abs() <= 1e42, wanted.abs() <= 1e42
 
   claim (after - before - wanted).abs() == (ideal - before - wanted).abs()
-
-  prove after - before == ideal - before
-  prove after - before - wanted == ideal - before - wanted
 }
 
 proof fn division_is_undone(moved: F64, wanted: F64, concentration: F64, size: F64) {
@@ -182,7 +179,6 @@ proof fn division_is_undone(moved: F64, wanted: F64, concentration: F64, size: F
 
   claim (moved - wanted).abs() <= 3.0 * rounding(size + step.abs())
 
-  prove (concentration * step - wanted).abs() <= rounding(step.abs())
   errors_add_up(moved, concentration * step, wanted, rounding(size + step.abs()))
 }
 
@@ -193,7 +189,6 @@ proof fn errors_add_up(a: F64, b: F64, c: F64, error: F64) {
   claim (a - c).abs() <= 3.0 * error by {
     cases a - b >= 0.0
     cases b - c >= 0.0
-    cases a - c >= 0.0
   }
 }
 

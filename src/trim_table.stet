@@ -322,15 +322,6 @@ fn TrimTable.spread(edit self, patch: Patch, correction: Number, rate: Share, is
   for row in patch.rows.first..patch.rows.last + 1 {
     invariant have_followed(old @cells, @cells, correction)
     invariant have_taken(old @cells, @cells, patch, step, is_fault, row, patch.columns.first)
-    invariant are_judged_up_to(
-      old @cells,
-      @cells,
-      patch,
-      rate,
-      is_accurate,
-      row,
-      patch.columns.first,
-    )
 
     for column in patch.columns.first..patch.columns.last + 1 {
       // A cell that's beyond a stopped one has a share of zero.
@@ -341,7 +332,6 @@ fn TrimTable.spread(edit self, patch: Patch, correction: Number, rate: Share, is
       nearness = patch.nearness(row, column)
       share = shares[row - patch.rows.first][column - patch.columns.first]
       spec offered = share_for(old @cells, patch, nearness, step, is_fault)
-      prove share == offered
       edit cell = @cells[row][column]
       proof equal_shares(cell, share, offered)
       cell.nudge(share)

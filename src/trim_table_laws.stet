@@ -43,7 +43,6 @@ pub proof fn setting_is_between_cells(trims: TrimTable, point: Point, low: F64, 
   claim trims.setting(point) <= high + (1e-14 * high.abs() + 1e-15)
 
   spec patch = trims.base.patch(point)
-  prove trims.setting(point) == trims.setting_in(patch)
   spec corners = corners_of(patch, (row, column) => trims.base_plus_trim(row, column))
   blend_is_between(patch, corners, low, high)
   prove trims.setting_in(patch) == blend(patch, corners)
