@@ -33,6 +33,60 @@ spec fn are_between(corners: Corners, low: F64, high: F64) -> Bool {
     and low <= corners.d <= high
 }
 
+spec fn weigh(span: Span, weights: (F64, F64), first: F64, last: F64) -> F64 {
+  if span.first == span.last { weights.0 * first } else { weights.0 * first + weights.1 * last }
+}
+
+spec fn has_weights(span: Span, weights: (F64, F64)) -> Bool {
+  weights.0 == span.nearness(span.first) and weights.1 == span.nearness(span.last)
+}
+
+// A blend is the sum of the values times their weights, counting each cell once.
+internal proof fn blend_weighs(
+  patch: Patch,
+  down: (F64, F64),
+  across: (F64, F64),
+  corners: Corners,
+) {
+  require has_weights(patch.rows, down),
+    has_weights(patch.columns, across),
+    are_between(corners, -1e41, 1e41)
+
+  spec first = weigh(patch.columns, across, corners.a, corners.b)
+  spec last = weigh(patch.columns, across, corners.c, corners.d)
+  claim blend(patch, corners) == weigh(patch.rows, down, first, last)
+
+  span_blend_weighs(patch.columns, across, corners.a, corners.b)
+  span_blend_weighs(patch.columns, across, corners.c, corners.d)
+  mixes_agree(
+    patch.rows.fraction,
+    patch.columns.blend(corners.a, corners.b),
+    patch.columns.blend(corners.c, corners.d),
+    first,
+    last,
+  )
+  span_blend_weighs(patch.rows, down, first, last)
+}
+
+proof fn span_blend_weighs(span: Span, weights: (F64, F64), first: F64, last: F64) {
+  require has_weights(span, weights), first.abs() <= 1e42, last.abs() <= 1e42
+
+  claim span.blend(first, last) == weigh(span, weights, first, last)
+
+  products_agree(weights.0, 1.0 - span.fraction, first)
+  if span.first != span.last {
+    products_agree(weights.1, span.fraction, last)
+    sums_agree(weights.0 * first, weights.1 * last, span.fraction * last)
+    sums_agree(span.fraction * last, weights.0 * first, (1.0 - span.fraction) * first)
+  }
+}
+
+proof fn products_agree(a: F64, b: F64, value: F64) {
+  require a == b, 0.0 <= b <= 1.0, value.abs() <= 1e42
+
+  claim a * value == b * value
+}
+
 internal proof fn blend_at_an_end(span: Span, value: F64) {
   require span.first == span.last, value.abs() <= 1e41
 
@@ -156,7 +210,7 @@ proof fn mixes_agree(fraction: F64, a: F64, b: F64, c: F64, d: F64) {
 }
 
 proof fn sums_agree(a: F64, b: F64, c: F64) {
-  require a.abs() <= 1e42, b.abs() <= 1e42
+  require a.abs() <= 1e43, b.abs() <= 1e43
 
   claim if b == c { a + b == a + c }
 }

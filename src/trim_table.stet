@@ -9,8 +9,8 @@ import ./grid { Grid, Patch, is_nearer }
 import ./numbers { Number, Share, is_number }
 import ./reading { BadReading, Point }
 import ./rounding {
-  Corners, blend, blend_at_an_end, blend_is_between, blend_moves_as_wanted, corners_of, have_moved,
-  plus, rounding, size_of,
+  Corners, blend, blend_at_an_end, blend_weighs, blend_is_between, blend_moves_as_wanted,
+  corners_of, have_moved, plus, rounding, size_of,
 }
 import ./snapshot { RestoreError, Snapshot }
 import ./steadiness { Dwell, Report, sums_up }
@@ -277,6 +277,7 @@ pub fn TrimTable.learn(edit self, point: Point, edit correction: F64, elapsed: D
   if not @tuning.steadiness.has_settled(dwell) { return Outcome { activity: :settling } }
 
   suggests_fault = @is_excessive(patch, needed)
+  proof excess_is_interpolated(self, point, needed)
 
   // The move is measured, since a cell at its limit takes less than it's offered.
   before = @setting_in(patch)
@@ -387,12 +388,6 @@ fn TrimTable.held_back(self, step: F64, patch: Patch, own: Share) -> F64 {
 // Learning moves an amount from the correction to the trim, so it's their sum that's judged.
 fn TrimTable.is_excessive(self, patch: Patch, correction: Number) -> Bool {
   require @base.has(patch)
-
-  claim every point: Point {
-    if @base.patch(point) returns found and identical(found, patch) {
-      result == @needs_too_much(point, correction)
-    }
-  }
 
   trim = patch.blend((row, column) => @cell_at(row, column).trim)
   limit = patch.blend((row, column) => @cell_at(row, column).limit)

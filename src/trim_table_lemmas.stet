@@ -57,6 +57,31 @@ proof fn equal_shares(cell: Cell, share: F64, other: F64) {
   claim trim_after(cell, share) == trim_after(cell, other)
 }
 
+proof fn excess_is_interpolated(trims: TrimTable, point: Point, correction: Number) {
+  require is_number(point.x), is_number(point.y)
+
+  claim trims.is_excessive(trims.base.patch(point), correction)
+    == trims.needs_too_much(point, correction)
+
+  spec grid = trims.base
+  spec patch = grid.patch(point)
+  spec across =
+    (grid.x.weight(patch.columns.first, point.x), grid.x.weight(patch.columns.last, point.x))
+  spec down = (grid.y.weight(patch.rows.first, point.y), grid.y.weight(patch.rows.last, point.y))
+  prove patch.columns.first == grid.x.floor(point.x) and patch.rows.first == grid.y.floor(point.y)
+  prove grid.x.is_beside(patch.columns.first + 1, point.x)
+    == (patch.columns.last != patch.columns.first)
+  prove grid.y.is_beside(patch.rows.first + 1, point.y) == (patch.rows.last != patch.rows.first)
+
+  spec limits = corners_of(patch, (row, column) => trims.cells[row][column].limit)
+  blend_weighs(patch, down, across, trims.trims_in(patch))
+  blend_weighs(patch, down, across, limits)
+  prove blend(patch, trims.trims_in(patch))
+    == grid.interpolate(point, (row, column) => trims.cells[row][column].trim)
+  prove blend(patch, limits)
+    == grid.interpolate(point, (row, column) => trims.cells[row][column].limit)
+}
+
 // The rules that users rely on follow from the exact amounts that `spread` claims.
 proof fn rules_follow(
   before: TrimTable,

@@ -267,6 +267,8 @@ spec fn TrimTable.is_at_fault_level(self, cell: Cell) -> Bool {
 
 // The trim at the point and the correction add up to the fault level of the limit there.
 spec fn TrimTable.needs_too_much(self, point: Point, correction: F64) -> Bool {
+  opaque
+
   trim = @base.interpolate(point, (row, column) => @cells[row][column].trim)
   limit = @base.interpolate(point, (row, column) => @cells[row][column].limit)
   trim + correction != 0.0 and (trim + correction).abs() >= @tuning.fault_share * limit
