@@ -69,30 +69,48 @@ A cell takes as much of its share as its limit allows. If that's only a part, or
 
 ## What's proved
 
-The proofs are about the real floating-point arithmetic.
+The proofs are about the real floating-point arithmetic, and hold for every grid, tuning and report.
 
-- The base table is the one that you gave, and never changes.
-- A grid is refused exactly when it's malformed.
+**The table**
+- A grid is refused exactly when it's malformed. The base table is the one that you gave, and never changes.
+- Each cell's limit is the one that the tuning gives it. No trim exceeds its limit, even in a restored table.
 - A cell's nearness is the product of a weight for each axis, which is 1 at the cell and falls in a straight line to 0 at its neighbors.
 - `setting` is the interpolation, by those weights, of the surrounding cells' base settings plus their trims. On a cell it's exactly that cell's, and elsewhere it's between the surrounding cells' lowest and highest, apart from rounding. It refuses only a bad point. `trimmed_rows()` is each base setting plus its trim.
-- No trim exceeds its limit, even in a restored table.
-- A report changes only the cells that surround its point, and only if that point is steady and on the grid. Otherwise the correction is left alone too.
-- A point is steady exactly when the reports since it arrived add up to `settle_time`, not counting the first. Each of those came within `settle_time` of the one before, and was within both tolerances of the first. Any other report is a new arrival, and so is the first one after a refused report, an `interrupt()` or a restore. `activity` is `:learning` just when the point is steady and on the grid, and otherwise gives a true reason.
-- At the reported point, the setting plus the correction is the same after `learn` as before, apart from rounding. That's at most 1e-14 of the combined sizes of the correction and the two settings, plus 1e-50.
-- `moved` is exactly how far the setting at the point rose, and exactly what was subtracted from the correction.
-- Each surrounding cell takes exactly as much of its share as its limit allows. In a report that suggests a fault, the share is first cut to the part that every nearer cell has room for.
-- If a report doesn't suggest a fault and leaves no surrounding cell at its limit, the setting at its point moves by `elapsed / (elapsed + learning_time)` of the correction, apart from rounding.
-- No trim moves against the correction.
-- A report suggests a fault exactly when the table learns from it, and the interpolated trim plus the correction isn't zero and reaches `fault_share` of the interpolated limit.
-- If a surrounding cell is at its limit in the correction's direction, a report that suggests a fault moves no farther cell's trim. A cell is farther if its nearness is less by over 1e-12.
-- A nearer cell is offered more than a farther one, and learns more by at least the ratio of their nearnesses, apart from rounding. The one exception is a nearer cell that ends at its own limit, in a report that doesn't suggest a fault.
-- No cell holds back a nearer or an equally near one: if every nearer cell has room for its share, a cell is held by its own limit alone.
-- A cell's confidence changes by an exact formula. It rises only in a report whose correction is within `accuracy`, and then no higher than the cell's nearness. It falls only in one whose correction isn't. So only a point whose nearness is over 0.5 can make a cell well learned.
-- A report is refused exactly when it has a bad number or a negative time, and then changes no cell.
-- `faults()` names just the cells at the fault level, and so every cell whose trim has run into a limit other than zero. It lists each once, row by row, with that cell's own point and trim.
-- A new table has no trims and no confidence. A snapshot has exactly the table's trims and confidences, and a restored table has exactly the snapshot's. A snapshot is refused just when it's for another base table or has a cell outside its limits, so a table's own always restores.
 - No call panics, and `learn` doesn't allocate.
 
-**Only tested:** that a snapshot reads back from JSON, and that a closed loop converges.
+**When it learns**
+- A report is refused exactly when it has a bad number or a negative time, and then changes no cell.
+- A point is steady exactly when the reports since it arrived add up to `settle_time`, not counting the first. Each of those came within `settle_time` of the one before, and was within both tolerances of the first. Any other report is a new arrival, and so is the first one in a new or restored table, or after a refused report or an `interrupt()`.
+- `activity` is `:learning` exactly when the point is steady and on the grid. Otherwise it gives a true reason, and the cells and the correction are left alone.
+- A report changes only the cells that surround its point.
+
+**How much it learns**
+- Each surrounding cell is offered a share in proportion to its nearness, and takes exactly as much of it as its limit allows. In a report that suggests a fault, the share is first cut to the part that every nearer cell has room for.
+- If a report doesn't suggest a fault and leaves no surrounding cell at its limit, the setting at its point moves by `elapsed / (elapsed + learning_time)` of the correction, apart from rounding.
+- `moved` is exactly how far the setting at the point rose, and exactly what was subtracted from the correction. So the setting plus the correction is the same after `learn` as before, apart from rounding.
+- No trim moves against the correction.
+- A nearer cell is offered more than a farther one, and learns more by at least the ratio of their nearnesses, apart from rounding. The one exception is a nearer cell that ends at its own limit, in a report that doesn't suggest a fault.
+- If a surrounding cell is at its limit in the correction's direction, a report that suggests a fault moves no farther cell's trim.
+- No cell holds back a nearer or an equally near one: if every nearer cell has room for its share, a cell is held by its own limit alone.
+
+**Confidence and faults**
+- A cell's confidence changes by the formula in src/cell.stet. It rises only in a report whose correction is within `accuracy`, and then no higher than the cell's nearness. It falls only in one whose correction isn't. So only a point whose nearness is over 0.5 can make a cell well learned.
+- A report suggests a fault exactly when the table learns from it, and the interpolated trim plus the correction isn't zero and reaches `fault_share` of the interpolated limit.
+- `faults()` names just the cells at the fault level, and so every cell whose trim has run into a limit other than zero. It lists each once, row by row, with that cell's own point and trim.
+
+**Snapshots**
+- A new table has no trims and no confidence. A snapshot has exactly the table's trims and confidences, and a restored table has exactly the snapshot's.
+- A snapshot is refused just when it's for another base table or has a cell outside its limits. So a table's own always restores, under the same tuning.
+
+**Where the proofs stop.** A cell only counts as nearer than another if its nearness is greater by over 1e-12. A share too small to change a trim's last digit isn't learned, and offers are only proved to differ if they come from a step of 1e-30 or more. "Apart from rounding" allows this much:
+
+| In | At most |
+|-|-|
+| The setting plus the correction | 1e-14 of the combined sizes of the correction and the two settings, plus 1e-50 |
+| A setting between cells | 1e-14 of the lowest or highest one's size, plus 1e-15 |
+| How far the setting moves | About 1e-11 of the combined sizes of the move and the surrounding base settings and trims, plus 3e-15 |
+| One cell's gain against another's, each times the other's nearness | 1e-11 of the combined sizes of the two trims and the nearer cell's gain, plus 1e-12 |
+
+**Only tested:** that a closed loop converges and its cells do become well learned, that a snapshot reads back from JSON, and which reason a refusal gives. A slow model also checks trims, confidence, outcomes and faults over whole runs, on generated grids and tunings.
 
 **Checked at run time:** the ranges of a `Tuning`'s fields, in the code that builds one. Times are positive, shares are from 0 to 1, and amounts aren't negative. For a number from outside, use `Period.of`, `Share.of` or `Magnitude.of`, which return none where a plain value would panic.
