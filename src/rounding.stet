@@ -75,8 +75,6 @@ proof fn span_blend_weighs(span: Span, weights: (F64, F64), first: F64, last: F6
 
   products_agree(weights.0, 1.0 - span.fraction, first)
   if span.first != span.last {
-    products_agree(weights.1, span.fraction, last)
-    sums_agree(weights.0 * first, weights.1 * last, span.fraction * last)
     sums_agree(span.fraction * last, weights.0 * first, (1.0 - span.fraction) * first)
   }
 }
