@@ -94,7 +94,7 @@ The proofs are about the real floating-point arithmetic, and hold for every grid
 - No cell holds back a nearer or an equally near one: if every nearer cell has room for its share, a cell is held by its own limit alone.
 
 **Confidence and faults**
-- A cell's confidence changes by the formula in src/cell.stet. It rises only in a report whose correction is within `accuracy`, and then no higher than the cell's nearness. It falls only in one whose correction isn't. So only a point whose nearness is over 0.5 can make a cell well learned.
+- A cell's confidence changes by the formula in src/cell.stet. It rises only in a report whose correction is within `accuracy`, and then no higher than the cell's nearness. It falls only in one whose correction isn't. A cell is well learned exactly when its confidence is over 0.5, so only a point whose nearness is over 0.5 can make it so.
 - A report suggests a fault exactly when the table learns from it, and the interpolated trim plus the correction isn't zero and reaches `fault_share` of the interpolated limit.
 - `faults()` names just the cells at the fault level, and so every cell whose trim has run into a limit other than zero. It lists each once, row by row, with that cell's own point and trim.
 

@@ -17,7 +17,11 @@ internal fn Cell.restore(limit: Magnitude, trim: F64, confidence: F64) -> Cell? 
   Cell { limit, trim, confidence: try Share.of(confidence) }
 }
 
-pub fn Cell.is_well_learned(self) -> Bool { @confidence > 0.5 }
+pub fn Cell.is_well_learned(self) -> Bool {
+  claim result == (@confidence > 0.5)
+
+  @confidence > 0.5
+}
 
 // The trim that a cell has once it has taken as much of `share` as its limit allows.
 internal spec fn trim_after(cell: Cell, share: F64) -> F64 {

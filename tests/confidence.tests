@@ -28,6 +28,12 @@ test "a point midway between cells can't vouch for any of them" {
   expect well_learned(trims).is_empty() and is_close(trims.cells[0][0].confidence, nearness)
 }
 
+test "a point just past midway vouches for the nearer cell" {
+  var trims = sample_table()
+  run_at(edit trims, at(5.000001, 0.0), 2.0, seconds: 1000)
+  expect well_learned(trims) == [(0, 1)]
+}
+
 test "a cell that its limit holds back isn't well learned" {
   var trims = sample_table()
   run_at(edit trims, at(10.0, 4.0), each(6.0, -6.0))
