@@ -76,6 +76,7 @@ The proofs are about the real floating-point arithmetic, and hold for every grid
 - Each cell's limit is the one that the tuning gives it. No trim exceeds its limit, even in a restored table.
 - A cell's nearness is the product of a weight for each axis, which is 1 at the cell and falls in a straight line to 0 at its neighbors.
 - `setting` is the interpolation, by those weights, of the surrounding cells' base settings plus their trims. On a cell it's exactly that cell's, and elsewhere it's between the surrounding cells' lowest and highest, apart from rounding. It refuses only a bad point. `trimmed_rows()` is each base setting plus its trim.
+- When a grid, a report or a snapshot is refused, the reason given is true, and so is any row or column that it names.
 - No call panics, and `learn` doesn't allocate.
 
 **When it learns**
@@ -111,6 +112,6 @@ The proofs are about the real floating-point arithmetic, and hold for every grid
 | How far the setting moves | About 1e-11 of the combined sizes of the move and the surrounding base settings and trims, plus 3e-15 |
 | One cell's gain against another's, each times the other's nearness | 1e-11 of the combined sizes of the two trims and the nearer cell's gain, plus 1e-12 |
 
-**Only tested:** that a closed loop converges and its cells do become well learned, that a snapshot reads back from JSON, and which reason a refusal gives. A slow model also checks trims, confidence, outcomes and faults over whole runs, on generated grids and tunings.
+**Only tested:** that a closed loop converges and its cells do become well learned, that a snapshot reads back from JSON, and the wording of the errors' messages. A slow model also checks trims, confidence, outcomes and faults over whole runs, on generated grids and tunings.
 
 **Checked at run time:** the ranges of a `Tuning`'s fields, in the code that builds one. Times are positive, shares are from 0 to 1, and amounts aren't negative. For a number from outside, use `Period.of`, `Share.of` or `Magnitude.of`, which return none where a plain value would panic.

@@ -41,6 +41,13 @@ pub fn Grid.new(x: [F64], y: [F64], rows: [List<F64>]) -> Grid fails GridError {
       and identical(result.rows, rows)
   }
 
+  // A refusal names a part that's really wrong.
+  claim if fails :bad_x_axis { not are_breakpoints(x) }
+  claim if fails :bad_y_axis { not are_breakpoints(y) }
+  claim if fails :wrong_row_count { rows.size != y.size }
+  claim if fails :wrong_row_size(at) { at < rows.size and rows[at].size != x.size }
+  claim if fails :bad_setting(at) { at < rows.size and not rows[at].all(is_number) }
+
   x_axis = Axis.from_breakpoints(x) else fail :bad_x_axis
   y_axis = Axis.from_breakpoints(y) else fail :bad_y_axis
   if rows.size != y.size { fail :wrong_row_count }

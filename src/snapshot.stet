@@ -45,9 +45,11 @@ pub spec fn Snapshot.is_within(self, base: Grid, limit: Limit) -> Bool {
 spec fn are_within(saved: [SavedCell], settings: [F64], limit: Limit) -> Bool {
   require saved.size == settings.size, are_numbers(settings)
 
-  every column, cell in saved {
-    cell.trim.abs() <= limit.for_setting(settings[column]) and 0.0 <= cell.confidence <= 1.0
-  }
+  every column, cell in saved { cell.is_within(limit.for_setting(settings[column])) }
+}
+
+pub spec fn SavedCell.is_within(self, limit: F64) -> Bool {
+  @trim.abs() <= limit and 0.0 <= @confidence <= 1.0
 }
 
 // The snapshot has exactly these cells' trims and confidences.

@@ -73,6 +73,12 @@ pub fn TrimTable.restore(take base: Grid, tuning: Tuning, saved: Snapshot) -> Tr
   claim succeeds == (saved.is_for(old base) and saved.is_within(old base, tuning.limit))
   claim if succeeds { saved.holds(result.cells) and result.stay.size == 0 }
 
+  // A refusal names a part that's really wrong.
+  claim if fails :different_table { not saved.is_for(old base) }
+  claim if fails :bad_cell(row, column) {
+    not saved.cells[row][column].is_within(tuning.limit.for_setting((old base).rows[row][column]))
+  }
+
   cells = saved.to_cells(base, tuning.limit)
   TrimTable { base, tuning, cells }
 }
@@ -235,6 +241,11 @@ pub fn TrimTable.learn(edit self, point: Point, edit correction: F64, elapsed: D
   // A report is refused exactly when it has a bad number.
   claim succeeds
     == (is_number(point.x) and is_number(point.y) and is_number(old correction) and elapsed >= 0s)
+
+  // The refusal names a number that's really bad.
+  claim if fails :bad_point { not (is_number(point.x) and is_number(point.y)) }
+  claim if fails :bad_correction { not is_number(old correction) }
+  claim if fails :negative_time { elapsed < 0s }
 
   // A report carries the stay on or begins a new one, and one that's refused ends it.
   spec steadiness = (old @tuning).steadiness
