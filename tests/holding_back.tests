@@ -61,6 +61,16 @@ test "a cell doesn't hold back an equally near one" {
   expect has_trims(trims, [5.0, 2.5]) and is_close(correction, 8.75)
 }
 
+test "nor does it where the breakpoints are large beside their spacing" {
+  (low, middle, high) = each((293.14, 293.15, 293.16), (10000.1, 10000.2, 10000.3))
+  (start, expected) = each(([5.0, 0.0], [5.0, 2.5]), ([0.0, 5.0], [2.5, 5.0]))
+  point = at(middle, 0.0)
+  var trims = steady_table(Grid([low, high], [0.0], [[100.0, 100.0]]), :fixed(5.0), start, point)
+  var correction = 10.0
+  _ = trims.learn(point, edit correction, 1s)
+  expect has_trims(trims, expected) and is_close(correction, 8.75)
+}
+
 test "a cell that's moving away from its limit holds nothing back" {
   point = at(2.0, 0.0)
   var trims = steady_curve([5.0, 5.0], point), correction = -0.625
