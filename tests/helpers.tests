@@ -55,3 +55,13 @@ pub fn cells_where(trims: TrimTable, matches: fn(Cell) -> Bool) -> List<(Int, In
 pub fn trimmed_cells(trims: TrimTable) -> List<(Int, Int)> {
   cells_where(trims, cell => cell.trim != 0.0)
 }
+
+type Origin = Int where -1_000_000_000 <= it <= 1_000_000_000
+type Places = Int where 0 <= it <= 9
+
+// A stretch of an axis that's written in decimals, which are mostly inexact as floats. A test can
+// count its marks in whole numbers, and so know exactly where the ties are.
+pub data Ruler { origin: Origin, places: Places }
+
+// The number that a user would write for the mark that's `count` last digits past the origin.
+pub fn Ruler.mark(self, count: Int) -> F64 { F64(@origin + count) / F64(10.pow(@places)) }

@@ -1,6 +1,6 @@
 // In a report that suggests a fault, a cell's limit holds back the cells that are farther away.
 import selftrim { Grid, Limit, Point, Steadiness, TrimTable, Tuning }
-import ./helpers { at, is_close, sample_tuning }
+import ./helpers { Ruler, at, is_close, sample_tuning }
 
 // Makes a table that has these trims, row by row, and is already steady at `point`.
 fn steady_table(base: Grid, limit: Limit, start: [F64], point: Point) -> TrimTable {
@@ -113,9 +113,39 @@ test "anywhere between four cells, one at its limit stops just those that are fa
   }))
 }
 
+test "which cells are stopped doesn't depend on where the axes lie, or on their units" (
+  across: Ruler,
+  down: Ruler,
+) {
+  (xs, ys) = ([across.mark(0), across.mark(6)], [down.mark(0), down.mark(6)])
+  for x in 1..6 {
+    for y in 1..6 {
+      nearness = [(6 - x) * (6 - y), x * (6 - y), (6 - x) * y, x * y]
+      point = at(across.mark(x), down.mark(y))
+      for full in 0..4 {
+        start = List.filled_by(4, i => if i == full { 5.0 } else { 0.0 })
+        var trims = steady_square(xs, ys, start, point), correction = 4.5
+        expect trims.learn(point, edit correction, 1s).suggests_fault
+        for i, cell in trims.cells.flat_map(row => copy row) {
+          expect (cell.trim == start[i]) == (i == full or nearness[i] < nearness[full])
+        }
+      }
+    }
+  }
+}
+
 test "a cell that's only just nearer holds the other back" {
   point = at(4.0 - 1e-10, 0.0)
   var trims = steady_curve([5.0, 0.0], point), correction = 10.0
+  _ = trims.learn(point, edit correction, 1s)
+  expect has_trims(trims, [5.0, 0.0]) and correction == 10.0
+}
+
+test "so does one that's plainly nearer, however large the breakpoints are" {
+  (low, offset) = each((1e4, 3.999999999), (1e9, 3.9999), (1e15, 3.875), (1e16, 2.0))
+  point = at(low + offset, 0.0)
+  base = Grid([low, low + 8.0], [0.0], [[100.0, 100.0]])
+  var trims = steady_table(base, :fixed(5.0), [5.0, 0.0], point), correction = 10.0
   _ = trims.learn(point, edit correction, 1s)
   expect has_trims(trims, [5.0, 0.0]) and correction == 10.0
 }
