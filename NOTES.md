@@ -1,7 +1,7 @@
 # Notes
 
 ## Open questions
-- **When are two cells equally near?** When their nearnesses are within 1e-12. Compared exactly, rounding would break real ties, such as 0.2 between breakpoints of 0.1 and 0.3, and one cell would hold back its equal. That margin is too small once breakpoints are about 10,000 times their spacing: at 10000.2, between 10000.1 and 10000.3, the nearnesses differ by 9e-12, so one cell counts as nearer. Should it grow with the breakpoints?
+None.
 
 ## Rules that must always hold
 1. My base table never changes.

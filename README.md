@@ -65,6 +65,8 @@ A cell's *nearness* to a point is its weight in the interpolation, from 0 to 1, 
 
 A cell takes as much of its share as its limit allows. If that's only a part, or none, and the report suggests a fault, every farther cell takes at most that same part of its own share. So once the nearest cell is at its limit, such reports stop pushing the farther ones that way. In any other report, each cell is held by its own limit alone. Whatever isn't taken stays in the correction.
 
+Decimals such as 0.1 are inexact as floats, so two nearnesses count as equal if they're within a *margin*. That's 1e-12, and grows to at most 1e-6 where breakpoints are large beside their spacing. It keeps cells that are equally near on paper equal, for breakpoints of up to a billion times their spacing.
+
 `setting` and `learn` together take about 0.1 µs.
 
 ## What's proved
@@ -103,7 +105,7 @@ The proofs are about the real floating-point arithmetic, and hold for every grid
 - A new table has no trims and no confidence. A snapshot has exactly the table's trims and confidences, and a restored table has exactly the snapshot's.
 - A snapshot is refused just when it's for another base table or has a cell outside its limits. So a table's own always restores, under the same tuning.
 
-**Where the proofs stop.** A cell only counts as nearer than another if its nearness is greater by over 1e-12. A share too small to change a trim's last digit isn't learned, and offers are only proved to differ if they come from a step of 1e-30 or more. "Apart from rounding" allows this much:
+**Where the proofs stop.** A cell only counts as nearer than another if its nearness is greater by over the margin. If no breakpoint is over *n* times its distance from a neighbor, the margin is at most *n* × 2.5e-15 or 1e-12, whichever is greater, and it's never over 1e-6. A share too small to change a trim's last digit isn't learned, and offers are only proved to differ if they come from a step of 1e-30 or more. "Apart from rounding" allows this much:
 
 | In | At most |
 |-|-|
@@ -112,6 +114,6 @@ The proofs are about the real floating-point arithmetic, and hold for every grid
 | How far the setting moves | About 1e-11 of the combined sizes of the move and the surrounding base settings and trims, plus 3e-15 |
 | One cell's gain against another's, each times the other's nearness | 1e-11 of the combined sizes of the two trims and the nearer cell's gain, plus 1e-12 |
 
-**Only tested:** that a closed loop converges and its cells do become well learned, that a snapshot reads back from JSON, and the wording of the errors' messages. A slow model also checks trims, confidence, outcomes and faults over whole runs, on generated grids and tunings.
+**Only tested:** that a closed loop converges and its cells do become well learned, that the margin is wide enough to keep a tie that's written in decimals, that a snapshot reads back from JSON, and the wording of the errors' messages. A slow model also checks trims, confidence, outcomes and faults over whole runs, on generated grids and tunings.
 
 **Checked at run time:** the ranges of a `Tuning`'s fields, in the code that builds one. Times are positive, shares are from 0 to 1, and amounts aren't negative. For a number from outside, use `Period.of`, `Share.of` or `Magnitude.of`, which return none where a plain value would panic.

@@ -94,6 +94,24 @@ internal fn Axis.locate(self, value: Number) -> Span {
   Span { first, last: next, fraction: (value - low) / (@breakpoints[next] - low) }
 }
 
+// How many times as large a span's breakpoints are as the gap between them. Their rounding is
+// magnified by this much in its fraction.
+internal fn Axis.crowding(self, span: Span) -> F64 {
+  require span.last < @size()
+
+  if span.first == span.last { return 0.0 }
+  (low, high) = (@breakpoints[span.first], @breakpoints[span.last])
+  max(low.abs(), high.abs()) / (high - low)
+}
+
+// No breakpoint is more than `ratio` times as large as its distance from a neighbor.
+internal spec fn Axis.is_spaced(self, ratio: F64) -> Bool {
+  every i in 1..@breakpoints.size {
+    @breakpoints[i - 1].abs() / (@breakpoints[i] - @breakpoints[i - 1]) <= ratio
+      and @breakpoints[i].abs() / (@breakpoints[i] - @breakpoints[i - 1]) <= ratio
+  }
+}
+
 // Interpolates between the values at the span's two ends.
 internal fn Span.blend(self, at_first: F64, at_last: F64) -> F64 {
   (1.0 - @fraction) * at_first + @fraction * at_last

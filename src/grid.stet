@@ -1,6 +1,6 @@
 // The base table. Nothing here edits one, and other modules can't.
 import ./axis { Axis, Span }
-import ./numbers { Number, Share, are_numbers, is_number }
+import ./numbers { Margin, Number, Share, are_numbers, is_number }
 import ./reading { BadReading, Point }
 
 pub type GridError =
@@ -26,7 +26,7 @@ pub type Grid { pub readonly x: Axis, pub readonly y: Axis, pub readonly rows: L
   where rows.size == y.size() and every row in rows { row.size == x.size() and are_numbers(row) }
 
 // The one, two or four cells that surround a point.
-internal data Patch { rows: Span, columns: Span }
+internal data Patch { rows: Span, columns: Span, margin: Margin }
 
 // `rows` has a row for each breakpoint of `y`, and each row has a setting for each one of `x`.
 pub fn Grid.new(x: [F64], y: [F64], rows: [List<F64>]) -> Grid fails GridError {
@@ -139,7 +139,11 @@ internal fn Grid.patch(self, point: Point) -> Patch fails BadReading {
 
   x = Number.of(point.x) else fail :bad_point
   y = Number.of(point.y) else fail :bad_point
-  Patch { rows: @y.locate(y), columns: @x.locate(x) }
+  (rows, columns) = (@y.locate(y), @x.locate(x))
+
+  // Rounding a point and its breakpoints can part two equal nearnesses by 4.5e-16 of the crowding.
+  margin = 1e-15 * (@y.crowding(rows) + @x.crowding(columns))
+  Patch { rows, columns, margin: margin.clamp(1e-12, 1e-6) }
 }
 
 internal spec fn Patch.has(self, row: Int, column: Int) -> Bool {
@@ -148,7 +152,7 @@ internal spec fn Patch.has(self, row: Int, column: Int) -> Bool {
 
 // Interpolates between the values that `value_at` gives for the patch's rows and columns.
 internal inline fn Patch.blend(self, value_at: fn(Size, Size) -> F64) -> F64 {
-  Patch { rows, columns } = self
+  Patch { rows, columns, .. } = self
   rows.blend(
     columns.blend(value_at(rows.first, columns.first), value_at(rows.first, columns.last)),
     columns.blend(value_at(rows.last, columns.first), value_at(rows.last, columns.last)),
@@ -157,7 +161,7 @@ internal inline fn Patch.blend(self, value_at: fn(Size, Size) -> F64) -> F64 {
 
 // Returns the values that `value_at` gives for the patch's cells, counting from its first.
 internal inline fn Patch.map(self, value_at: fn(Size, Size) -> F64) -> [[F64; 2]; 2] {
-  Patch { rows, columns } = self
+  Patch { rows, columns, .. } = self
   [
     [value_at(rows.first, columns.first), value_at(rows.first, columns.last)],
     [value_at(rows.last, columns.first), value_at(rows.last, columns.last)],
@@ -172,7 +176,7 @@ internal fn Patch.nearness(self, row: Size, column: Size) -> F64 {
 }
 
 // Rounding can leave two cells that are equally near with weights that differ in the last digits.
-internal fn is_nearer(nearness: F64, other: F64) -> Bool { nearness > other + 1e-12 }
+internal fn Patch.is_nearer(self, nearness: F64, other: F64) -> Bool { nearness > other + @margin }
 
 // How far the blend moves if each cell moves by its nearness. Dividing by this makes a point in the
 // middle of four cells learn as fast as one that's on a cell.

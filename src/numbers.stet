@@ -9,6 +9,10 @@ pub type Magnitude = F64 where 0.0 <= it <= largest
 pub type Share = F64 where 0.0 <= it <= 1.0
 pub type Period = Duration where it > 0s
 
+// Two nearnesses count as equal unless they differ by more than this. The upper bound keeps a cell
+// that's plainly nearer from ever passing for an equal.
+pub type Margin = F64 where 1e-12 <= it <= 1e-6
+
 pub fn is_number(value: F64) -> Bool {
   claim result == (value.abs() <= 1e40)
 

@@ -8,7 +8,7 @@ import ./grid { Patch }
 internal spec data Corners { a: F64, b: F64, c: F64, d: F64 }
 
 internal spec fn corners_of(patch: Patch, value_at: fn(Size, Size) -> F64) -> Corners {
-  Patch { rows, columns } = patch
+  Patch { rows, columns, .. } = patch
   Corners {
     a: value_at(rows.first, columns.first),
     b: value_at(rows.first, columns.last),
@@ -246,7 +246,7 @@ proof fn errors_add_up(a: F64, b: F64, c: F64, error: F64) {
 
 // Each corner's trim has moved by its nearness times `step`.
 internal spec fn have_moved(patch: Patch, before: Corners, after: Corners, step: F64) -> Bool {
-  Patch { rows, columns } = patch
+  Patch { rows, columns, .. } = patch
   after.a == before.a + patch.nearness(rows.first, columns.first) * step
     and after.b == before.b + patch.nearness(rows.first, columns.last) * step
     and after.c == before.c + patch.nearness(rows.last, columns.first) * step

@@ -5,8 +5,8 @@ part trim_table_specs, trim_table_laws, trim_table_lemmas
 import ./axis { Span }
 import ./cell { Cell, confidence_after, step_within, trim_after }
 import ./gains { gains_more, is_part_of, nearer_gains_more }
-import ./grid { Grid, Patch, is_nearer }
-import ./numbers { Number, Share, is_number }
+import ./grid { Grid, Patch }
+import ./numbers { Margin, Number, Share, is_number }
 import ./reading { BadReading, Point }
 import ./rounding {
   Corners, blend, blend_at_an_end, blend_weighs, blend_is_between, blend_moves_as_wanted,
@@ -389,7 +389,7 @@ fn TrimTable.held_back(self, step: F64, patch: Patch, own: Share) -> F64 {
   for row in [patch.rows.first, patch.rows.last] {
     for column in [patch.columns.first, patch.columns.last] {
       nearness = patch.nearness(row, column)
-      if is_nearer(nearness, own) { held = @cell_at(row, column).fit(held, nearness) }
+      if patch.is_nearer(nearness, own) { held = @cell_at(row, column).fit(held, nearness) }
     }
   }
 

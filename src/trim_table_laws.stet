@@ -56,6 +56,21 @@ pub proof fn nearer_cells_are_offered_more(nearness: Share, farness: Share, step
   claim (nearness * step).abs() > (farness * step).abs()
 }
 
+// The margin for equally near cells is only widened as far as the breakpoints call for.
+pub proof fn margin_is_narrow(base: Grid, point: Point, ratio: F64) {
+  require is_number(point.x), is_number(point.y), 0.0 <= ratio <= 1e40
+  require base.x.is_spaced(ratio), base.y.is_spaced(ratio)
+
+  claim base.patch(point).margin <= min(max(1e-12, 2.5e-15 * ratio), 1e-6)
+
+  spec patch = base.patch(point)
+  spec down = base.y.crowding(patch.rows)
+  spec across = base.x.crowding(patch.columns)
+  prove 0.0 <= down <= ratio
+  prove 0.0 <= across <= ratio
+  prove 1e-15 * (down + across) <= max(1e-12, 2.5e-15 * ratio)
+}
+
 // Only a report that's close to a cell, and finds the table right, can make it well learned.
 pub proof fn well_learned_is_earned(before: Cell, after: Cell, nearness: Share, is_right: Bool) {
   require is_earned(before, after.confidence, nearness, is_right)

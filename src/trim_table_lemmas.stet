@@ -240,7 +240,7 @@ proof fn pair_is_favored(
   spec nearness = patch.nearness(near.0, near.1)
   spec farness = patch.nearness(far.0, far.1)
   spec taught = after.cells[near.0][near.1]
-  if nearness > farness + 1e-12 and (is_fault or taught.trim.abs() < taught.limit) {
+  if nearness > farness + patch.margin and (is_fault or taught.trim.abs() < taught.limit) {
     spec near_step = if is_fault { held_step(before.cells, patch, nearness, step) } else { step }
     spec far_step = if is_fault { held_step(before.cells, patch, farness, step) } else { step }
     farther_cells_are_held_more(before, patch, near, farness, step)
@@ -271,7 +271,7 @@ proof fn farther_cells_are_held_more(
 
   spec nearness = patch.nearness(near.0, near.1)
 
-  require nearness > farness + 1e-12
+  require nearness > farness + patch.margin
 
   spec near_step = held_step(trims.cells, patch, nearness, step)
   spec far_step = held_step(trims.cells, patch, farness, step)
@@ -302,33 +302,42 @@ proof fn row_holds_more(
   claim is_part_of(near_step, steps.0)
     and is_part_of(far_step, steps.1)
     and is_part_of(far_step, near_step)
-  claim if patch.nearness(row, column) > own.1 + 1e-12 {
+  claim if patch.nearness(row, column) > own.1 + patch.margin {
     step_within(trims.cells[row][column], patch.nearness(row, column), far_step) == far_step
   }
 
   spec first = trims.cells[row][patch.columns.first]
   spec nearness = patch.nearness(row, patch.columns.first)
-  spec halves =
-    (step_past(first, nearness, own.0, steps.0), step_past(first, nearness, own.1, steps.1))
-  cell_holds_more(first, nearness, own, steps)
+  spec halves = (
+    step_past(first, nearness, own.0, patch.margin, steps.0),
+    step_past(first, nearness, own.1, patch.margin, steps.1),
+  )
+  cell_holds_more(first, nearness, own, patch.margin, steps)
   cell_holds_more(
     trims.cells[row][patch.columns.last],
     patch.nearness(row, patch.columns.last),
     own,
+    patch.margin,
     halves,
   )
-  if nearness > own.1 + 1e-12 { part_fits(first, nearness, far_step, halves.1) }
+  if nearness > own.1 + patch.margin { part_fits(first, nearness, far_step, halves.1) }
 }
 
-proof fn cell_holds_more(cell: Cell, nearness: Share, own: (Share, Share), steps: (F64, F64)) {
+proof fn cell_holds_more(
+  cell: Cell,
+  nearness: Share,
+  own: (Share, Share),
+  margin: Margin,
+  steps: (F64, F64),
+) {
   require own.0 >= own.1, steps.0.abs() <= 1e41, is_part_of(steps.1, steps.0)
 
-  spec near_step = step_past(cell, nearness, own.0, steps.0)
-  spec far_step = step_past(cell, nearness, own.1, steps.1)
+  spec near_step = step_past(cell, nearness, own.0, margin, steps.0)
+  spec far_step = step_past(cell, nearness, own.1, margin, steps.1)
   claim is_part_of(near_step, steps.0)
     and is_part_of(far_step, steps.1)
     and is_part_of(far_step, near_step)
-  claim if nearness > own.1 + 1e-12 { step_within(cell, nearness, far_step) == far_step }
+  claim if nearness > own.1 + margin { step_within(cell, nearness, far_step) == far_step }
 }
 
 proof fn part_fits(cell: Cell, nearness: Share, piece: F64, whole: F64) {

@@ -46,13 +46,13 @@ spec fn held_step(cells: [List<Cell>], patch: Patch, own: F64, step: F64) -> F64
 
 spec fn step_past_row(cells: [List<Cell>], patch: Patch, row: Size, own: F64, step: F64) -> F64 {
   Span { first, last, .. } = patch.columns
-  past_first = step_past(cells[row][first], patch.nearness(row, first), own, step)
-  step_past(cells[row][last], patch.nearness(row, last), own, past_first)
+  past_first = step_past(cells[row][first], patch.nearness(row, first), own, patch.margin, step)
+  step_past(cells[row][last], patch.nearness(row, last), own, patch.margin, past_first)
 }
 
 // The part of `step` that one cell lets through to a cell whose nearness is `own`.
-spec fn step_past(cell: Cell, nearness: F64, own: F64, step: F64) -> F64 {
-  if nearness > own + 1e-12 { step_within(cell, nearness, step) } else { step }
+spec fn step_past(cell: Cell, nearness: F64, own: F64, margin: F64, step: F64) -> F64 {
+  if nearness > own + margin { step_within(cell, nearness, step) } else { step }
 }
 
 spec fn share_for(
@@ -87,7 +87,7 @@ spec fn have_learned(
 spec fn have_nearer_room(cells: [List<Cell>], patch: Patch, own: F64, step: F64) -> Bool {
   every row in patch.rows.first..patch.rows.last + 1 {
     every column in patch.columns.first..patch.columns.last + 1 {
-      if patch.nearness(row, column) > own + 1e-12 {
+      if patch.nearness(row, column) > own + patch.margin {
         step_within(cells[row][column], patch.nearness(row, column), step) == step
       }
     }
@@ -141,7 +141,7 @@ spec fn is_favored(
 
   (nearness, farness) = (patch.nearness(near.0, near.1), patch.nearness(far.0, far.1))
   taught = after[near.0][near.1]
-  if nearness > farness + 1e-12 and (is_fault or taught.trim.abs() < taught.limit) {
+  if nearness > farness + patch.margin and (is_fault or taught.trim.abs() < taught.limit) {
     gains_more(
       before[near.0][near.1],
       taught.trim,
@@ -240,7 +240,8 @@ spec fn is_nearer_stopped(
 ) -> Bool {
   any row in patch.rows.first..patch.rows.last + 1 {
     any column in patch.columns.first..patch.columns.last + 1 {
-      patch.nearness(row, column) > nearness + 1e-12 and is_stopped(cells[row][column], correction)
+      patch.nearness(row, column) > nearness + patch.margin
+        and is_stopped(cells[row][column], correction)
     }
   }
 }
