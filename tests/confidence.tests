@@ -1,5 +1,5 @@
-import selftrim { TrimTable }
-import ./helpers { at, cells_where, is_close, run_at, sample_table }
+import selftrim { Grid, TrimTable }
+import ./helpers { at, cells_where, is_close, run_at, sample_table, sample_tuning }
 
 fn well_learned(trims: TrimTable) -> List<(Int, Int)> {
   cells_where(trims, cell => cell.is_well_learned())
@@ -26,6 +26,13 @@ test "a point midway between cells can't vouch for any of them" {
   (point, nearness) = each((at(5.0, 2.0), 0.25), (at(5.0, 0.0), 0.5))
   run_at(edit trims, point, 2.0, seconds: 1000)
   expect well_learned(trims).is_empty() and is_close(trims.cells[0][0].confidence, nearness)
+}
+
+test "nor can one that's midway between decimals" {
+  (low, middle, high) = each((1.1, 1.2, 1.3), (2.1, 2.2, 2.3), (293.14, 293.15, 293.16))
+  var trims = TrimTable(Grid([low, high], [0.0], [[100.0, 100.0]]), sample_tuning)
+  run_at(edit trims, at(middle, 0.0), 2.0, seconds: 1000)
+  expect well_learned(trims).is_empty()
 }
 
 test "a point just past midway vouches for the nearer cell" {
