@@ -72,8 +72,16 @@ pub proof fn margin_is_narrow(base: Grid, point: Point, ratio: F64) {
 }
 
 // Only a report that's close to a cell, and finds the table right, can make it well learned.
-pub proof fn well_learned_is_earned(before: Cell, after: Cell, nearness: Share, is_right: Bool) {
-  require is_earned(before, after.confidence, nearness, is_right)
+pub proof fn well_learned_is_earned(
+  before: Cell,
+  after: Cell,
+  nearness: Share,
+  margin: Margin,
+  is_right: Bool,
+) {
+  require is_earned(before, after.confidence, nearness, margin, is_right)
 
-  claim if after.is_well_learned() and not before.is_well_learned() { is_right and nearness > 0.5 }
+  claim if after.is_well_learned() and not before.is_well_learned() {
+    is_right and nearness > 0.5 + margin
+  }
 }

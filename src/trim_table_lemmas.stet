@@ -366,16 +366,23 @@ proof fn confidence_is_earned(
         before.cells[row][column],
         after.cells[row][column].confidence,
         patch.nearness(row, column),
+        patch.margin,
         is_right,
       )
     }
   } by {
-    cell_earns(before.cells[row][column], patch.nearness(row, column), rate, is_right)
+    cell_earns(before.cells[row][column], patch.nearness(row, column), patch.margin, rate, is_right)
   }
 }
 
-proof fn cell_earns(cell: Cell, nearness: Share, rate: Share, is_right: Bool) {
-  claim is_earned(cell, confidence_after(cell, nearness, rate, is_right), nearness, is_right)
+proof fn cell_earns(cell: Cell, nearness: Share, margin: Margin, rate: Share, is_right: Bool) {
+  claim is_earned(
+    cell,
+    confidence_after(cell, nearness, rate, is_right),
+    nearness,
+    margin,
+    is_right,
+  )
 
   prove 0.0 <= 1.0 - rate * nearness <= 1.0
   prove cell.confidence * (1.0 - rate * nearness) <= cell.confidence * 1.0

@@ -196,7 +196,8 @@ spec fn have_judged(
 }
 
 // Confidence has risen only if the table was right, and then no higher than the cell's nearness.
-// It has fallen only if the table was wrong.
+// It has passed a half only if the nearness does so by more than rounding. It has fallen only if
+// the table was wrong.
 spec fn have_earned(
   before: [List<Cell>],
   after: [List<Cell>],
@@ -211,15 +212,17 @@ spec fn have_earned(
         before[row][column],
         after[row][column].confidence,
         patch.nearness(row, column),
+        patch.margin,
         is_right,
       )
     }
   }
 }
 
-spec fn is_earned(cell: Cell, confidence: F64, nearness: F64, is_right: Bool) -> Bool {
+spec fn is_earned(cell: Cell, confidence: F64, nearness: F64, margin: F64, is_right: Bool) -> Bool {
   if is_right {
     cell.confidence <= confidence <= max(cell.confidence, nearness)
+      and (nearness > 0.5 + margin or confidence <= max(cell.confidence, 0.5))
   } else {
     confidence <= cell.confidence
   }

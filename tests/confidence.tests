@@ -1,5 +1,5 @@
-import selftrim { Grid, TrimTable }
-import ./helpers { at, cells_where, is_close, run_at, sample_table, sample_tuning }
+import selftrim { Grid, TrimTable, Tuning }
+import ./helpers { Ruler, at, cells_where, is_close, run_at, sample_table, sample_tuning }
 
 fn well_learned(trims: TrimTable) -> List<(Int, Int)> {
   cells_where(trims, cell => cell.is_well_learned())
@@ -39,6 +39,27 @@ test "a point just past midway vouches for the nearer cell" {
   var trims = sample_table()
   run_at(edit trims, at(5.000001, 0.0), 2.0, seconds: 1000)
   expect well_learned(trims) == [(0, 1)]
+}
+
+// Eighths and fifths give nearnesses of a half both on the grid's lines and between them.
+test "a point vouches for just the cells whose nearness is over a half, on any axes" (
+  across: Ruler,
+  down: Ruler,
+) {
+  (xs, ys) = ([across.mark(0), across.mark(8)], [down.mark(0), down.mark(5)])
+  base = Grid(xs, ys, [[100.0, 100.0], [100.0, 100.0]])
+  for x in 0..=8 {
+    for y in 0..=5 {
+      nearness = [[(8 - x) * (5 - y), x * (5 - y)], [(8 - x) * y, x * y]]
+      var trims = TrimTable(base, Tuning { ..sample_tuning, learning_time: 1ms })
+      run_at(edit trims, at(across.mark(x), down.mark(y)), 1.0, seconds: 12)
+      for row, cells in trims.cells {
+        for column, cell in cells {
+          expect cell.is_well_learned() == (2 * nearness[row][column] > 8 * 5)
+        }
+      }
+    }
+  }
 }
 
 test "a cell that its limit holds back isn't well learned" {
