@@ -65,7 +65,7 @@ A cell's *nearness* to a point is its weight in the interpolation, from 0 to 1, 
 
 A cell takes as much of its share as its limit allows. If that's only a part, or none, and the report suggests a fault, every farther cell takes at most that same part of its own share. So once the nearest cell is at its limit, such reports stop pushing the farther ones that way. In any other report, each cell is held by its own limit alone. Whatever isn't taken stays in the correction.
 
-Decimals such as 0.1 are inexact as floats, so two nearnesses count as equal if they're within a *margin*. That's 1e-12, and grows to at most 1e-6 where breakpoints are large beside their spacing. It keeps cells that are equally near on paper equal, for breakpoints of up to a billion times their spacing.
+Decimals such as 0.1 are inexact as floats, so two nearnesses count as equal if they're within a *margin*. That's 1e-12, and grows to at most 1e-6 where breakpoints are large beside their spacing. So cells that are equally near on paper count as equal, and a point midway between two vouches for neither, for breakpoints of up to a billion times their spacing.
 
 `setting` and `learn` together take about 0.1 µs.
 
@@ -97,7 +97,7 @@ The proofs are about the real floating-point arithmetic, and hold for every grid
 - No cell holds back a nearer or an equally near one: if every nearer cell has room for its share, a cell is held by its own limit alone.
 
 **Confidence and faults**
-- A cell's confidence changes by the formula in src/cell.stet. It rises only in a report whose correction is within `accuracy`, and then no higher than the cell's nearness. It falls only in one whose correction isn't. A cell is well learned exactly when its confidence is over 0.5, so only a point whose nearness is over 0.5 can make it so.
+- A cell's confidence changes by the formula in src/cell.stet. It rises only in a report whose correction is within `accuracy`, and then no higher than the cell's nearness. It falls only in one whose correction isn't. A cell is well learned exactly when its confidence is over 0.5, and only a point whose nearness is over 0.5 by more than the margin can make it so.
 - A report suggests a fault exactly when the table learns from it, and the interpolated trim plus the correction isn't zero and reaches `fault_share` of the interpolated limit.
 - `faults()` names just the cells at the fault level, and so every cell whose trim has run into a limit other than zero. It lists each once, row by row, with that cell's own point and trim.
 

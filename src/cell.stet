@@ -1,5 +1,5 @@
 // What one cell of the table has learned.
-import ./numbers { Magnitude, Number, Share }
+import ./numbers { Magnitude, Margin, Number, Share }
 
 pub type Cell {
   pub readonly limit: Magnitude,
@@ -60,18 +60,31 @@ internal fn Cell.fit(self, step: F64, nearness: F64) -> F64 {
 }
 
 // Confidence covers `rate` of the way up to the cell's nearness if the table was right, and
-// otherwise loses `rate` times its nearness of what it had.
-internal spec fn confidence_after(cell: Cell, nearness: F64, rate: F64, is_right: Bool) -> F64 {
+// otherwise loses `rate` times its nearness of what it had. On the way up, a nearness that's within
+// `margin` above a half counts as a half.
+internal spec fn confidence_after(
+  cell: Cell,
+  nearness: F64,
+  margin: F64,
+  rate: F64,
+  is_right: Bool,
+) -> F64 {
   if not is_right { return cell.confidence * (1.0 - rate * nearness) }
-  if cell.confidence >= nearness { return cell.confidence }
-  min(cell.confidence + rate * (nearness - cell.confidence), nearness)
+
+  goal = if 0.5 < nearness <= 0.5 + margin { 0.5 } else { nearness }
+  if cell.confidence >= goal { return cell.confidence }
+  min(cell.confidence + rate * (goal - cell.confidence), goal)
 }
 
 // Records that the table was right at a point. Confidence only rises as far as the point's
 // nearness, since farther away a neighbor's error could be canceling this cell's.
-internal fn Cell.confirm(edit self, nearness: Share, rate: Share) {
-  if @confidence < nearness {
-    @confidence = min(@confidence + rate * (nearness - @confidence), nearness)
+internal fn Cell.confirm(edit self, nearness: Share, margin: Margin, rate: Share) {
+  claim @confidence == confidence_after(old self, nearness, margin, rate, true)
+
+  // Rounding mustn't let a point that's midway between two cells vouch for one of them.
+  ceiling = if nearness > 0.5 + margin { nearness } else { min(nearness, 0.5) }
+  if @confidence < ceiling {
+    @confidence = min(@confidence + rate * (ceiling - @confidence), ceiling)
   }
 }
 

@@ -347,7 +347,11 @@ fn TrimTable.spread(edit self, patch: Patch, correction: Number, rate: Share, is
       edit cell = @cells[row][column]
       proof equal_shares(cell, share, offered)
       cell.nudge(share)
-      if is_accurate { cell.confirm(nearness, rate) } else { cell.doubt(nearness, rate) }
+      if is_accurate {
+        cell.confirm(nearness, patch.margin, rate)
+      } else {
+        cell.doubt(nearness, rate)
+      }
     }
   }
 }

@@ -37,8 +37,13 @@ spec fn are_judged_up_to(
   every row in patch.rows.first..patch.rows.last + 1 {
     every column in patch.columns.first..patch.columns.last + 1 {
       if row < next_row or (row == next_row and column < next_column) {
-        after[row][column].confidence
-          == confidence_after(before[row][column], patch.nearness(row, column), rate, is_right)
+        after[row][column].confidence == confidence_after(
+          before[row][column],
+          patch.nearness(row, column),
+          patch.margin,
+          rate,
+          is_right,
+        )
       }
     }
   }
@@ -378,7 +383,7 @@ proof fn confidence_is_earned(
 proof fn cell_earns(cell: Cell, nearness: Share, margin: Margin, rate: Share, is_right: Bool) {
   claim is_earned(
     cell,
-    confidence_after(cell, nearness, rate, is_right),
+    confidence_after(cell, nearness, margin, rate, is_right),
     nearness,
     margin,
     is_right,

@@ -189,8 +189,13 @@ spec fn have_judged(
 ) -> Bool {
   every row in patch.rows.first..patch.rows.last + 1 {
     every column in patch.columns.first..patch.columns.last + 1 {
-      after[row][column].confidence
-        == confidence_after(before[row][column], patch.nearness(row, column), rate, is_right)
+      after[row][column].confidence == confidence_after(
+        before[row][column],
+        patch.nearness(row, column),
+        patch.margin,
+        rate,
+        is_right,
+      )
     }
   }
 }
