@@ -1,4 +1,4 @@
-import selftrim { BadReading, Grid, Outcome, TrimTable, Tuning }
+import selftrim { BadReading, Grid, Outcome, Steadiness, TrimTable, Tuning }
 import ./helpers {
   arrive, at, bad_numbers, is_close, run_at, sample_grid, sample_table, sample_tuning,
   trimmed_cells,
@@ -20,6 +20,13 @@ test "nothing moves until the point has settled" {
   outcome = trims.learn(point, edit correction, 1s)
   expect outcome.activity == :learning and outcome.moved == 1.0
   expect correction == 3.0 and trims.setting(point) == 41.0
+}
+
+test "a reading that flickers by exactly the tolerance is steady" {
+  steadiness = Steadiness { ..sample_tuning.steadiness, x_tolerance: 0.1 }
+  var trims = TrimTable(sample_grid(), Tuning { ..sample_tuning, steadiness }), correction = 1.0
+  for x in [1.0, 1.1] { _ = trims.learn(at(x, 4.0), edit correction, 1s) }
+  expect trims.learn(at(1.0, 4.0), edit correction, 1s).activity == :learning
 }
 
 test "the surrounding cells share a correction by nearness" {
