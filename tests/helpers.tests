@@ -63,5 +63,8 @@ type Places = Int where 0 <= it <= 9
 // count its marks in whole numbers, and so know exactly where the ties are.
 pub data Ruler { origin: Origin, places: Places }
 
-// The number that a user would write for the mark that's `count` last digits past the origin.
-pub fn Ruler.mark(self, count: Int) -> F64 { F64(@origin + count) / F64(10.pow(@places)) }
+// The number that a user would write for `count` last digits.
+pub fn Ruler.length(self, count: Int) -> F64 { F64(count) / F64(10.pow(@places)) }
+
+// The same for the mark that's so far past the origin.
+pub fn Ruler.mark(self, count: Int) -> F64 { @length(@origin + count) }

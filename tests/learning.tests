@@ -1,6 +1,6 @@
 import selftrim { BadReading, Grid, Outcome, Steadiness, TrimTable, Tuning }
 import ./helpers {
-  arrive, at, bad_numbers, is_close, run_at, sample_grid, sample_table, sample_tuning,
+  Ruler, arrive, at, bad_numbers, is_close, run_at, sample_grid, sample_table, sample_tuning,
   trimmed_cells,
 }
 
@@ -27,6 +27,36 @@ test "a reading that flickers by exactly the tolerance is steady" {
   var trims = TrimTable(sample_grid(), Tuning { ..sample_tuning, steadiness }), correction = 1.0
   for x in [1.0, 1.1] { _ = trims.learn(at(x, 4.0), edit correction, 1s) }
   expect trims.learn(at(1.0, 4.0), edit correction, 1s).activity == :learning
+}
+
+type Counts = Int where 0 <= it <= 9
+
+test "a point may stray by each tolerance and not a digit more, wherever it is" (
+  across: Ruler,
+  down: Ruler,
+  x_counts: Counts,
+  y_counts: Counts,
+) {
+  base = Grid(
+    [across.mark(-10), across.mark(10)],
+    [down.mark(-10), down.mark(10)],
+    [[1.0, 1.0], [1.0, 1.0]],
+  )
+  steadiness = Steadiness {
+    x_tolerance: across.length(x_counts),
+    y_tolerance: down.length(y_counts),
+    settle_time: 1s,
+  }
+
+  for x in -10..=10 {
+    for y in -10..=10 {
+      var trims = TrimTable(base, Tuning { ..sample_tuning, steadiness }), correction = 1.0
+      _ = trims.learn(at(across.mark(0), down.mark(0)), edit correction, 1s)
+      activity = trims.learn(at(across.mark(x), down.mark(y)), edit correction, 1s).activity
+      expect activity
+        == if x.abs() <= x_counts and y.abs() <= y_counts { :learning } else { :settling }
+    }
+  }
 }
 
 test "the surrounding cells share a correction by nearness" {
