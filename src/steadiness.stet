@@ -17,8 +17,8 @@ internal data Report { point: Point, elapsed: Duration }
 // A report carries a stay on if it's prompt, and is near where the stay began.
 spec fn Steadiness.carries_on(self, first: Report, report: Report) -> Bool {
   0s <= report.elapsed <= @settle_time
-    and (report.point.x - first.point.x).abs() <= @x_tolerance
-    and (report.point.y - first.point.y).abs() <= @y_tolerance
+    and (report.point.x - first.point.x).abs() <= 1.000001 * @x_tolerance
+    and (report.point.y - first.point.y).abs() <= 1.000001 * @y_tolerance
 }
 
 // Any other report begins a new stay.
@@ -63,5 +63,8 @@ internal fn Steadiness.has_settled(self, dwell: Dwell) -> Bool { dwell.time >= @
 internal fn Steadiness.is_late(self, elapsed: Duration) -> Bool { elapsed > @settle_time }
 
 fn Steadiness.is_near(self, anchor: Point, point: Point) -> Bool {
-  (point.x - anchor.x).abs() <= @x_tolerance and (point.y - anchor.y).abs() <= @y_tolerance
+  is_within(point.x - anchor.x, @x_tolerance) and is_within(point.y - anchor.y, @y_tolerance)
 }
+
+// The extra millionth is for rounding, which makes 1.1 a little more than 0.1 away from 1.0.
+fn is_within(distance: F64, tolerance: Magnitude) -> Bool { distance.abs() <= 1.000001 * tolerance }
