@@ -1,7 +1,9 @@
 # Notes
 
 ## Open questions
-None.
+- **Should a cell be flagged, or called well learned, when its trim has overshot?** Sharing by nearness can leave the nearest cell with about one and a half times the error at a lone point. With a limit of 5, an even error of 2.8 at 29% along both axes leaves it at 4.08. `faults()` lists it, though no report suggested a fault, and it's shown as well learned. Sharing that never overshoots would avoid both, but would change the shares that you asked to keep.
+- **Should a cell stay well learned when its neighbor's learning drags it off?** It does, if it's far from the point. A cell that rightly has no trim ends at 0.43 after an error of 3.5 is learned 90% of the way to its neighbor, and is still well learned with an accuracy of 0.1. It could instead lose that once its trim has moved by more than `accuracy`, and then fewer cells would show as well learned.
+- **Should a large correction off the grid suggest a fault?** It doesn't, so a leak at an idle just below the first breakpoint is never flagged. A steady point there could be judged by the edge's limit, still without learning, but the table may simply be wrong far beyond its edge.
 
 ## Rules that must always hold
 1. My base table never changes.
