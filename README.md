@@ -56,7 +56,7 @@ To forget everything, as after a repair, make a new table. For a curve, give the
 | Tuning | What it sets |
 |-|-|
 | `limit` | How far a trim may go either way: `:fixed(amount)`, or `:share_of_base(share)` of each cell's base setting. |
-| `steadiness` | A point is steady once it has stayed within both tolerances of where it arrived for `settle_time`. Each tolerance gets an extra millionth of itself for rounding, so that 1.1 is within 0.1 of 1.0. Report at least that often, since a longer gap is `:late` and starts the wait again. |
+| `steadiness` | A point is steady once it has stayed within both tolerances of where it arrived for `settle_time`. Report at least that often, since a longer gap is `:late` and starts the wait again. Each tolerance gets an extra millionth of itself for rounding, so that 1.1 is within 0.1 of 1.0. |
 | `learning_time` | About two thirds of a correction moves in this much steady time. Make it several times your loop's response time. |
 | `accuracy` | The largest correction at which the table counts as right. Keep it above your loop's noise. |
 | `fault_share` | The share of the limit from which a correction suggests a fault. It's 0.8 unless you set it. |
@@ -114,6 +114,6 @@ The proofs are about the real floating-point arithmetic, and hold for every grid
 | How far the setting moves | About 1e-11 of the combined sizes of the move and the surrounding base settings and trims, plus 3e-15 |
 | One cell's gain against another's, each times the other's nearness | 1e-11 of the combined sizes of the two trims and the nearer cell's gain, plus 1e-12 |
 
-**Only tested:** that a closed loop converges and its cells do become well learned, that the margin and the tolerances' extra millionth are enough to keep a tie that's written in decimals, for numbers of up to a billion times the spacing or the tolerance, that a snapshot reads back from JSON, and the wording of the errors' messages. A slow model also checks trims, confidence, outcomes and faults over whole runs, on generated grids and tunings.
+**Only tested:** that a closed loop converges and its cells do become well learned, that the margin and the extra millionth keep a tie that's written in decimals (for numbers of up to a billion times the spacing or the tolerance), that a snapshot reads back from JSON, and the wording of the errors' messages. A slow model also checks trims, confidence, outcomes and faults over whole runs, on generated grids and tunings.
 
 **Checked at run time:** the ranges of a `Tuning`'s fields, in the code that builds one. Times are positive, shares are from 0 to 1, and amounts aren't negative. For a number from outside, use `Period.of`, `Share.of` or `Magnitude.of`, which return none where a plain value would panic.
