@@ -22,3 +22,13 @@ test "a long idle with a leak flags the nearest cell, and spares those around it
   expect correction.to_fixed(4) == "0.2099"
   expect trims.faults().map(fault => fault.point) == [Point { x: 1000.0, y: 20.0 }]
 }
+
+test "an engine that's 12% off everywhere has no fault listed, wherever it cruises" {
+  point = Point { x: 1000.0 + 450.0 * F64(each(0..12)), y: 20.0 + 9.0 * F64(each(0..9)) }
+  var trims = TrimTable(factory_table(), tuning), correction = 0.12 * trims.setting(point)
+  for _ in 0..600 {
+    expect not trims.learn(point, edit correction, 100ms).suggests_fault
+  }
+
+  expect trims.faults().is_empty()
+}

@@ -1,4 +1,4 @@
-import selftrim { Cell, Grid, Point, Steadiness, TrimTable, Tuning }
+import selftrim { Cell, Grid, Outcome, Point, Steadiness, TrimTable, Tuning }
 
 pub fn at(x: F64, y: F64) -> Point { Point { x, y } }
 
@@ -38,6 +38,37 @@ pub fn run_at(edit trims: TrimTable, point: Point, error: F64, seconds: Int = 12
     var correction = trims.base.setting(point) + error - trims.setting(point)
     _ = trims.learn(point, edit correction, 1s)
   }
+}
+
+// The first report at a point only arrives. Each one after it moves half of its correction.
+pub const quick_tuning = Tuning {
+  limit: :fixed(5.0),
+  steadiness: Steadiness { x_tolerance: 1.0, y_tolerance: 1.0, settle_time: 1s },
+  learning_time: 1s,
+  accuracy: 0.1,
+}
+
+pub fn two_cells() -> Grid { Grid([0.0, 10.0], [0.0], [[10.0, 10.0]]) }
+
+pub fn four_cells() -> Grid { Grid([0.0, 10.0], [0.0, 10.0], [[10.0, 10.0], [10.0, 10.0]]) }
+
+// A table of two cells, whose first starts with this trim.
+pub fn table_with_trim(trim: F64, tuning: Tuning = quick_tuning) -> TrimTable {
+  var saved = TrimTable(two_cells(), tuning).snapshot()
+  saved.cells[0][0].trim = trim
+  TrimTable.restore(two_cells(), tuning, saved)
+}
+
+// Makes one report, a second after the last, and drops what's left of its correction.
+pub fn report(edit trims: TrimTable, point: Point, needed: F64) -> Outcome {
+  var correction = needed
+  trims.learn(point, edit correction, 1s)
+}
+
+// The trims are these, row by row.
+pub fn has_trims(trims: TrimTable, expected: [F64]) -> Bool {
+  cells = trims.cells.flat_map(row => copy row)
+  every i, cell in cells { is_close(cell.trim, expected[i]) }
 }
 
 // Returns the row and column of each cell that passes the test.

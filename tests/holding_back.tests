@@ -1,6 +1,6 @@
 // In a report that suggests a fault, a cell's limit holds back the cells that are farther away.
 import selftrim { Grid, Limit, Point, Steadiness, TrimTable, Tuning }
-import ./helpers { Ruler, at, is_close, sample_tuning }
+import ./helpers { Ruler, at, has_trims, is_close, sample_tuning }
 
 // Makes a table that has these trims, row by row, and is already steady at `point`.
 fn steady_table(base: Grid, limit: Limit, start: [F64], point: Point) -> TrimTable {
@@ -22,11 +22,6 @@ fn steady_curve(start: [F64], point: Point) -> TrimTable {
 
 fn steady_square(x: [F64], y: [F64], start: [F64], point: Point) -> TrimTable {
   steady_table(Grid(x, y, [[100.0, 100.0], [100.0, 100.0]]), :fixed(5.0), start, point)
-}
-
-fn has_trims(trims: TrimTable, expected: [F64]) -> Bool {
-  cells = trims.cells.flat_map(row => copy row)
-  every i, cell in cells { is_close(cell.trim, expected[i]) }
 }
 
 test "a farther cell takes the same part of its share as the nearer, and then no more" {

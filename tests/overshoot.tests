@@ -1,0 +1,46 @@
+// In a report that doesn't suggest a fault, a cell declines a share that would take it to its fault
+// level.
+import selftrim { TrimTable }
+import ./helpers { at, four_cells, has_trims, is_close, quick_tuning, report, table_with_trim }
+
+const point = at(2.5, 0.0)
+
+fn steady_from(trim: F64) -> TrimTable {
+  var trims = table_with_trim(trim)
+  _ = report(edit trims, point, 0.0)
+  trims
+}
+
+fn listed(trims: TrimTable) -> List<Int> { trims.faults().map(fault => Int(fault.column)) }
+
+test "an even error below the fault level is learned at a lone point, and lists no fault" {
+  var trims = TrimTable(four_cells(), quick_tuning), correction = 2.8
+  for _ in 0..=200 {
+    expect not trims.learn(at(2.9, 2.9), edit correction, 1s).suggests_fault
+    expect trims.faults().is_empty()
+  }
+
+  expect correction.abs() < 0.001
+}
+
+test "a share that would reach the fault level stays in the correction" {
+  sign = each(1.0, -1.0)
+  var trims = steady_from(3.9 * sign), correction = 0.5 * sign
+  outcome = trims.learn(point, edit correction, 1s)
+  expect not outcome.suggests_fault and listed(trims).is_empty()
+  expect has_trims(trims, [3.9 * sign, 0.1 * sign])
+  expect is_close(outcome.moved, 0.025 * sign) and is_close(correction, 0.475 * sign)
+}
+
+test "a report that suggests a fault still takes a cell past the fault level" {
+  var trims = steady_from(3.9)
+  expect report(edit trims, point, 1.25).suggests_fault
+  expect has_trims(trims, [4.65, 0.25]) and listed(trims) == [0]
+}
+
+test "outside a fault, a listed cell only moves back toward zero" {
+  (needed, expected) = each((0.5, [4.5, 0.1]), (-0.5, [4.2, -0.1]))
+  var trims = steady_from(4.5)
+  expect not report(edit trims, point, needed).suggests_fault
+  expect has_trims(trims, expected) and listed(trims) == [0]
+}
