@@ -173,6 +173,9 @@ pub fn TrimTable.learn(edit self, point: Point, edit correction: F64, elapsed: D
       == (result.activity == :learning and (old self).needs_too_much(point, old correction))
   }
 
+  // Only a report that suggests a fault can add a cell to the list of faults.
+  claim if fails or not result.suggests_fault { @has_no_new_fault(old @cells) }
+
   // Each surrounding cell takes its share.
   claim if succeeds and result.activity == :learning {
     have_learned(

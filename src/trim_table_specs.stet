@@ -274,6 +274,15 @@ spec fn TrimTable.is_at_fault_level(self, cell: Cell) -> Bool {
   cell.trim != 0.0 and cell.trim.abs() >= @tuning.fault_share * cell.limit
 }
 
+// Every cell that's at the fault level was already there.
+spec fn TrimTable.has_no_new_fault(self, before: [List<Cell>]) -> Bool {
+  every row, cells in @cells {
+    every column, cell in cells {
+      if @is_at_fault_level(cell) { @is_at_fault_level(before[row][column]) }
+    }
+  }
+}
+
 // The trim at the point and the correction add up to the fault level of the limit there.
 spec fn TrimTable.needs_too_much(self, point: Point, correction: F64) -> Bool {
   opaque
