@@ -1,7 +1,6 @@
 # Notes
 
 ## Open questions
-- **Should a cell be flagged, or called well learned, when its trim has overshot?** Sharing by nearness can leave the nearest cell with about one and a half times the error at a lone point. With a limit of 5, an even error of 2.8 at 29% along both axes leaves it at 4.08. `faults()` lists it, though no report suggested a fault, and it's shown as well learned. Sharing that never overshoots would avoid both, but would change the shares that you asked to keep.
 - **Should a cell stay well learned when its neighbor's learning drags it off?** It does, if it's far from the point. A cell that rightly has no trim ends at 0.43 after an error of 3.5 is learned 90% of the way to its neighbor, and is still well learned with an accuracy of 0.1. It could instead lose that once its trim has moved by more than `accuracy`, and then fewer cells would show as well learned.
 - **Should a large correction off the grid suggest a fault?** It doesn't, so a leak at an idle just below the first breakpoint is never flagged. A steady point there could be judged by the edge's limit, still without learning, but the table may simply be wrong far beyond its edge.
 
@@ -13,9 +12,10 @@
 5. A trim never moves against my correction.
 6. A bad reading, such as a NaN, is refused and spoils nothing that was learned.
 7. A trim that has grown to its limit is always flagged.
-8. A report that offers anything offers a nearer cell more than a farther one. If the report suggests a fault, the nearer cell also learns more, unless neither learns anything. In any other report it learns more unless its own limit leaves it no more room than the farther cell takes.
+8. A report that offers anything offers a nearer cell more than a farther one. If the report suggests a fault, the nearer cell also learns more, unless neither learns anything. In any other report it learns more unless its own limit leaves it no more room than the farther cell takes, or its share would leave it at or beyond its fault level.
 9. However long a fault lasts at one point, once the nearest cell is at its limit, reports that suggest the fault push no farther cell in that direction.
 10. No cell holds back a nearer cell, or an equally near one.
+11. A report that doesn't suggest a fault never adds a cell to the list of faults.
 
 ## Other rules
 - A table has two axes, and a point off the grid doesn't learn.
@@ -23,7 +23,8 @@
 - Time spent just beyond the grid's edge counts toward settling, so a point that jitters across the edge learns from its reports that are inside.
 - A point on a grid line is surrounded by two cells, and a point on a cell by that cell alone.
 - A flagged fault doesn't itself stop learning.
-- A cell that's held back gains and loses confidence like any other.
-- Learning is as fast between cells as on one. A lone point between cells can leave the nearest with a trim of up to about one and a half times the error there, until points around it even that out.
+- Outside a fault, a listed cell also declines a share so large that it would be listed on the other side of zero.
+- A cell that's held back, or declines its share, gains and loses confidence like any other.
+- Learning is as fast between cells as on one, unless a limit or a fault level is in the way. A lone point between cells can leave the nearest with a trim of up to about one and a half times the error there, until points around it even that out.
 - A fault flag isn't latched: it clears when the trim falls back. A trim of zero is never flagged, even if its limit is zero.
 - A report only suggests a fault if it's steady and on the grid.

@@ -63,7 +63,9 @@ To forget everything, as after a repair, make a new table. For a curve, give the
 
 A cell's *nearness* to a point is its weight in the interpolation, from 0 to 1, and it's offered a share of the correction in proportion to that. While a steady correction is within `accuracy`, the cell's confidence rises toward its nearness, and otherwise it falls. It's well learned above 0.5, so only a point that's close to a cell can vouch for it.
 
-A cell takes as much of its share as its limit allows. If that's only a part, or none, and the report suggests a fault, every farther cell takes at most that same part of its own share. So once the nearest cell is at its limit, such reports stop pushing the farther ones that way. In any other report, each cell is held by its own limit alone. Whatever isn't taken stays in the correction.
+"Well learned" means that the table was right near the cell. The cell's own trim may be off until it's visited from other sides, since a lone point can't tell an even error from a slope.
+
+A cell takes as much of its share as its limit allows. If that's only a part, or none, and the report suggests a fault, every farther cell takes at most that same part of its own share. So once the nearest cell is at its limit, such reports stop pushing the farther ones that way. In any other report, no cell holds another back, but a cell *declines* its whole share if taking it would leave its trim at or beyond its fault level, in the correction's direction. That level is `fault_share` of its limit. So only a report that suggests a fault can add a cell to `faults()`. Whatever isn't taken stays in the correction.
 
 Decimals such as 0.1 are inexact as floats, so two nearnesses count as equal if they're within a *margin*. That's 1e-12, and grows to at most 1e-6 where breakpoints are large beside their spacing. So cells that are equally near on paper count as equal, and a point midway between two vouches for neither, for breakpoints of up to a billion times their spacing.
 
@@ -88,18 +90,19 @@ The proofs are about the real floating-point arithmetic, and hold for every grid
 - A report changes only the cells that surround its point.
 
 **How much it learns**
-- Each surrounding cell is offered a share in proportion to its nearness, and takes exactly as much of it as its limit allows. In a report that suggests a fault, the share is first cut to the part that every nearer cell has room for.
-- If a report doesn't suggest a fault and leaves no surrounding cell at its limit, the setting at its point moves by `elapsed / (elapsed + learning_time)` of the correction, apart from rounding.
+- Each surrounding cell is offered a share in proportion to its nearness, and takes exactly as much of it as its limit allows. In a report that suggests a fault, the share is first cut to the part that every nearer cell has room for. In any other, the cell takes none of it if that would leave its trim at or beyond the fault level, in the correction's direction.
+- If a report doesn't suggest a fault, and no surrounding cell declines its share or ends at its limit, the setting at its point moves by `elapsed / (elapsed + learning_time)` of the correction, apart from rounding.
 - `moved` is exactly how far the setting at the point rose, and exactly what was subtracted from the correction. So the setting plus the correction is the same after `learn` as before, apart from rounding.
 - No trim moves against the correction.
-- A nearer cell is offered more than a farther one, and learns more by at least the ratio of their nearnesses, apart from rounding. The one exception is a nearer cell that ends at its own limit, in a report that doesn't suggest a fault.
+- A nearer cell is offered more than a farther one, and learns more by at least the ratio of their nearnesses, apart from rounding. The exceptions are a nearer cell that declines its share or ends at its own limit, in a report that doesn't suggest a fault.
 - If a surrounding cell is at its limit in the correction's direction, a report that suggests a fault moves no farther cell's trim.
-- No cell holds back a nearer or an equally near one: if every nearer cell has room for its share, a cell is held by its own limit alone.
+- No cell holds back a nearer or an equally near one: if every nearer cell has room for its share, a cell is held by its own limit alone, unless it declines its share.
 
 **Confidence and faults**
 - A cell's confidence changes by the formula in src/cell.stet. It rises only in a report whose correction is within `accuracy`, and then no higher than the cell's nearness. It falls only in one whose correction isn't. A cell is well learned exactly when its confidence is over 0.5, and only a point whose nearness is over 0.5 by more than the margin can make it so.
 - A report suggests a fault exactly when the table learns from it, and the interpolated trim plus the correction isn't zero and reaches `fault_share` of the interpolated limit.
 - `faults()` names just the cells at the fault level, and so every cell whose trim has run into a limit other than zero. It lists each once, row by row, with that cell's own point and trim.
+- A report that doesn't suggest a fault never adds a cell to that list.
 
 **Snapshots**
 - A new table has no trims and no confidence. A snapshot has exactly the table's trims and confidences, and a restored table has exactly the snapshot's.

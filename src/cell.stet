@@ -36,6 +36,9 @@ internal spec fn step_within(cell: Cell, nearness: F64, step: F64) -> F64 {
   if step > highest { highest } else if step < lowest { lowest } else { step }
 }
 
+// Where `nudge` would leave the trim.
+internal fn Cell.nudged_trim(self, step: F64) -> F64 { (@trim + step).clamp(-@limit, @limit) }
+
 // Moves the trim by `step`, or by as much of it as the limit allows.
 internal fn Cell.nudge(edit self, step: F64) {
   require not step.is_nan()
@@ -44,7 +47,7 @@ internal fn Cell.nudge(edit self, step: F64) {
   claim step > 0.0 or @trim <= old @trim
   claim step < 0.0 or @trim >= old @trim
 
-  @trim = (@trim + step).clamp(-@limit, @limit)
+  @trim = @nudged_trim(step)
 }
 
 // Cuts `step` down so that the limit has room for `nearness` times the result.

@@ -176,7 +176,7 @@ pub fn TrimTable.learn(edit self, point: Point, edit correction: F64, elapsed: D
   // Only a report that suggests a fault can add a cell to the list of faults.
   claim if fails or not result.suggests_fault { @has_no_new_fault(old @cells) }
 
-  // Each surrounding cell takes its share.
+  // Each surrounding cell takes its share, or outside a fault declines one that would overshoot.
   claim if succeeds and result.activity == :learning {
     have_learned(
       old @cells,
@@ -184,12 +184,19 @@ pub fn TrimTable.learn(edit self, point: Point, edit correction: F64, elapsed: D
       @base.patch(point),
       step_for(@base.patch(point), old correction, @tuning.rate(elapsed)),
       result.suggests_fault,
+      @tuning.fault_share,
     )
   }
 
-  // With no limit in the way, those shares move the setting by `rate` of the correction.
+  // With no limit or fault level in the way, the setting moves by `rate` of the correction.
   claim if succeeds and result.activity == :learning and not result.suggests_fault {
-    if are_free(@cells, @base.patch(point)) {
+    if are_free(
+      old @cells,
+      @cells,
+      @base.patch(point),
+      step_for(@base.patch(point), old correction, @tuning.rate(elapsed)),
+      @tuning.fault_share,
+    ) {
       (old self).is_about(@base.patch(point), result.moved, @tuning.rate(elapsed) * old correction)
     }
   }
@@ -204,7 +211,14 @@ pub fn TrimTable.learn(edit self, point: Point, edit correction: F64, elapsed: D
 
   // A nearer cell learns more than a farther one.
   claim if succeeds and result.activity == :learning {
-    favor_nearer(old @cells, @cells, @base.patch(point), result.suggests_fault)
+    favor_nearer(
+      old @cells,
+      @cells,
+      @base.patch(point),
+      step_for(@base.patch(point), old correction, @tuning.rate(elapsed)),
+      result.suggests_fault,
+      @tuning.fault_share,
+    )
   }
 
   // No cell holds back a nearer cell, or an equally near one.
@@ -214,6 +228,8 @@ pub fn TrimTable.learn(edit self, point: Point, edit correction: F64, elapsed: D
       @cells,
       @base.patch(point),
       step_for(@base.patch(point), old correction, @tuning.rate(elapsed)),
+      result.suggests_fault,
+      @tuning.fault_share,
     )
   }
 
@@ -318,7 +334,7 @@ fn TrimTable.spread(edit self, patch: Patch, correction: Number, rate: Share, is
   require @base.has(patch)
 
   spec step = step_for(patch, correction, rate)
-  claim have_learned(old @cells, @cells, patch, step, is_fault)
+  claim have_learned(old @cells, @cells, patch, step, is_fault, @tuning.fault_share)
   claim have_judged(old @cells, @cells, patch, rate, correction.abs() <= @tuning.accuracy)
   claim have_followed(old @cells, @cells, correction)
   claim if is_fault { are_spared(old @cells, @cells, patch, correction) }
@@ -330,23 +346,39 @@ fn TrimTable.spread(edit self, patch: Patch, correction: Number, rate: Share, is
 
   // The shares are all worked out first, since each depends on the room that other cells start
   // with.
-  shares = patch.map(
-    (row, column) => @share(patch, patch.nearness(row, column), correction, rate, is_fault)
-  )
+  shares = patch.map((row, column) => @share(patch, row, column, correction, rate, is_fault))
   is_accurate = correction.abs() <= @tuning.accuracy
   for row in patch.rows.first..patch.rows.last + 1 {
     invariant have_followed(old @cells, @cells, correction)
-    invariant have_taken(old @cells, @cells, patch, step, is_fault, row, patch.columns.first)
+    invariant have_taken(
+      old @cells,
+      @cells,
+      patch,
+      step,
+      is_fault,
+      @tuning.fault_share,
+      row,
+      patch.columns.first,
+    )
 
     for column in patch.columns.first..patch.columns.last + 1 {
       // A cell that's beyond a stopped one has a share of zero.
       invariant if is_fault { are_spared(old @cells, @cells, patch, correction) }
-      invariant have_taken(old @cells, @cells, patch, step, is_fault, row, column)
+      invariant have_taken(
+        old @cells,
+        @cells,
+        patch,
+        step,
+        is_fault,
+        @tuning.fault_share,
+        row,
+        column,
+      )
       invariant are_judged_up_to(old @cells, @cells, patch, rate, is_accurate, row, column)
 
       nearness = patch.nearness(row, column)
       share = shares[row - patch.rows.first][column - patch.columns.first]
-      spec offered = share_for(old @cells, patch, nearness, step, is_fault)
+      spec offered = share_for(old @cells, patch, row, column, step, is_fault, @tuning.fault_share)
       edit cell = @cells[row][column]
       proof equal_shares(cell, share, offered)
       cell.nudge(share)
@@ -360,25 +392,48 @@ fn TrimTable.spread(edit self, patch: Patch, correction: Number, rate: Share, is
 }
 
 // Shares a correction by nearness, so that the setting at the patch's point moves by `rate` of it
-// if no limit is in the way.
+// if no limit or fault level is in the way.
 fn TrimTable.share(
   self,
   patch: Patch,
-  nearness: Share,
+  row: Size,
+  column: Size,
   correction: Number,
   rate: Share,
   is_fault: Bool,
 ) -> F64 {
-  require @base.has(patch)
+  require @base.has(patch), row < @base.y.size(), column < @base.x.size()
 
-  claim result == share_for(@cells, patch, nearness, step_for(patch, correction, rate), is_fault)
+  claim result == share_for(
+    @cells,
+    patch,
+    row,
+    column,
+    step_for(patch, correction, rate),
+    is_fault,
+    @tuning.fault_share,
+  )
   claim not result.is_nan()
   claim correction > 0.0 or result <= 0.0
   claim correction < 0.0 or result >= 0.0
-  claim if is_fault and is_nearer_stopped(@cells, patch, nearness, correction) { result == 0.0 }
+  claim if is_fault and is_nearer_stopped(@cells, patch, patch.nearness(row, column), correction) {
+    result == 0.0
+  }
 
+  nearness = patch.nearness(row, column)
   step = rate * correction / patch.concentration()
-  nearness * if is_fault { @held_back(step, patch, nearness) } else { step }
+  if is_fault { return nearness * @held_back(step, patch, nearness) }
+
+  offer = nearness * step
+  if @would_overshoot(@cell_at(row, column), offer) { 0.0 } else { offer }
+}
+
+// A lone point can leave its nearest cell with more than the error there. Without this test, that
+// could list a fault that no report has suggested.
+fn TrimTable.would_overshoot(self, cell: Cell, share: F64) -> Bool {
+  trim = cell.nudged_trim(share)
+  is_outward = (share > 0.0 and trim > 0.0) or (share < 0.0 and trim < 0.0)
+  is_outward and @tuning.suggests_fault(trim, cell.limit)
 }
 
 // Cuts `step` down to what there's room for in each of the patch's cells that's nearer than `own`.

@@ -9,6 +9,7 @@ spec fn have_taken(
   patch: Patch,
   step: F64,
   is_fault: Bool,
+  fault_share: F64,
   next_row: Int,
   next_column: Int,
 ) -> Bool {
@@ -16,7 +17,7 @@ spec fn have_taken(
     every column, cell in before[row] {
       if patch.has(row, column) and (row < next_row or (row == next_row and column < next_column)) {
         after[row][column].trim
-          == trim_after(cell, share_for(before, patch, patch.nearness(row, column), step, is_fault))
+          == trim_after(cell, share_for(before, patch, row, column, step, is_fault, fault_share))
       } else {
         identical(after[row][column], cell)
       }
@@ -45,6 +46,14 @@ spec fn are_judged_up_to(
           is_right,
         )
       }
+    }
+  }
+}
+
+spec fn are_same_outside(before: [List<Cell>], after: [List<Cell>], patch: Patch) -> Bool {
+  every row in 0..before.size {
+    every column, cell in before[row] {
+      patch.has(row, column) or identical(after[row][column], cell)
     }
   }
 }
@@ -103,21 +112,25 @@ proof fn rules_follow(
   spec step = step_for(patch, correction, rate)
   spec is_right = correction.abs() <= before.tuning.accuracy
 
-  require have_learned(before.cells, after.cells, patch, step, is_fault)
+  require have_learned(before.cells, after.cells, patch, step, is_fault, before.tuning.fault_share)
   require have_judged(before.cells, after.cells, patch, rate, is_right)
+  require are_same_outside(before.cells, after.cells, patch)
 
-  claim if not is_fault and are_free(after.cells, patch) {
+  claim is_fault or after.has_no_new_fault(before.cells)
+  claim if not is_fault
+      and are_free(before.cells, after.cells, patch, step, before.tuning.fault_share) {
     before.is_about(patch, after.setting_in(patch) - before.setting_in(patch), rate * correction)
   }
 
-  claim are_unhindered(before.cells, after.cells, patch, step)
-  claim favor_nearer(before.cells, after.cells, patch, is_fault)
+  claim are_unhindered(before.cells, after.cells, patch, step, is_fault, before.tuning.fault_share)
+  claim favor_nearer(before.cells, after.cells, patch, step, is_fault, before.tuning.fault_share)
   claim have_earned(before.cells, after.cells, patch, is_right)
 
-  if not is_fault and are_free(after.cells, patch) {
+  if not is_fault and are_free(before.cells, after.cells, patch, step, before.tuning.fault_share) {
     shares_add_up(before, after, patch, correction, rate)
   }
 
+  if not is_fault { no_fault_is_added(before, after, patch, correction, rate) }
   only_nearer_cells_hold_back(before, after, patch, correction, rate, is_fault)
   nearer_cells_learn_more(before, after, patch, correction, rate, is_fault)
   confidence_is_earned(before, after, patch, rate, is_right)
@@ -133,8 +146,21 @@ proof fn shares_add_up(
   require identical(before.base, after.base),
     identical(before.tuning, after.tuning),
     before.base.has(patch)
-  require have_learned(before.cells, after.cells, patch, step_for(patch, correction, rate), false)
-  require are_free(after.cells, patch)
+  require have_learned(
+    before.cells,
+    after.cells,
+    patch,
+    step_for(patch, correction, rate),
+    false,
+    before.tuning.fault_share,
+  )
+  require are_free(
+    before.cells,
+    after.cells,
+    patch,
+    step_for(patch, correction, rate),
+    before.tuning.fault_share,
+  )
 
   claim before.is_about(
     patch,
@@ -156,6 +182,56 @@ proof fn shares_add_up(
   prove identical(after.setting_in(patch), blend(patch, plus(base, after.trims_in(patch))))
 }
 
+proof fn no_fault_is_added(
+  before: TrimTable,
+  after: TrimTable,
+  patch: Patch,
+  correction: Number,
+  rate: Share,
+) {
+  require identical(before.base, after.base),
+    identical(before.tuning, after.tuning),
+    before.base.has(patch)
+
+  spec step = step_for(patch, correction, rate)
+
+  require have_learned(before.cells, after.cells, patch, step, false, before.tuning.fault_share)
+  require are_same_outside(before.cells, after.cells, patch)
+
+  claim after.has_no_new_fault(before.cells)
+
+  step_is_bounded(patch, correction, rate)
+  prove every row, cells in after.cells {
+    every column, cell in cells {
+      if after.is_at_fault_level(cell) { after.is_at_fault_level(before.cells[row][column]) }
+    }
+  } by {
+    if patch.has(row, column) {
+      cell_stays_unlisted(after, before.cells[row][column], cell, patch.nearness(row, column), step)
+    }
+  }
+}
+
+proof fn cell_stays_unlisted(
+  trims: TrimTable,
+  before: Cell,
+  after: Cell,
+  nearness: Share,
+  step: F64,
+) {
+  require step.abs() <= 1e41, after.limit == before.limit
+
+  spec share = if overshoots(before, nearness * step, trims.tuning.fault_share) {
+    0.0
+  } else {
+    nearness * step
+  }
+
+  require after.trim == trim_after(before, share)
+
+  claim if trims.is_at_fault_level(after) { trims.is_at_fault_level(before) }
+}
+
 proof fn only_nearer_cells_hold_back(
   before: TrimTable,
   after: TrimTable,
@@ -168,9 +244,9 @@ proof fn only_nearer_cells_hold_back(
 
   spec step = step_for(patch, correction, rate)
 
-  require have_learned(before.cells, after.cells, patch, step, is_fault)
+  require have_learned(before.cells, after.cells, patch, step, is_fault, before.tuning.fault_share)
 
-  claim are_unhindered(before.cells, after.cells, patch, step)
+  claim are_unhindered(before.cells, after.cells, patch, step, is_fault, before.tuning.fault_share)
 
   step_is_bounded(patch, correction, rate)
   prove every row in patch.rows.first..patch.rows.last + 1 {
@@ -200,9 +276,9 @@ proof fn nearer_cells_learn_more(
 
   spec step = step_for(patch, correction, rate)
 
-  require have_learned(before.cells, after.cells, patch, step, is_fault)
+  require have_learned(before.cells, after.cells, patch, step, is_fault, before.tuning.fault_share)
 
-  claim favor_nearer(before.cells, after.cells, patch, is_fault)
+  claim favor_nearer(before.cells, after.cells, patch, step, is_fault, before.tuning.fault_share)
 
   step_is_bounded(patch, correction, rate)
   prove every row in patch.rows.first..patch.rows.last + 1 {
@@ -215,7 +291,9 @@ proof fn nearer_cells_learn_more(
             patch,
             (row, column),
             (far_row, far_column),
+            step,
             is_fault,
+            before.tuning.fault_share,
           )
         }
       }
@@ -238,16 +316,29 @@ proof fn pair_is_favored(
     identical(before.tuning, after.tuning),
     before.base.has(patch)
   require patch.has(near.0, near.1), patch.has(far.0, far.1), step.abs() <= 1e41
-  require have_learned(before.cells, after.cells, patch, step, is_fault)
+  require have_learned(before.cells, after.cells, patch, step, is_fault, before.tuning.fault_share)
 
-  claim is_favored(before.cells, after.cells, patch, near, far, is_fault)
+  claim is_favored(
+    before.cells, after.cells, patch, near, far, step, is_fault, before.tuning.fault_share,
+  )
 
   spec nearness = patch.nearness(near.0, near.1)
   spec farness = patch.nearness(far.0, far.1)
   spec taught = after.cells[near.0][near.1]
-  if nearness > farness + patch.margin and (is_fault or taught.trim.abs() < taught.limit) {
+  spec was_free =
+    is_free(before.cells[near.0][near.1], taught, nearness * step, before.tuning.fault_share)
+  if nearness > farness + patch.margin and (is_fault or was_free) {
+    spec is_declined =
+      overshoots(before.cells[far.0][far.1], farness * step, before.tuning.fault_share)
     spec near_step = if is_fault { held_step(before.cells, patch, nearness, step) } else { step }
-    spec far_step = if is_fault { held_step(before.cells, patch, farness, step) } else { step }
+    spec far_step = if is_fault {
+      held_step(before.cells, patch, farness, step)
+    } else if is_declined {
+      0.0
+    } else {
+      step
+    }
+
     farther_cells_are_held_more(before, patch, near, farness, step)
     prove taught.trim == trim_after(before.cells[near.0][near.1], nearness * near_step)
     prove after.cells[far.0][far.1].trim

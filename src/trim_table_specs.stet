@@ -55,14 +55,27 @@ spec fn step_past(cell: Cell, nearness: F64, own: F64, margin: F64, step: F64) -
   if nearness > own + margin { step_within(cell, nearness, step) } else { step }
 }
 
+// Taking the share, as far as the limit allows, would leave the trim at or beyond the fault level
+// in the share's direction. A trim of zero is never at the fault level.
+spec fn overshoots(cell: Cell, share: F64, fault_share: F64) -> Bool {
+  trim = trim_after(cell, share)
+  level = fault_share * cell.limit
+  trim != 0.0 and ((share > 0.0 and trim >= level) or (share < 0.0 and trim <= -level))
+}
+
+// What's left of a cell's share, once nearer cells have held it back or the cell has declined it.
 spec fn share_for(
   cells: [List<Cell>],
   patch: Patch,
-  nearness: F64,
+  row: Size,
+  column: Size,
   step: F64,
   is_fault: Bool,
+  fault_share: F64,
 ) -> F64 {
-  nearness * if is_fault { held_step(cells, patch, nearness, step) } else { step }
+  nearness = patch.nearness(row, column)
+  if is_fault { return nearness * held_step(cells, patch, nearness, step) }
+  if overshoots(cells[row][column], nearness * step, fault_share) { 0.0 } else { nearness * step }
 }
 
 // Each of the patch's cells has taken as much of its share as its limit allows.
@@ -72,12 +85,13 @@ spec fn have_learned(
   patch: Patch,
   step: F64,
   is_fault: Bool,
+  fault_share: F64,
 ) -> Bool {
   every row in patch.rows.first..patch.rows.last + 1 {
     every column in patch.columns.first..patch.columns.last + 1 {
       after[row][column].trim == trim_after(
         before[row][column],
-        share_for(before, patch, patch.nearness(row, column), step, is_fault),
+        share_for(before, patch, row, column, step, is_fault, fault_share),
       )
     }
   }
@@ -94,13 +108,27 @@ spec fn have_nearer_room(cells: [List<Cell>], patch: Patch, own: F64, step: F64)
   }
 }
 
-// If all the nearer cells had room, a cell has been held by its own limit alone.
-spec fn are_unhindered(before: [List<Cell>], after: [List<Cell>], patch: Patch, step: F64) -> Bool {
+// If all the nearer cells had room, a cell has been held by its own limit alone, or outside a fault
+// by its own fault level.
+spec fn are_unhindered(
+  before: [List<Cell>],
+  after: [List<Cell>],
+  patch: Patch,
+  step: F64,
+  is_fault: Bool,
+  fault_share: F64,
+) -> Bool {
   opaque
 
   every row in patch.rows.first..patch.rows.last + 1 {
     every column in patch.columns.first..patch.columns.last + 1 {
-      if have_nearer_room(before, patch, patch.nearness(row, column), step) {
+      if have_nearer_room(before, patch, patch.nearness(row, column), step)
+          and (is_fault
+            or not overshoots(
+              before[row][column],
+              patch.nearness(row, column) * step,
+              fault_share,
+            )) {
         after[row][column].trim
           == trim_after(before[row][column], patch.nearness(row, column) * step)
       }
@@ -109,12 +137,14 @@ spec fn are_unhindered(before: [List<Cell>], after: [List<Cell>], patch: Patch, 
 }
 
 // Of any two of the patch's cells, the nearer has learned more. Outside a fault, it may instead
-// have run into its own limit.
+// have run into its own limit, or declined its share.
 spec fn favor_nearer(
   before: [List<Cell>],
   after: [List<Cell>],
   patch: Patch,
+  step: F64,
   is_fault: Bool,
+  fault_share: F64,
 ) -> Bool {
   opaque
 
@@ -122,7 +152,16 @@ spec fn favor_nearer(
     every column in patch.columns.first..patch.columns.last + 1 {
       every far_row in patch.rows.first..patch.rows.last + 1 {
         every far_column in patch.columns.first..patch.columns.last + 1 {
-          is_favored(before, after, patch, (row, column), (far_row, far_column), is_fault)
+          is_favored(
+            before,
+            after,
+            patch,
+            (row, column),
+            (far_row, far_column),
+            step,
+            is_fault,
+            fault_share,
+          )
         }
       }
     }
@@ -135,13 +174,16 @@ spec fn is_favored(
   patch: Patch,
   near: (Int, Int),
   far: (Int, Int),
+  step: F64,
   is_fault: Bool,
+  fault_share: F64,
 ) -> Bool {
   opaque
 
   (nearness, farness) = (patch.nearness(near.0, near.1), patch.nearness(far.0, far.1))
   taught = after[near.0][near.1]
-  if nearness > farness + patch.margin and (is_fault or taught.trim.abs() < taught.limit) {
+  was_free = is_free(before[near.0][near.1], taught, nearness * step, fault_share)
+  if nearness > farness + patch.margin and (is_fault or was_free) {
     gains_more(
       before[near.0][near.1],
       taught.trim,
@@ -155,11 +197,26 @@ spec fn is_favored(
   }
 }
 
-// None of the patch's cells is at its limit.
-spec fn are_free(cells: [List<Cell>], patch: Patch) -> Bool {
+// The cell's share didn't overshoot, and the cell hasn't ended at its limit.
+spec fn is_free(before: Cell, after: Cell, share: F64, fault_share: F64) -> Bool {
+  not overshoots(before, share, fault_share) and after.trim.abs() < after.limit
+}
+
+spec fn are_free(
+  before: [List<Cell>],
+  after: [List<Cell>],
+  patch: Patch,
+  step: F64,
+  fault_share: F64,
+) -> Bool {
   every row in patch.rows.first..patch.rows.last + 1 {
     every column in patch.columns.first..patch.columns.last + 1 {
-      cells[row][column].trim.abs() < cells[row][column].limit
+      is_free(
+        before[row][column],
+        after[row][column],
+        patch.nearness(row, column) * step,
+        fault_share,
+      )
     }
   }
 }
@@ -276,6 +333,8 @@ spec fn TrimTable.is_at_fault_level(self, cell: Cell) -> Bool {
 
 // Every cell that's at the fault level was already there.
 spec fn TrimTable.has_no_new_fault(self, before: [List<Cell>]) -> Bool {
+  opaque
+
   every row, cells in @cells {
     every column, cell in cells {
       if @is_at_fault_level(cell) { @is_at_fault_level(before[row][column]) }

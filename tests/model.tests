@@ -1,6 +1,6 @@
 // Compares the package with a slow model, which gives every cell of the grid a weight and keeps
 // every report of a stay.
-import selftrim { Activity, Grid, Outcome, Point, Steadiness, TrimTable, Tuning }
+import selftrim { Activity, Cell, Grid, Outcome, Point, Steadiness, TrimTable, Tuning }
 import ./helpers { at, bad_numbers, is_close, sample_grid, sample_tuning }
 
 // This is greatest at a breakpoint, and falls to 0 at each of its neighbors.
@@ -65,6 +65,14 @@ fn Model.part_allowed(self, i: Int, share: F64) -> F64 {
   if share.abs() <= room { 1.0 } else { room / share.abs() }
 }
 
+// Whether a share would carry a trim to the fault level, on the side that it pushes toward. Returns
+// none right at the level.
+fn Model.overshoots(self, i: Int, share: F64) -> Bool? {
+  reach = if share > 0.0 { @trims[i] + share } else { -(@trims[i] + share) }
+  excess = reach - @tuning.fault_share * @limits[i]
+  if is_close(excess, 0.0) { none } else { excess > 0.0 }
+}
+
 fn Model.watch(edit self, point: Point, elapsed: Duration) -> Activity {
   Steadiness { x_tolerance, y_tolerance, settle_time } = @tuning.steadiness
   if @stay.first() is some((start, _)) {
@@ -79,13 +87,15 @@ fn Model.watch(edit self, point: Point, elapsed: Duration) -> Activity {
   if @stay[1..].sum(report => report.1.ms()) < settle_time.ms() { :settling } else { :learning }
 }
 
-// Right at the fault level, the model takes the table's word, which is `is_fault_if_tied`.
+// Where rounding decides, the model takes the table's word, which is `is_fault_if_tied` and
+// `cells_if_tied`.
 fn Model.learn(
   edit self,
   point: Point,
   correction: F64,
   elapsed: Duration,
   is_fault_if_tied: Bool,
+  cells_if_tied: [Cell],
 ) -> Outcome {
   activity = @watch(point, elapsed)
   if activity != :learning { return Outcome { activity } }
@@ -101,6 +111,9 @@ fn Model.learn(
     for other, weight in near {
       if is_fault and weight > near[i] { taken = min(taken, allowed[other]) }
     }
+
+    is_declined = @overshoots(i, share) else is_close(cells_if_tied[i].trim, @trims[i])
+    if is_declined and not is_fault { taken = 0.0 }
 
     @trims[i] = (@trims[i] + taken * share).clamp(-@limits[i], @limits[i])
     @confidences[i] += rate
@@ -154,7 +167,8 @@ fn expect_agreement(grid: Grid, tuning: Tuning, visits: [Visit], stride: (Int, I
 
       var correction = needed
       outcome = trims.learn(point, edit correction, elapsed)
-      expected = model.learn(point, needed, elapsed, outcome.suggests_fault)
+      cells = trims.cells.flat_map(row => copy row)
+      expected = model.learn(point, needed, elapsed, outcome.suggests_fault, cells)
       expect outcome.activity == expected.activity
       expect outcome.suggests_fault == expected.suggests_fault
       expect is_close(outcome.moved, expected.moved)

@@ -1,12 +1,12 @@
 // In a report that doesn't suggest a fault, a cell declines a share that would take it to its fault
 // level.
-import selftrim { TrimTable }
+import selftrim { TrimTable, Tuning }
 import ./helpers { at, four_cells, has_trims, is_close, quick_tuning, report, table_with_trim }
 
 const point = at(2.5, 0.0)
 
-fn steady_from(trim: F64) -> TrimTable {
-  var trims = table_with_trim(trim)
+fn steady_from(trim: F64, tuning: Tuning = quick_tuning) -> TrimTable {
+  var trims = table_with_trim(trim, tuning)
   _ = report(edit trims, point, 0.0)
   trims
 }
@@ -43,4 +43,24 @@ test "outside a fault, a listed cell only moves back toward zero" {
   var trims = steady_from(4.5)
   expect not report(edit trims, point, needed).suggests_fault
   expect has_trims(trims, expected) and listed(trims) == [0]
+}
+
+test "a share that lands exactly on the fault level is declined, even where that's the limit" {
+  (sign, fault_share) = (each(1.0, -1.0), each(0.8, 1.0))
+  start = (5.0 * fault_share - 0.375) * sign
+  var trims = steady_from(start, Tuning { ..quick_tuning, fault_share })
+  expect not report(edit trims, point, 0.625 * sign).suggests_fault
+  expect has_trims(trims, [start, 0.125 * sign])
+}
+
+test "a listed cell declines a share that would list it on the other side" {
+  var trims = steady_from(4.5, Tuning { ..quick_tuning, learning_time: 1us })
+  expect not report(edit trims, point, -7.25).suggests_fault
+  expect trims.cells[0][0].trim == 4.5 and trims.cells[0][1].trim < -2.8
+}
+
+test "a cell that declines its share gains confidence like any other" {
+  var trims = steady_from(3.99)
+  _ = report(edit trims, point, 0.1)
+  expect has_trims(trims, [3.99, 0.02]) and trims.cells[0][0].confidence == 0.375
 }
