@@ -1,0 +1,66 @@
+// A cell is only well learned while its trim is within the accuracy of where it was vouched for.
+import json
+import selftrim { Snapshot, TrimTable, Tuning }
+import ./helpers { at, quick_tuning, report, two_cells }
+
+const near_second = at(9.0, 0.0)
+
+// The first cell is well learned with no trim, and the point has just arrived near the second.
+fn vouched_table() -> TrimTable {
+  var trims = TrimTable(two_cells(), quick_tuning)
+  for _ in 0..=10 { _ = report(edit trims, at(0.0, 0.0), 0.0) }
+  expect trims.cells[0][0].is_well_learned()
+  _ = report(edit trims, near_second, 0.0)
+  trims
+}
+
+// The point has just arrived near the second cell here too.
+fn restored(text: Str, tuning: Tuning = quick_tuning) -> TrimTable {
+  var trims = TrimTable.restore(two_cells(), tuning, json.decode<Snapshot>(text))
+  _ = report(edit trims, near_second, 0.0)
+  trims
+}
+
+// Each of these reports is within the accuracy, and moves the first cell by 0.0061.
+fn creep(edit trims: TrimTable, reports: Int) {
+  for _ in 0..reports { _ = report(edit trims, near_second, 0.1) }
+}
+
+test "a cell that's dragged off by its neighbor's learning loses its confidence" {
+  var trims = vouched_table()
+  _ = report(edit trims, near_second, 3.5)
+  expect trims.cells[0][0].trim.to_fixed(4) == "0.2134" and trims.cells[0][0].confidence == 0.0
+}
+
+test "a cell that's dragged by less than the accuracy stays well learned" {
+  var trims = vouched_table(), correction = 0.5
+  for _ in 0..20 { _ = trims.learn(near_second, edit correction, 1s) }
+  cell = trims.cells[0][0]
+  expect cell.trim.to_fixed(4) == "0.0610"
+  expect cell.is_well_learned() and cell.confidence.to_fixed(4) == "0.8565"
+}
+
+test "many small moves count as much as one large one, also across saving and restoring" {
+  var trims = vouched_table()
+  creep(edit trims, 10)
+  if each(false, true) { trims = restored(json.encode(trims.snapshot())) }
+  creep(edit trims, 6)
+  expect trims.cells[0][0].trim.to_fixed(4) == "0.0976"
+  expect trims.cells[0].all(cell => cell.is_well_learned())
+
+  creep(edit trims, 1)
+  expect trims.cells[0][0].trim.to_fixed(4) == "0.1037" and trims.cells[0][0].confidence == 0.0
+  expect trims.cells[0][1].is_well_learned()
+}
+
+test "the trims in an earlier version's snapshot count as vouched" {
+  var trims = restored(
+    `{"x":[0,10],"y":[0],"base":[[10,10]],`
+      + `"cells":[[{"trim":1,"confidence":0.9},{"trim":0,"confidence":0}]]}`
+  )
+
+  creep(edit trims, 16)
+  expect trims.cells[0][0].is_well_learned()
+  creep(edit trims, 1)
+  expect not trims.cells[0][0].is_well_learned()
+}
