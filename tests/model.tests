@@ -27,6 +27,7 @@ type Model {
   limits: List<F64>,
   trims: List<F64>,
   confidences: List<F64>,
+  vouched_trims: List<F64>,
   stay: List<(Point, Duration)> = [],
 }
 
@@ -39,7 +40,7 @@ fn Model.new(grid: Grid, tuning: Tuning) -> Model {
 
   zeros = base.map(_ => 0.0)
   (x, y) = (grid.x.breakpoints, grid.y.breakpoints)
-  Model { x, y, tuning, base, limits, trims: zeros, confidences: zeros }
+  Model { x, y, tuning, base, limits, trims: zeros, confidences: zeros, vouched_trims: zeros }
 }
 
 // Points and breakpoints are multiples of a quarter, so only the last division rounds, and cells
@@ -71,6 +72,14 @@ fn Model.overshoots(self, i: Int, share: F64) -> Bool? {
   reach = if share > 0.0 { @trims[i] + share } else { -(@trims[i] + share) }
   excess = reach - @tuning.fault_share * @limits[i]
   if is_close(excess, 0.0) { none } else { excess > 0.0 }
+}
+
+// Whether a cell is well learned, and too far from its vouched trim. Returns none if that turns on
+// a tie.
+fn Model.has_strayed(self, i: Int) -> Bool? {
+  excess = (@trims[i] - @vouched_trims[i]).abs() - @tuning.accuracy
+  closest = min(excess, @confidences[i] - 0.5)
+  if is_close(closest, 0.0) { none } else { closest > 0.0 }
 }
 
 fn Model.watch(edit self, point: Point, elapsed: Duration) -> Activity {
@@ -122,6 +131,12 @@ fn Model.learn(
       } else {
         -near[i] * @confidences[i]
       }
+
+    if correction.abs() <= @tuning.accuracy and near[i] > 0.5 {
+      @vouched_trims[i] = @trims[i]
+    } else if near[i] > 0.0 and (@has_strayed(i) else (cells_if_tied[i].confidence == 0.0)) {
+      @confidences[i] = 0.0
+    }
   }
 
   Outcome { activity, moved: dot(near, @trims) - before, suggests_fault: is_fault }

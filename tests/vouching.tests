@@ -1,7 +1,7 @@
 // A cell is only well learned while its trim is within the accuracy of where it was vouched for.
 import json
 import selftrim { Snapshot, TrimTable, Tuning }
-import ./helpers { at, quick_tuning, report, two_cells }
+import ./helpers { at, four_cells, quick_tuning, report, two_cells }
 
 const near_second = at(9.0, 0.0)
 
@@ -63,4 +63,40 @@ test "the trims in an earlier version's snapshot count as vouched" {
   expect trims.cells[0][0].is_well_learned()
   creep(edit trims, 1)
   expect not trims.cells[0][0].is_well_learned()
+}
+
+type Tenths = Int where 0 <= it <= 10
+
+// A visit ends with the table being saved and restored, if it has a new accuracy.
+data Visit { x: Tenths, y: Tenths, error: i8, is_carried: Bool, new_accuracy: Tenths? }
+
+test "learning never leaves a cell well learned that it has moved too far from its vouched trim" (
+  visits: List<Visit>,
+) {
+  var trims = TrimTable(four_cells(), quick_tuning), vouched = [0.0; 4]
+  for visit in visits {
+    Visit { x, y, .. } = visit
+    percent_near = [(10 - x) * (10 - y), x * (10 - y), (10 - x) * y, x * y]
+    accuracy = trims.tuning.accuracy
+    var correction = 0.0
+    for step in 0..12 {
+      if step == 0 or not visit.is_carried { correction = F64(visit.error) / 20.0 }
+      is_right = correction.abs() <= accuracy
+      if trims.learn(at(F64(x), F64(y)), edit correction, 1s).activity != :learning { continue }
+
+      for i, cell in trims.cells.flat_map(row => copy row) {
+        if is_right and percent_near[i] > 50 { vouched[i] = cell.trim }
+        if percent_near[i] > 0 and cell.is_well_learned() {
+          expect (cell.trim - vouched[i]).abs() <= accuracy
+        }
+      }
+    }
+
+    tenths = visit.new_accuracy else continue
+    saved = json.decode<Snapshot>(json.encode(trims.snapshot()))
+    tuning = Tuning { ..quick_tuning, accuracy: F64(tenths) / 10.0 }
+    carried_on = TrimTable.restore(four_cells(), tuning, saved)
+    expect carried_on.cells == trims.cells
+    trims = carried_on
+  }
 }
