@@ -1,7 +1,6 @@
 # Notes
 
 ## Open questions
-- **Should a cell stay well learned when its neighbor's learning drags it off?** It does, if it's far from the point. A cell that rightly has no trim ends at 0.43 after an error of 3.5 is learned 90% of the way to its neighbor, and is still well learned with an accuracy of 0.1. It could instead lose that once its trim has moved by more than `accuracy`, and then fewer cells would show as well learned.
 - **Should a large correction off the grid suggest a fault?** It doesn't, so a leak at an idle just below the first breakpoint is never flagged. A steady point there could be judged by the edge's limit, still without learning, but the table may simply be wrong far beyond its edge.
 
 ## Rules that must always hold
@@ -16,6 +15,7 @@
 9. However long a fault lasts at one point, once the nearest cell is at its limit, reports that suggest the fault push no farther cell in that direction.
 10. No cell holds back a nearer cell, or an equally near one.
 11. A report that doesn't suggest a fault never adds a cell to the list of faults.
+12. Learning never leaves a cell well learned that it has moved more than the accuracy from its vouched trim.
 
 ## Other rules
 - A table has two axes, and a point off the grid doesn't learn.
@@ -25,6 +25,8 @@
 - A flagged fault doesn't itself stop learning.
 - Outside a fault, a listed cell also declines a share so large that it would be listed on the other side of zero.
 - A cell that's held back, or declines its share, gains and loses confidence like any other.
+- After restoring under a finer accuracy, a cell that's now too far from its vouched trim loses its confidence in the next report that teaches it without vouching for it, even if its trim doesn't move.
+- A saved vouched trim may be beyond the cell's limit, so that a narrower limit only refuses a snapshot for its trims.
 - Learning is as fast between cells as on one, unless a limit or a fault level is in the way. A lone point between cells can leave the nearest with a trim of up to about one and a half times the error there, until points around it even that out.
 - A fault flag isn't latched: it clears when the trim falls back. A trim of zero is never flagged, even if its limit is zero.
 - A report only suggests a fault if it's steady and on the grid.

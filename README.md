@@ -45,11 +45,11 @@ demo/main.stet is a whole program, in which a worn engine learns its fuel table 
 | `setting(point)` | The base setting plus the trim, interpolated. Beyond the grid, the edge's setting holds. |
 | `learn(point, edit correction, elapsed)` | An `Outcome`, with the `activity` (`:learning`, `:settling`, `:off_grid` or `:late`), how much `moved`, and whether the trim plus the correction `suggests_fault` there. |
 | `interrupt()` | Starts the wait for steadiness again. Call it in place of `learn` while your loop is open, warming up or saturated. |
-| `cells[row][column]` | A cell's `trim`, `limit`, `confidence` and `is_well_learned()`. |
+| `cells[row][column]` | A cell's `trim`, `limit`, `confidence`, `vouched_trim` and `is_well_learned()`. |
 | `trimmed_rows()` | Every cell's trimmed setting. The base settings are in `base.rows`. |
 | `faults()` | The cells whose trims suggest a fault. |
 | `snapshot()` | What has been learned, as a `Snapshot` that `json.encode` can write. |
-| `TrimTable.restore(base, tuning, snapshot)` | A table that carries on from there. It fails if the base table differs, or a trim is over its limit. |
+| `TrimTable.restore(base, tuning, snapshot)` | A table that carries on from there. It fails if the base table differs, or a trim is over its limit. A trim that was saved without a vouched trim, as earlier versions' were, counts as vouched. |
 
 To forget everything, as after a repair, make a new table. For a curve, give the grid one row and `[0.0]` as its y axis, and use `y: 0.0` in each point. A grid or a reading is refused if it has a NaN, an infinity or a number beyond ±1e40.
 
@@ -61,7 +61,9 @@ To forget everything, as after a repair, make a new table. For a curve, give the
 | `accuracy` | The largest correction at which the table counts as right. Keep it above your loop's noise. |
 | `fault_share` | The share of the limit from which a correction suggests a fault. It's 0.8 unless you set it. |
 
-A cell's *nearness* to a point is its weight in the interpolation, from 0 to 1, and it's offered a share of the correction in proportion to that. While a steady correction is within `accuracy`, the cell's confidence rises toward its nearness, and otherwise it falls. It's well learned above 0.5, so only a point that's close to a cell can vouch for it.
+A cell's *nearness* to a point is its weight in the interpolation, from 0 to 1, and it's offered a share of the correction in proportion to that. While a steady correction is within `accuracy`, the cell's confidence rises toward its nearness, and otherwise it falls. It's well learned above 0.5, so only a point that's close to a cell can make it so.
+
+A report that's learned from *vouches* for a cell if its correction is within `accuracy` and the cell's nearness is over a half. The trim that the last such report left is the cell's *vouched trim*. If any other report would leave a surrounding cell well learned, with a trim more than `accuracy` from that, its confidence becomes 0, and has to be earned again.
 
 "Well learned" means that the table was right near the cell. The cell's own trim may be off until it's visited from other sides, since a lone point can't tell an even error from a slope.
 
@@ -99,14 +101,15 @@ The proofs are about the real floating-point arithmetic, and hold for every grid
 - No cell holds back a nearer or an equally near one: if every nearer cell has room for its share, a cell is held by its own limit alone, unless it declines its share.
 
 **Confidence and faults**
-- A cell's confidence changes by the formula in src/cell.stet. It rises only in a report whose correction is within `accuracy`, and then no higher than the cell's nearness. It falls only in one whose correction isn't. A cell is well learned exactly when its confidence is over 0.5, and only a point whose nearness is over 0.5 by more than the margin can make it so.
+- A cell's confidence changes by the formula in src/cell.stet. It rises only in a report whose correction is within `accuracy`, and then no higher than the cell's nearness. It falls only in one whose correction isn't, or that leaves the trim more than `accuracy` from its vouched trim. A cell is well learned exactly when its confidence is over 0.5, and only a point whose nearness is over 0.5 by more than the margin can make it so.
+- A report that vouches for a cell sets its vouched trim, and no other report changes that. No report leaves a cell that it teaches well learned with a trim more than `accuracy` from its vouched trim.
 - A report suggests a fault exactly when the table learns from it, and the interpolated trim plus the correction isn't zero and reaches `fault_share` of the interpolated limit.
 - `faults()` names just the cells at the fault level, and so every cell whose trim has run into a limit other than zero. It lists each once, row by row, with that cell's own point and trim.
 - A report that doesn't suggest a fault never adds a cell to that list.
 
 **Snapshots**
-- A new table has no trims and no confidence. A snapshot has exactly the table's trims and confidences, and a restored table has exactly the snapshot's.
-- A snapshot is refused just when it's for another base table or has a cell outside its limits. So a table's own always restores, under the same tuning.
+- A new table has no trims and no confidence. A snapshot has exactly the table's trims, confidences and vouched trims, and a restored table has exactly the snapshot's, under any accuracy.
+- A snapshot is refused just when it's for another base table or has a cell outside its limits, or with a bad number. So a table's own always restores, under the same tuning.
 
 **Where the proofs stop.** A cell only counts as nearer than another if its nearness is greater by over the margin. If no breakpoint is over *n* times its distance from a neighbor, the margin is at most *n* × 2.5e-15 or 1e-12, whichever is greater, and it's never over 1e-6. A share too small to change a trim's last digit isn't learned, and offers are only proved to differ if they come from a step of 1e-30 or more. "Apart from rounding" allows this much:
 

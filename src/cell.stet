@@ -7,14 +7,21 @@ pub type Cell {
   pub readonly trim: Number = 0.0,
   // This rises while feedback has little to do near the cell, and falls while it has more.
   pub readonly confidence: Share = 0.0,
+  // The trim as it was left by the last report that found the table right, close to this cell.
+  pub readonly vouched_trim: Number = 0.0,
 }
   claim @trim.abs() <= @limit
 
 internal fn Cell.blank(limit: Magnitude) -> Cell { Cell { limit } }
 
-internal fn Cell.restore(limit: Magnitude, trim: F64, confidence: F64) -> Cell? {
+internal fn Cell.restore(limit: Magnitude, trim: F64, confidence: F64, vouched_trim: F64) -> Cell? {
   if not (-limit <= trim <= limit) { return none }
-  Cell { limit, trim, confidence: try Share.of(confidence) }
+  Cell {
+    limit,
+    trim,
+    confidence: try Share.of(confidence),
+    vouched_trim: try Number.of(vouched_trim),
+  }
 }
 
 pub fn Cell.is_well_learned(self) -> Bool {
@@ -65,13 +72,7 @@ internal fn Cell.fit(self, step: F64, nearness: F64) -> F64 {
 // Confidence covers `rate` of the way up to the cell's nearness if the table was right, and
 // otherwise loses `rate` times its nearness of what it had. On the way up, a nearness that's within
 // `margin` above a half counts as a half.
-internal spec fn confidence_after(
-  cell: Cell,
-  nearness: F64,
-  margin: F64,
-  rate: F64,
-  is_right: Bool,
-) -> F64 {
+spec fn confidence_after(cell: Cell, nearness: F64, margin: F64, rate: F64, is_right: Bool) -> F64 {
   if not is_right { return cell.confidence * (1.0 - rate * nearness) }
 
   goal = if 0.5 < nearness <= 0.5 + margin { 0.5 } else { nearness }
@@ -79,9 +80,57 @@ internal spec fn confidence_after(
   min(cell.confidence + rate * (goal - cell.confidence), goal)
 }
 
+// A report that finds the table right close to a cell vouches for the trim that it leaves. Any
+// other keeps the vouched trim, and takes all the confidence of a cell that would be well learned
+// too far from it.
+internal spec fn is_judged(
+  before: Cell,
+  after: Cell,
+  nearness: F64,
+  margin: F64,
+  rate: F64,
+  is_right: Bool,
+  accuracy: F64,
+) -> Bool {
+  opaque
+
+  usual = confidence_after(before, nearness, margin, rate, is_right)
+  if is_right and nearness > 0.5 + margin {
+    after.vouched_trim == after.trim and after.confidence == usual
+  } else {
+    after.vouched_trim == before.vouched_trim
+      and after.confidence == if usual > 0.5 and is_dragged(after, accuracy) { 0.0 } else { usual }
+  }
+}
+
+internal spec fn is_dragged(cell: Cell, accuracy: F64) -> Bool {
+  (cell.trim - cell.vouched_trim).abs() > accuracy
+}
+
+// Records whether the table was right at a point. Call it once the trim has moved.
+internal fn Cell.judge(
+  edit self,
+  nearness: Share,
+  margin: Margin,
+  rate: Share,
+  is_right: Bool,
+  accuracy: Magnitude,
+) {
+  claim is_judged(old self, self, nearness, margin, rate, is_right, accuracy)
+
+  if is_right { @confirm(nearness, margin, rate) } else { @doubt(nearness, rate) }
+
+  if is_right and nearness > 0.5 + margin {
+    @vouched_trim = @trim
+  } else if @is_well_learned() and (@trim - @vouched_trim).abs() > accuracy {
+    // A neighbor's learning can drag a cell off while hardly denting its confidence.
+    @confidence = 0.0
+  }
+}
+
 // Records that the table was right at a point. Confidence only rises as far as the point's
 // nearness, since farther away a neighbor's error could be canceling this cell's.
-internal fn Cell.confirm(edit self, nearness: Share, margin: Margin, rate: Share) {
+fn Cell.confirm(edit self, nearness: Share, margin: Margin, rate: Share) {
   claim @confidence == confidence_after(old self, nearness, margin, rate, true)
 
   // Rounding mustn't let a point that's midway between two cells vouch for one of them.
@@ -92,6 +141,4 @@ internal fn Cell.confirm(edit self, nearness: Share, margin: Margin, rate: Share
 }
 
 // Records that the table was wrong at a point.
-internal fn Cell.doubt(edit self, nearness: Share, rate: Share) {
-  @confidence *= 1.0 - rate * nearness
-}
+fn Cell.doubt(edit self, nearness: Share, rate: Share) { @confidence *= 1.0 - rate * nearness }

@@ -13,7 +13,12 @@ pub data Snapshot is Json {
   cells: List<List<SavedCell>>,
 }
 
-pub data SavedCell { trim: F64, confidence: F64 }
+pub data SavedCell {
+  trim: F64,
+  confidence: F64,
+  // If this is none, the trim itself counts as vouched. Earlier versions never wrote it.
+  vouched_trim: F64? = none,
+}
 
 pub type RestoreError = different_table | bad_cell(row: Size, column: Size)
 
@@ -48,11 +53,12 @@ spec fn are_within(saved: [SavedCell], settings: [F64], limit: Limit) -> Bool {
   every column, cell in saved { cell.is_within(limit.for_setting(settings[column])) }
 }
 
+// The vouched trim may be from when the limit was wider, so it only has to be a number.
 pub spec fn SavedCell.is_within(self, limit: F64) -> Bool {
-  @trim.abs() <= limit and 0.0 <= @confidence <= 1.0
+  @trim.abs() <= limit and 0.0 <= @confidence <= 1.0 and (@vouched_trim else @trim).abs() <= 1e40
 }
 
-// The snapshot has exactly these cells' trims and confidences.
+// The snapshot has exactly these cells' trims, confidences and vouched trims.
 pub spec fn Snapshot.holds(self, cells: [List<Cell>]) -> Bool {
   @cells.size == cells.size and every row in 0..cells.size { are_saved(@cells[row], cells[row]) }
 }
@@ -61,6 +67,7 @@ spec fn are_saved(saved: [SavedCell], cells: [Cell]) -> Bool {
   saved.size == cells.size and every column, cell in cells {
     identical(saved[column].trim, cell.trim)
       and identical(saved[column].confidence, cell.confidence)
+      and (saved[column].vouched_trim else saved[column].trim) == cell.vouched_trim
   }
 }
 
@@ -72,6 +79,7 @@ internal fn Snapshot.of_cells(base: Grid, cells: [List<Cell>]) -> Snapshot {
     cells: cells.map(row => row.map(cell => SavedCell {
       trim: cell.trim,
       confidence: cell.confidence,
+      vouched_trim: if cell.vouched_trim == cell.trim { none } else { F64(cell.vouched_trim) },
     })),
   }
 }
@@ -97,7 +105,12 @@ fn restore_row(saved: [SavedCell], row: Size, settings: [F64], limit: Limit) -> 
 
   var cells = List<Cell>()
   for column, cell in saved {
-    restored = Cell.restore(limit.for_setting(settings[column]), cell.trim, cell.confidence)
+    restored = Cell.restore(
+      limit.for_setting(settings[column]),
+      cell.trim,
+      cell.confidence,
+      cell.vouched_trim else cell.trim,
+    )
     cells.push(restored else fail :bad_cell(row, column))
   }
 

@@ -3,7 +3,7 @@
 part trim_table_specs, trim_table_laws, trim_table_lemmas
 
 import ./axis { Span }
-import ./cell { Cell, confidence_after, step_within, trim_after }
+import ./cell { Cell, is_dragged, is_judged, step_within, trim_after }
 import ./gains { gains_more, is_part_of, nearer_gains_more }
 import ./grid { Grid, Patch }
 import ./numbers { Margin, Number, Share, is_number }
@@ -55,7 +55,9 @@ pub fn TrimTable.new(take base: Grid, tuning: Tuning) -> TrimTable {
   claim identical(result.base, old base) and identical(result.tuning, tuning)
   claim result.stay.size == 0
   claim every cells in result.cells {
-    every cell in cells { cell.trim == 0.0 and cell.confidence == 0.0 }
+    every cell in cells {
+      cell.trim == 0.0 and cell.confidence == 0.0 and cell.vouched_trim == 0.0
+    }
   }
 
   cells = blank_cells(base, tuning.limit)
@@ -233,7 +235,8 @@ pub fn TrimTable.learn(edit self, point: Point, edit correction: F64, elapsed: D
     )
   }
 
-  // Each surrounding cell's confidence follows whether the correction was within the accuracy.
+  // Each surrounding cell's confidence follows whether the correction was within the accuracy, and
+  // whether the cell has been dragged off.
   claim if succeeds and result.activity == :learning {
     have_judged(
       old @cells,
@@ -241,12 +244,24 @@ pub fn TrimTable.learn(edit self, point: Point, edit correction: F64, elapsed: D
       @base.patch(point),
       @tuning.rate(elapsed),
       (old correction).abs() <= @tuning.accuracy,
+      @tuning.accuracy,
     )
   }
 
   // No cell is trusted for a report that showed the table to be wrong, or that was far from it.
   claim if succeeds and result.activity == :learning {
-    have_earned(old @cells, @cells, @base.patch(point), (old correction).abs() <= @tuning.accuracy)
+    have_earned(
+      old @cells,
+      @cells,
+      @base.patch(point),
+      (old correction).abs() <= @tuning.accuracy,
+      @tuning.accuracy,
+    )
+  }
+
+  // No cell is left well learned with a trim that's more than the accuracy from its vouched trim.
+  claim if succeeds and result.activity == :learning {
+    are_trustworthy(@cells, @base.patch(point), @tuning.accuracy)
   }
 
   // Only the cells that surround the point change.
@@ -335,7 +350,14 @@ fn TrimTable.spread(edit self, patch: Patch, correction: Number, rate: Share, is
 
   spec step = step_for(patch, correction, rate)
   claim have_learned(old @cells, @cells, patch, step, is_fault, @tuning.fault_share)
-  claim have_judged(old @cells, @cells, patch, rate, correction.abs() <= @tuning.accuracy)
+  claim have_judged(
+    old @cells,
+    @cells,
+    patch,
+    rate,
+    correction.abs() <= @tuning.accuracy,
+    @tuning.accuracy,
+  )
   claim have_followed(old @cells, @cells, correction)
   claim if is_fault { are_spared(old @cells, @cells, patch, correction) }
   claim every row in 0..@base.y.size() {
@@ -374,7 +396,16 @@ fn TrimTable.spread(edit self, patch: Patch, correction: Number, rate: Share, is
         row,
         column,
       )
-      invariant are_judged_up_to(old @cells, @cells, patch, rate, is_accurate, row, column)
+      invariant are_judged_up_to(
+        old @cells,
+        @cells,
+        patch,
+        rate,
+        is_accurate,
+        @tuning.accuracy,
+        row,
+        column,
+      )
 
       nearness = patch.nearness(row, column)
       share = shares[row - patch.rows.first][column - patch.columns.first]
@@ -382,11 +413,7 @@ fn TrimTable.spread(edit self, patch: Patch, correction: Number, rate: Share, is
       edit cell = @cells[row][column]
       proof equal_shares(cell, share, offered)
       cell.nudge(share)
-      if is_accurate {
-        cell.confirm(nearness, patch.margin, rate)
-      } else {
-        cell.doubt(nearness, rate)
-      }
+      cell.judge(nearness, patch.margin, rate, is_accurate, @tuning.accuracy)
     }
   }
 }

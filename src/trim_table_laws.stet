@@ -78,8 +78,9 @@ pub proof fn well_learned_is_earned(
   nearness: Share,
   margin: Margin,
   is_right: Bool,
+  accuracy: F64,
 ) {
-  require is_earned(before, after.confidence, nearness, margin, is_right)
+  require is_earned(before, after, nearness, margin, is_right, accuracy)
 
   claim if after.is_well_learned() and not before.is_well_learned() {
     is_right and nearness > 0.5 + margin

@@ -32,18 +32,21 @@ spec fn are_judged_up_to(
   patch: Patch,
   rate: F64,
   is_right: Bool,
+  accuracy: F64,
   next_row: Int,
   next_column: Int,
 ) -> Bool {
   every row in patch.rows.first..patch.rows.last + 1 {
     every column in patch.columns.first..patch.columns.last + 1 {
       if row < next_row or (row == next_row and column < next_column) {
-        after[row][column].confidence == confidence_after(
+        is_judged(
           before[row][column],
+          after[row][column],
           patch.nearness(row, column),
           patch.margin,
           rate,
           is_right,
+          accuracy,
         )
       }
     }
@@ -113,7 +116,7 @@ proof fn rules_follow(
   spec is_right = correction.abs() <= before.tuning.accuracy
 
   require have_learned(before.cells, after.cells, patch, step, is_fault, before.tuning.fault_share)
-  require have_judged(before.cells, after.cells, patch, rate, is_right)
+  require have_judged(before.cells, after.cells, patch, rate, is_right, before.tuning.accuracy)
   require are_same_outside(before.cells, after.cells, patch)
 
   claim is_fault or after.has_no_new_fault(before.cells)
@@ -124,7 +127,8 @@ proof fn rules_follow(
 
   claim are_unhindered(before.cells, after.cells, patch, step, is_fault, before.tuning.fault_share)
   claim favor_nearer(before.cells, after.cells, patch, step, is_fault, before.tuning.fault_share)
-  claim have_earned(before.cells, after.cells, patch, is_right)
+  claim have_earned(before.cells, after.cells, patch, is_right, before.tuning.accuracy)
+  claim are_trustworthy(after.cells, patch, before.tuning.accuracy)
 
   if not is_fault and are_free(before.cells, after.cells, patch, step, before.tuning.fault_share) {
     shares_add_up(before, after, patch, correction, rate)
@@ -451,35 +455,51 @@ proof fn confidence_is_earned(
   rate: Share,
   is_right: Bool,
 ) {
-  require identical(before.base, after.base), before.base.has(patch)
-  require have_judged(before.cells, after.cells, patch, rate, is_right)
+  spec accuracy = before.tuning.accuracy
 
-  claim have_earned(before.cells, after.cells, patch, is_right)
+  require identical(before.base, after.base), before.base.has(patch)
+  require have_judged(before.cells, after.cells, patch, rate, is_right, accuracy)
+
+  claim have_earned(before.cells, after.cells, patch, is_right, accuracy)
+  claim are_trustworthy(after.cells, patch, accuracy)
 
   prove every row in patch.rows.first..patch.rows.last + 1 {
     every column in patch.columns.first..patch.columns.last + 1 {
       is_earned(
         before.cells[row][column],
-        after.cells[row][column].confidence,
+        after.cells[row][column],
         patch.nearness(row, column),
         patch.margin,
         is_right,
+        accuracy,
       )
     }
   } by {
-    cell_earns(before.cells[row][column], patch.nearness(row, column), patch.margin, rate, is_right)
+    cell_earns(
+      before.cells[row][column],
+      after.cells[row][column],
+      patch.nearness(row, column),
+      patch.margin,
+      rate,
+      is_right,
+      accuracy,
+    )
   }
 }
 
-proof fn cell_earns(cell: Cell, nearness: Share, margin: Margin, rate: Share, is_right: Bool) {
-  claim is_earned(
-    cell,
-    confidence_after(cell, nearness, margin, rate, is_right),
-    nearness,
-    margin,
-    is_right,
-  )
+proof fn cell_earns(
+  before: Cell,
+  after: Cell,
+  nearness: Share,
+  margin: Margin,
+  rate: Share,
+  is_right: Bool,
+  accuracy: F64,
+) {
+  require is_judged(before, after, nearness, margin, rate, is_right, accuracy)
+
+  claim is_earned(before, after, nearness, margin, is_right, accuracy)
 
   prove 0.0 <= 1.0 - rate * nearness <= 1.0
-  prove cell.confidence * (1.0 - rate * nearness) <= cell.confidence * 1.0
+  prove before.confidence * (1.0 - rate * nearness) <= before.confidence * 1.0
 }

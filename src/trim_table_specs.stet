@@ -243,28 +243,42 @@ spec fn have_judged(
   patch: Patch,
   rate: F64,
   is_right: Bool,
+  accuracy: F64,
 ) -> Bool {
   every row in patch.rows.first..patch.rows.last + 1 {
     every column in patch.columns.first..patch.columns.last + 1 {
-      after[row][column].confidence == confidence_after(
+      is_judged(
         before[row][column],
+        after[row][column],
         patch.nearness(row, column),
         patch.margin,
         rate,
         is_right,
+        accuracy,
       )
+    }
+  }
+}
+
+spec fn are_trustworthy(cells: [List<Cell>], patch: Patch, accuracy: F64) -> Bool {
+  opaque
+
+  every row in patch.rows.first..patch.rows.last + 1 {
+    every column in patch.columns.first..patch.columns.last + 1 {
+      not (cells[row][column].is_well_learned() and is_dragged(cells[row][column], accuracy))
     }
   }
 }
 
 // Confidence has risen only if the table was right, and then no higher than the cell's nearness.
 // It has passed a half only if the nearness does so by more than rounding. It has fallen only if
-// the table was wrong.
+// the table was wrong, or the cell has been dragged off.
 spec fn have_earned(
   before: [List<Cell>],
   after: [List<Cell>],
   patch: Patch,
   is_right: Bool,
+  accuracy: F64,
 ) -> Bool {
   opaque
 
@@ -272,21 +286,30 @@ spec fn have_earned(
     every column in patch.columns.first..patch.columns.last + 1 {
       is_earned(
         before[row][column],
-        after[row][column].confidence,
+        after[row][column],
         patch.nearness(row, column),
         patch.margin,
         is_right,
+        accuracy,
       )
     }
   }
 }
 
-spec fn is_earned(cell: Cell, confidence: F64, nearness: F64, margin: F64, is_right: Bool) -> Bool {
+spec fn is_earned(
+  before: Cell,
+  after: Cell,
+  nearness: F64,
+  margin: F64,
+  is_right: Bool,
+  accuracy: F64,
+) -> Bool {
   if is_right {
-    cell.confidence <= confidence <= max(cell.confidence, nearness)
-      and (nearness > 0.5 + margin or confidence <= max(cell.confidence, 0.5))
+    (after.confidence >= before.confidence or is_dragged(after, accuracy))
+      and after.confidence <= max(before.confidence, nearness)
+      and (nearness > 0.5 + margin or after.confidence <= max(before.confidence, 0.5))
   } else {
-    confidence <= cell.confidence
+    after.confidence <= before.confidence
   }
 }
 

@@ -77,9 +77,11 @@ test "confidence is lost when the plant changes, and then earned again" {
   expect well_learned(trims) == [(1, 1)]
 }
 
-test "a cell stays well learned while a point near its neighbor learns" {
+test "a cell stays well learned while a point near its neighbor learns, unless it's dragged off" {
+  (error, is_kept) = each((1.0, true), (2.0, false))
   var trims = sample_table()
   run_at(edit trims, at(10.0, 4.0), 2.0)
-  run_at(edit trims, at(28.0, 4.0), 2.0)
-  expect well_learned(trims) == [(1, 1), (1, 2)]
+  run_at(edit trims, at(28.0, 4.0), error)
+  expect ((trims.cells[1][1].trim - 2.0).abs() <= 0.1) == is_kept
+  expect well_learned(trims) == if is_kept { [(1, 1), (1, 2)] } else { [(1, 2)] }
 }

@@ -63,6 +63,14 @@ test "a damaged cell is refused" {
   expect restore(saved) fails :bad_cell(2, 3)
 }
 
+test "a vouched trim has to be a number, but may be beyond a limit that has since narrowed" {
+  var saved = used_table().snapshot()
+  saved.cells[2][3].vouched_trim = 6.0
+  expect restore(saved).cells[2][3].vouched_trim == 6.0
+  saved.cells[2][3].vouched_trim = each(bad_numbers)
+  expect restore(saved) fails :bad_cell(2, 3)
+}
+
 test "a refused snapshot says why" {
   expect "{RestoreError.different_table}" == "the snapshot doesn't match this base table"
   expect "{RestoreError.bad_cell(2, 3)}"

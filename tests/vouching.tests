@@ -65,6 +65,35 @@ test "the trims in an earlier version's snapshot count as vouched" {
   expect not trims.cells[0][0].is_well_learned()
 }
 
+test "a cell that was dragged off earns its confidence again, at its new trim" {
+  var trims = vouched_table()
+  _ = report(edit trims, near_second, 3.5)
+  for _ in 0..=2 { _ = report(edit trims, at(0.0, 0.0), 0.0) }
+  expect trims.cells[0][0].confidence == 0.75
+
+  for _ in 0..=16 { _ = report(edit trims, near_second, 0.1) }
+  expect trims.cells[0][0].is_well_learned()
+}
+
+test "a cell that's exactly the accuracy from its vouched trim stays well learned" {
+  (accuracy, is_kept) = each((0.125, true), (0.124, false))
+  var trims = restored(json.encode(vouched_table().snapshot()), Tuning { ..quick_tuning, accuracy })
+  for _ in 0..=1 { _ = report(edit trims, at(7.5, 0.0), 0.625) }
+  expect trims.cells[0][0].trim == 0.125 and trims.cells[0][0].is_well_learned() == is_kept
+}
+
+test "a finer accuracy changes no confidence until a report teaches the cell" {
+  var trims = vouched_table()
+  creep(edit trims, 10)
+  var strict = restored(json.encode(trims.snapshot()), Tuning { ..quick_tuning, accuracy: 0.01 })
+  expect strict.cells == trims.cells
+
+  _ = report(edit strict, at(10.0, 0.0), 0.0)
+  expect strict.cells[0][0].is_well_learned()
+  _ = report(edit strict, near_second, 0.0)
+  expect strict.cells[0][0].confidence == 0.0
+}
+
 type Tenths = Int where 0 <= it <= 10
 
 // A visit ends with the table being saved and restored, if it has a new accuracy.
