@@ -169,10 +169,13 @@ pub fn TrimTable.learn(edit self, point: Point, edit correction: F64, elapsed: D
       and correction == old correction - result.moved
   }
 
-  // A report suggests a fault exactly when it's learned from, and is at the fault level.
+  // A report suggests a fault exactly when it's steady, on or near the grid, and at the fault
+  // level.
   claim if succeeds {
     result.suggests_fault
-      == (result.activity == :learning and (old self).needs_too_much(point, old correction))
+      == (@tuning.steadiness.is_steady(@stay)
+        and @is_in_reach(point)
+        and (old self).needs_too_much(point, old correction))
   }
 
   // Only a report that suggests a fault can add a cell to the list of faults.

@@ -365,6 +365,17 @@ spec fn TrimTable.has_no_new_fault(self, before: [List<Cell>]) -> Bool {
   }
 }
 
+// On each axis, the point is off the grid by no more than the tolerance and its extra millionth.
+spec fn TrimTable.is_in_reach(self, point: Point) -> Bool {
+  (xs, ys) = (@base.x.breakpoints, @base.y.breakpoints)
+  x_reach = 1.000001 * @tuning.steadiness.x_tolerance
+  y_reach = 1.000001 * @tuning.steadiness.y_tolerance
+  xs[0] - point.x <= x_reach
+    and point.x - xs[xs.size - 1] <= x_reach
+    and ys[0] - point.y <= y_reach
+    and point.y - ys[ys.size - 1] <= y_reach
+}
+
 // The trim at the point and the correction add up to the fault level of the limit there.
 spec fn TrimTable.needs_too_much(self, point: Point, correction: F64) -> Bool {
   opaque

@@ -1,6 +1,6 @@
 // A steady point that's just off the grid is judged at the edge, and teaches nothing.
-import selftrim { Outcome, TrimTable }
-import ./helpers { at, quick_tuning, report, table_with_trim, two_cells }
+import selftrim { Grid, Outcome, Steadiness, TrimTable, Tuning }
+import ./helpers { Ruler, at, quick_tuning, report, table_with_trim, two_cells }
 
 test "a large correction just off the grid suggests a fault once it's steady, and is left alone" {
   (x, needed) = each((-1.0, 4.0), (11.0, -4.0))
@@ -25,4 +25,31 @@ test "the trim at the edge counts toward the fault level" {
   var trims = table_with_trim(3.0)
   _ = report(edit trims, at(-1.0, 0.0), 1.0)
   expect report(edit trims, at(-1.0, 0.0), 1.0).suggests_fault
+}
+
+type Counts = Int where 0 <= it <= 4
+
+test "a point is judged up to each tolerance beyond every edge, and not a digit more" (
+  across: Ruler,
+  down: Ruler,
+  x_counts: Counts,
+  y_counts: Counts,
+) {
+  base =
+    Grid([across.mark(-1), across.mark(1)], [down.mark(-1), down.mark(1)], [[1.0, 1.0], [1.0, 1.0]])
+  steadiness = Steadiness {
+    x_tolerance: across.length(x_counts),
+    y_tolerance: down.length(y_counts),
+    settle_time: 1s,
+  }
+
+  for x in -6..=6 {
+    for y in -6..=6 {
+      var trims = TrimTable(base, Tuning { ..quick_tuning, steadiness })
+      point = at(across.mark(x), down.mark(y))
+      expect not report(edit trims, point, 9.0).suggests_fault
+      expect report(edit trims, point, 9.0).suggests_fault
+        == (x.abs() <= 1 + x_counts and y.abs() <= 1 + y_counts)
+    }
+  }
 }

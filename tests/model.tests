@@ -93,7 +93,20 @@ fn Model.watch(edit self, point: Point, elapsed: Duration) -> Activity {
   if elapsed > settle_time { return :late }
   if @x.all(x => x < point.x) or @x.all(x => x > point.x) { return :off_grid }
   if @y.all(y => y < point.y) or @y.all(y => y > point.y) { return :off_grid }
-  if @stay[1..].sum(report => report.1.ms()) < settle_time.ms() { :settling } else { :learning }
+  if @is_steady() { :learning } else { :settling }
+}
+
+fn Model.is_steady(self) -> Bool {
+  @stay[1..].sum(report => report.1.ms()) >= @tuning.steadiness.settle_time.ms()
+}
+
+// The point is on the grid, or within the tolerances of it.
+fn Model.is_in_reach(self, point: Point) -> Bool {
+  Steadiness { x_tolerance, y_tolerance, .. } = @tuning.steadiness
+  @x.any(x => x <= point.x + x_tolerance)
+    and @x.any(x => x >= point.x - x_tolerance)
+    and @y.any(y => y <= point.y + y_tolerance)
+    and @y.any(y => y >= point.y - y_tolerance)
 }
 
 // Where rounding decides, the model takes the table's word, which is `is_fault_if_tied` and
@@ -107,11 +120,13 @@ fn Model.learn(
   cells_if_tied: [Cell],
 ) -> Outcome {
   activity = @watch(point, elapsed)
-  if activity != :learning { return Outcome { activity } }
+  if not (@is_steady() and @is_in_reach(point)) { return Outcome { activity } }
 
   near = @weights(point)
   before = dot(near, @trims)
   is_fault = @is_excessive(before + correction, dot(near, @limits)) else is_fault_if_tied
+  if activity == :off_grid { return Outcome { activity, suggests_fault: is_fault } }
+
   rate = elapsed.float_seconds() / (elapsed + @tuning.learning_time).float_seconds()
   shares = near.map(weight => rate * correction * weight / dot(near, near))
   allowed = List.filled_by(shares.size, i => @part_allowed(i, shares[i]))
