@@ -1,7 +1,7 @@
 # Notes
 
 ## Open questions
-- **Should a large correction off the grid suggest a fault?** It doesn't, so a leak at an idle just below the first breakpoint is never flagged. A steady point there could be judged by the edge's limit, still without learning, but the table may simply be wrong far beyond its edge.
+None.
 
 ## Rules that must always hold
 1. My base table never changes.
@@ -16,9 +16,10 @@
 10. No cell holds back a nearer cell, or an equally near one.
 11. A report that doesn't suggest a fault never adds a cell to the list of faults.
 12. Learning never leaves a cell well learned that it has moved more than the accuracy from its vouched trim.
+13. A point off the grid changes no cell, and leaves my correction alone.
 
 ## Other rules
-- A table has two axes, and a point off the grid doesn't learn.
+- A table has two axes.
 - After a refused reading, and in a restored table, the point has to settle again.
 - Time spent just beyond the grid's edge counts toward settling, so a point that jitters across the edge learns from its reports that are inside.
 - A point on a grid line is surrounded by two cells, and a point on a cell by that cell alone.
@@ -29,4 +30,3 @@
 - A saved vouched trim may be beyond the cell's limit, so that a narrower limit only refuses a snapshot for its trims.
 - Learning is as fast between cells as on one, unless a limit or a fault level is in the way. A lone point between cells can leave the nearest with a trim of up to about one and a half times the error there, until points around it even that out.
 - A fault flag isn't latched: it clears when the trim falls back. A trim of zero is never flagged, even if its limit is zero.
-- A report only suggests a fault if it's steady and on the grid.

@@ -69,6 +69,8 @@ A report that's learned from *vouches* for a cell if its correction is within `a
 
 A cell takes as much of its share as its limit allows. If that's only a part, or none, and the report suggests a fault, every farther cell takes at most that same part of its own share. So once the nearest cell is at its limit, such reports stop pushing the farther ones that way. In any other report, no cell holds another back, but a cell *declines* its whole share if taking it would leave its trim at or beyond its fault level, in the correction's direction. That level is `fault_share` of its limit. So only a report that suggests a fault can add a cell to `faults()`. Whatever isn't taken stays in the correction.
 
+A point off the grid teaches nothing, and is `:off_grid`. But if it's steady, and off by no more than the steadiness tolerance on each axis, it can still suggest a fault, by the trim and the limit at the edge.
+
 Decimals such as 0.1 are inexact as floats, so two nearnesses count as equal if they're within a *margin*. That's 1e-12, and grows to at most 1e-6 where breakpoints are large beside their spacing. So cells that are equally near on paper count as equal, and a point midway between two vouches for neither, for breakpoints of up to a billion times their spacing.
 
 `setting` and `learn` together take about 0.1 µs.
@@ -103,7 +105,7 @@ The proofs are about the real floating-point arithmetic, and hold for every grid
 **Confidence and faults**
 - A cell's confidence changes by the formula in src/cell.stet. It rises only in a report whose correction is within `accuracy`, and then no higher than the cell's nearness. It falls only in one whose correction isn't, or that leaves the trim more than `accuracy` from its vouched trim. A cell is well learned exactly when its confidence is over 0.5, and only a point whose nearness is over 0.5 by more than the margin can make it so.
 - A report that vouches for a cell sets its vouched trim, and no other report changes that. No report leaves a cell that it teaches well learned with a trim more than `accuracy` from its vouched trim.
-- A report suggests a fault exactly when the table learns from it, and the interpolated trim plus the correction isn't zero and reaches `fault_share` of the interpolated limit.
+- A report suggests a fault exactly when its point is steady and is on the grid or within both tolerances of it, with their extra millionth, and the interpolated trim plus the correction isn't zero and reaches `fault_share` of the interpolated limit.
 - `faults()` names just the cells at the fault level, and so every cell whose trim has run into a limit other than zero. It lists each once, row by row, with that cell's own point and trim.
 - A report that doesn't suggest a fault never adds a cell to that list.
 

@@ -27,6 +27,11 @@ pub fn Axis.covers(self, value: F64) -> Bool {
   @breakpoints[0] <= value <= @breakpoints[@size() - 1]
 }
 
+// How far a value is beyond the nearer end of the axis, or zero if the axis covers it.
+internal fn Axis.overhang(self, value: F64) -> F64 {
+  max(max(@breakpoints[0] - value, value - @breakpoints[@size() - 1]), 0.0)
+}
+
 // A breakpoint is beside a value unless the value is at or past one of its neighbors.
 internal spec fn Axis.is_beside(self, index: Int, value: F64) -> Bool {
   0 <= index < @breakpoints.size

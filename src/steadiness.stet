@@ -63,7 +63,11 @@ internal fn Steadiness.has_settled(self, dwell: Dwell) -> Bool { dwell.time >= @
 internal fn Steadiness.is_late(self, elapsed: Duration) -> Bool { elapsed > @settle_time }
 
 fn Steadiness.is_near(self, anchor: Point, point: Point) -> Bool {
-  is_within(point.x - anchor.x, @x_tolerance) and is_within(point.y - anchor.y, @y_tolerance)
+  @tolerates(point.x - anchor.x, point.y - anchor.y)
+}
+
+internal fn Steadiness.tolerates(self, x_distance: F64, y_distance: F64) -> Bool {
+  is_within(x_distance, @x_tolerance) and is_within(y_distance, @y_tolerance)
 }
 
 // The extra millionth is for rounding, which makes 1.1 a little more than 0.1 away from 1.0.

@@ -44,7 +44,8 @@ pub data Outcome {
   // How much the setting at the point rose, and so how much was taken off the correction.
   moved: F64 = 0.0,
   // Whether the trim and the correction together reach the fault level at this point. This shows a
-  // sudden fault before it has been learned. It's only judged while the table is `learning`.
+  // sudden fault before it has been learned. It's only judged at a steady point that's on the
+  // grid, or off it by no more than the steadiness tolerances.
   suggests_fault: Bool = false,
 }
 
@@ -321,11 +322,12 @@ pub fn TrimTable.learn(edit self, point: Point, edit correction: F64, elapsed: D
   @dwell = dwell
   @stay = proof_only(steadiness.stay_after(earlier_stay, Report { point, elapsed }))
   if @tuning.steadiness.is_late(elapsed) { return Outcome { activity: :late } }
-  if not @base.covers(point) { return Outcome { activity: :off_grid } }
-  if not @tuning.steadiness.has_settled(dwell) { return Outcome { activity: :settling } }
 
-  suggests_fault = @is_excessive(patch, needed)
+  is_steady = @tuning.steadiness.has_settled(dwell)
+  suggests_fault = is_steady and @is_near_grid(point) and @is_excessive(patch, needed)
   proof excess_is_interpolated(self, point, needed)
+  if not @base.covers(point) { return Outcome { activity: :off_grid, suggests_fault } }
+  if not is_steady { return Outcome { activity: :settling } }
 
   // The move is measured, since a cell at its limit takes less than it's offered.
   before = @setting_in(patch)
@@ -486,6 +488,17 @@ fn TrimTable.held_back(self, step: F64, patch: Patch, own: Share) -> F64 {
   }
 
   held
+}
+
+// Far beyond its edge the table may simply be wrong, so a correction there suggests nothing.
+fn TrimTable.is_near_grid(self, point: Point) -> Bool {
+  require is_number(point.x), is_number(point.y)
+
+  claim result == @is_in_reach(point)
+  claim result or not @base.covers(point)
+
+  if @base.covers(point) { return true }
+  @tuning.steadiness.tolerates(@base.x.overhang(point.x), @base.y.overhang(point.y))
 }
 
 // Learning moves an amount from the correction to the trim, so it's their sum that's judged.

@@ -367,6 +367,8 @@ spec fn TrimTable.has_no_new_fault(self, before: [List<Cell>]) -> Bool {
 
 // On each axis, the point is off the grid by no more than the tolerance and its extra millionth.
 spec fn TrimTable.is_in_reach(self, point: Point) -> Bool {
+  opaque
+
   (xs, ys) = (@base.x.breakpoints, @base.y.breakpoints)
   x_reach = 1.000001 * @tuning.steadiness.x_tolerance
   y_reach = 1.000001 * @tuning.steadiness.y_tolerance
