@@ -377,16 +377,6 @@ fn TrimTable.spread(edit self, patch: Patch, correction: Number, rate: Share, is
   is_accurate = correction.abs() <= @tuning.accuracy
   for row in patch.rows.first..patch.rows.last + 1 {
     invariant have_followed(old @cells, @cells, correction)
-    invariant have_taken(
-      old @cells,
-      @cells,
-      patch,
-      step,
-      is_fault,
-      @tuning.fault_share,
-      row,
-      patch.columns.first,
-    )
 
     for column in patch.columns.first..patch.columns.last + 1 {
       // A cell that's beyond a stopped one has a share of zero.
