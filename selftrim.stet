@@ -41,3 +41,4 @@ pub type Number = numbers.Number
 pub type Magnitude = numbers.Magnitude
 pub type Share = numbers.Share
 pub type Period = numbers.Period
+pub type SuspectTime = numbers.SuspectTime

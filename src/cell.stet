@@ -1,5 +1,5 @@
 // What one cell of the table has learned.
-import ./numbers { Magnitude, Margin, Number, Share }
+import ./numbers { Magnitude, Margin, Number, Share, SuspectTime }
 
 pub type Cell {
   pub readonly limit: Magnitude,
@@ -9,18 +9,28 @@ pub type Cell {
   pub readonly confidence: Share = 0.0,
   // The trim as it was left by the last report that found the table right, close to this cell.
   pub readonly vouched_trim: Number = 0.0,
+  // This rises while the reports that are nearest to this cell suggest a fault, and falls while
+  // they don't. They only count if there's a confirmation time.
+  pub readonly suspect_time: SuspectTime = 0s,
 }
   claim @trim.abs() <= @limit
 
 internal fn Cell.blank(limit: Magnitude) -> Cell { Cell { limit } }
 
-internal fn Cell.restore(limit: Magnitude, trim: F64, confidence: F64, vouched_trim: F64) -> Cell? {
+internal fn Cell.restore(
+  limit: Magnitude,
+  trim: F64,
+  confidence: F64,
+  vouched_trim: F64,
+  suspect_time: Duration,
+) -> Cell? {
   if not (-limit <= trim <= limit) { return none }
   Cell {
     limit,
     trim,
     confidence: try Share.of(confidence),
     vouched_trim: try Number.of(vouched_trim),
+    suspect_time: try SuspectTime.of(suspect_time),
   }
 }
 
@@ -142,3 +152,10 @@ fn Cell.confirm(edit self, nearness: Share, margin: Margin, rate: Share) {
 
 // Records that the table was wrong at a point.
 fn Cell.doubt(edit self, nearness: Share, rate: Share) { @confidence *= 1.0 - rate * nearness }
+
+// Counts a report's time for a fault here, or else against one.
+internal fn Cell.count(edit self, elapsed: Duration, is_fault: Bool) {
+  require elapsed >= 0s
+
+  @suspect_time = if is_fault { @suspect_time + elapsed } else { max(@suspect_time - elapsed, 0s) }
+}

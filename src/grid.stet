@@ -178,6 +178,12 @@ internal fn Patch.nearness(self, row: Size, column: Size) -> F64 {
 // Rounding can leave two cells that are equally near with weights that differ in the last digits.
 internal fn Patch.is_nearer(self, nearness: F64, other: F64) -> Bool { nearness > other + @margin }
 
+// Several cells are the nearest if they're equally near.
+internal fn Patch.is_nearest(self, row: Size, column: Size) -> Bool {
+  greatest = @rows.greatest_nearness() * @columns.greatest_nearness()
+  not @is_nearer(greatest, @nearness(row, column))
+}
+
 // How far the blend moves if each cell moves by its nearness. Dividing by this makes a point in the
 // middle of four cells learn as fast as one that's on a cell.
 internal fn Patch.concentration(self) -> F64 {

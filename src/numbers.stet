@@ -8,6 +8,7 @@ pub type Number = F64 where -largest <= it <= largest
 pub type Magnitude = F64 where 0.0 <= it <= largest
 pub type Share = F64 where 0.0 <= it <= 1.0
 pub type Period = Duration where it > 0s
+pub type SuspectTime = Duration where it >= 0s
 
 // Two nearnesses count as equal unless they differ by more than this. The upper bound keeps a cell
 // that's plainly nearer from ever passing for an equal.

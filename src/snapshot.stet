@@ -1,5 +1,6 @@
 // What a table has learned, as plain data that its owner can keep from one run to the next.
 import json { Json }
+import time
 import ./cell { Cell }
 import ./grid { Grid }
 import ./numbers { are_numbers }
@@ -18,6 +19,8 @@ pub data SavedCell {
   confidence: F64,
   // If this is none, the trim itself counts as vouched. Earlier versions never wrote it.
   vouched_trim: F64? = none,
+  // This is none if it's zero, as it is in an earlier version's snapshot.
+  suspect_time: time.Seconds? = none,
 }
 
 pub type RestoreError = different_table | bad_cell(row: Size, column: Size)
@@ -80,6 +83,7 @@ internal fn Snapshot.of_cells(base: Grid, cells: [List<Cell>]) -> Snapshot {
       trim: cell.trim,
       confidence: cell.confidence,
       vouched_trim: if cell.vouched_trim == cell.trim { none } else { F64(cell.vouched_trim) },
+      suspect_time: if cell.suspect_time == 0s { none } else { cell.suspect_time },
     })),
   }
 }
@@ -110,6 +114,7 @@ fn restore_row(saved: [SavedCell], row: Size, settings: [F64], limit: Limit) -> 
       cell.trim,
       cell.confidence,
       cell.vouched_trim else cell.trim,
+      cell.suspect_time else 0s,
     )
     cells.push(restored else fail :bad_cell(row, column))
   }

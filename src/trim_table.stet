@@ -32,12 +32,13 @@ pub type TrimTable {
     identical(@base, old @base) and identical(@tuning, old @tuning)
   }
 
-// What the table made of a report. It only changes its cells while it's `learning`.
+// What the table made of a report. It only learns from one that's `learning`.
 pub type Activity =
   | late  // More than the settle time has passed since the last report, so the wait starts again.
   | off_grid  // No cells surround the point.
   | settling  // The point hasn't been steady for long enough.
   | learning
+  | paused  // The point is steady and on the grid, but a fault is being kept out of the table.
 
 pub data Outcome {
   activity: Activity,
@@ -301,7 +302,7 @@ pub fn TrimTable.learn(edit self, point: Point, edit correction: F64, elapsed: D
       :settling => elapsed <= steadiness.settle_time
         and @base.covers(point)
         and not steadiness.is_steady(@stay)
-      :learning =>
+      :learning | :paused =>
         elapsed <= steadiness.settle_time and @base.covers(point) and steadiness.is_steady(@stay)
     }
   }
@@ -324,15 +325,23 @@ pub fn TrimTable.learn(edit self, point: Point, edit correction: F64, elapsed: D
   if @tuning.steadiness.is_late(elapsed) { return Outcome { activity: :late } }
 
   is_steady = @tuning.steadiness.has_settled(dwell)
-  suggests_fault = is_steady and @is_near_grid(point) and @is_excessive(patch, needed)
+  is_on_grid = @base.covers(point)
+  if not is_steady or not @is_near_grid(point) {
+    return Outcome { activity: if is_on_grid { :settling } else { :off_grid } }
+  }
+
+  suggests_fault = @is_excessive(patch, needed)
   proof excess_is_interpolated(self, point, needed)
-  if not @base.covers(point) { return Outcome { activity: :off_grid, suggests_fault } }
-  if not is_steady { return Outcome { activity: :settling } }
+  if not is_on_grid or @is_paused(suggests_fault) {
+    @count(patch, elapsed, suggests_fault)
+    return Outcome { activity: if is_on_grid { :paused } else { :off_grid }, suggests_fault }
+  }
 
   // The move is measured, since a cell at its limit takes less than it's offered.
   before = @setting_in(patch)
   spec untaught = self
   @spread(patch, needed, @tuning.rate(elapsed), suggests_fault)
+  @count(patch, elapsed, suggests_fault)
   proof rules_follow(untaught, self, patch, needed, @tuning.rate(elapsed), suggests_fault)
   moved = @setting_in(patch) - before
   proof hand_over_is_bumpless(before, @setting_in(patch), correction)
@@ -347,6 +356,22 @@ pub fn TrimTable.interrupt(edit self) {
 
   @dwell = none
   @stay = proof_only([])
+}
+
+fn TrimTable.is_paused(self, is_fault: Bool) -> Bool {
+  is_fault and @tuning.confirmation_time is not none
+}
+
+// Counts a report that was judged for a fault toward the suspect time of its nearest cells.
+fn TrimTable.count(edit self, patch: Patch, elapsed: Duration, is_fault: Bool) {
+  require @base.has(patch), elapsed >= 0s
+
+  if @tuning.confirmation_time is none { return }
+  for row in patch.rows.first..patch.rows.last + 1 {
+    for column in patch.columns.first..patch.columns.last + 1 {
+      if patch.is_nearest(row, column) { @cells[row][column].count(elapsed, is_fault) }
+    }
+  }
 }
 
 // Moves each of the patch's cells by its share of a correction, and updates its confidence.

@@ -15,6 +15,9 @@ pub data Tuning {
   accuracy: Magnitude,
   // A correction suggests a fault once it reaches this share of the limit.
   fault_share: Share = 0.8,
+  // If this is set, a report that suggests a fault isn't learned from, and the fault is confirmed
+  // once a cell's suspect time reaches this.
+  confirmation_time: Period? = none,
 }
 
 internal fn Limit.for_setting(self, base: Number) -> F64 {

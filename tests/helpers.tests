@@ -1,4 +1,5 @@
-import selftrim { Cell, Grid, Outcome, Point, Steadiness, TrimTable, Tuning }
+import json
+import selftrim { Cell, Grid, Outcome, Point, Snapshot, Steadiness, TrimTable, Tuning }
 
 pub fn at(x: F64, y: F64) -> Point { Point { x, y } }
 
@@ -48,6 +49,8 @@ pub const quick_tuning = Tuning {
   accuracy: 0.1,
 }
 
+pub const wary_tuning = Tuning { ..quick_tuning, confirmation_time: 3s }
+
 pub fn two_cells() -> Grid { Grid([0.0, 10.0], [0.0], [[10.0, 10.0]]) }
 
 pub fn four_cells() -> Grid { Grid([0.0, 10.0], [0.0, 10.0], [[10.0, 10.0], [10.0, 10.0]]) }
@@ -63,6 +66,24 @@ pub fn table_with_trim(trim: F64, tuning: Tuning = quick_tuning) -> TrimTable {
 pub fn report(edit trims: TrimTable, point: Point, needed: F64) -> Outcome {
   var correction = needed
   trims.learn(point, edit correction, 1s)
+}
+
+// Arrives at a point of a table that has one row, and returns the outcomes of the steady reports
+// that follow.
+pub fn stay_at(edit trims: TrimTable, x: F64, corrections: [F64]) -> List<Outcome> {
+  trims.interrupt()
+  _ = report(edit trims, at(x, 0.0), 0.0)
+  corrections.map(needed => report(edit trims, at(x, 0.0), needed))
+}
+
+// Saves a table as JSON, and restores it.
+pub fn reloaded(trims: TrimTable, tuning: Tuning) -> TrimTable {
+  TrimTable.restore(trims.base, tuning, json.decode<Snapshot>(json.encode(trims.snapshot())))
+}
+
+// These go row by row.
+pub fn suspect_times(trims: TrimTable) -> List<Duration> {
+  trims.cells.flat_map(row => row.map(cell => cell.suspect_time))
 }
 
 // The trims are these, row by row.

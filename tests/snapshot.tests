@@ -1,6 +1,6 @@
 import json
-import selftrim { Grid, Number, RestoreError, Share, Snapshot, TrimTable, Tuning }
-import ./helpers { at, bad_numbers, run_at, sample_grid, sample_table, sample_tuning }
+import selftrim { Grid, Number, RestoreError, Share, Snapshot, SuspectTime, TrimTable, Tuning }
+import ./helpers { at, bad_numbers, reloaded, run_at, sample_grid, sample_table, sample_tuning }
 
 fn used_table() -> TrimTable {
   var trims = sample_table()
@@ -93,4 +93,25 @@ test "a snapshot that an earlier version saved still loads" {
 
   trims = TrimTable.restore(Grid([0.0, 8.0], [0.0], [[100.0, 100.0]]), sample_tuning, saved)
   expect trims.trimmed_rows() == [[105.0, 105.0]]
+}
+
+fn check_time_round_trip(time: Duration) {
+  var saved = sample_table().snapshot()
+  saved.cells[2][3].suspect_time = time
+  expect reloaded(restore(saved), sample_tuning).cells[2][3].suspect_time == time
+}
+
+test "the shortest and longest suspect times come back exactly from JSON" {
+  longest = Duration.from_seconds(Int.max_value())
+  check_time_round_trip(each(0s, 1us, longest - 1us, longest))
+}
+
+test "any suspect time comes back exactly from JSON" (time: SuspectTime) {
+  check_time_round_trip(time)
+}
+
+test "a negative suspect time is refused" {
+  var saved = used_table().snapshot()
+  saved.cells[2][3].suspect_time = -1us
+  expect restore(saved) fails :bad_cell(2, 3)
 }
