@@ -19,6 +19,8 @@ import ./src/tuning
 pub type TrimTable = trim_table.TrimTable
 pub type Cell = cell.Cell
 pub type Fault = trim_table.Fault
+pub type ConfirmedFault = trim_table.ConfirmedFault
+pub type Evidence = reading.Evidence
 
 pub type Grid = grid.Grid
 pub type Axis = axis.Axis

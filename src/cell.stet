@@ -1,5 +1,6 @@
 // What one cell of the table has learned.
-import ./numbers { Magnitude, Margin, Number, Share, SuspectTime }
+import ./numbers { Magnitude, Margin, Number, Period, Share, SuspectTime }
+import ./reading { Evidence }
 
 pub type Cell {
   pub readonly limit: Magnitude,
@@ -12,8 +13,11 @@ pub type Cell {
   // This rises while the reports that are nearest to this cell suggest a fault, and falls while
   // they don't. They only count if there's a confirmation time.
   pub readonly suspect_time: SuspectTime = 0s,
+  // While a cell has this, nothing changes it.
+  pub readonly confirmed_fault: Evidence? = none,
 }
   claim @trim.abs() <= @limit
+  claim if @confirmed_fault is some(evidence) { evidence.is_valid() }
 
 internal fn Cell.blank(limit: Magnitude) -> Cell { Cell { limit } }
 
@@ -23,14 +27,17 @@ internal fn Cell.restore(
   confidence: F64,
   vouched_trim: F64,
   suspect_time: Duration,
+  confirmed_fault: Evidence?,
 ) -> Cell? {
   if not (-limit <= trim <= limit) { return none }
+  if confirmed_fault is some(evidence) and not evidence.is_valid() { return none }
   Cell {
     limit,
     trim,
     confidence: try Share.of(confidence),
     vouched_trim: try Number.of(vouched_trim),
     suspect_time: try SuspectTime.of(suspect_time),
+    confirmed_fault,
   }
 }
 
@@ -128,7 +135,7 @@ internal fn Cell.judge(
 ) {
   claim is_judged(old self, self, nearness, margin, rate, is_right, accuracy)
 
-  if is_right { @confirm(nearness, margin, rate) } else { @doubt(nearness, rate) }
+  if is_right { @trust(nearness, margin, rate) } else { @doubt(nearness, rate) }
 
   if is_right and nearness > 0.5 + margin {
     @vouched_trim = @trim
@@ -140,7 +147,7 @@ internal fn Cell.judge(
 
 // Records that the table was right at a point. Confidence only rises as far as the point's
 // nearness, since farther away a neighbor's error could be canceling this cell's.
-fn Cell.confirm(edit self, nearness: Share, margin: Margin, rate: Share) {
+fn Cell.trust(edit self, nearness: Share, margin: Margin, rate: Share) {
   claim @confidence == confidence_after(old self, nearness, margin, rate, true)
 
   // Rounding mustn't let a point that's midway between two cells vouch for one of them.
@@ -153,9 +160,24 @@ fn Cell.confirm(edit self, nearness: Share, margin: Margin, rate: Share) {
 // Records that the table was wrong at a point.
 fn Cell.doubt(edit self, nearness: Share, rate: Share) { @confidence *= 1.0 - rate * nearness }
 
-// Counts a report's time for a fault here, or else against one.
-internal fn Cell.count(edit self, elapsed: Duration, is_fault: Bool) {
-  require elapsed >= 0s
+internal fn Cell.is_frozen(self) -> Bool { @confirmed_fault is not none }
 
+// Whether `count` would confirm a fault, given a report that suggests one.
+internal fn Cell.would_confirm(self, elapsed: Duration, confirmation_time: Period) -> Bool {
+  not @is_frozen() and @suspect_time + elapsed >= confirmation_time
+}
+
+// Counts a report's time for a fault here, or else against one.
+internal fn Cell.count(
+  edit self,
+  elapsed: Duration,
+  is_fault: Bool,
+  evidence: Evidence,
+  confirmation_time: Period,
+) {
+  require elapsed >= 0s, evidence.is_valid()
+
+  if @is_frozen() { return }
+  if is_fault and @would_confirm(elapsed, confirmation_time) { @confirmed_fault = evidence }
   @suspect_time = if is_fault { @suspect_time + elapsed } else { max(@suspect_time - elapsed, 0s) }
 }

@@ -168,6 +168,14 @@ internal inline fn Patch.map(self, value_at: fn(Size, Size) -> F64) -> [[F64; 2]
   ]
 }
 
+internal inline fn Patch.any(self, passes: fn(Size, Size) -> Bool) -> Bool {
+  Patch { rows, columns, .. } = self
+  passes(rows.first, columns.first)
+    or passes(rows.first, columns.last)
+    or passes(rows.last, columns.first)
+    or passes(rows.last, columns.last)
+}
+
 // The weight that `blend` gives to one of the patch's cells.
 internal fn Patch.nearness(self, row: Size, column: Size) -> F64 {
   claim 0.0 <= result <= 1.0

@@ -10,6 +10,9 @@ pub type Share = F64 where 0.0 <= it <= 1.0
 pub type Period = Duration where it > 0s
 pub type SuspectTime = Duration where it >= 0s
 
+// A trim plus a correction. Each can be the largest number, and interpolating the trim rounds.
+pub type Need = F64 where -2.1e40 <= it <= 2.1e40
+
 // Two nearnesses count as equal unless they differ by more than this. The upper bound keeps a cell
 // that's plainly nearer from ever passing for an equal.
 pub type Margin = F64 where 1e-12 <= it <= 1e-6

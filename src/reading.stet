@@ -1,7 +1,16 @@
 // What a controller reports, and why a report may be refused.
+import ./numbers { Need, is_number }
 
 // An operating point, such as a speed and a load.
 pub data Point { x: F64, y: F64 }
+
+// What the report that confirmed a fault showed. `need` is the interpolated trim plus the
+// correction, before anything moved.
+pub data Evidence { point: Point, need: F64 }
+
+internal fn Evidence.is_valid(self) -> Bool {
+  is_number(@point.x) and is_number(@point.y) and Need.of(@need) is not none
+}
 
 pub type BadReading = bad_point | bad_correction | negative_time
 

@@ -4,6 +4,7 @@ import time
 import ./cell { Cell }
 import ./grid { Grid }
 import ./numbers { are_numbers }
+import ./reading { Evidence }
 import ./tuning { Limit }
 
 // It includes the base table, since the trims would be wrong for any other.
@@ -21,6 +22,7 @@ pub data SavedCell {
   vouched_trim: F64? = none,
   // This is none if it's zero, as it is in an earlier version's snapshot.
   suspect_time: time.Seconds? = none,
+  confirmed_fault: Evidence? = none,
 }
 
 pub type RestoreError = different_table | bad_cell(row: Size, column: Size)
@@ -84,6 +86,7 @@ internal fn Snapshot.of_cells(base: Grid, cells: [List<Cell>]) -> Snapshot {
       confidence: cell.confidence,
       vouched_trim: if cell.vouched_trim == cell.trim { none } else { F64(cell.vouched_trim) },
       suspect_time: if cell.suspect_time == 0s { none } else { cell.suspect_time },
+      confirmed_fault: cell.confirmed_fault,
     })),
   }
 }
@@ -115,6 +118,7 @@ fn restore_row(saved: [SavedCell], row: Size, settings: [F64], limit: Limit) -> 
       cell.confidence,
       cell.vouched_trim else cell.trim,
       cell.suspect_time else 0s,
+      cell.confirmed_fault,
     )
     cells.push(restored else fail :bad_cell(row, column))
   }

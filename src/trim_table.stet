@@ -7,7 +7,7 @@ import ./cell { Cell, is_dragged, is_judged, step_within, trim_after }
 import ./gains { gains_more, is_part_of, nearer_gains_more }
 import ./grid { Grid, Patch }
 import ./numbers { Margin, Number, Share, is_number }
-import ./reading { BadReading, Point }
+import ./reading { BadReading, Evidence, Point }
 import ./rounding {
   Corners, blend, blend_at_an_end, blend_weighs, blend_is_between, blend_moves_as_wanted,
   corners_of, have_moved, plus, rounding, size_of,
@@ -48,10 +48,16 @@ pub data Outcome {
   // sudden fault before it has been learned. It's only judged at a steady point that's on the
   // grid, or off it by no more than the steadiness tolerances.
   suggests_fault: Bool = false,
+  // Whether this report added to the list of confirmed faults.
+  confirms_fault: Bool = false,
 }
 
 // A cell whose trim is large enough to suggest a fault.
 pub data Fault { row: Size, column: Size, point: Point, trim: F64 }
+
+// A cell whose fault has lasted for the confirmation time. The point and the need are those of the
+// report that confirmed it.
+pub data ConfirmedFault { row: Size, column: Size, point: Point, need: F64 }
 
 pub fn TrimTable.new(take base: Grid, tuning: Tuning) -> TrimTable {
   claim identical(result.base, old base) and identical(result.tuning, tuning)
@@ -146,6 +152,20 @@ pub fn TrimTable.faults(self) -> List<Fault> {
 
       if @tuning.suggests_fault(cell.trim, cell.limit) {
         faults.push(Fault { row, column, point: @base.point_at(row, column), trim: cell.trim })
+      }
+    }
+  }
+
+  faults
+}
+
+// Lists the faults that have been confirmed and not cleared, row by row.
+pub fn TrimTable.confirmed_faults(self) -> List<ConfirmedFault> {
+  var faults = List<ConfirmedFault>()
+  for row, cells in @cells {
+    for column, cell in cells {
+      if cell.confirmed_fault is some(evidence) {
+        faults.push(ConfirmedFault { row, column, point: evidence.point, need: evidence.need })
       }
     }
   }
@@ -332,16 +352,22 @@ pub fn TrimTable.learn(edit self, point: Point, edit correction: F64, elapsed: D
 
   suggests_fault = @is_excessive(patch, needed)
   proof excess_is_interpolated(self, point, needed)
-  if not is_on_grid or @is_paused(suggests_fault) {
-    @count(patch, elapsed, suggests_fault)
-    return Outcome { activity: if is_on_grid { :paused } else { :off_grid }, suggests_fault }
+  evidence = Evidence { point, need: @need_in(patch, needed) }
+  if not is_on_grid or @is_paused(patch, suggests_fault) {
+    confirms_fault = suggests_fault and @would_confirm(patch, elapsed)
+    @count(patch, elapsed, suggests_fault, evidence)
+    return Outcome {
+      activity: if is_on_grid { :paused } else { :off_grid },
+      suggests_fault,
+      confirms_fault,
+    }
   }
 
   // The move is measured, since a cell at its limit takes less than it's offered.
   before = @setting_in(patch)
   spec untaught = self
   @spread(patch, needed, @tuning.rate(elapsed), suggests_fault)
-  @count(patch, elapsed, suggests_fault)
+  @count(patch, elapsed, suggests_fault, evidence)
   proof rules_follow(untaught, self, patch, needed, @tuning.rate(elapsed), suggests_fault)
   moved = @setting_in(patch) - before
   proof hand_over_is_bumpless(before, @setting_in(patch), correction)
@@ -358,18 +384,34 @@ pub fn TrimTable.interrupt(edit self) {
   @stay = proof_only([])
 }
 
-fn TrimTable.is_paused(self, is_fault: Bool) -> Bool {
-  is_fault and @tuning.confirmation_time is not none
+fn TrimTable.is_paused(self, patch: Patch, is_fault: Bool) -> Bool {
+  require @base.has(patch)
+
+  (is_fault and @tuning.confirmation_time is not none)
+    or patch.any((row, column) => @cell_at(row, column).is_frozen())
+}
+
+// Whether `count` would confirm a fault, given a report that suggests one.
+fn TrimTable.would_confirm(self, patch: Patch, elapsed: Duration) -> Bool {
+  require @base.has(patch)
+
+  confirmation_time = @tuning.confirmation_time else return false
+  patch.any((row, column) => {
+    patch.is_nearest(row, column)
+      and @cell_at(row, column).would_confirm(elapsed, confirmation_time)
+  })
 }
 
 // Counts a report that was judged for a fault toward the suspect time of its nearest cells.
-fn TrimTable.count(edit self, patch: Patch, elapsed: Duration, is_fault: Bool) {
-  require @base.has(patch), elapsed >= 0s
+fn TrimTable.count(edit self, patch: Patch, elapsed: Duration, is_fault: Bool, evidence: Evidence) {
+  require @base.has(patch), elapsed >= 0s, evidence.is_valid()
 
-  if @tuning.confirmation_time is none { return }
+  confirmation_time = @tuning.confirmation_time else return
   for row in patch.rows.first..patch.rows.last + 1 {
     for column in patch.columns.first..patch.columns.last + 1 {
-      if patch.is_nearest(row, column) { @cells[row][column].count(elapsed, is_fault) }
+      if patch.is_nearest(row, column) {
+        @cells[row][column].count(elapsed, is_fault, evidence, confirmation_time)
+      }
     }
   }
 }
@@ -517,12 +559,17 @@ fn TrimTable.is_near_grid(self, point: Point) -> Bool {
 }
 
 // Learning moves an amount from the correction to the trim, so it's their sum that's judged.
+fn TrimTable.need_in(self, patch: Patch, correction: Number) -> F64 {
+  require @base.has(patch)
+
+  patch.blend((row, column) => @cell_at(row, column).trim) + correction
+}
+
 fn TrimTable.is_excessive(self, patch: Patch, correction: Number) -> Bool {
   require @base.has(patch)
 
-  trim = patch.blend((row, column) => @cell_at(row, column).trim)
   limit = patch.blend((row, column) => @cell_at(row, column).limit)
-  @tuning.suggests_fault(trim + correction, limit)
+  @tuning.suggests_fault(@need_in(patch, correction), limit)
 }
 
 fn TrimTable.setting_in(self, patch: Patch) -> F64 {

@@ -1,5 +1,7 @@
 import json
-import selftrim { Cell, Grid, Outcome, Point, Snapshot, Steadiness, TrimTable, Tuning }
+import selftrim {
+  Cell, ConfirmedFault, Grid, Outcome, Point, Snapshot, Steadiness, TrimTable, Tuning,
+}
 
 pub fn at(x: F64, y: F64) -> Point { Point { x, y } }
 
@@ -79,6 +81,11 @@ pub fn stay_at(edit trims: TrimTable, x: F64, corrections: [F64]) -> List<Outcom
 // Saves a table as JSON, and restores it.
 pub fn reloaded(trims: TrimTable, tuning: Tuning) -> TrimTable {
   TrimTable.restore(trims.base, tuning, json.decode<Snapshot>(json.encode(trims.snapshot())))
+}
+
+// The record of a fault in a table that has one row.
+pub fn record(column: Size, x: F64, need: F64) -> ConfirmedFault {
+  ConfirmedFault { row: 0, column, point: at(x, 0.0), need }
 }
 
 // These go row by row.

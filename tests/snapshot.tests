@@ -1,6 +1,11 @@
 import json
-import selftrim { Grid, Number, RestoreError, Share, Snapshot, SuspectTime, TrimTable, Tuning }
-import ./helpers { at, bad_numbers, reloaded, run_at, sample_grid, sample_table, sample_tuning }
+import selftrim {
+  Evidence, Grid, Number, RestoreError, Share, Snapshot, SuspectTime, TrimTable, Tuning,
+}
+import ./helpers {
+  at, bad_numbers, record, reloaded, run_at, sample_grid, sample_table, sample_tuning,
+  suspect_times, two_cells,
+}
 
 fn used_table() -> TrimTable {
   var trims = sample_table()
@@ -93,6 +98,7 @@ test "a snapshot that an earlier version saved still loads" {
 
   trims = TrimTable.restore(Grid([0.0, 8.0], [0.0], [[100.0, 100.0]]), sample_tuning, saved)
   expect trims.trimmed_rows() == [[105.0, 105.0]]
+  expect suspect_times(trims) == [0s, 0s] and trims.confirmed_faults().is_empty()
 }
 
 fn check_time_round_trip(time: Duration) {
@@ -114,4 +120,21 @@ test "a negative suspect time is refused" {
   var saved = used_table().snapshot()
   saved.cells[2][3].suspect_time = -1us
   expect restore(saved) fails :bad_cell(2, 3)
+}
+
+test "a record with a bad number is refused" {
+  var saved = used_table().snapshot()
+  bad = each(bad_numbers)
+  (x, y, need) = each((bad, 6.0, 4.5), (40.0, bad, 4.5), (40.0, 6.0, bad))
+  saved.cells[2][3].confirmed_fault = Evidence { point: at(x, y), need }
+  expect restore(saved) fails :bad_cell(2, 3)
+}
+
+test "a suspect time and a record are only written for a cell that has them" {
+  text = `{"x":[0,10],"y":[0],"base":[[10,10]],"cells":[[{"trim":1,"confidence":0},`
+    + `{"trim":0,"confidence":0,"suspect_time":3.5,`
+    + `"confirmed_fault":{"point":{"x":9,"y":0},"need":4.5}}]]}`
+  trims = TrimTable.restore(two_cells(), sample_tuning, json.decode<Snapshot>(text))
+  expect suspect_times(trims) == [0s, 3.5s] and trims.confirmed_faults() == [record(1, 9.0, 4.5)]
+  expect json.encode(trims.snapshot()) == text
 }
