@@ -139,10 +139,21 @@ internal fn Cell.judge(
 
   if is_right and nearness > 0.5 + margin {
     @vouched_trim = @trim
-  } else if @is_well_learned() and (@trim - @vouched_trim).abs() > accuracy {
+  } else {
     // A neighbor's learning can drag a cell off while hardly denting its confidence.
-    @confidence = 0.0
+    @distrust_if_dragged(accuracy)
   }
+}
+
+// Returns to the vouched trim, as far as the limit allows.
+internal fn Cell.take_back(edit self, accuracy: Magnitude) {
+  if @is_frozen() { return }
+  @trim = @vouched_trim.clamp(-@limit, @limit)
+  @distrust_if_dragged(accuracy)
+}
+
+fn Cell.distrust_if_dragged(edit self, accuracy: Magnitude) {
+  if @is_well_learned() and (@trim - @vouched_trim).abs() > accuracy { @confidence = 0.0 }
 }
 
 // Records that the table was right at a point. Confidence only rises as far as the point's

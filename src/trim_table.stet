@@ -353,26 +353,38 @@ pub fn TrimTable.learn(edit self, point: Point, edit correction: F64, elapsed: D
   suggests_fault = @is_excessive(patch, needed)
   proof excess_is_interpolated(self, point, needed)
   evidence = Evidence { point, need: @need_in(patch, needed) }
-  if not is_on_grid or @is_paused(patch, suggests_fault) {
-    confirms_fault = suggests_fault and @would_confirm(patch, elapsed)
-    @count(patch, elapsed, suggests_fault, evidence)
-    return Outcome {
-      activity: if is_on_grid { :paused } else { :off_grid },
-      suggests_fault,
-      confirms_fault,
-    }
+  confirms_fault = suggests_fault and @would_confirm(patch, elapsed)
+  activity: Activity = if not is_on_grid {
+    :off_grid
+  } else if @is_paused(patch, suggests_fault) {
+    :paused
+  } else {
+    :learning
   }
 
-  // The move is measured, since a cell at its limit takes less than it's offered.
-  before = @setting_in(patch)
   spec untaught = self
-  @spread(patch, needed, @tuning.rate(elapsed), suggests_fault)
+  var moved = 0.0
+  if activity == :learning or (is_on_grid and confirms_fault) {
+    // The move is measured, since a cell at its limit takes less than it's offered.
+    before = @setting_in(patch)
+    if confirms_fault {
+      @take_back(patch)
+    } else {
+      @spread(patch, needed, @tuning.rate(elapsed), suggests_fault)
+    }
+
+    moved = @setting_in(patch) - before
+    proof hand_over_is_bumpless(before, @setting_in(patch), correction)
+    correction -= moved
+  }
+
+  // This comes last, since a cell can't be taken back once its fault is confirmed.
   @count(patch, elapsed, suggests_fault, evidence)
-  proof rules_follow(untaught, self, patch, needed, @tuning.rate(elapsed), suggests_fault)
-  moved = @setting_in(patch) - before
-  proof hand_over_is_bumpless(before, @setting_in(patch), correction)
-  correction -= moved
-  Outcome { activity: :learning, moved, suggests_fault }
+  proof if activity == :learning {
+    rules_follow(untaught, self, patch, needed, @tuning.rate(elapsed), suggests_fault)
+  }
+
+  Outcome { activity, moved, suggests_fault, confirms_fault }
 }
 
 // Starts the wait for steadiness again. Call this in place of `learn` while the correction says
@@ -412,6 +424,17 @@ fn TrimTable.count(edit self, patch: Patch, elapsed: Duration, is_fault: Bool, e
       if patch.is_nearest(row, column) {
         @cells[row][column].count(elapsed, is_fault, evidence, confirmation_time)
       }
+    }
+  }
+}
+
+// Undoes what the patch's cells have learned since they were vouched for.
+fn TrimTable.take_back(edit self, patch: Patch) {
+  require @base.has(patch)
+
+  for row in patch.rows.first..patch.rows.last + 1 {
+    for column in patch.columns.first..patch.columns.last + 1 {
+      @cells[row][column].take_back(@tuning.accuracy)
     }
   }
 }

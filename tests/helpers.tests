@@ -64,6 +64,16 @@ pub fn table_with_trim(trim: F64, tuning: Tuning = quick_tuning) -> TrimTable {
   TrimTable.restore(two_cells(), tuning, saved)
 }
 
+// Both cells have moved since they were vouched for. An earlier version wrote this snapshot.
+pub fn worn_table() -> TrimTable {
+  saved = json.decode<Snapshot>(
+    `{"x":[0,10],"y":[0],"base":[[10,10]],"cells":[[{"trim":2,"confidence":0.3,"vouched_trim":0.5},`
+      + `{"trim":1,"confidence":0.3,"vouched_trim":0.2}]]}`
+  )
+
+  TrimTable.restore(two_cells(), wary_tuning, saved)
+}
+
 // Makes one report, a second after the last, and drops what's left of its correction.
 pub fn report(edit trims: TrimTable, point: Point, needed: F64) -> Outcome {
   var correction = needed

@@ -1,0 +1,81 @@
+// Confirming a fault returns the cells around it to their vouched trims.
+import selftrim { Outcome, SavedCell, TrimTable }
+import ./helpers {
+  at, has_trims, is_close, record, stay_at, suspect_times, two_cells, wary_tuning, worn_table,
+}
+
+// Makes three steady reports, of which the last confirms a fault. Returns what that one moved, and
+// the correction that it left.
+fn confirm_at(edit trims: TrimTable, x: F64, needed: F64) -> (F64, F64) {
+  for outcome in stay_at(edit trims, x, [needed, needed]) {
+    expect outcome == Outcome { activity: :paused, suggests_fault: true }
+  }
+
+  var correction = needed
+  output = trims.setting(at(x, 0.0)) + correction
+  last = trims.learn(at(x, 0.0), edit correction, 1s)
+  expect last.activity == :paused and last.confirms_fault
+  expect is_close(trims.setting(at(x, 0.0)) + correction, output)
+  (last.moved, correction)
+}
+
+fn table_of(
+  first: SavedCell,
+  second: SavedCell = SavedCell { trim: 0.0, confidence: 0.0 },
+) -> TrimTable {
+  var saved = TrimTable(two_cells(), wary_tuning).snapshot()
+  saved.cells[0] = [first, second]
+  TrimTable.restore(two_cells(), wary_tuning, saved)
+}
+
+test "every surrounding cell is taken back, and the correction makes up for it" {
+  var trims = worn_table()
+  (moved, correction) = confirm_at(edit trims, 2.5, 3.0)
+  expect is_close(moved, -1.325) and is_close(correction, 4.325)
+  expect trims.confirmed_faults() == [record(0, 2.5, 4.75)] and suspect_times(trims) == [3s, 0s]
+  expect has_trims(trims, [0.5, 0.2]) and trims.cells[0].all(cell => cell.confidence == 0.3)
+}
+
+test "a cell that doesn't surround the point isn't taken back" {
+  var trims = worn_table()
+  _ = confirm_at(edit trims, 0.0, 3.0)
+  expect has_trims(trims, [0.5, 1.0])
+}
+
+test "a fault that's confirmed off the grid isn't taken back, then or later" {
+  var trims = worn_table(), needed = 3.0
+  suspected = Outcome { activity: :off_grid, suggests_fault: true }
+  expect stay_at(edit trims, -1.0, [3.0, 3.0]) == [suspected, suspected]
+  expect trims.learn(at(-1.0, 0.0), edit needed, 1s)
+    == Outcome { ..suspected, confirms_fault: true }
+  expect has_trims(trims, [2.0, 1.0]) and needed == 3.0
+
+  (moved, correction) = confirm_at(edit trims, 7.5, 3.0)
+  expect trims.confirmed_faults() == [record(0, -1.0, 5.0), record(1, 7.5, 4.25)]
+  expect has_trims(trims, [2.0, 0.2]) and is_close(moved, -0.6) and is_close(correction, 3.6)
+}
+
+test "a point that's farther off the grid confirms nothing" {
+  var trims = worn_table()
+  _ = stay_at(edit trims, -1.5, [3.0; 3])
+  expect trims.cells == worn_table().cells
+}
+
+test "a cell that its limit keeps from its vouched trim is no longer well learned" {
+  sign = each(1.0, -1.0)
+  (vouched, confidence, kept) = each((6.0, 0.9, 0.0), (6.0, 0.5, 0.5), (5.05, 0.9, 0.9))
+  var trims = table_of(SavedCell { trim: 3.0 * sign, confidence, vouched_trim: vouched * sign })
+  expect confirm_at(edit trims, 0.0, 1.5 * sign) == (2.0 * sign, -0.5 * sign)
+  expect trims.confirmed_faults() == [record(0, 0.0, 4.5 * sign)]
+  expect has_trims(trims, [5.0 * sign, 0.0]) and trims.cells[0][0].confidence == kept
+}
+
+test "a nearer cell at its limit doesn't keep a farther one from being taken back" {
+  var trims = table_of(
+    SavedCell { trim: 5.0, confidence: 0.0 },
+    SavedCell { trim: 0.0, confidence: 0.0, vouched_trim: 1.0 },
+  )
+
+  expect confirm_at(edit trims, 2.5, 1.0) == (0.25, 0.75)
+  expect has_trims(trims, [5.0, 1.0])
+}
