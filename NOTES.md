@@ -35,6 +35,6 @@ None.
 - The list of cells at the fault level isn't latched: a cell leaves it when the trim falls back. A trim of zero is never flagged, even if its limit is zero.
 - Rules 8 to 10 are the rules about shares, which taking back doesn't follow. So it can move a farther cell in the fault's direction, toward its vouched trim, while the nearest is at its limit.
 - A report whose nearest cell already has a confirmed fault doesn't count for the next nearest.
-- Clearing all faults leaves alone the suspect time of a cell that has none, and says how many it cleared.
+- Clearing all faults leaves alone the suspect time of a cell that has none, and says whether it cleared any.
 - A cell with a confirmed fault gets the new tuning's limit when it's restored, like any other.
 - A need is a trim plus a correction, so a saved one may be up to ±2.1e40, where other numbers stop at ±1e40.

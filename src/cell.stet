@@ -192,3 +192,12 @@ internal fn Cell.count(
   if is_fault and @would_confirm(elapsed, confirmation_time) { @confirmed_fault = evidence }
   @suspect_time = if is_fault { @suspect_time + elapsed } else { max(@suspect_time - elapsed, 0s) }
 }
+
+// Returns false, and changes nothing, if the cell has no confirmed fault.
+internal fn Cell.clear_fault(edit self) -> Bool {
+  if not @is_frozen() { return false }
+  @confirmed_fault = none
+  @suspect_time = 0s
+  @confidence = 0.0
+  true
+}

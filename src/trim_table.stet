@@ -396,6 +396,25 @@ pub fn TrimTable.interrupt(edit self) {
   @stay = proof_only([])
 }
 
+// Removes a cell's confirmed fault, as after a repair, and sets its suspect time and confidence to
+// zero. Returns false, and changes nothing, if the cell has none or isn't in the grid.
+pub fn TrimTable.clear_fault(edit self, row: Int, column: Int) -> Bool {
+  if not (0 <= row < @base.y.size() and 0 <= column < @base.x.size()) { return false }
+  @cells[row][column].clear_fault()
+}
+
+// Clears every confirmed fault, and returns false if there were none.
+pub fn TrimTable.clear_all_faults(edit self) -> Bool {
+  var has_cleared = false
+  for row in 0..@base.y.size() {
+    for column in 0..@base.x.size() {
+      if @clear_fault(row, column) { has_cleared = true }
+    }
+  }
+
+  has_cleared
+}
+
 fn TrimTable.is_paused(self, patch: Patch, is_fault: Bool) -> Bool {
   require @base.has(patch)
 
