@@ -1,6 +1,8 @@
 // Compares the package with a slow model, which gives every cell of the grid a weight and keeps
 // every report of a stay.
-import selftrim { Activity, Cell, Grid, Outcome, Point, Steadiness, TrimTable, Tuning }
+import selftrim {
+  Activity, Cell, ConfirmedFault, Grid, Outcome, Period, Point, Steadiness, TrimTable, Tuning,
+}
 import ./helpers { at, bad_numbers, is_close, sample_grid, sample_tuning }
 
 // This is greatest at a breakpoint, and falls to 0 at each of its neighbors.
@@ -28,6 +30,8 @@ type Model {
   trims: List<F64>,
   confidences: List<F64>,
   vouched_trims: List<F64>,
+  suspect_times: List<Duration>,
+  records: List<ConfirmedFault?>,
   stay: List<(Point, Duration)> = [],
 }
 
@@ -40,7 +44,18 @@ fn Model.new(grid: Grid, tuning: Tuning) -> Model {
 
   zeros = base.map(_ => 0.0)
   (x, y) = (grid.x.breakpoints, grid.y.breakpoints)
-  Model { x, y, tuning, base, limits, trims: zeros, confidences: zeros, vouched_trims: zeros }
+  Model {
+    x,
+    y,
+    tuning,
+    base,
+    limits,
+    trims: zeros,
+    confidences: zeros,
+    vouched_trims: zeros,
+    suspect_times: base.map(_ => 0s),
+    records: List.filled(base.size, none),
+  }
 }
 
 // Points and breakpoints are multiples of a quarter, so only the last division rounds, and cells
@@ -109,6 +124,34 @@ fn Model.is_in_reach(self, point: Point) -> Bool {
     and @y.any(y => y >= point.y - y_tolerance)
 }
 
+// Counts a report that was judged for a fault, and returns whether it confirmed one.
+fn Model.count(edit self, point: Point, need: F64, elapsed: Duration, is_fault: Bool) -> Bool {
+  confirmation_time = @tuning.confirmation_time else return false
+  near = @weights(point)
+  var has_confirmed = false
+  for i, weight in near {
+    if @records[i] is not none or near.any(other => other > weight) { continue }
+
+    @suspect_times[i] = max(0s, @suspect_times[i] + if is_fault { elapsed } else { -elapsed })
+    if is_fault and @suspect_times[i] >= confirmation_time {
+      @records[i] = ConfirmedFault { row: i / @x.size, column: i % @x.size, point, need }
+      has_confirmed = true
+    }
+  }
+
+  has_confirmed
+}
+
+// Returns whether the cell had a confirmed fault.
+fn Model.clear(edit self, row: Int, column: Int) -> Bool {
+  i = @records.find_where(record => record?.row == row and record?.column == column)
+    else return false
+  @records[i] = none
+  @suspect_times[i] = 0s
+  @confidences[i] = 0.0
+  true
+}
+
 // Where rounding decides, the model takes the table's word, which is `is_fault_if_tied` and
 // `cells_if_tied`.
 fn Model.learn(
@@ -125,7 +168,24 @@ fn Model.learn(
   near = @weights(point)
   before = dot(near, @trims)
   is_fault = @is_excessive(before + correction, dot(near, @limits)) else is_fault_if_tied
-  if activity == :off_grid { return Outcome { activity, suggests_fault: is_fault } }
+  was_confirmed = @records.map(record => record is not none)
+  confirms_fault = @count(point, before + correction, elapsed, is_fault)
+  if activity == :off_grid {
+    return Outcome { activity, suggests_fault: is_fault, confirms_fault }
+  }
+
+  is_beside_fault = any i, weight in near { weight > 0.0 and was_confirmed[i] }
+  if is_beside_fault or (is_fault and @tuning.confirmation_time is not none) {
+    for i, weight in near {
+      if not confirms_fault or weight == 0.0 or was_confirmed[i] { continue }
+
+      @trims[i] = @vouched_trims[i].clamp(-@limits[i], @limits[i])
+      if @has_strayed(i) else (cells_if_tied[i].confidence == 0.0) { @confidences[i] = 0.0 }
+    }
+
+    moved = dot(near, @trims) - before
+    return Outcome { activity: :paused, moved, suggests_fault: is_fault, confirms_fault }
+  }
 
   rate = elapsed.float_seconds() / (elapsed + @tuning.learning_time).float_seconds()
   shares = near.map(weight => rate * correction * weight / dot(near, near))
@@ -158,6 +218,13 @@ fn Model.learn(
 }
 
 fn expect_same_cells(trims: TrimTable, model: Model) {
+  expect trims.confirmed_faults().size == model.records.count(record => record is not none)
+  for fault in trims.confirmed_faults() {
+    expect model.records[fault.row * model.x.size + fault.column] is some(record)
+      and fault.point == record.point
+      and is_close(fault.need, record.need)
+  }
+
   faults = trims.faults()
   rows = trims.trimmed_rows()
   for i, trim in model.trims {
@@ -165,6 +232,8 @@ fn expect_same_cells(trims: TrimTable, model: Model) {
     cell = trims.cells[row][column]
     expect is_close(cell.trim, trim) and is_close(rows[row][column], model.base[i] + trim)
     expect is_close(cell.confidence, model.confidences[i])
+    expect is_close(cell.vouched_trim, model.vouched_trims[i])
+    expect cell.suspect_time == model.suspect_times[i]
 
     is_listed = faults.any(fault => fault.point == at(model.x[column], model.y[row]))
     expect is_listed == (model.is_excessive(trim, model.limits[i]) else is_listed)
@@ -178,11 +247,51 @@ type Ticks = Int where 0 <= it <= 5
 
 data Report { x: Jitter, y: Jitter, correction: i8, ticks: Ticks }
 type Ending = moves_on | interrupted | bad_reading | restored
-data Visit { x: Position, y: Position, reports: List<Report>, ending: Ending }
+type Index = Int where -1 <= it <= 4
+type Repair = no_repair | one(row: Index, column: Index) | every_cell
+data Visit { x: Position, y: Position, reports: List<Report>, repair: Repair, ending: Ending }
+
+fn expect_same_repair(edit trims: TrimTable, edit model: Model, repair: Repair) {
+  match repair {
+    :no_repair => {}
+    :one(row, column) => expect trims.clear_fault(row, column) == model.clear(row, column)
+    :every_cell => {
+      records = model.records.filter_map(record => record)
+      expect trims.clear_all_faults() == not records.is_empty()
+      for record in records { _ = model.clear(record.row, record.column) }
+    }
+  }
+
+  expect_same_cells(trims, model)
+}
+
+// Makes the visits twice: with no confirmation time, and then with one that changes whenever the
+// table is restored. Zero ticks stand for none.
+fn expect_agreement(
+  grid: Grid,
+  tuning: Tuning,
+  visits: [Visit],
+  stride: (Int, Int),
+  confirmation_ticks: (Wait, Ticks),
+) {
+  expect_same_run(grid, tuning, visits, stride, [none])
+  (first, second) = confirmation_ticks
+  expect_same_run(grid, tuning, visits, stride, [
+    Period.of(500ms * first),
+    Period.of(500ms * second),
+  ])
+}
 
 // `stride` is how many quarters apart the lattice's positions are, along x and along y.
-fn expect_agreement(grid: Grid, tuning: Tuning, visits: [Visit], stride: (Int, Int)) {
-  var trims = TrimTable(grid, tuning), model = Model(grid, tuning)
+fn expect_same_run(
+  grid: Grid,
+  tuning: Tuning,
+  visits: [Visit],
+  stride: (Int, Int),
+  confirmation_times: [Period?],
+) {
+  tunings = confirmation_times.map(confirmation_time => Tuning { ..tuning, confirmation_time })
+  var trims = TrimTable(grid, tunings[0]), model = Model(grid, tunings[0]), restores = 0
   for visit in visits {
     // Each report is repeated, so that many of them are steady.
     for report in visit.reports.flat_map(once => List.filled(3, once)) {
@@ -206,6 +315,7 @@ fn expect_agreement(grid: Grid, tuning: Tuning, visits: [Visit], stride: (Int, I
       expect_same_cells(trims, model)
     }
 
+    expect_same_repair(edit trims, edit model, visit.repair)
     match visit.ending {
       :moves_on => continue
       :interrupted => trims.interrupt()
@@ -213,7 +323,11 @@ fn expect_agreement(grid: Grid, tuning: Tuning, visits: [Visit], stride: (Int, I
         var bad = bad_numbers[0]
         expect trims.learn(at(0.0, 0.0), edit bad, 1s) fails :bad_correction
       }
-      :restored => trims = TrimTable.restore(grid, tuning, trims.snapshot())
+      :restored => {
+        restores += 1
+        model.tuning = tunings[restores % tunings.size]
+        trims = TrimTable.restore(grid, model.tuning, trims.snapshot())
+      }
     }
 
     model.stay.clear()
@@ -221,13 +335,17 @@ fn expect_agreement(grid: Grid, tuning: Tuning, visits: [Visit], stride: (Int, I
   }
 }
 
-test "a table agrees with the model" (visits: List<Visit>, is_limit_fixed: Bool) {
+test "a table agrees with the model" (
+  visits: List<Visit>,
+  is_limit_fixed: Bool,
+  confirmation_ticks: (Wait, Ticks),
+) {
   tuning = Tuning {
     ..sample_tuning,
     limit: if is_limit_fixed { :fixed(5.0) } else { :share_of_base(0.1) },
   }
 
-  expect_agreement(sample_grid(), tuning, visits, (5, 2))
+  expect_agreement(sample_grid(), tuning, visits, (5, 2), confirmation_ticks)
 }
 
 type Gap = Int where 1 <= it <= 7
@@ -247,6 +365,7 @@ data Setup {
   accuracy: Tenths,
   settle_ticks: Wait,
   learning_ticks: Wait,
+  confirmation_ticks: (Wait, Ticks),
 }
 
 fn Side.breakpoints(self) -> List<F64> {
@@ -275,5 +394,11 @@ test "a table agrees with the model, whatever its grid and tuning" (
     fault_share: F64(setup.fault_share) / 10.0,
   }
 
-  expect_agreement(grid, tuning, visits, (setup.x.stride(), setup.y.stride()))
+  expect_agreement(
+    grid,
+    tuning,
+    visits,
+    (setup.x.stride(), setup.y.stride()),
+    setup.confirmation_ticks,
+  )
 }
