@@ -145,6 +145,13 @@ internal fn Cell.judge(
   }
 }
 
+internal spec fn has_same_learning(before: Cell, after: Cell) -> Bool {
+  identical(after.limit, before.limit)
+    and identical(after.trim, before.trim)
+    and identical(after.confidence, before.confidence)
+    and identical(after.vouched_trim, before.vouched_trim)
+}
+
 // Returns to the vouched trim, as far as the limit allows.
 internal fn Cell.take_back(edit self, accuracy: Magnitude) {
   if @is_frozen() { return }

@@ -103,6 +103,14 @@ internal proof fn blend_is_between(patch: Patch, corners: Corners, low: F64, hig
   blend_of_equals(patch, high)
 }
 
+internal proof fn need_is_bounded(patch: Patch, trims: Corners, correction: F64) {
+  require are_between(trims, -1e40, 1e40), correction.abs() <= 1e40
+
+  claim (blend(patch, trims) + correction).abs() <= 2.1e40
+
+  blend_is_between(patch, trims, -1e40, 1e40)
+}
+
 proof fn blend_rises(patch: Patch, lower: Corners, upper: Corners) {
   require are_between(lower, -1e41, 1e41), are_between(upper, -1e41, 1e41)
   require lower.a <= upper.a, lower.b <= upper.b

@@ -60,10 +60,19 @@ spec fn are_within(saved: [SavedCell], settings: [F64], limit: Limit) -> Bool {
 
 // The vouched trim may be from when the limit was wider, so it only has to be a number.
 pub spec fn SavedCell.is_within(self, limit: F64) -> Bool {
-  @trim.abs() <= limit and 0.0 <= @confidence <= 1.0 and (@vouched_trim else @trim).abs() <= 1e40
+  @trim.abs() <= limit
+    and 0.0 <= @confidence <= 1.0
+    and (@vouched_trim else @trim).abs() <= 1e40
+    and (@suspect_time else 0s) >= 0s
+    and if @confirmed_fault is some(fault) {
+      fault.point.x.abs() <= 1e40 and fault.point.y.abs() <= 1e40 and fault.need.abs() <= 2.1e40
+    } else {
+      true
+    }
 }
 
-// The snapshot has exactly these cells' trims, confidences and vouched trims.
+// The snapshot has exactly these cells' trims, confidences, vouched trims, suspect times and
+// confirmed faults.
 pub spec fn Snapshot.holds(self, cells: [List<Cell>]) -> Bool {
   @cells.size == cells.size and every row in 0..cells.size { are_saved(@cells[row], cells[row]) }
 }
@@ -73,6 +82,8 @@ spec fn are_saved(saved: [SavedCell], cells: [Cell]) -> Bool {
     identical(saved[column].trim, cell.trim)
       and identical(saved[column].confidence, cell.confidence)
       and (saved[column].vouched_trim else saved[column].trim) == cell.vouched_trim
+      and (saved[column].suspect_time else 0s) == cell.suspect_time
+      and identical(saved[column].confirmed_fault, cell.confirmed_fault)
   }
 }
 

@@ -3,14 +3,14 @@
 part trim_table_specs, trim_table_laws, trim_table_lemmas
 
 import ./axis { Span }
-import ./cell { Cell, is_dragged, is_judged, step_within, trim_after }
+import ./cell { Cell, has_same_learning, is_dragged, is_judged, step_within, trim_after }
 import ./gains { gains_more, is_part_of, nearer_gains_more }
 import ./grid { Grid, Patch }
 import ./numbers { Margin, Number, Share, is_number }
 import ./reading { BadReading, Evidence, Point }
 import ./rounding {
   Corners, blend, blend_at_an_end, blend_weighs, blend_is_between, blend_moves_as_wanted,
-  corners_of, have_moved, plus, rounding, size_of,
+  corners_of, have_moved, need_is_bounded, plus, rounding, size_of,
 }
 import ./snapshot { RestoreError, Snapshot }
 import ./steadiness { Dwell, Report, sums_up }
@@ -228,11 +228,13 @@ pub fn TrimTable.learn(edit self, point: Point, edit correction: F64, elapsed: D
     }
   }
 
-  // No trim moves against the correction.
-  claim if succeeds { have_followed(old @cells, @cells, old correction) }
+  // No trim moves against the correction, except by being taken back.
+  claim if succeeds and not result.confirms_fault {
+    have_followed(old @cells, @cells, old correction)
+  }
 
-  // A fault pushes no cell that's farther away than one that has run into its limit.
-  claim if succeeds and result.suggests_fault {
+  // Learning a fault pushes no cell that's farther away than one that has run into its limit.
+  claim if succeeds and result.suggests_fault and not result.confirms_fault {
     are_spared(old @cells, @cells, @base.patch(point), old correction)
   }
 
@@ -314,7 +316,8 @@ pub fn TrimTable.learn(edit self, point: Point, edit correction: F64, elapsed: D
     @stay.size == 0
   }
 
-  // The table learns exactly when the point is steady and on the grid, and otherwise says why not.
+  // The table learns or pauses exactly when the point is steady and on the grid, and otherwise says
+  // why not.
   claim if succeeds {
     match result.activity {
       :late => elapsed > steadiness.settle_time
@@ -327,9 +330,26 @@ pub fn TrimTable.learn(edit self, point: Point, edit correction: F64, elapsed: D
     }
   }
 
-  // Otherwise the cells and the correction are left alone.
-  claim if fails or result.activity != :learning {
-    identical(@cells, old @cells) and identical(correction, old correction)
+  // It pauses beside a confirmed fault, and for a fault that it could confirm.
+  claim if succeeds and result.activity is :learning | :paused {
+    (result.activity == :paused)
+      == (has_confirmed_fault(old @cells, @base.patch(point))
+        or (result.suggests_fault and @tuning.confirmation_time is not none))
+  }
+
+  // Unless it learns or takes back, it leaves the correction and what was learned alone. With no
+  // confirmation time, it then changes no cell at all.
+  claim if fails
+      or not (result.activity == :learning
+        or (result.activity == :paused and result.confirms_fault)) {
+    identical(correction, old correction)
+      and have_same_learning(old @cells, @cells)
+      and (@tuning.confirmation_time is not none or identical(@cells, old @cells))
+  }
+
+  // Only a report that suggests a fault can confirm one, and only with a confirmation time.
+  claim if succeeds and result.confirms_fault {
+    result.suggests_fault and @tuning.confirmation_time is not none
   }
 
   // A refused report ends the stay, since the point could be anywhere while a sensor is out.
@@ -363,27 +383,31 @@ pub fn TrimTable.learn(edit self, point: Point, edit correction: F64, elapsed: D
   }
 
   spec untaught = self
-  var moved = 0.0
-  if activity == :learning or (is_on_grid and confirms_fault) {
-    // The move is measured, since a cell at its limit takes less than it's offered.
-    before = @setting_in(patch)
-    if confirms_fault {
-      @take_back(patch)
-    } else {
-      @spread(patch, needed, @tuning.rate(elapsed), suggests_fault)
-    }
-
-    moved = @setting_in(patch) - before
-    proof hand_over_is_bumpless(before, @setting_in(patch), correction)
-    correction -= moved
+  if activity == :off_grid or (activity == :paused and not confirms_fault) {
+    @count(patch, elapsed, suggests_fault, evidence)
+    proof counting_moves_nothing(untaught, self, patch, needed)
+    proof standing_still_is_bumpless(@setting_in(patch), correction)
+    return Outcome { activity, suggests_fault, confirms_fault }
   }
 
-  // This comes last, since a cell can't be taken back once its fault is confirmed.
+  // The move is measured, since a cell at its limit takes less than it's offered.
+  before = @setting_in(patch)
+  if confirms_fault {
+    @take_back(patch)
+  } else {
+    @spread(patch, needed, @tuning.rate(elapsed), suggests_fault)
+  }
+
+  // This comes second, since a cell can't be taken back once its fault is confirmed.
   @count(patch, elapsed, suggests_fault, evidence)
-  proof if activity == :learning {
+  proof if not confirms_fault {
     rules_follow(untaught, self, patch, needed, @tuning.rate(elapsed), suggests_fault)
   }
 
+  moved = @setting_in(patch) - before
+  proof hand_over_is_bumpless(before, @setting_in(patch), correction)
+  prove moved.abs() <= 2e42
+  correction -= moved
   Outcome { activity, moved, suggests_fault, confirms_fault }
 }
 
@@ -437,6 +461,9 @@ fn TrimTable.would_confirm(self, patch: Patch, elapsed: Duration) -> Bool {
 fn TrimTable.count(edit self, patch: Patch, elapsed: Duration, is_fault: Bool, evidence: Evidence) {
   require @base.has(patch), elapsed >= 0s, evidence.is_valid()
 
+  claim have_same_learning(old @cells, @cells) and are_same_outside(old @cells, @cells, patch)
+  claim @tuning.confirmation_time is not none or identical(@cells, old @cells)
+
   confirmation_time = @tuning.confirmation_time else return
   for row in patch.rows.first..patch.rows.last + 1 {
     for column in patch.columns.first..patch.columns.last + 1 {
@@ -450,6 +477,8 @@ fn TrimTable.count(edit self, patch: Patch, elapsed: Duration, is_fault: Bool, e
 // Undoes what the patch's cells have learned since they were vouched for.
 fn TrimTable.take_back(edit self, patch: Patch) {
   require @base.has(patch)
+
+  claim are_same_outside(old @cells, @cells, patch)
 
   for row in patch.rows.first..patch.rows.last + 1 {
     for column in patch.columns.first..patch.columns.last + 1 {
@@ -604,6 +633,9 @@ fn TrimTable.is_near_grid(self, point: Point) -> Bool {
 fn TrimTable.need_in(self, patch: Patch, correction: Number) -> F64 {
   require @base.has(patch)
 
+  claim result.abs() <= 2.1e40
+
+  proof need_is_bounded(patch, @trims_in(patch), correction)
   patch.blend((row, column) => @cell_at(row, column).trim) + correction
 }
 

@@ -67,6 +67,12 @@ proof fn hand_over_is_bumpless(before: F64, after: F64, correction: F64) {
   claim is_bumpless(before, correction, after, correction - (after - before))
 }
 
+proof fn standing_still_is_bumpless(setting: F64, correction: F64) {
+  require setting.abs() <= 1e42, correction.abs() <= 1e42
+
+  claim is_bumpless(setting, correction, setting, correction)
+}
+
 // Equal floats can still differ, in the sign of a zero.
 proof fn equal_shares(cell: Cell, share: F64, other: F64) {
   require share == other
@@ -79,6 +85,7 @@ proof fn excess_is_interpolated(trims: TrimTable, point: Point, correction: Numb
 
   claim trims.is_excessive(trims.base.patch(point), correction)
     == trims.needs_too_much(point, correction)
+  claim trims.need_in(trims.base.patch(point), correction) == trims.need_at(point, correction)
 
   spec grid = trims.base
   spec patch = grid.patch(point)
@@ -97,6 +104,42 @@ proof fn excess_is_interpolated(trims: TrimTable, point: Point, correction: Numb
     == grid.interpolate(point, (row, column) => trims.cells[row][column].trim)
   prove blend(patch, limits)
     == grid.interpolate(point, (row, column) => trims.cells[row][column].limit)
+  need_is_bounded(patch, trims.trims_in(patch), correction)
+  equal_needs(
+    blend(patch, trims.trims_in(patch)),
+    grid.interpolate(point, (row, column) => trims.cells[row][column].trim),
+    correction,
+  )
+  prove identical(
+    trims.need_in(patch, correction),
+    blend(patch, trims.trims_in(patch)) + correction,
+  )
+  prove trims.need_in(patch, correction) == trims.need_at(point, correction)
+}
+
+proof fn equal_needs(trim: F64, other: F64, correction: Number) {
+  require trim == other
+
+  claim trim + correction == other + correction
+}
+
+proof fn counting_moves_nothing(
+  before: TrimTable,
+  after: TrimTable,
+  patch: Patch,
+  correction: Number,
+) {
+  require identical(before.base, after.base),
+    identical(before.tuning, after.tuning),
+    before.base.has(patch)
+  require have_same_learning(before.cells, after.cells)
+
+  claim after.has_no_new_fault(before.cells)
+  claim have_followed(before.cells, after.cells, correction)
+  claim are_spared(before.cells, after.cells, patch, correction)
+  claim identical(after.setting_in(patch), before.setting_in(patch))
+
+  prove identical(after.trims_in(patch), before.trims_in(patch))
 }
 
 // The rules that users rely on follow from the exact amounts that `spread` claims.

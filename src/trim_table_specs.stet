@@ -378,13 +378,19 @@ spec fn TrimTable.is_in_reach(self, point: Point) -> Bool {
     and point.y - ys[ys.size - 1] <= y_reach
 }
 
+spec fn TrimTable.need_at(self, point: Point, correction: F64) -> F64 {
+  opaque
+
+  @base.interpolate(point, (row, column) => @cells[row][column].trim) + correction
+}
+
 // The trim at the point and the correction add up to the fault level of the limit there.
 spec fn TrimTable.needs_too_much(self, point: Point, correction: F64) -> Bool {
   opaque
 
-  trim = @base.interpolate(point, (row, column) => @cells[row][column].trim)
+  need = @need_at(point, correction)
   limit = @base.interpolate(point, (row, column) => @cells[row][column].limit)
-  trim + correction != 0.0 and (trim + correction).abs() >= @tuning.fault_share * limit
+  need != 0.0 and need.abs() >= @tuning.fault_share * limit
 }
 
 // The fault names a cell that's at the fault level, and has that cell's point and trim.
@@ -411,6 +417,22 @@ spec fn TrimTable.are_listed(self, row: Int, cells: [Cell], faults: [Fault]) -> 
   every column, cell in cells {
     if @is_at_fault_level(cell) {
       faults.any(fault => fault.row == row and fault.column == column)
+    }
+  }
+}
+
+// No trim, confidence or vouched trim has changed.
+spec fn have_same_learning(before: [List<Cell>], after: [List<Cell>]) -> Bool {
+  every row in 0..before.size {
+    every column, cell in before[row] { has_same_learning(cell, after[row][column]) }
+  }
+}
+
+// One of the patch's cells has a confirmed fault.
+spec fn has_confirmed_fault(cells: [List<Cell>], patch: Patch) -> Bool {
+  any row in patch.rows.first..patch.rows.last + 1 {
+    any column in patch.columns.first..patch.columns.last + 1 {
+      cells[row][column].confirmed_fault is not none
     }
   }
 }
