@@ -129,9 +129,6 @@ internal fn Span.nearness(self, index: Size) -> F64 {
   if index == @first { 1.0 - @fraction } else { @fraction }
 }
 
-// The greater of the two weights.
-internal fn Span.greatest_nearness(self) -> F64 { max(1.0 - @fraction, @fraction) }
-
 // The sum of the squares of the two weights. It's 1 at an end, and a half midway.
 internal fn Span.concentration(self) -> F64 {
   off_center = @fraction - 0.5

@@ -152,8 +152,31 @@ internal spec fn has_same_learning(before: Cell, after: Cell) -> Bool {
     and identical(after.vouched_trim, before.vouched_trim)
 }
 
+internal spec fn has_same_suspicion(before: Cell, after: Cell) -> Bool {
+  after.suspect_time == before.suspect_time
+    and identical(after.confirmed_fault, before.confirmed_fault)
+}
+
+// Unless its fault was confirmed earlier, the cell is as near to its vouched trim as its limit
+// allows. It has kept its confidence, unless that would leave it well learned too far from there.
+internal spec fn is_taken_back(before: Cell, after: Cell, accuracy: F64) -> Bool {
+  if before.confirmed_fault is not none { return has_same_learning(before, after) }
+
+  (vouched, limit) = (before.vouched_trim, before.limit)
+  after.trim == (if vouched > limit { limit } else if vouched < -limit { -limit } else { vouched })
+    and after.vouched_trim == vouched
+    and after.confidence
+      == if before.confidence > 0.5 and is_dragged(after, accuracy) {
+        0.0
+      } else {
+        before.confidence
+      }
+}
+
 // Returns to the vouched trim, as far as the limit allows.
 internal fn Cell.take_back(edit self, accuracy: Magnitude) {
+  claim is_taken_back(old self, self, accuracy)
+
   if @is_frozen() { return }
   @trim = @vouched_trim.clamp(-@limit, @limit)
   @distrust_if_dragged(accuracy)
@@ -185,6 +208,25 @@ internal fn Cell.would_confirm(self, elapsed: Duration, confirmation_time: Perio
   not @is_frozen() and @suspect_time + elapsed >= confirmation_time
 }
 
+// A report that suggests a fault adds its time, and confirms the fault if that's then enough. Any
+// other takes its time off, down to zero.
+internal spec fn is_counted(
+  before: Cell,
+  after: Cell,
+  elapsed: Duration,
+  is_fault: Bool,
+  evidence: Evidence,
+  confirmation_time: Duration,
+) -> Bool {
+  time = before.suspect_time + if is_fault { elapsed } else { -min(elapsed, before.suspect_time) }
+  after.suspect_time == time
+    and if is_fault and time >= confirmation_time {
+      after.confirmed_fault == evidence
+    } else {
+      after.confirmed_fault is none
+    }
+}
+
 // Counts a report's time for a fault here, or else against one.
 internal fn Cell.count(
   edit self,
@@ -194,6 +236,12 @@ internal fn Cell.count(
   confirmation_time: Period,
 ) {
   require elapsed >= 0s, evidence.is_valid()
+
+  claim if (old self).confirmed_fault is none {
+    is_counted(old self, self, elapsed, is_fault, evidence, confirmation_time)
+  } else {
+    identical(self, old self)
+  }
 
   if @is_frozen() { return }
   if is_fault and @would_confirm(elapsed, confirmation_time) { @confirmed_fault = evidence }

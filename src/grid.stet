@@ -188,8 +188,8 @@ internal fn Patch.is_nearer(self, nearness: F64, other: F64) -> Bool { nearness 
 
 // Several cells are the nearest if they're equally near.
 internal fn Patch.is_nearest(self, row: Size, column: Size) -> Bool {
-  greatest = @rows.greatest_nearness() * @columns.greatest_nearness()
-  not @is_nearer(greatest, @nearness(row, column))
+  own = @nearness(row, column)
+  not @any((other_row, other_column) => @is_nearer(@nearness(other_row, other_column), own))
 }
 
 // How far the blend moves if each cell moves by its nearness. Dividing by this makes a point in the

@@ -3,7 +3,10 @@
 part trim_table_specs, trim_table_laws, trim_table_lemmas
 
 import ./axis { Span }
-import ./cell { Cell, has_same_learning, is_dragged, is_judged, step_within, trim_after }
+import ./cell {
+  Cell, has_same_learning, has_same_suspicion, is_counted, is_dragged, is_judged, is_taken_back,
+  step_within, trim_after,
+}
 import ./gains { gains_more, is_part_of, nearer_gains_more }
 import ./grid { Grid, Patch }
 import ./numbers { Margin, Number, Share, is_number }
@@ -30,6 +33,10 @@ pub type TrimTable {
   // The base table never changes, and nor do the limits.
   claim every method {
     identical(@base, old @base) and identical(@tuning, old @tuning)
+  }
+  // Once a cell's fault is confirmed, nothing changes the cell until it's cleared.
+  claim every pub method except [clear_fault, clear_all_faults] {
+    have_kept_faults(old @cells, @cells)
   }
 
 // What the table made of a report. It only learns from one that's `learning`.
@@ -64,7 +71,11 @@ pub fn TrimTable.new(take base: Grid, tuning: Tuning) -> TrimTable {
   claim result.stay.size == 0
   claim every cells in result.cells {
     every cell in cells {
-      cell.trim == 0.0 and cell.confidence == 0.0 and cell.vouched_trim == 0.0
+      cell.trim == 0.0
+        and cell.confidence == 0.0
+        and cell.vouched_trim == 0.0
+        and cell.suspect_time == 0s
+        and cell.confirmed_fault is none
     }
   }
 
@@ -352,6 +363,37 @@ pub fn TrimTable.learn(edit self, point: Point, edit correction: F64, elapsed: D
     result.suggests_fault and @tuning.confirmation_time is not none
   }
 
+  // With a confirmation time, a report that's judged for a fault counts for its nearest cells.
+  // Nothing else changes a suspect time, or confirms a fault.
+  claim if succeeds
+      and steadiness.is_steady(@stay)
+      and @is_in_reach(point)
+      and @tuning.confirmation_time is some(time) {
+    have_counted(
+      old @cells,
+      @cells,
+      @base.patch(point),
+      elapsed,
+      result.suggests_fault,
+      Evidence { point, need: (old self).need_at(point, old correction) },
+      time,
+    )
+  } else {
+    have_same_suspicion(old @cells, @cells)
+  }
+
+  claim if succeeds { result.confirms_fault == have_confirmed(old @cells, @cells) }
+
+  // A report on the grid that confirms a fault takes back the cells around it.
+  claim if succeeds and result.confirms_fault and @base.covers(point) {
+    are_taken_back(old @cells, @cells, @base.patch(point), @tuning.accuracy)
+  }
+
+  // With a confirmation time, a fault never moves a trim away from its vouched trim.
+  claim if succeeds and result.suggests_fault and @tuning.confirmation_time is not none {
+    have_not_strayed(old @cells, @cells)
+  }
+
   // A refused report ends the stay, since the point could be anywhere while a sensor is out.
   earlier = @dwell.take()
   earlier_stay = replace(edit @stay, proof_only([]))
@@ -359,6 +401,7 @@ pub fn TrimTable.learn(edit self, point: Point, edit correction: F64, elapsed: D
   needed = Number.of(correction) else fail :bad_correction
   if elapsed < 0s { fail :negative_time }
 
+  proof standing_still_is_bumpless(@setting_in(patch), correction)
   dwell = @tuning.steadiness.follow(earlier, point, elapsed)
   @dwell = dwell
   @stay = proof_only(steadiness.stay_after(earlier_stay, Report { point, elapsed }))
@@ -383,10 +426,12 @@ pub fn TrimTable.learn(edit self, point: Point, edit correction: F64, elapsed: D
   }
 
   spec untaught = self
+  spec need = (old self).need_at(point, needed)
+  prove evidence.need == need
   if activity == :off_grid or (activity == :paused and not confirms_fault) {
     @count(patch, elapsed, suggests_fault, evidence)
     proof counting_moves_nothing(untaught, self, patch, needed)
-    proof standing_still_is_bumpless(@setting_in(patch), correction)
+    proof counting_follows(untaught, untaught, self, patch, elapsed, suggests_fault, evidence, need)
     return Outcome { activity, suggests_fault, confirms_fault }
   }
 
@@ -399,14 +444,21 @@ pub fn TrimTable.learn(edit self, point: Point, edit correction: F64, elapsed: D
   }
 
   // This comes second, since a cell can't be taken back once its fault is confirmed.
+  spec uncounted = self
   @count(patch, elapsed, suggests_fault, evidence)
-  proof if not confirms_fault {
+  proof counting_follows(untaught, uncounted, self, patch, elapsed, suggests_fault, evidence, need)
+  proof if confirms_fault {
+    taking_back_follows(untaught, uncounted, self, patch)
+  } else {
+    prove have_kept_faults(untaught.cells, uncounted.cells)
     rules_follow(untaught, self, patch, needed, @tuning.rate(elapsed), suggests_fault)
   }
 
   moved = @setting_in(patch) - before
   proof hand_over_is_bumpless(before, @setting_in(patch), correction)
-  prove moved.abs() <= 2e42
+  prove identical(moved, @setting_in(patch) - untaught.setting_in(patch))
+  prove (old self).is_about(patch, moved, @tuning.rate(elapsed) * needed)
+    == untaught.is_about(patch, moved, @tuning.rate(elapsed) * needed)
   correction -= moved
   Outcome { activity, moved, suggests_fault, confirms_fault }
 }
@@ -462,11 +514,28 @@ fn TrimTable.count(edit self, patch: Patch, elapsed: Duration, is_fault: Bool, e
   require @base.has(patch), elapsed >= 0s, evidence.is_valid()
 
   claim have_same_learning(old @cells, @cells) and are_same_outside(old @cells, @cells, patch)
-  claim @tuning.confirmation_time is not none or identical(@cells, old @cells)
+  claim if @tuning.confirmation_time is some(time) {
+    have_counted(old @cells, @cells, patch, elapsed, is_fault, evidence, time)
+  } else {
+    identical(@cells, old @cells)
+  }
 
   confirmation_time = @tuning.confirmation_time else return
   for row in patch.rows.first..patch.rows.last + 1 {
     for column in patch.columns.first..patch.columns.last + 1 {
+      invariant are_counted_up_to(
+        old @cells,
+        @cells,
+        patch,
+        elapsed,
+        is_fault,
+        evidence,
+        confirmation_time,
+        row,
+        column,
+      )
+
+      proof nearest_is_found(patch, row, column)
       if patch.is_nearest(row, column) {
         @cells[row][column].count(elapsed, is_fault, evidence, confirmation_time)
       }
@@ -478,10 +547,13 @@ fn TrimTable.count(edit self, patch: Patch, elapsed: Duration, is_fault: Bool, e
 fn TrimTable.take_back(edit self, patch: Patch) {
   require @base.has(patch)
 
-  claim are_same_outside(old @cells, @cells, patch)
+  claim are_taken_back(old @cells, @cells, patch, @tuning.accuracy)
+  claim have_same_suspicion(old @cells, @cells) and are_same_outside(old @cells, @cells, patch)
 
   for row in patch.rows.first..patch.rows.last + 1 {
     for column in patch.columns.first..patch.columns.last + 1 {
+      invariant are_taken_back_up_to(old @cells, @cells, patch, @tuning.accuracy, row, column)
+
       @cells[row][column].take_back(@tuning.accuracy)
     }
   }
@@ -502,6 +574,7 @@ fn TrimTable.spread(edit self, patch: Patch, correction: Number, rate: Share, is
     @tuning.accuracy,
   )
   claim have_followed(old @cells, @cells, correction)
+  claim have_same_suspicion(old @cells, @cells)
   claim if is_fault { are_spared(old @cells, @cells, patch, correction) }
   claim every row in 0..@base.y.size() {
     every column in 0..@base.x.size() {

@@ -53,6 +53,56 @@ spec fn are_judged_up_to(
   }
 }
 
+// The same for counting a report.
+spec fn are_counted_up_to(
+  before: [List<Cell>],
+  after: [List<Cell>],
+  patch: Patch,
+  elapsed: Duration,
+  is_fault: Bool,
+  evidence: Evidence,
+  confirmation_time: Duration,
+  next_row: Int,
+  next_column: Int,
+) -> Bool {
+  every row in 0..before.size {
+    every column, cell in before[row] {
+      if patch.has(row, column)
+          and (row < next_row or (row == next_row and column < next_column))
+          and is_among_nearest(patch, row, column)
+          and cell.confirmed_fault is none {
+        is_counted(cell, after[row][column], elapsed, is_fault, evidence, confirmation_time)
+      } else {
+        identical(after[row][column], cell)
+      }
+    }
+  }
+}
+
+// The same for taking back.
+spec fn are_taken_back_up_to(
+  before: [List<Cell>],
+  after: [List<Cell>],
+  patch: Patch,
+  accuracy: F64,
+  next_row: Int,
+  next_column: Int,
+) -> Bool {
+  every row in 0..before.size {
+    every column, cell in before[row] {
+      if patch.has(row, column) and (row < next_row or (row == next_row and column < next_column)) {
+        is_taken_back(cell, after[row][column], accuracy)
+      } else {
+        identical(after[row][column], cell)
+      }
+    }
+  }
+}
+
+spec fn are_set_up_alike(before: TrimTable, after: TrimTable) -> Bool {
+  identical(before.base, after.base) and identical(before.tuning, after.tuning)
+}
+
 spec fn are_same_outside(before: [List<Cell>], after: [List<Cell>], patch: Patch) -> Bool {
   every row in 0..before.size {
     every column, cell in before[row] {
@@ -65,6 +115,7 @@ proof fn hand_over_is_bumpless(before: F64, after: F64, correction: F64) {
   require before.abs() <= 1e42, after.abs() <= 1e42, correction.abs() <= 1e42
 
   claim is_bumpless(before, correction, after, correction - (after - before))
+  claim not (correction - (after - before)).is_nan()
 }
 
 proof fn standing_still_is_bumpless(setting: F64, correction: F64) {
@@ -136,10 +187,74 @@ proof fn counting_moves_nothing(
 
   claim after.has_no_new_fault(before.cells)
   claim have_followed(before.cells, after.cells, correction)
+  claim have_not_strayed(before.cells, after.cells)
   claim are_spared(before.cells, after.cells, patch, correction)
   claim identical(after.setting_in(patch), before.setting_in(patch))
 
   prove identical(after.trims_in(patch), before.trims_in(patch))
+}
+
+proof fn nearest_is_found(patch: Patch, row: Size, column: Size) {
+  require patch.has(row, column)
+
+  claim patch.is_nearest(row, column) == is_among_nearest(patch, row, column)
+}
+
+// `moved` is the table once its trims have moved, and `after` is that with the report counted.
+proof fn counting_follows(
+  before: TrimTable,
+  moved: TrimTable,
+  after: TrimTable,
+  patch: Patch,
+  elapsed: Duration,
+  is_fault: Bool,
+  evidence: Evidence,
+  need: F64,
+) {
+  require are_set_up_alike(before, moved), are_set_up_alike(before, after), before.base.has(patch)
+  require have_same_suspicion(before.cells, moved.cells),
+    have_same_learning(moved.cells, after.cells)
+  require evidence.need == need
+  require if before.tuning.confirmation_time is some(time) {
+    have_counted(moved.cells, after.cells, patch, elapsed, is_fault, evidence, time)
+  } else {
+    identical(after.cells, moved.cells)
+  }
+
+  claim if before.tuning.confirmation_time is some(time) {
+    have_counted(
+      before.cells,
+      after.cells,
+      patch,
+      elapsed,
+      is_fault,
+      Evidence { ..evidence, need },
+      time,
+    )
+  }
+
+  claim have_confirmed(before.cells, after.cells)
+    == (is_fault and before.would_confirm(patch, elapsed))
+  claim if have_kept_faults(before.cells, moved.cells) {
+    have_kept_faults(before.cells, after.cells)
+  }
+
+  nearest_is_found(patch, patch.rows.first, patch.columns.first)
+  nearest_is_found(patch, patch.rows.first, patch.columns.last)
+  nearest_is_found(patch, patch.rows.last, patch.columns.first)
+  nearest_is_found(patch, patch.rows.last, patch.columns.last)
+}
+
+proof fn taking_back_follows(before: TrimTable, moved: TrimTable, after: TrimTable, patch: Patch) {
+  require are_set_up_alike(before, moved), are_set_up_alike(before, after), before.base.has(patch)
+  require are_taken_back(before.cells, moved.cells, patch, before.tuning.accuracy)
+  require have_same_suspicion(before.cells, moved.cells)
+  require are_same_outside(before.cells, moved.cells, patch),
+    have_same_learning(moved.cells, after.cells)
+
+  claim are_taken_back(before.cells, after.cells, patch, before.tuning.accuracy)
+  claim have_not_strayed(before.cells, after.cells)
+  claim have_kept_faults(before.cells, moved.cells)
 }
 
 // The rules that users rely on follow from the exact amounts that `spread` claims.

@@ -436,3 +436,94 @@ spec fn has_confirmed_fault(cells: [List<Cell>], patch: Patch) -> Bool {
     }
   }
 }
+
+// No suspect time or confirmed fault has changed.
+spec fn have_same_suspicion(before: [List<Cell>], after: [List<Cell>]) -> Bool {
+  every row in 0..before.size {
+    every column, cell in before[row] { has_same_suspicion(cell, after[row][column]) }
+  }
+}
+
+// The cell is one of the patch's, and none of those is nearer by more than the margin.
+spec fn is_among_nearest(patch: Patch, row: Size, column: Size) -> Bool {
+  opaque
+
+  patch.has(row, column) and every other_row in patch.rows.first..patch.rows.last + 1 {
+    every other_column in patch.columns.first..patch.columns.last + 1 {
+      patch.nearness(other_row, other_column) <= patch.nearness(row, column) + patch.margin
+    }
+  }
+}
+
+// The report has counted for each nearest cell that had no confirmed fault, and for no other.
+spec fn have_counted(
+  before: [List<Cell>],
+  after: [List<Cell>],
+  patch: Patch,
+  elapsed: Duration,
+  is_fault: Bool,
+  evidence: Evidence,
+  confirmation_time: Duration,
+) -> Bool {
+  opaque
+
+  every row in 0..before.size {
+    every column, cell in before[row] {
+      if is_among_nearest(patch, row, column) and cell.confirmed_fault is none {
+        is_counted(cell, after[row][column], elapsed, is_fault, evidence, confirmation_time)
+      } else {
+        has_same_suspicion(cell, after[row][column])
+      }
+    }
+  }
+}
+
+// Some cell has a confirmed fault that had none before.
+spec fn have_confirmed(before: [List<Cell>], after: [List<Cell>]) -> Bool {
+  opaque
+
+  any row in 0..before.size {
+    any column, cell in before[row] {
+      cell.confirmed_fault is none and after[row][column].confirmed_fault is not none
+    }
+  }
+}
+
+spec fn are_taken_back(
+  before: [List<Cell>],
+  after: [List<Cell>],
+  patch: Patch,
+  accuracy: F64,
+) -> Bool {
+  opaque
+
+  every row in patch.rows.first..patch.rows.last + 1 {
+    every column in patch.columns.first..patch.columns.last + 1 {
+      is_taken_back(before[row][column], after[row][column], accuracy)
+    }
+  }
+}
+
+// Every cell that had a confirmed fault is just as it was.
+spec fn have_kept_faults(before: [List<Cell>], after: [List<Cell>]) -> Bool {
+  opaque
+
+  every row in 0..before.size {
+    every column, cell in before[row] {
+      cell.confirmed_fault is none or identical(after[row][column], cell)
+    }
+  }
+}
+
+// Every trim is between where it was and its vouched trim, which hasn't changed.
+spec fn have_not_strayed(before: [List<Cell>], after: [List<Cell>]) -> Bool {
+  opaque
+
+  every row in 0..before.size {
+    every column, cell in before[row] {
+      after[row][column].vouched_trim == cell.vouched_trim
+        and (cell.trim <= after[row][column].trim <= cell.vouched_trim
+          or cell.vouched_trim <= after[row][column].trim <= cell.trim)
+    }
+  }
+}
