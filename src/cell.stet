@@ -248,6 +248,20 @@ internal fn Cell.count(
   @suspect_time = if is_fault { @suspect_time + elapsed } else { max(@suspect_time - elapsed, 0s) }
 }
 
+// If the cell had a confirmed fault, it has lost that, its suspect time and its confidence. Nothing
+// else has changed.
+internal spec fn is_cleared(before: Cell, after: Cell) -> Bool {
+  if before.confirmed_fault is none { return identical(after, before) }
+  identical(after, Cell {
+    limit: before.limit,
+    trim: before.trim,
+    vouched_trim: before.vouched_trim,
+    confidence: 0.0,
+    suspect_time: 0s,
+    confirmed_fault: none,
+  })
+}
+
 // Returns false, and changes nothing, if the cell has no confirmed fault.
 internal fn Cell.clear_fault(edit self) -> Bool {
   if not @is_frozen() { return false }

@@ -4,8 +4,8 @@ part trim_table_specs, trim_table_laws, trim_table_lemmas
 
 import ./axis { Span }
 import ./cell {
-  Cell, has_same_learning, has_same_suspicion, is_counted, is_dragged, is_judged, is_taken_back,
-  step_within, trim_after,
+  Cell, has_same_learning, has_same_suspicion, is_cleared, is_counted, is_dragged, is_judged,
+  is_taken_back, step_within, trim_after,
 }
 import ./gains { gains_more, is_part_of, nearer_gains_more }
 import ./grid { Grid, Patch }
@@ -172,9 +172,23 @@ pub fn TrimTable.faults(self) -> List<Fault> {
 
 // Lists the faults that have been confirmed and not cleared, row by row.
 pub fn TrimTable.confirmed_faults(self) -> List<ConfirmedFault> {
+  claim every row, cells in @cells { are_records_listed(row, cells, result) }
+  claim every fault in result { @is_recorded(fault) }
+  claim are_records_in_order(result)
+
   var faults = List<ConfirmedFault>()
   for row, cells in @cells {
+    invariant every fault in faults { @is_recorded(fault) }
+    invariant every done in 0..row { are_records_listed(done, @cells[done], faults) }
+    invariant are_records_in_order(faults) and every fault in faults { fault.row < row }
+
     for column, cell in cells {
+      invariant every fault in faults { @is_recorded(fault) }
+      invariant every done in 0..row { are_records_listed(done, @cells[done], faults) }
+      invariant are_records_listed(row, cells[..column], faults)
+      invariant are_records_in_order(faults)
+        and every fault in faults { (fault.row, fault.column) < (row, column) }
+
       if cell.confirmed_fault is some(evidence) {
         faults.push(ConfirmedFault { row, column, point: evidence.point, need: evidence.need })
       }
@@ -475,20 +489,51 @@ pub fn TrimTable.interrupt(edit self) {
 // Removes a cell's confirmed fault, as after a repair, and sets its suspect time and confidence to
 // zero. Returns false, and changes nothing, if the cell has none or isn't in the grid.
 pub fn TrimTable.clear_fault(edit self, row: Int, column: Int) -> Bool {
+  claim result
+    == ((old @cells).get(row) is some(cells)
+      and cells.get(column) is some(cell)
+      and cell.confirmed_fault is not none)
+  claim every each_row, cells in old @cells {
+    every each_column, cell in cells {
+      if each_row == row and each_column == column {
+        is_cleared(cell, @cells[each_row][each_column])
+      } else {
+        identical(@cells[each_row][each_column], cell)
+      }
+    }
+  }
+
+  // The wait for steadiness carries on.
+  claim identical(@stay, old @stay)
+
   if not (0 <= row < @base.y.size() and 0 <= column < @base.x.size()) { return false }
   @cells[row][column].clear_fault()
 }
 
 // Clears every confirmed fault, and returns false if there were none.
 pub fn TrimTable.clear_all_faults(edit self) -> Bool {
-  var has_cleared = false
+  claim result == any cells in old @cells {
+    any cell in cells { cell.confirmed_fault is not none }
+  }
+
+  claim every row, cells in old @cells {
+    every column, cell in cells { is_cleared(cell, @cells[row][column]) }
+  }
+
+  claim identical(@stay, old @stay)
+
+  had_faults = @cells.any(cells => cells.any(cell => cell.is_frozen()))
   for row in 0..@base.y.size() {
+    invariant identical(@stay, old @stay) and are_cleared_up_to(old @cells, @cells, row, 0)
+
     for column in 0..@base.x.size() {
-      if @clear_fault(row, column) { has_cleared = true }
+      invariant identical(@stay, old @stay) and are_cleared_up_to(old @cells, @cells, row, column)
+
+      _ = @clear_fault(row, column)
     }
   }
 
-  has_cleared
+  had_faults
 }
 
 fn TrimTable.is_paused(self, patch: Patch, is_fault: Bool) -> Bool {

@@ -99,6 +99,24 @@ spec fn are_taken_back_up_to(
   }
 }
 
+// The same for clearing every cell's fault.
+spec fn are_cleared_up_to(
+  before: [List<Cell>],
+  after: [List<Cell>],
+  next_row: Int,
+  next_column: Int,
+) -> Bool {
+  every row in 0..before.size {
+    every column, cell in before[row] {
+      if row < next_row or (row == next_row and column < next_column) {
+        is_cleared(cell, after[row][column])
+      } else {
+        identical(after[row][column], cell)
+      }
+    }
+  }
+}
+
 spec fn are_set_up_alike(before: TrimTable, after: TrimTable) -> Bool {
   identical(before.base, after.base) and identical(before.tuning, after.tuning)
 }

@@ -527,3 +527,25 @@ spec fn have_not_strayed(before: [List<Cell>], after: [List<Cell>]) -> Bool {
     }
   }
 }
+
+// The record is the one that its cell holds.
+spec fn TrimTable.is_recorded(self, fault: ConfirmedFault) -> Bool {
+  @cells.get(fault.row) is some(cells)
+    and cells.get(fault.column) is some(cell)
+    and cell.confirmed_fault == Evidence { point: fault.point, need: fault.need }
+}
+
+// Each of these cells of a row is in `faults` if it has a confirmed fault.
+spec fn are_records_listed(row: Int, cells: [Cell], faults: [ConfirmedFault]) -> Bool {
+  every column, cell in cells {
+    if cell.confirmed_fault is not none {
+      faults.any(fault => fault.row == row and fault.column == column)
+    }
+  }
+}
+
+spec fn are_records_in_order(faults: [ConfirmedFault]) -> Bool {
+  every i in 1..faults.size {
+    (faults[i - 1].row, faults[i - 1].column) < (faults[i].row, faults[i].column)
+  }
+}
