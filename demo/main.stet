@@ -1,6 +1,6 @@
 // Drives a worn engine around the same route, while its fuel table trims itself. Then it springs
-// an air leak.
-import selftrim { Point, Steadiness, TrimTable, Tuning }
+// an air leak. Last, a table with a confirmation time meets a sensor that sticks.
+import selftrim { Point, Snapshot, Steadiness, TrimTable, Tuning }
 import ./engine { Engine, factory_table }
 
 const tick = 20ms
@@ -13,6 +13,8 @@ const tuning = Tuning {
   learning_time: 5s,
   accuracy: 0.03,
 }
+
+const wary_tuning = Tuning { ..tuning, confirmation_time: 5s }
 
 const route = [
   Point { x: 1050.0, y: 21.0 },
@@ -38,6 +40,17 @@ fn drive(edit trims: TrimTable, edit motor: Engine) -> F64 {
   effort / F64(ticks * route.size)
 }
 
+// Cruises for 20 seconds while the sensor keeps saying that a little fuel is missing, so that the
+// correction winds up.
+fn cruise_with_stuck_sensor(edit trims: TrimTable) {
+  stuck_shortfall = 0.015
+  var correction = 0.0
+  for _ in 0..20s / tick {
+    correction += integral_gain * stuck_shortfall * tick.float_seconds()
+    _ = trims.learn(route[1], edit correction, tick)
+  }
+}
+
 fn print_trims(trims: TrimTable) {
   Console.print("\nTrims in ms (* is well learned)")
   Console.print(
@@ -53,10 +66,34 @@ fn print_trims(trims: TrimTable) {
   }
 
   faults = trims.faults()
-  if faults.is_empty() { Console.print("Nothing suggests a fault.") }
+  confirmed = trims.confirmed_faults()
+  if faults.is_empty() and confirmed.is_empty() { Console.print("Nothing suggests a fault.") }
   for fault in faults {
     Console.print("Possible fault at {fault.point.x} rpm and {fault.point.y}% load.")
   }
+
+  for fault in confirmed {
+    Console.print(
+      "Confirmed fault at {fault.point.x} rpm and {fault.point.y}% load, "
+        + "which needed {fault.need.to_fixed(3)} ms."
+    )
+  }
+}
+
+fn show_stuck_sensor(learned: Snapshot) {
+  Console.print(
+    "\nBack to before the leak, now with a confirmation time. The sensor sticks for 20 s."
+  )
+  var trims = TrimTable.restore(factory_table(), wary_tuning, learned), motor = Engine {}
+  cruise_with_stuck_sensor(edit trims)
+  print_trims(trims)
+
+  Console.print(
+    "\nThe sensor is replaced, the fault is cleared, and the engine makes another trip."
+  )
+  _ = trims.clear_all_faults()
+  _ = drive(edit trims, edit motor)
+  print_trims(trims)
 }
 
 fn main() {
@@ -67,9 +104,12 @@ fn main() {
   }
 
   print_trims(trims)
+  before_leak = trims.snapshot()
 
   Console.print("\nThe engine springs an air leak, and makes two more trips.")
   motor.has_air_leak = true
   for _ in 0..2 { _ = drive(edit trims, edit motor) }
   print_trims(trims)
+
+  show_stuck_sensor(before_leak)
 }

@@ -32,3 +32,20 @@ test "an engine that's 12% off everywhere has no fault listed, wherever it cruis
 
   expect trims.faults().is_empty()
 }
+
+test "with a confirmation time, a stuck sensor leaves a record and doesn't spoil the next visit" {
+  var plain = TrimTable(factory_table(), tuning), motor = Engine {}
+  for _ in 0..6 { _ = drive(edit plain, edit motor) }
+  var wary = TrimTable.restore(factory_table(), wary_tuning, plain.snapshot())
+  right = plain.setting(route[1])
+
+  cruise_with_stuck_sensor(edit plain)
+  cruise_with_stuck_sensor(edit wary)
+  expect plain.setting(route[1]) > 1.1 * right
+  expect (wary.setting(route[1]) - right).abs() <= tuning.accuracy
+  expect wary.confirmed_faults().map(fault => fault.point) == [route[1]]
+
+  expect wary.clear_fault(1, 1) and not wary.cells[1][1].is_well_learned()
+  _ = drive(edit wary, edit motor)
+  expect wary.cells[1][1].is_well_learned() and wary.confirmed_faults().is_empty()
+}
