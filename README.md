@@ -2,7 +2,7 @@
 
 A lookup table that learns lasting corrections from the effort that a feedback loop keeps spending.
 
-You supply a grid of base settings, and report the operating point and the correction that feedback is making. While the point is steady, the table moves that correction into the surrounding cells as *trims*, so that the next visit starts right. It shows which cells are well learned, and flags corrections that suggest a fault. It reads no clock and no files.
+You supply a grid of base settings, and report the operating point and the correction that feedback is making. While the point is steady, the table moves that correction into the surrounding cells as *trims*, so that the next visit starts right. It shows which cells are well learned, and flags corrections that suggest a fault. Given a confirmation time, it also confirms a fault that lasts, remembers it and keeps it out of the table. It reads no clock and no files.
 
 ## Using it
 
@@ -38,20 +38,22 @@ fn main() {
 
 `learn` takes whatever it moves off `correction`, so **pass the variable that your loop keeps**, such as a PI controller's integral term, and not a copy. The correction is added to the setting, and has the same units.
 
-demo/main.stet is a whole program, in which a worn engine learns its fuel table and then springs a leak. Build it with `stet build demo/main.stet -o tmp/demo`, and run `tmp/demo`.
+demo/main.stet is a whole program, in which a worn engine learns its fuel table and then springs a leak. It also shows a stuck sensor's fault being confirmed and cleared. Build it with `stet build demo/main.stet -o tmp/demo`, and run `tmp/demo`.
 
 | Call | What it gives |
 |-|-|
 | `setting(point)` | The base setting plus the trim, interpolated. Beyond the grid, the edge's setting holds. |
-| `learn(point, edit correction, elapsed)` | An `Outcome`, with the `activity` (`:learning`, `:settling`, `:off_grid` or `:late`), how much `moved`, and whether the trim plus the correction `suggests_fault` there. |
+| `learn(point, edit correction, elapsed)` | An `Outcome`, with the `activity` (`:learning`, `:paused`, `:settling`, `:off_grid` or `:late`), how much `moved`, whether the trim plus the correction `suggests_fault` there, and whether this report `confirms_fault`. |
 | `interrupt()` | Starts the wait for steadiness again. Call it in place of `learn` while your loop is open, warming up or saturated. |
-| `cells[row][column]` | A cell's `trim`, `limit`, `confidence`, `vouched_trim` and `is_well_learned()`. |
+| `cells[row][column]` | A cell's `trim`, `limit`, `confidence`, `vouched_trim`, `suspect_time`, `confirmed_fault` and `is_well_learned()`. |
 | `trimmed_rows()` | Every cell's trimmed setting. The base settings are in `base.rows`. |
 | `faults()` | The cells whose trims suggest a fault. |
-| `snapshot()` | What has been learned, as a `Snapshot` that `json.encode` can write. |
+| `confirmed_faults()` | A record of each confirmed fault, row by row, with its `row` and `column`, and the confirming report's `point` and `need`. |
+| `clear_fault(row, column)`, `clear_all_faults()` | Clears one confirmed fault, or all. It returns false if there was none to clear. |
+| `snapshot()` | What has been learned, with the suspect times and confirmed faults, as a `Snapshot` that `json.encode` can write. |
 | `TrimTable.restore(base, tuning, snapshot)` | A table that carries on from there. It fails if the base table differs, or a trim is over its limit. A trim that was saved without a vouched trim, as earlier versions' were, counts as vouched. |
 
-To forget everything, as after a repair, make a new table. For a curve, give the grid one row and `[0.0]` as its y axis, and use `y: 0.0` in each point. A grid or a reading is refused if it has a NaN, an infinity or a number beyond ±1e40.
+To forget everything, make a new table. For a curve, give the grid one row and `[0.0]` as its y axis, and use `y: 0.0` in each point. A grid or a reading is refused if it has a NaN, an infinity or a number beyond ±1e40.
 
 | Tuning | What it sets |
 |-|-|
@@ -60,6 +62,7 @@ To forget everything, as after a repair, make a new table. For a curve, give the
 | `learning_time` | About two thirds of a correction moves in this much steady time. Make it several times your loop's response time. |
 | `accuracy` | The largest correction at which the table counts as right. Keep it above your loop's noise. |
 | `fault_share` | The share of the limit from which a correction suggests a fault. It's 0.8 unless you set it. |
+| `confirmation_time` | How much suspect time confirms a fault. If you leave it out, no fault is confirmed, and one is learned like any other error. |
 
 A cell's *nearness* to a point is its weight in the interpolation, from 0 to 1, and it's offered a share of the correction in proportion to that. While a steady correction is within `accuracy`, the cell's confidence rises toward its nearness, and otherwise it falls. It's well learned above 0.5, so only a point that's close to a cell can make it so.
 
@@ -67,13 +70,25 @@ A report that's learned from *vouches* for a cell if its correction is within `a
 
 "Well learned" means that the table was right near the cell. The cell's own trim may be off until it's visited from other sides, since a lone point can't tell an even error from a slope.
 
-A cell takes as much of its share as its limit allows. If that's only a part, or none, and the report suggests a fault, every farther cell takes at most that same part of its own share. So once the nearest cell is at its limit, such reports stop pushing the farther ones that way. In any other report, no cell holds another back, but a cell *declines* its whole share if taking it would leave its trim at or beyond its fault level, in the correction's direction. That level is `fault_share` of its limit. So only a report that suggests a fault can add a cell to `faults()`. Whatever isn't taken stays in the correction.
+A cell takes as much of its share as its limit allows. If that's only a part, or none, and the report suggests a fault, every farther cell takes at most that same part of its own share. So once the nearest cell is at its limit, learning from such reports stops pushing the farther ones that way. In any other report, no cell holds another back, but a cell *declines* its whole share if taking it would leave its trim at or beyond its fault level, in the correction's direction. That level is `fault_share` of its limit. So only a report that suggests a fault can add a cell to `faults()`. Whatever isn't taken stays in the correction.
 
 A point off the grid teaches nothing, and is `:off_grid`. But if it's steady, and off by no more than the steadiness tolerance on each axis, it can still suggest a fault, by the trim and the limit at the edge.
 
 Decimals such as 0.1 are inexact as floats, so two nearnesses count as equal if they're within a *margin*. That's 1e-12, and grows to at most 1e-6 where breakpoints are large beside their spacing. So cells that are equally near on paper count as equal, and a point midway between two vouches for neither, for breakpoints of up to a billion times their spacing.
 
 `setting` and `learn` together take about 0.1 µs.
+
+## Confirming a fault
+
+With a `confirmation_time`, a report that suggests a fault is `:paused`, and isn't learned from. So **an error at the fault level is left to feedback,** even if it's only wear.
+
+A steady report that's on the grid, or within the tolerances of it, counts for its nearest cell, or for all that are equally near. If it suggests a fault, in either direction, its elapsed time is added to the cell's *suspect time*. Otherwise that's subtracted, down to zero. Other reports and interruptions leave it alone, so short idles add up.
+
+A report that suggests a fault, and leaves the suspect time at or over the confirmation time, *confirms* a fault there. The record has that report's point and its *need*, which is the interpolated trim plus the correction, before anything moved. From then on the cell doesn't change, and every steady report on the grid that it surrounds is `:paused`, even if you restore the table with no confirmation time. `faults()` is a separate list, which goes by trims alone.
+
+If the confirming report is on the grid, the surrounding cells are *taken back* to their vouched trims, as far as their limits allow, apart from any whose own fault was confirmed earlier. That undoes what was learned while the fault was building up, and it comes off your correction as `moved`. A cell keeps its confidence, unless it would be left well learned more than `accuracy` from its vouched trim. **A drift that's slow enough to be vouched for isn't taken back,** and a cell that was never vouched for goes back to zero.
+
+After a repair, clear the fault. That removes its record, and sets the cell's suspect time and confidence to zero. The trim stays, and the point doesn't have to settle again.
 
 ## What's proved
 
@@ -90,28 +105,36 @@ The proofs are about the real floating-point arithmetic, and hold for every grid
 **When it learns**
 - A report is refused exactly when it has a bad number or a negative time, and then changes no cell.
 - A point is steady exactly when the reports since it arrived add up to `settle_time`, not counting the first. Each of those came within `settle_time` of the one before, and was within both tolerances of the first, with their extra millionth. Any other report is a new arrival, and so is the first one in a new or restored table, or after a refused report or an `interrupt()`.
-- `activity` is `:learning` exactly when the point is steady and on the grid. Otherwise it gives a true reason, and the cells and the correction are left alone.
+- `activity` is `:learning` or `:paused` exactly when the point is steady and on the grid, and otherwise gives a true reason. Such a report is paused exactly when a surrounding cell has a confirmed fault, or it suggests a fault and there's a confirmation time.
+- A report that neither learns nor takes back changes no trim, confidence, vouched trim or correction.
 - A report changes only the cells that surround its point.
 
 **How much it learns**
-- Each surrounding cell is offered a share in proportion to its nearness, and takes exactly as much of it as its limit allows. In a report that suggests a fault, the share is first cut to the part that every nearer cell has room for. In any other, the cell takes none of it if that would leave its trim at or beyond the fault level, in the correction's direction.
-- If a report doesn't suggest a fault, and no surrounding cell declines its share or ends at its limit, the setting at its point moves by `elapsed / (elapsed + learning_time)` of the correction, apart from rounding.
-- `moved` is exactly how far the setting at the point rose, and exactly what was subtracted from the correction. So the setting plus the correction is the same after `learn` as before, apart from rounding.
-- No trim moves against the correction.
+- When it learns, each surrounding cell is offered a share in proportion to its nearness, and takes exactly as much of it as its limit allows. In a report that suggests a fault, the share is first cut to the part that every nearer cell has room for. In any other, the cell takes none of it if that would leave its trim at or beyond the fault level, in the correction's direction.
+- If a report that's learned from doesn't suggest a fault, and no surrounding cell declines its share or ends at its limit, the setting at its point moves by `elapsed / (elapsed + learning_time)` of the correction, apart from rounding.
+- `moved` is exactly how far the setting at the point rose, and exactly what was subtracted from the correction. So the setting plus the correction is the same after `learn` as before, apart from rounding. That goes for taking back too.
+- No trim moves against the correction, except by being taken back.
 - A nearer cell is offered more than a farther one, and learns more by at least the ratio of their nearnesses, apart from rounding. The exceptions are a nearer cell that declines its share or ends at its own limit, in a report that doesn't suggest a fault.
-- If a surrounding cell is at its limit in the correction's direction, a report that suggests a fault moves no farther cell's trim.
+- If a surrounding cell is at its limit in the correction's direction, a report that suggests a fault moves no farther cell's trim, except by taking it back.
 - No cell holds back a nearer or an equally near one: if every nearer cell has room for its share, a cell is held by its own limit alone, unless it declines its share.
 
 **Confidence and faults**
-- A cell's confidence changes by the formula in src/cell.stet. It rises only in a report whose correction is within `accuracy`, and then no higher than the cell's nearness. It falls only in one whose correction isn't, or that leaves the trim more than `accuracy` from its vouched trim. A cell is well learned exactly when its confidence is over 0.5, and only a point whose nearness is over 0.5 by more than the margin can make it so.
+- In a report that's learned from, a cell's confidence changes by the formula in src/cell.stet. It rises only in a report whose correction is within `accuracy`, and then no higher than the cell's nearness. It falls only in one whose correction isn't, or that leaves the trim more than `accuracy` from its vouched trim. A cell is well learned exactly when its confidence is over 0.5, and only a point whose nearness is over 0.5 by more than the margin can make it so.
 - A report that vouches for a cell sets its vouched trim, and no other report changes that. No report leaves a cell that it teaches well learned with a trim more than `accuracy` from its vouched trim.
 - A report suggests a fault exactly when its point is steady and is on the grid or within both tolerances of it, with their extra millionth, and the interpolated trim plus the correction isn't zero and reaches `fault_share` of the interpolated limit.
 - `faults()` names just the cells at the fault level, and so every cell whose trim has run into a limit other than zero. It lists each once, row by row, with that cell's own point and trim.
 - A report that doesn't suggest a fault never adds a cell to that list.
 
+**Confirmed faults**
+- Reports change suspect times, confirm faults and take cells back exactly as "Confirming a fault" says. With no confirmation time, they do none of those. `confirms_fault` is true exactly when a cell has gained a confirmed fault.
+- Once a cell's fault is confirmed, no call changes that cell, its suspect time or its record, until you clear it.
+- With a confirmation time, a report that suggests a fault leaves every trim between where it was and its vouched trim.
+- `confirmed_faults()` has just the cells' records, each once, row by row.
+- Clearing removes the record, and sets the suspect time and the confidence to zero, in just the cells that you name and that have a confirmed fault. It changes nothing else, and says truly whether it cleared any.
+
 **Snapshots**
-- A new table has no trims and no confidence. A snapshot has exactly the table's trims, confidences and vouched trims, and a restored table has exactly the snapshot's, under any accuracy.
-- A snapshot is refused just when it's for another base table or has a cell outside its limits, or with a bad number. So a table's own always restores, under the same tuning.
+- A new table has no trims, confidence, suspect times or confirmed faults. A snapshot has exactly the table's trims, confidences, vouched trims, suspect times and records, and a restored table has exactly the snapshot's, under any accuracy or confirmation time.
+- A snapshot is refused just when it's for another base table or has a cell outside its limits, or with a bad number or a negative suspect time. So a table's own always restores, under the same tuning.
 
 **Where the proofs stop.** A cell only counts as nearer than another if its nearness is greater by over the margin. If no breakpoint is over *n* times its distance from a neighbor, the margin is at most *n* × 2.5e-15 or 1e-12, whichever is greater, and it's never over 1e-6. A share too small to change a trim's last digit isn't learned, and offers are only proved to differ if they come from a step of 1e-30 or more. "Apart from rounding" allows this much:
 
@@ -122,6 +145,6 @@ The proofs are about the real floating-point arithmetic, and hold for every grid
 | How far the setting moves | About 1e-11 of the combined sizes of the move and the surrounding base settings and trims, plus 3e-15 |
 | One cell's gain against another's, each times the other's nearness | 1e-11 of the combined sizes of the two trims and the nearer cell's gain, plus 1e-12 |
 
-**Only tested:** that a closed loop converges and its cells do become well learned, that no report suggests a fault when the demo's engine is 12% off everywhere, that the margin and the extra millionth keep a tie that's written in decimals (for numbers of up to a billion times the spacing or the tolerance), that a snapshot reads back from JSON, even one that an earlier version wrote, and the wording of the errors' messages. A slow model also checks trims, confidence, outcomes and faults over whole runs, on generated grids and tunings.
+**Only tested:** that a closed loop converges and its cells do become well learned, that no report suggests a fault when the demo's engine is 12% off everywhere, that taking back undoes the demo's stuck sensor, that the margin and the extra millionth keep a tie that's written in decimals (for numbers of up to a billion times the spacing or the tolerance), that a snapshot reads back from JSON, even one that an earlier version wrote, and the wording of the errors' messages. A slow model also checks trims, confidence, suspect times, outcomes, both lists of faults and clearing over whole runs, on generated grids and tunings.
 
 **Checked at run time:** the ranges of a `Tuning`'s fields, in the code that builds one. Times are positive, shares are from 0 to 1, and amounts aren't negative. For a number from outside, use `Period.of`, `Share.of` or `Magnitude.of`, which return none where a plain value would panic.

@@ -201,6 +201,7 @@ pub fn TrimTable.confirmed_faults(self) -> List<ConfirmedFault> {
 // Reports that feedback is adding `correction` to the setting at `point`, `elapsed` after the last
 // report. If the point is steady, this moves part of the correction into the table, and takes that
 // part off `correction`. So pass the variable that the loop keeps, such as its integral term.
+// Whatever is taken back when a fault is confirmed comes off `correction` in the same way.
 pub fn TrimTable.learn(edit self, point: Point, edit correction: F64, elapsed: Duration) -> Outcome
     fails BadReading {
   claim never allocates
