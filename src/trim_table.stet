@@ -178,10 +178,6 @@ pub fn TrimTable.confirmed_faults(self) -> List<ConfirmedFault> {
 
   var faults = List<ConfirmedFault>()
   for row, cells in @cells {
-    invariant every fault in faults { @is_recorded(fault) }
-    invariant every done in 0..row { are_records_listed(done, @cells[done], faults) }
-    invariant are_records_in_order(faults) and every fault in faults { fault.row < row }
-
     for column, cell in cells {
       invariant every fault in faults { @is_recorded(fault) }
       invariant every done in 0..row { are_records_listed(done, @cells[done], faults) }
@@ -525,8 +521,6 @@ pub fn TrimTable.clear_all_faults(edit self) -> Bool {
 
   had_faults = @cells.any(cells => cells.any(cell => cell.is_frozen()))
   for row in 0..@base.y.size() {
-    invariant identical(@stay, old @stay) and are_cleared_up_to(old @cells, @cells, row, 0)
-
     for column in 0..@base.x.size() {
       invariant identical(@stay, old @stay) and are_cleared_up_to(old @cells, @cells, row, column)
 

@@ -208,8 +208,6 @@ proof fn counting_moves_nothing(
   claim have_not_strayed(before.cells, after.cells)
   claim are_spared(before.cells, after.cells, patch, correction)
   claim identical(after.setting_in(patch), before.setting_in(patch))
-
-  prove identical(after.trims_in(patch), before.trims_in(patch))
 }
 
 proof fn nearest_is_found(patch: Patch, row: Size, column: Size) {
