@@ -1,14 +1,14 @@
 # Notes
 
 ## Open questions
-None.
+- Should forgetting a block also clear its confirmed faults? The ticket says that the block's cells start afresh, and doesn't mention confirmed faults, but rule 14 says that nothing changes such a cell until I clear it. For now rule 14 wins: that cell is left as it is and isn't counted, and the rest of the block is forgotten. To forget it too, clear its fault first.
 
 ## Rules that must always hold
 1. My base table never changes.
 2. No trim ever exceeds its limit, even when it's taken back.
 3. Nothing is learned until the operating point has been steady, and then only by the cells that surround it.
-4. Whatever moves into the table comes off my fast correction, so the combined output doesn't jump. That goes for taking back too.
-5. A trim never moves against my correction, except by being taken back.
+4. Whatever moves into the table comes off my fast correction, so the combined output doesn't jump. That goes for taking back too. Forgetting takes no correction, and changes the settings at once.
+5. A trim never moves against my correction, except by being taken back or forgotten.
 6. A bad reading, such as a NaN, is refused and spoils nothing that was learned.
 7. A trim that has grown to its limit is always flagged.
 8. A report that's learned from, and offers anything, offers a nearer cell more than a farther one. If the report suggests a fault, the nearer cell also learns more, unless neither learns anything. In any other report it learns more unless its own limit leaves it no more room than the farther cell takes, or its share would leave it at or beyond its fault level.
@@ -20,6 +20,9 @@ None.
 14. Once a cell's fault is confirmed, nothing changes that cell, its suspect time or its record until I clear it.
 15. With a confirmation time, a report that suggests a fault never moves a trim away from its vouched trim.
 16. Restoring never confirms or clears a fault.
+17. Forgetting changes no cell outside the block.
+18. A refused block changes nothing, not even the wait for steadiness.
+19. The count that forgetting gives is exactly the number of cells that changed.
 
 ## Other rules
 - A table has two axes.
@@ -38,3 +41,4 @@ None.
 - Clearing all faults leaves alone the suspect time of a cell that has none, and says whether it cleared any.
 - A cell with a confirmed fault gets the new tuning's limit when it's restored, like any other.
 - A need is a trim plus a correction, so a saved one may be up to ±2.1e40, where other numbers stop at ±1e40.
+- A block that both reaches outside the grid and is reversed is refused as `:outside_grid`.
