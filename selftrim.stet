@@ -7,6 +7,7 @@ pub module
 must not panic
 
 import ./src/axis
+import ./src/block
 import ./src/cell
 import ./src/grid
 import ./src/numbers
@@ -34,6 +35,9 @@ pub type Point = reading.Point
 pub type BadReading = reading.BadReading
 pub type Outcome = trim_table.Outcome
 pub type Activity = trim_table.Activity
+
+pub type Block = block.Block
+pub type BadBlock = block.BadBlock
 
 pub type Snapshot = snapshot.Snapshot
 pub type SavedCell = snapshot.SavedCell

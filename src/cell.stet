@@ -270,3 +270,12 @@ internal fn Cell.clear_fault(edit self) -> Bool {
   @confidence = 0.0
   true
 }
+
+// Starts afresh under the same limit, and returns whether that changed anything. A cell with a
+// confirmed fault is left as it is, since only clearing may change it.
+internal fn Cell.forget(edit self) -> Bool {
+  blank = Cell.blank(@limit)
+  if @is_frozen() or self == blank { return false }
+  self = blank
+  true
+}

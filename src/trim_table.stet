@@ -3,6 +3,7 @@
 part trim_table_specs, trim_table_laws, trim_table_lemmas
 
 import ./axis { Span }
+import ./block { BadBlock, Block }
 import ./cell {
   Cell, has_same_learning, has_same_suspicion, is_cleared, is_counted, is_dragged, is_judged,
   is_taken_back, step_within, trim_after,
@@ -529,6 +530,25 @@ pub fn TrimTable.clear_all_faults(edit self) -> Bool {
   }
 
   had_faults
+}
+
+// Starts a block's cells afresh, as after replacing a part, and returns how many changed. A cell
+// with a confirmed fault is left as it is, so clear that first. The settings change at once, and
+// the wait for steadiness starts again.
+pub fn TrimTable.forget(edit self, block: Block) -> Size fails BadBlock {
+  if not block.is_inside(@base) { fail :outside_grid }
+  if block.is_reversed() { fail :reversed }
+
+  // Nothing limits a grid's rows times its columns, so a counter would need a guard that can panic.
+  var changed = List<(Int, Int)>()
+  for row in block.first_row..block.last_row + 1 {
+    for column in block.first_column..block.last_column + 1 {
+      if @cells[row][column].forget() { changed.push((row, column)) }
+    }
+  }
+
+  @interrupt()
+  changed.size
 }
 
 fn TrimTable.is_paused(self, patch: Patch, is_fault: Bool) -> Bool {

@@ -1,0 +1,27 @@
+// A rectangle of cells, and why one may be refused.
+import ./grid { Grid }
+
+// Rows and columns count from zero, and both ends are included.
+pub data Block { first_row: Int, last_row: Int, first_column: Int, last_column: Int }
+
+pub type BadBlock = outside_grid | reversed
+
+pub BadBlock is Shown {
+  fn text(self) -> Text {
+    match self {
+      :outside_grid => "the block reaches outside the grid"
+      :reversed => "the block's first row or column comes after its last"
+    }
+  }
+}
+
+internal fn Block.is_inside(self, grid: Grid) -> Bool {
+  0 <= @first_row < grid.y.size()
+    and 0 <= @last_row < grid.y.size()
+    and 0 <= @first_column < grid.x.size()
+    and 0 <= @last_column < grid.x.size()
+}
+
+internal fn Block.is_reversed(self) -> Bool {
+  @first_row > @last_row or @first_column > @last_column
+}
