@@ -1,7 +1,8 @@
 // Compares the package with a slow model, which gives every cell of the grid a weight and keeps
 // every report of a stay.
 import selftrim {
-  Activity, Cell, ConfirmedFault, Grid, Outcome, Period, Point, Steadiness, TrimTable, Tuning,
+  Activity, Block, Cell, ConfirmedFault, Grid, Outcome, Period, Point, Steadiness, TrimTable,
+  Tuning,
 }
 import ./helpers { at, bad_numbers, is_close, sample_grid, sample_tuning }
 
@@ -152,6 +153,37 @@ fn Model.clear(edit self, row: Int, column: Int) -> Bool {
   true
 }
 
+// Returns how many cells changed, or none if the block is refused. Rounding decides whether a trim
+// that has come back to zero is exactly zero, so there the model goes by `cells_if_tied`.
+fn Model.forget(edit self, block: Block, cells_if_tied: [Cell]) -> Int? {
+  Block { first_row, last_row, first_column, last_column } = block
+  if not (0 <= first_row <= last_row < @y.size) { return none }
+  if not (0 <= first_column <= last_column < @x.size) { return none }
+
+  var changed = 0
+  for i, record in @records {
+    is_inside = first_row <= i / @x.size <= last_row and first_column <= i % @x.size <= last_column
+    if not is_inside or record is not none { continue }
+
+    tied = cells_if_tied[i]
+    trim = if is_close(@trims[i], 0.0) { F64(tied.trim) } else { @trims[i] }
+    vouched = if is_close(@vouched_trims[i], 0.0) {
+      F64(tied.vouched_trim)
+    } else {
+      @vouched_trims[i]
+    }
+
+    if (trim, vouched, @confidences[i], @suspect_times[i]) != (0.0, 0.0, 0.0, 0s) { changed += 1 }
+    @trims[i] = 0.0
+    @vouched_trims[i] = 0.0
+    @confidences[i] = 0.0
+    @suspect_times[i] = 0s
+  }
+
+  @stay.clear()
+  changed
+}
+
 // Where rounding decides, the model takes the table's word, which is `is_fault_if_tied` and
 // `cells_if_tied`.
 fn Model.learn(
@@ -248,8 +280,39 @@ type Ticks = Int where 0 <= it <= 5
 data Report { x: Jitter, y: Jitter, correction: i8, ticks: Ticks }
 type Ending = moves_on | interrupted | bad_reading | restored
 type Index = Int where -1 <= it <= 4
-type Repair = no_repair | one(row: Index, column: Index) | every_cell
+type Reach = Int where -1 <= it <= 3
+
+// The last row or column is `reach` past the first, so that few blocks are reversed.
+data Stretch { first: Index, reach: Reach }
+
+type Repair =
+  | no_repair
+  | one(row: Index, column: Index)
+  | every_cell
+  | forget(rows: Stretch, columns: Stretch)
+  | forget_all
+
 data Visit { x: Position, y: Position, reports: List<Report>, repair: Repair, ending: Ending }
+
+fn expect_same_forgetting(
+  edit trims: TrimTable,
+  edit model: Model,
+  rows: Stretch,
+  columns: Stretch,
+) {
+  block = Block {
+    first_row: rows.first,
+    last_row: rows.first + rows.reach,
+    first_column: columns.first,
+    last_column: columns.first + columns.reach,
+  }
+
+  if model.forget(block, trims.cells.flat_map(row => copy row)) is some(changed) {
+    expect trims.forget(block) == changed
+  } else {
+    expect trims.forget(block) fails _
+  }
+}
 
 fn expect_same_repair(edit trims: TrimTable, edit model: Model, repair: Repair) {
   match repair {
@@ -259,6 +322,12 @@ fn expect_same_repair(edit trims: TrimTable, edit model: Model, repair: Repair) 
       records = model.records.filter_map(record => record)
       expect trims.clear_all_faults() == not records.is_empty()
       for record in records { _ = model.clear(record.row, record.column) }
+    }
+    :forget(rows, columns) => expect_same_forgetting(edit trims, edit model, rows, columns)
+    :forget_all => {
+      rows = Stretch { first: 0, reach: model.y.size - 1 }
+      columns = Stretch { first: 0, reach: model.x.size - 1 }
+      expect_same_forgetting(edit trims, edit model, rows, columns)
     }
   }
 
