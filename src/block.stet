@@ -15,6 +15,10 @@ pub BadBlock is Shown {
   }
 }
 
+pub spec fn Block.has(self, row: Int, column: Int) -> Bool {
+  @first_row <= row <= @last_row and @first_column <= column <= @last_column
+}
+
 internal fn Block.is_inside(self, grid: Grid) -> Bool {
   0 <= @first_row < grid.y.size()
     and 0 <= @last_row < grid.y.size()

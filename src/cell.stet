@@ -271,9 +271,23 @@ internal fn Cell.clear_fault(edit self) -> Bool {
   true
 }
 
+// Unless it has a confirmed fault, the cell has nothing left but its limit.
+internal spec fn is_forgotten(before: Cell, after: Cell) -> Bool {
+  if before.confirmed_fault is not none { return identical(after, before) }
+  identical(after.limit, before.limit)
+    and after.trim == 0.0
+    and after.vouched_trim == 0.0
+    and after.confidence == 0.0
+    and after.suspect_time == 0s
+    and after.confirmed_fault is none
+}
+
 // Starts afresh under the same limit, and returns whether that changed anything. A cell with a
 // confirmed fault is left as it is, since only clearing may change it.
 internal fn Cell.forget(edit self) -> Bool {
+  claim is_forgotten(old self, self)
+  claim if result { self != old self } else { identical(self, old self) }
+
   blank = Cell.blank(@limit)
   if @is_frozen() or self == blank { return false }
   self = blank

@@ -5,8 +5,8 @@ part trim_table_specs, trim_table_laws, trim_table_lemmas
 import ./axis { Span }
 import ./block { BadBlock, Block }
 import ./cell {
-  Cell, has_same_learning, has_same_suspicion, is_cleared, is_counted, is_dragged, is_judged,
-  is_taken_back, step_within, trim_after,
+  Cell, has_same_learning, has_same_suspicion, is_cleared, is_counted, is_dragged, is_forgotten,
+  is_judged, is_taken_back, step_within, trim_after,
 }
 import ./gains { gains_more, is_part_of, nearer_gains_more }
 import ./grid { Grid, Patch }
@@ -536,14 +536,62 @@ pub fn TrimTable.clear_all_faults(edit self) -> Bool {
 // with a confirmed fault is left as it is, so clear that first. The settings change at once, and
 // the wait for steadiness starts again.
 pub fn TrimTable.forget(edit self, block: Block) -> Size fails BadBlock {
+  spec height = (old @base).y.size()
+  spec width = (old @base).x.size()
+  claim succeeds
+    == (0 <= block.first_row <= block.last_row < height
+      and 0 <= block.first_column <= block.last_column < width)
+
+  // A refusal gives a true reason, and changes nothing, not even the wait for steadiness.
+  claim if fails :outside_grid {
+    [block.first_row, block.last_row].any(row => row < 0 or row >= height)
+      or [block.first_column, block.last_column].any(column => column < 0 or column >= width)
+  }
+
+  claim if fails :reversed {
+    block.first_row > block.last_row or block.first_column > block.last_column
+  }
+
+  claim if fails { identical(self, old self) }
+
+  // The block's cells start afresh, and no other changes.
+  claim if succeeds {
+    every row, cells in old @cells {
+      every column, cell in cells {
+        if block.has(row, column) {
+          is_forgotten(cell, @cells[row][column])
+        } else {
+          identical(@cells[row][column], cell)
+        }
+      }
+    }
+  }
+
+  claim if succeeds {
+    result == count_changed(old @cells, @cells) and @stay.size == 0
+  }
+
+  // Forgetting never raises a false alarm.
+  claim @has_no_new_fault(old @cells) and not have_confirmed(old @cells, @cells)
+
   if not block.is_inside(@base) { fail :outside_grid }
   if block.is_reversed() { fail :reversed }
+
+  proof no_change_counts_nothing(@cells)
 
   // Nothing limits a grid's rows times its columns, so a counter would need a guard that can panic.
   var changed = List<(Int, Int)>()
   for row in block.first_row..block.last_row + 1 {
+    invariant are_forgotten_up_to(old @cells, @cells, block, row, 0)
+    invariant changed.size == count_changed(old @cells, @cells)
+
     for column in block.first_column..block.last_column + 1 {
+      invariant are_forgotten_up_to(old @cells, @cells, block, row, column)
+      invariant changed.size == count_changed(old @cells, @cells)
+
+      spec earlier = @cells
       if @cells[row][column].forget() { changed.push((row, column)) }
+      proof one_change_counts_once(old @cells, earlier, @cells, row, column)
     }
   }
 

@@ -117,6 +117,25 @@ spec fn are_cleared_up_to(
   }
 }
 
+// The same for forgetting a block.
+spec fn are_forgotten_up_to(
+  before: [List<Cell>],
+  after: [List<Cell>],
+  block: Block,
+  next_row: Int,
+  next_column: Int,
+) -> Bool {
+  every row in 0..before.size {
+    every column, cell in before[row] {
+      if block.has(row, column) and (row < next_row or (row == next_row and column < next_column)) {
+        is_forgotten(cell, after[row][column])
+      } else {
+        identical(after[row][column], cell)
+      }
+    }
+  }
+}
+
 spec fn are_set_up_alike(before: TrimTable, after: TrimTable) -> Bool {
   identical(before.base, after.base) and identical(before.tuning, after.tuning)
 }
@@ -676,4 +695,44 @@ proof fn cell_earns(
 
   prove 0.0 <= 1.0 - rate * nearness <= 1.0
   prove before.confidence * (1.0 - rate * nearness) <= before.confidence * 1.0
+}
+
+proof fn no_change_counts_nothing(cells: [List<Cell>]) {
+  claim count_changed(cells, cells) == 0
+
+  prove every row in cells { count_changed_in_row(row, row) == 0 }
+
+  sum_bounds(range_list(0, cells.size), row => count_changed_in_row(cells[row], cells[row]), 0, 0)
+}
+
+// Writing to a cell for the first time adds one to the count, if the cell then differs.
+proof fn one_change_counts_once(
+  start: [List<Cell>],
+  before: [List<Cell>],
+  after: [List<Cell>],
+  row: Int,
+  column: Int,
+) {
+  require before.size == start.size, after.size == start.size
+  require every i, cells in start { before[i].size == cells.size and after[i].size == cells.size }
+  require 0 <= row < start.size, 0 <= column < start[row].size
+  require identical(before[row][column], start[row][column])
+  require every i, cells in before { i == row or identical(after[i], cells) }
+  require every i, cell in before[row] { i == column or identical(after[row][i], cell) }
+
+  claim count_changed(start, after)
+    == count_changed(start, before) + Int(after[row][column] != start[row][column])
+
+  count_differs_at(
+    range_list(0, start[row].size),
+    column,
+    i => before[row][i] != start[row][i],
+    i => after[row][i] != start[row][i],
+  )
+  sum_differs_at(
+    range_list(0, start.size),
+    row,
+    i => count_changed_in_row(start[i], before[i]),
+    i => count_changed_in_row(start[i], after[i]),
+  )
 }

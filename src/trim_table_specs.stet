@@ -549,3 +549,14 @@ spec fn are_records_in_order(faults: [ConfirmedFault]) -> Bool {
     (faults[i - 1].row, faults[i - 1].column) < (faults[i].row, faults[i].column)
   }
 }
+
+// How many cells of the whole grid differ in any way.
+spec fn count_changed(before: [List<Cell>], after: [List<Cell>]) -> Int {
+  range_list(0, before.size).sum(row => count_changed_in_row(before[row], after[row]))
+}
+
+spec fn count_changed_in_row(before: [Cell], after: [Cell]) -> Int {
+  require after.size == before.size
+
+  range_list(0, before.size).count(column => after[column] != before[column])
+}
