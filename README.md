@@ -50,10 +50,21 @@ demo/main.stet is a whole program, in which a worn engine learns its fuel table 
 | `faults()` | The cells whose trims suggest a fault. |
 | `confirmed_faults()` | A record of each confirmed fault, row by row, with its `row` and `column`, and the confirming report's `point` and `need`. |
 | `clear_fault(row, column)`, `clear_all_faults()` | Clears one confirmed fault, or all. It returns false if there was none to clear. |
+| `forget(block)` | Starts a block of cells afresh, and returns how many changed. It fails if the block is outside the grid or reversed. |
 | `snapshot()` | What has been learned, with the suspect times and confirmed faults, as a `Snapshot` that `json.encode` can write. |
 | `TrimTable.restore(base, tuning, snapshot)` | A table that carries on from there. It fails if the base table differs, or a trim is over its limit. A trim that was saved without a vouched trim, as earlier versions' were, counts as vouched. |
 
-To forget everything, make a new table. For a curve, give the grid one row and `[0.0]` as its y axis, and use `y: 0.0` in each point. A grid or a reading is refused if it has a NaN, an infinity or a number beyond ±1e40.
+After replacing a part that matters in only one range, *forget* that block of cells:
+
+```stet
+changed = trims.forget(selftrim.Block { first_row: 0, last_row: 0, first_column: 0, last_column: 1 })
+```
+
+Rows and columns count from zero, and both ends are included. Each cell's trim, vouched trim, confidence and suspect time become zero, and its limit stays. A cell in which all four were already zero isn't counted. The wait for steadiness starts again, even if no cell changed. A block that reaches `:outside_grid`, or is `:reversed` because its first row or column comes after its last, fails with that `BadBlock` and changes nothing, not even the wait.
+
+**Stop your loop first.** Forgetting takes no correction, so the settings change at once, including those between the block and its neighbors. **A cell with a confirmed fault isn't forgotten** or counted, though the rest of the block is, so clear the fault first. To forget everything, call `clear_all_faults()` and then forget the whole grid, or make a new table.
+
+For a curve, give the grid one row and `[0.0]` as its y axis, and use `y: 0.0` in each point. A grid or a reading is refused if it has a NaN, an infinity or a number beyond ±1e40.
 
 | Tuning | What it sets |
 |-|-|
@@ -88,7 +99,7 @@ A report that suggests a fault, and leaves the suspect time at or over the confi
 
 If the confirming report is on the grid, the surrounding cells are *taken back* to their vouched trims, as far as their limits allow, apart from any whose own fault was confirmed earlier. That undoes what was learned while the fault was building up, and it comes off your correction as `moved`. A cell keeps its confidence, unless it would be left well learned more than `accuracy` from its vouched trim. **A drift that's slow enough to be vouched for isn't taken back,** and a cell that was never vouched for goes back to zero.
 
-After a repair, clear the fault. That removes its record, and sets the cell's suspect time and confidence to zero. The trim stays, and the point doesn't have to settle again.
+After a repair, clear the fault. That removes its record, and sets the cell's suspect time and confidence to zero. The trim stays, and the point doesn't have to settle again. To drop the trim too, forget the cell once it's cleared.
 
 ## What's proved
 
@@ -104,7 +115,7 @@ The proofs are about the real floating-point arithmetic, and hold for every grid
 
 **When it learns**
 - A report is refused exactly when it has a bad number or a negative time, and then changes no cell.
-- A point is steady exactly when the reports since it arrived add up to `settle_time`, not counting the first. Each of those came within `settle_time` of the one before, and was within both tolerances of the first, with their extra millionth. Any other report is a new arrival, and so is the first one in a new or restored table, or after a refused report or an `interrupt()`.
+- A point is steady exactly when the reports since it arrived add up to `settle_time`, not counting the first. Each of those came within `settle_time` of the one before, and was within both tolerances of the first, with their extra millionth. Any other report is a new arrival, and so is the first one in a new or restored table, or after a refused report, an `interrupt()` or forgetting a block.
 - `activity` is `:learning` or `:paused` exactly when the point is steady and on the grid, and otherwise gives a true reason. Such a report is paused exactly when a surrounding cell has a confirmed fault, or it suggests a fault and there's a confirmation time.
 - A report that neither learns nor takes back changes no trim, confidence, vouched trim or correction.
 - A report changes only the cells that surround its point.
@@ -113,7 +124,7 @@ The proofs are about the real floating-point arithmetic, and hold for every grid
 - When it learns, each surrounding cell is offered a share in proportion to its nearness, and takes exactly as much of it as its limit allows. In a report that suggests a fault, the share is first cut to the part that every nearer cell has room for. In any other, the cell takes none of it if that would leave its trim at or beyond the fault level, in the correction's direction.
 - If a report that's learned from doesn't suggest a fault, and no surrounding cell declines its share or ends at its limit, the setting at its point moves by `elapsed / (elapsed + learning_time)` of the correction, apart from rounding.
 - `moved` is exactly how far the setting at the point rose, and exactly what was subtracted from the correction. So the setting plus the correction is the same after `learn` as before, apart from rounding. That goes for taking back too.
-- No trim moves against the correction, except by being taken back.
+- No report moves a trim against its correction, except by taking it back.
 - A nearer cell is offered more than a farther one, and learns more by at least the ratio of their nearnesses, apart from rounding. The exceptions are a nearer cell that declines its share or ends at its own limit, in a report that doesn't suggest a fault.
 - If a surrounding cell is at its limit in the correction's direction, a report that suggests a fault moves no farther cell's trim, except by taking it back.
 - No cell holds back a nearer or an equally near one: if every nearer cell has room for its share, a cell is held by its own limit alone, unless it declines its share.
@@ -132,6 +143,11 @@ The proofs are about the real floating-point arithmetic, and hold for every grid
 - `confirmed_faults()` has just the cells' records, each once, row by row.
 - Clearing removes the record, and sets the suspect time and the confidence to zero, in just the cells that you name and that have a confirmed fault. It changes nothing else, and says truly whether it cleared any.
 
+**Forgetting**
+- Forgetting sets the trim, vouched trim, confidence and suspect time to zero in each of the block's cells that has no confirmed fault. It changes no other cell and no limit, adds to neither list of faults, and starts the wait for steadiness again.
+- The count is exactly the number of cells that changed.
+- A block is refused exactly when it reaches outside the grid or is reversed, and the reason given is true. It then changes nothing, not even the wait.
+
 **Snapshots**
 - A new table has no trims, confidence, suspect times or confirmed faults. A snapshot has exactly the table's trims, confidences, vouched trims, suspect times and records, and a restored table has exactly the snapshot's, under any accuracy or confirmation time.
 - A snapshot is refused just when it's for another base table or has a cell outside its limits, or with a bad number or a negative suspect time. So a table's own always restores, under the same tuning.
@@ -145,6 +161,6 @@ The proofs are about the real floating-point arithmetic, and hold for every grid
 | How far the setting moves | About 1e-11 of the combined sizes of the move and the surrounding base settings and trims, plus 3e-15 |
 | One cell's gain against another's, each times the other's nearness | 1e-11 of the combined sizes of the two trims and the nearer cell's gain, plus 1e-12 |
 
-**Only tested:** that a closed loop converges and its cells do become well learned, that no report suggests a fault when the demo's engine is 12% off everywhere, that taking back undoes the demo's stuck sensor, that the margin and the extra millionth keep a tie that's written in decimals (for numbers of up to a billion times the spacing or the tolerance), that a snapshot reads back from JSON, even one that an earlier version wrote, and the wording of the errors' messages. A slow model also checks trims, confidence, suspect times, outcomes, both lists of faults and clearing over whole runs, on generated grids and tunings.
+**Only tested:** that a closed loop converges and its cells do become well learned, that no report suggests a fault when the demo's engine is 12% off everywhere, that taking back undoes the demo's stuck sensor, that the margin and the extra millionth keep a tie that's written in decimals (for numbers of up to a billion times the spacing or the tolerance), that a snapshot reads back from JSON, even one that an earlier version wrote, and the wording of the errors' messages. A slow model also checks trims, confidence, suspect times, outcomes, both lists of faults, clearing and forgetting over whole runs, on generated grids and tunings.
 
 **Checked at run time:** the ranges of a `Tuning`'s fields, in the code that builds one. Times are positive, shares are from 0 to 1, and amounts aren't negative. For a number from outside, use `Period.of`, `Share.of` or `Magnitude.of`, which return none where a plain value would panic.
