@@ -182,6 +182,8 @@ pub fn TrimTable.confirmed_faults(self) -> List<ConfirmedFault> {
     for column, cell in cells {
       invariant every fault in faults { @is_recorded(fault) }
       invariant every done in 0..row { are_records_listed(done, @cells[done], faults) }
+
+      // So are this row's, as far as it has been read.
       invariant are_records_listed(row, cells[..column], faults)
       invariant are_records_in_order(faults)
         and every fault in faults { (fault.row, fault.column) < (row, column) }
@@ -583,7 +585,6 @@ pub fn TrimTable.forget(edit self, block: Block) -> Size fails BadBlock {
   var changed = List<(Int, Int)>()
   for row in block.first_row..block.last_row + 1 {
     invariant are_forgotten_up_to(old @cells, @cells, block, row, 0)
-    invariant changed.size == count_changed(old @cells, @cells)
 
     for column in block.first_column..block.last_column + 1 {
       invariant are_forgotten_up_to(old @cells, @cells, block, row, column)

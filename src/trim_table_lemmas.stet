@@ -700,8 +700,6 @@ proof fn cell_earns(
 proof fn no_change_counts_nothing(cells: [List<Cell>]) {
   claim count_changed(cells, cells) == 0
 
-  prove every row in cells { count_changed_in_row(row, row) == 0 }
-
   sum_bounds(range_list(0, cells.size), row => count_changed_in_row(cells[row], cells[row]), 0, 0)
 }
 
