@@ -97,31 +97,35 @@ A steady report that's on the grid, or within the tolerances of it, counts for i
 
 A report that suggests a fault, and leaves the suspect time at or over the confirmation time, *confirms* a fault there. The record has that report's point and its *need*, which is the interpolated trim plus the correction, before anything moved. From then on the cell doesn't change, and every steady report on the grid that it surrounds is `:paused`, even if you restore the table with no confirmation time. `faults()` is a separate list, which goes by trims alone.
 
-If the confirming report is on the grid, the surrounding cells are *taken back* to their vouched trims, as far as their limits allow, apart from any whose own fault was confirmed earlier. That undoes what was learned while the fault was building up, and it comes off your correction as `moved`. A cell keeps its confidence, unless it would be left well learned more than `accuracy` from its vouched trim. **A drift that's slow enough to be vouched for isn't taken back,** and a cell that was never vouched for goes back to zero.
+If the confirming report is on the grid, the surrounding cells are *taken back* to their vouched trims, as far as their limits allow, apart from any whose own fault was confirmed earlier. That undoes what those cells have learned since they were last vouched for, whether or not it came from the fault, and it comes off your correction as `moved`. A cell keeps its confidence, unless it would be left well learned more than `accuracy` from its vouched trim. **A drift that's slow enough to be vouched for isn't taken back,** and a cell that was never vouched for goes back to zero. If the confirming report is just off the grid, nothing is taken back, and the cell keeps what it learned from the fault.
 
 After a repair, clear the fault. That removes its record, and sets the cell's suspect time and confidence to zero. The trim stays, and the point doesn't have to settle again. To drop the trim too, forget the cell once it's cleared.
 
 ## What's proved
 
-The proofs are about the real floating-point arithmetic, and hold for every grid, tuning and report.
+The proofs are about the real floating-point arithmetic, and hold for every grid, tuning and report. A *bad number* is a NaN, an infinity or one beyond ±1e40.
 
 **The table**
-- A grid is refused exactly when it's malformed. The base table is the one that you gave, and never changes.
+- A grid is refused exactly when it has a bad number, an axis that's empty or doesn't rise, or rows that don't match its axes.
+- The base table is the one that you gave, and never changes.
 - Each cell's limit is the one that the tuning gives it. No trim exceeds its limit, even in a restored table.
 - A cell's nearness is the product of a weight for each axis, which is 1 at the cell and falls in a straight line to 0 at its neighbors.
-- `setting` is the interpolation, by those weights, of the surrounding cells' base settings plus their trims. On a cell it's exactly that cell's, and elsewhere it's between the surrounding cells' lowest and highest, apart from rounding. It refuses only a bad point. `trimmed_rows()` is each base setting plus its trim.
+- `setting` is the interpolation, by those weights, of the surrounding cells' base settings plus their trims. On a cell it's exactly that cell's, and elsewhere it's between the surrounding cells' lowest and highest, apart from rounding. It refuses only a point with a bad number. `trimmed_rows()` is each base setting plus its trim.
 - When a grid, a report or a snapshot is refused, the reason given is true, and so is any row or column that it names.
 - No call panics, and `learn` doesn't allocate.
 
 **When it learns**
 - A report is refused exactly when it has a bad number or a negative time, and then changes no cell.
-- A point is steady exactly when the reports since it arrived add up to `settle_time`, not counting the first. Each of those came within `settle_time` of the one before, and was within both tolerances of the first, with their extra millionth. Any other report is a new arrival, and so is the first one in a new or restored table, or after a refused report, an `interrupt()` or forgetting a block.
+- A report starts the wait for steadiness again if it's `:late`, or is outside either tolerance of the report that started the wait. So does the first one in a new or restored table, or after a refused report, an `interrupt()` or forgetting a block. No other does.
+- A point is steady exactly when the elapsed times since the report that started the wait add up to `settle_time` or more.
 - `activity` is `:learning` or `:paused` exactly when the point is steady and on the grid, and otherwise gives a true reason. Such a report is paused exactly when a surrounding cell has a confirmed fault, or it suggests a fault and there's a confirmation time.
 - A report that neither learns nor takes back changes no trim, confidence, vouched trim or correction.
 - A report changes only the cells that surround its point.
 
 **How much it learns**
-- When it learns, each surrounding cell is offered a share in proportion to its nearness, and takes exactly as much of it as its limit allows. In a report that suggests a fault, the share is first cut to the part that every nearer cell has room for. In any other, the cell takes none of it if that would leave its trim at or beyond the fault level, in the correction's direction.
+- In a report that's learned from, each surrounding cell is offered a share in proportion to its nearness. It takes exactly as much as its limit allows, with two exceptions:
+  - If the report suggests a fault, and a nearer cell has room for only a part of its share, this cell takes at most that part of its own.
+  - If the report suggests no fault, the cell declines a share that would leave its trim at or beyond the fault level, in the correction's direction.
 - If a report that's learned from doesn't suggest a fault, and no surrounding cell declines its share or ends at its limit, the setting at its point moves by `elapsed / (elapsed + learning_time)` of the correction, apart from rounding.
 - `moved` is exactly how far the setting at the point rose, and exactly what was subtracted from the correction. So the setting plus the correction is the same after `learn` as before, apart from rounding. That goes for taking back too.
 - No report moves a trim against its correction, except by taking it back.
@@ -130,14 +134,18 @@ The proofs are about the real floating-point arithmetic, and hold for every grid
 - No cell holds back a nearer or an equally near one: if every nearer cell has room for its share, a cell is held by its own limit alone, unless it declines its share.
 
 **Confidence and faults**
-- In a report that's learned from, a cell's confidence changes by the formula in src/cell.stet. It rises only in a report whose correction is within `accuracy`, and then no higher than the cell's nearness. It falls only in one whose correction isn't, or that leaves the trim more than `accuracy` from its vouched trim. A cell is well learned exactly when its confidence is over 0.5, and only a point whose nearness is over 0.5 by more than the margin can make it so.
+- Learning raises a cell's confidence only if the correction is within `accuracy`, and then no higher than the cell's nearness. It lowers it only if the correction is larger, or the trim is left more than `accuracy` from its vouched trim. The exact amounts are in src/cell.stet, and are proved too.
+- A cell is well learned exactly when its confidence is over 0.5. A report can only make it so if the cell's nearness is over 0.5 by more than the margin.
 - A report that vouches for a cell sets its vouched trim, and no other report changes that. No report leaves a cell that it teaches well learned with a trim more than `accuracy` from its vouched trim.
-- A report suggests a fault exactly when its point is steady and is on the grid or within both tolerances of it, with their extra millionth, and the interpolated trim plus the correction isn't zero and reaches `fault_share` of the interpolated limit.
+- A report is judged for a fault if its point is steady, and is on the grid or within both tolerances of it. It suggests one exactly when it's judged, and the interpolated trim plus the correction reaches `fault_share` of the interpolated limit, in either direction. A sum of zero never does.
 - `faults()` names just the cells at the fault level, and so every cell whose trim has run into a limit other than zero. It lists each once, row by row, with that cell's own point and trim.
 - A report that doesn't suggest a fault never adds a cell to that list.
 
 **Confirmed faults**
-- Reports change suspect times, confirm faults and take cells back exactly as "Confirming a fault" says. With no confirmation time, they do none of those. `confirms_fault` is true exactly when a cell has gained a confirmed fault.
+- With a confirmation time, a report that's judged counts for just its nearest cells, apart from any with a confirmed fault. It adds its elapsed time to their suspect times if it suggests a fault, and otherwise subtracts it, down to zero.
+- It confirms a fault in such a cell exactly when it suggests one, and leaves the suspect time at or over the confirmation time. The record has its point and need. `confirms_fault` is true exactly when a cell has gained a confirmed fault.
+- A confirming report that's on the grid returns the surrounding cells to their vouched trims, as far as their limits allow, apart from any whose fault was confirmed earlier. No other report takes anything back.
+- With no confirmation time, no report changes a suspect time or confirms a fault.
 - Once a cell's fault is confirmed, no call changes that cell, its suspect time or its record, until you clear it.
 - With a confirmation time, a report that suggests a fault leaves every trim between where it was and its vouched trim.
 - `confirmed_faults()` has just the cells' records, each once, row by row.
@@ -150,9 +158,16 @@ The proofs are about the real floating-point arithmetic, and hold for every grid
 
 **Snapshots**
 - A new table has no trims, confidence, suspect times or confirmed faults. A snapshot has exactly the table's trims, confidences, vouched trims, suspect times and records, and a restored table has exactly the snapshot's, under any accuracy or confirmation time.
-- A snapshot is refused just when it's for another base table or has a cell outside its limits, or with a bad number or a negative suspect time. So a table's own always restores, under the same tuning.
+- A snapshot is refused exactly when it doesn't match the base table, or has a trim over its limit, a confidence outside 0 to 1, a negative suspect time or a bad number, though a need may be up to ±2.1e40. A table's own snapshot always restores, under the same tuning.
 
-**Where the proofs stop.** A cell only counts as nearer than another if its nearness is greater by over the margin. If no breakpoint is over *n* times its distance from a neighbor, the margin is at most *n* × 2.5e-15 or 1e-12, whichever is greater, and it's never over 1e-6. A share too small to change a trim's last digit isn't learned, and offers are only proved to differ if they come from a step of 1e-30 or more. "Apart from rounding" allows this much:
+**Where the proofs stop**
+- They say how the table changes, and not that its trims are right for your machine. A cell can stay well learned while a fault pauses it, or after its neighbor is forgotten. Taking back can drop good learning, or return to a trim that's out of date.
+- Farther cells are only held back in a report that suggests a fault. A lasting error just under the fault level can push them close to their own fault levels, with nothing flagged.
+- Each tolerance includes its extra millionth. The fault level and `accuracy` have no such allowance, so a value that equals either on paper can round to just above or below it.
+- A cell only counts as nearer than another if its nearness is greater by over the margin. If no breakpoint is over *n* times its distance from a neighbor, the margin is at most *n* × 2.5e-15 or 1e-12, whichever is greater, and it's never over 1e-6.
+- A share too small to change a trim's last digit isn't learned. A nearer cell is only proved to be offered more if its share is at least 1e-30 times its nearness.
+
+"Apart from rounding" allows this much:
 
 | In | At most |
 |-|-|
