@@ -23,6 +23,23 @@ test "a long idle with a leak flags the nearest cell, and spares those around it
   expect trims.faults().map(fault => fault.point) == [Point { x: 1000.0, y: 20.0 }]
 }
 
+test "a long idle with a leak that's just under the fault level spares the cells around it too" {
+  idle = route[0]
+  var trims = TrimTable(factory_table(), each(tuning, wary_tuning))
+  right = trims.setting(idle) + 0.44
+
+  // This engine has the demo's sensor, but none of its wear.
+  var correction = 0.0, shortfall = 0.0
+  for _ in 0..1h / tick {
+    correction += integral_gain * shortfall * tick.float_seconds()
+    _ = trims.learn(idle, edit correction, tick)
+    shortfall += (right - trims.setting(idle) - correction - shortfall) / 6.0
+  }
+
+  expect trims.setting(Point { x: 1000.0, y: 40.0 }).to_fixed(2) == "4.42"
+  expect trims.faults().is_empty() and trims.confirmed_faults().is_empty()
+}
+
 test "an engine that's 12% off everywhere has no fault listed, wherever it cruises" {
   point = Point { x: 1000.0 + 450.0 * F64(each(0..12)), y: 20.0 + 9.0 * F64(each(0..9)) }
   var trims = TrimTable(factory_table(), tuning), correction = 0.12 * trims.setting(point)

@@ -109,6 +109,11 @@ pub fn has_trims(trims: TrimTable, expected: [F64]) -> Bool {
   every i, cell in cells { is_close(cell.trim, expected[i]) }
 }
 
+// The trims to four places, row by row.
+pub fn rounded_trims(trims: TrimTable) -> Text {
+  trims.cells.flat_map(row => row.map(cell => cell.trim.to_fixed(4))).join(" ")
+}
+
 // Returns the row and column of each cell that passes the test.
 pub fn cells_where(trims: TrimTable, matches: fn(Cell) -> Bool) -> List<(Int, Int)> {
   var found = List<(Int, Int)>()

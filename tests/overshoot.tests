@@ -1,7 +1,10 @@
 // In a report that doesn't suggest a fault, a cell declines a share that would take it to its fault
 // level.
 import selftrim { TrimTable, Tuning }
-import ./helpers { at, four_cells, has_trims, is_close, quick_tuning, report, table_with_trim }
+import ./helpers {
+  at, four_cells, has_trims, is_close, quick_tuning, report, rounded_trims, table_with_trim,
+  wary_tuning,
+}
 
 const point = at(2.5, 0.0)
 
@@ -63,4 +66,29 @@ test "a cell that declines its share gains confidence like any other" {
   var trims = steady_from(3.99)
   _ = report(edit trims, point, 0.1)
   expect has_trims(trims, [3.99, 0.02]) and trims.cells[0][0].confidence == 0.375
+}
+
+test "a cell that declines its share stops a farther cell, but not a nearer or equally near one" {
+  (x, needed, expected, moved) = each(
+    (2.0, 0.5, "3.9500 0.0000", "0.0000"),
+    (2.0, -0.5, "3.6559 -0.0735", "-0.2500"),
+    (5.0, 0.5, "3.9500 0.2500", "0.1250"),
+    (8.0, 0.5, "3.9500 0.2941", "0.2353"),
+  )
+
+  var trims = table_with_trim(3.95, wary_tuning), correction = needed
+  _ = report(edit trims, at(x, 0.0), needed)
+  outcome = trims.learn(at(x, 0.0), edit correction, 1s)
+  expect outcome.activity == :learning and not outcome.suggests_fault
+  expect rounded_trims(trims) == expected
+  expect outcome.moved.to_fixed(4) == moved and correction == needed - outcome.moved
+}
+
+test "a cell that isn't the nearest stops those beyond it when it declines" {
+  var saved = TrimTable(four_cells(), wary_tuning).snapshot()
+  saved.cells[1][0].trim = 3.95
+  var trims = TrimTable.restore(four_cells(), wary_tuning, saved)
+  _ = report(edit trims, at(2.0, 4.0), 1.0)
+  expect report(edit trims, at(2.0, 4.0), 1.0).moved.to_fixed(4) == "0.3258"
+  expect rounded_trims(trims) == "0.6787 0.0000 3.9500 0.0000"
 }
