@@ -263,16 +263,9 @@ pub fn TrimTable.learn(edit self, point: Point, edit correction: F64, elapsed: D
     are_spared(old @cells, @cells, @base.patch(point), old correction)
   }
 
-  // A nearer cell learns more than a farther one.
+  // A farther cell never outruns a nearer one, so an error at one point can't wind it up.
   claim if succeeds and result.activity == :learning {
-    favor_nearer(
-      old @cells,
-      @cells,
-      @base.patch(point),
-      step_for(@base.patch(point), old correction, @tuning.rate(elapsed)),
-      result.suggests_fault,
-      @tuning.fault_share,
-    )
+    favor_nearer(old @cells, @cells, @base.patch(point), result.suggests_fault)
   }
 
   // No cell holds back a nearer cell, or an equally near one.

@@ -319,7 +319,7 @@ proof fn rules_follow(
   }
 
   claim are_unhindered(before.cells, after.cells, patch, step, is_fault, before.tuning.fault_share)
-  claim favor_nearer(before.cells, after.cells, patch, step, is_fault, before.tuning.fault_share)
+  claim favor_nearer(before.cells, after.cells, patch, is_fault)
   claim have_earned(before.cells, after.cells, patch, is_right, before.tuning.accuracy)
   claim are_trustworthy(after.cells, patch, before.tuning.accuracy)
 
@@ -475,7 +475,7 @@ proof fn nearer_cells_learn_more(
 
   require have_learned(before.cells, after.cells, patch, step, is_fault, before.tuning.fault_share)
 
-  claim favor_nearer(before.cells, after.cells, patch, step, is_fault, before.tuning.fault_share)
+  claim favor_nearer(before.cells, after.cells, patch, is_fault)
 
   step_is_bounded(patch, correction, rate)
   prove every row in patch.rows.first..patch.rows.last + 1 {
@@ -488,9 +488,7 @@ proof fn nearer_cells_learn_more(
             patch,
             (row, column),
             (far_row, far_column),
-            step,
             is_fault,
-            before.tuning.fault_share,
           )
         }
       }
@@ -515,9 +513,7 @@ proof fn pair_is_favored(
   require patch.has(near.0, near.1), patch.has(far.0, far.1), step.abs() <= 1e41
   require have_learned(before.cells, after.cells, patch, step, is_fault, before.tuning.fault_share)
 
-  claim is_favored(
-    before.cells, after.cells, patch, near, far, step, is_fault, before.tuning.fault_share,
-  )
+  claim is_favored(before.cells, after.cells, patch, near, far, is_fault)
 
   spec nearness = patch.nearness(near.0, near.1)
   spec farness = patch.nearness(far.0, far.1)

@@ -136,15 +136,13 @@ spec fn are_unhindered(
   }
 }
 
-// Of any two of the patch's cells, the nearer has learned more. Outside a fault, it may instead
-// have run into its own limit, or declined its share.
+// Of any two of the patch's cells, the farther has learned no more for its nearness than the
+// nearer. Outside a fault, that leaves out a nearer cell whose limit is zero.
 spec fn favor_nearer(
   before: [List<Cell>],
   after: [List<Cell>],
   patch: Patch,
-  step: F64,
   is_fault: Bool,
-  fault_share: F64,
 ) -> Bool {
   opaque
 
@@ -152,16 +150,7 @@ spec fn favor_nearer(
     every column in patch.columns.first..patch.columns.last + 1 {
       every far_row in patch.rows.first..patch.rows.last + 1 {
         every far_column in patch.columns.first..patch.columns.last + 1 {
-          is_favored(
-            before,
-            after,
-            patch,
-            (row, column),
-            (far_row, far_column),
-            step,
-            is_fault,
-            fault_share,
-          )
+          is_favored(before, after, patch, (row, column), (far_row, far_column), is_fault)
         }
       }
     }
@@ -174,19 +163,15 @@ spec fn is_favored(
   patch: Patch,
   near: (Int, Int),
   far: (Int, Int),
-  step: F64,
   is_fault: Bool,
-  fault_share: F64,
 ) -> Bool {
   opaque
 
   (nearness, farness) = (patch.nearness(near.0, near.1), patch.nearness(far.0, far.1))
-  taught = after[near.0][near.1]
-  was_free = is_free(before[near.0][near.1], taught, nearness * step, fault_share)
-  if nearness > farness + patch.margin and (is_fault or was_free) {
+  if nearness > farness + patch.margin and (is_fault or before[near.0][near.1].limit > 0.0) {
     gains_more(
       before[near.0][near.1],
-      taught.trim,
+      after[near.0][near.1].trim,
       nearness,
       before[far.0][far.1],
       after[far.0][far.1].trim,
