@@ -81,7 +81,9 @@ A report that's learned from *vouches* for a cell if its correction is within `a
 
 "Well learned" means that the table was right near the cell. The cell's own trim may be off until it's visited from other sides, since a lone point can't tell an even error from a slope.
 
-A cell takes as much of its share as its limit allows. If that's only a part, or none, and the report suggests a fault, every farther cell takes at most that same part of its own share. So once the nearest cell is at its limit, learning from such reports stops pushing the farther ones that way. In any other report, no cell holds another back, but a cell *declines* its whole share if taking it would leave its trim at or beyond its fault level, in the correction's direction. That level is `fault_share` of its limit. So only a report that suggests a fault can add a cell to `faults()`. Whatever isn't taken stays in the correction.
+A cell takes as much of its share as its limit allows. If that's only a part, or none, and the report suggests a fault, every farther cell takes at most that same part of its own share. So once the nearest cell is at its limit, learning from such reports stops pushing the farther ones that way. Whatever isn't taken stays in the correction.
+
+In a report that suggests no fault, a cell *declines* its whole share if taking it would leave its trim at or beyond its fault level, in the correction's direction. That level is `fault_share` of its limit. So only a report that suggests a fault can add a cell to `faults()`. When a cell declines, every farther cell takes none of its own share, while nearer and equally near ones aren't held back. So **at a lone point, part of an error near the fault level may be left to feedback.**
 
 A point off the grid teaches nothing, and is `:off_grid`. But if it's steady, and off by no more than the steadiness tolerance on each axis, it can still suggest a fault, by the trim and the limit at the edge.
 
@@ -125,13 +127,13 @@ The proofs are about the real floating-point arithmetic, and hold for every grid
 **How much it learns**
 - In a report that's learned from, each surrounding cell is offered a share in proportion to its nearness. It takes exactly as much as its limit allows, with two exceptions:
   - If the report suggests a fault, and a nearer cell has room for only a part of its share, this cell takes at most that part of its own.
-  - If the report suggests no fault, the cell declines a share that would leave its trim at or beyond the fault level, in the correction's direction.
+  - If the report suggests no fault, the cell declines a share that would leave its trim at or beyond the fault level, in the correction's direction. It also takes nothing if a nearer cell declines, so in a report in which a cell declines, no farther cell's trim moves.
 - If a report that's learned from doesn't suggest a fault, and no surrounding cell declines its share or ends at its limit, the setting at its point moves by `elapsed / (elapsed + learning_time)` of the correction, apart from rounding.
 - `moved` is exactly how far the setting at the point rose, and exactly what was subtracted from the correction. So the setting plus the correction is the same after `learn` as before, apart from rounding. That goes for taking back too.
 - No report moves a trim against its correction, except by taking it back.
-- A nearer cell is offered more than a farther one, and learns more by at least the ratio of their nearnesses, apart from rounding. The exceptions are a nearer cell that declines its share or ends at its own limit, in a report that doesn't suggest a fault.
+- A nearer cell is offered more than a farther one, and the farther never learns more for its nearness than the nearer does, apart from rounding. The exception is a nearer cell whose limit is zero, in a report that suggests no fault.
 - If a surrounding cell is at its limit in the correction's direction, a report that suggests a fault moves no farther cell's trim, except by taking it back.
-- No cell holds back a nearer or an equally near one: if every nearer cell has room for its share, a cell is held by its own limit alone, unless it declines its share.
+- No cell holds back a nearer or an equally near one: a cell is held by its own limit alone if every nearer cell has room for its share, in a report that suggests a fault, or if neither it nor a nearer cell declines, in any other.
 
 **Confidence and faults**
 - Learning raises a cell's confidence only if the correction is within `accuracy`, and then no higher than the cell's nearness. It lowers it only if the correction is larger, or the trim is left more than `accuracy` from its vouched trim. The exact amounts are in src/cell.stet, and are proved too.
@@ -162,7 +164,7 @@ The proofs are about the real floating-point arithmetic, and hold for every grid
 
 **Where the proofs stop**
 - They say how the table changes, and not that its trims are right for your machine. A cell can stay well learned while a fault pauses it, or after its neighbor is forgotten. Taking back can drop good learning, or return to a trim that's out of date.
-- Farther cells are only held back in a report that suggests a fault. A lasting error just under the fault level can push them close to their own fault levels, with nothing flagged.
+- Only farther cells are held back. Midway between two cells, a lasting error that one declines can push the other close to its own fault level, with nothing flagged.
 - Each tolerance includes its extra millionth. The fault level and `accuracy` have no such allowance, so a value that equals either on paper can round to just above or below it.
 - A cell only counts as nearer than another if its nearness is greater by over the margin. If no breakpoint is over *n* times its distance from a neighbor, the margin is at most *n* × 2.5e-15 or 1e-12, whichever is greater, and it's never over 1e-6.
 - A share too small to change a trim's last digit isn't learned. A nearer cell is only proved to be offered more if its share is at least 1e-30 times its nearness.
@@ -176,6 +178,6 @@ The proofs are about the real floating-point arithmetic, and hold for every grid
 | How far the setting moves | About 1e-11 of the combined sizes of the move and the surrounding base settings and trims, plus 3e-15 |
 | One cell's gain against another's, each times the other's nearness | 1e-11 of the combined sizes of the two trims and the nearer cell's gain, plus 1e-12 |
 
-**Only tested:** that a closed loop converges and its cells do become well learned, that no report suggests a fault when the demo's engine is 12% off everywhere, that taking back undoes the demo's stuck sensor, that the margin and the extra millionth keep a tie that's written in decimals (for numbers of up to a billion times the spacing or the tolerance), that a snapshot reads back from JSON, even one that an earlier version wrote, and the wording of the errors' messages. A slow model also checks trims, confidence, suspect times, outcomes, both lists of faults, clearing and forgetting over whole runs, on generated grids and tunings.
+**Only tested:** that a closed loop converges and its cells do become well learned, that no report suggests a fault when the demo's engine is 12% off everywhere, that an hour's idle with a leak just under the fault level spares the cells around it, that taking back undoes the demo's stuck sensor, that the margin and the extra millionth keep a tie that's written in decimals (for numbers of up to a billion times the spacing or the tolerance), that a snapshot reads back from JSON, even one that an earlier version wrote, and the wording of the errors' messages. A slow model also checks trims, confidence, suspect times, outcomes, both lists of faults, clearing and forgetting over whole runs, on generated grids and tunings.
 
 **Checked at run time:** the ranges of a `Tuning`'s fields, in the code that builds one. Times are positive, shares are from 0 to 1, and amounts aren't negative. For a number from outside, use `Period.of`, `Share.of` or `Magnitude.of`, which return none where a plain value would panic.

@@ -1,5 +1,6 @@
 // Lemmas about how far two cells' trims move, when one is nearer than the other.
 import ./cell { Cell, step_within, trim_after }
+import ./numbers { Number, Share }
 
 // The nearer cell has gained at least as much for its nearness as the farther, apart from rounding.
 internal spec fn gains_more(
@@ -24,27 +25,30 @@ internal spec fn is_part_of(piece: F64, whole: F64) -> Bool {
 }
 
 // The nearer cell's step is at least the farther cell's, and the nearer cell either has room for
-// the farther cell's step or doesn't reach its limit.
+// the farther cell's step or doesn't pass its limit.
 internal proof fn nearer_gains_more(
   near: Cell,
+  near_trim: Number,
   nearness: F64,
   near_step: F64,
   far: Cell,
+  far_trim: Number,
   farness: F64,
   far_step: F64,
 ) {
   require 1e-12 < nearness <= 1.0, 0.0 <= farness <= 1.0
   require near_step.abs() <= 1e41, is_part_of(far_step, near_step)
+  require near_trim == trim_after(near, nearness * near_step)
+  require far_trim == trim_after(far, farness * far_step)
+  require step_within(near, nearness, far_step) == far_step
+    or (near.trim + nearness * near_step).abs() <= near.limit
 
-  spec near_trim = trim_after(near, nearness * near_step)
-
-  require step_within(near, nearness, far_step) == far_step or near_trim.abs() < near.limit
-
-  spec far_trim = trim_after(far, farness * far_step)
   claim gains_more(near, near_trim, nearness, far, far_trim, farness)
 
   gain_is_at_most(far, farness * far_step)
   gain_is_at_least(near, nearness, near_step, far_step)
+  equal_trims_gain_alike(near, near_trim, trim_after(near, nearness * near_step))
+  equal_trims_gain_alike(far, far_trim, trim_after(far, farness * far_step))
   gains_compare(
     nearness,
     farness,
@@ -54,6 +58,26 @@ internal proof fn nearer_gains_more(
     (near_trim - near.trim).abs(),
     (far_trim - far.trim).abs(),
   )
+}
+
+internal proof fn no_gain_is_less(
+  near: Cell,
+  near_trim: Number,
+  nearness: Share,
+  far: Cell,
+  far_trim: F64,
+  farness: Share,
+) {
+  require far_trim == trim_after(far, 0.0)
+
+  claim gains_more(near, near_trim, nearness, far, far_trim, farness)
+}
+
+// Equal floats can still differ, in the sign of a zero.
+proof fn equal_trims_gain_alike(cell: Cell, trim: Number, other: F64) {
+  require trim == other
+
+  claim (trim - cell.trim).abs() == (other - cell.trim).abs()
 }
 
 // The least and the most that adding a share can move a trim, once it's rounded.
@@ -85,7 +109,8 @@ proof fn gain_is_at_least(cell: Cell, nearness: F64, step: F64, piece: F64) {
 
   spec trim = trim_after(cell, nearness * step)
 
-  require step_within(cell, nearness, piece) == piece or trim.abs() < cell.limit
+  require step_within(cell, nearness, piece) == piece
+    or (cell.trim + nearness * step).abs() <= cell.limit
 
   claim least(cell.trim, nearness * piece) <= (trim - cell.trim).abs()
 

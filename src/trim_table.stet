@@ -8,7 +8,7 @@ import ./cell {
   Cell, has_same_learning, has_same_suspicion, is_cleared, is_counted, is_dragged, is_forgotten,
   is_judged, is_taken_back, step_within, trim_after,
 }
-import ./gains { gains_more, is_part_of, nearer_gains_more }
+import ./gains { gains_more, is_part_of, nearer_gains_more, no_gain_is_less }
 import ./grid { Grid, Patch }
 import ./numbers { Margin, Number, Share, is_number }
 import ./reading { BadReading, Evidence, Point }
@@ -228,7 +228,7 @@ pub fn TrimTable.learn(edit self, point: Point, edit correction: F64, elapsed: D
   // Only a report that suggests a fault can add a cell to the list of faults.
   claim if fails or not result.suggests_fault { @has_no_new_fault(old @cells) }
 
-  // Each surrounding cell takes its share, or outside a fault declines one that would overshoot.
+  // Each surrounding cell takes its share, unless it declines that or a nearer cell holds it back.
   claim if succeeds and result.activity == :learning {
     have_learned(
       old @cells,
@@ -261,6 +261,17 @@ pub fn TrimTable.learn(edit self, point: Point, edit correction: F64, elapsed: D
   // Learning a fault pushes no cell that's farther away than one that has run into its limit.
   claim if succeeds and result.suggests_fault and not result.confirms_fault {
     are_spared(old @cells, @cells, @base.patch(point), old correction)
+  }
+
+  // In a report in which a cell declines its share, no farther cell's trim moves.
+  claim if succeeds and result.activity == :learning and not result.suggests_fault {
+    are_cut_off(
+      old @cells,
+      @cells,
+      @base.patch(point),
+      step_for(@base.patch(point), old correction, @tuning.rate(elapsed)),
+      @tuning.fault_share,
+    )
   }
 
   // A farther cell never outruns a nearer one, so an error at one point can't wind it up.
@@ -665,8 +676,14 @@ fn TrimTable.take_back(edit self, patch: Patch) {
 fn TrimTable.spread(edit self, patch: Patch, correction: Number, rate: Share, is_fault: Bool) {
   require @base.has(patch)
 
-  spec step = step_for(patch, correction, rate)
-  claim have_learned(old @cells, @cells, patch, step, is_fault, @tuning.fault_share)
+  claim have_learned(
+    old @cells,
+    @cells,
+    patch,
+    step_for(patch, correction, rate),
+    is_fault,
+    @tuning.fault_share,
+  )
   claim have_judged(
     old @cells,
     @cells,
@@ -684,9 +701,14 @@ fn TrimTable.spread(edit self, patch: Patch, correction: Number, rate: Share, is
     }
   }
 
+  // With no limit or fault level in the way, this moves the setting by `rate` of the correction.
+  step = rate * correction / patch.concentration()
+  proof step_is_bounded(patch, correction, rate)
+
   // The shares are all worked out first, since each depends on the room that other cells start
   // with.
-  shares = patch.map((row, column) => @share(patch, row, column, correction, rate, is_fault))
+  cutoff = if is_fault { 0.0 } else { @nearest_declining(patch, step) }
+  shares = patch.map((row, column) => @share(patch, row, column, step, is_fault, cutoff))
   is_accurate = correction.abs() <= @tuning.accuracy
   for row in patch.rows.first..patch.rows.last + 1 {
     invariant have_followed(old @cells, @cells, correction)
@@ -726,46 +748,64 @@ fn TrimTable.spread(edit self, patch: Patch, correction: Number, rate: Share, is
   }
 }
 
-// Shares a correction by nearness, so that the setting at the patch's point moves by `rate` of it
-// if no limit or fault level is in the way.
+// What a cell takes of its nearness times `step`. Outside a fault, `cutoff` is the nearness of the
+// nearest cell that declines its share.
 fn TrimTable.share(
   self,
   patch: Patch,
   row: Size,
   column: Size,
-  correction: Number,
-  rate: Share,
+  step: F64,
   is_fault: Bool,
+  cutoff: F64,
 ) -> F64 {
-  require @base.has(patch), row < @base.y.size(), column < @base.x.size()
+  proved require @base.has(patch), patch.has(row, column), step.abs() <= 1e41
+  proved require is_fault or is_cutoff(@cells, patch, step, @tuning.fault_share, cutoff)
 
-  claim result == share_for(
-    @cells,
-    patch,
-    row,
-    column,
-    step_for(patch, correction, rate),
-    is_fault,
-    @tuning.fault_share,
-  )
+  claim result == share_for(@cells, patch, row, column, step, is_fault, @tuning.fault_share)
   claim not result.is_nan()
-  claim correction > 0.0 or result <= 0.0
-  claim correction < 0.0 or result >= 0.0
-  claim if is_fault and is_nearer_stopped(@cells, patch, patch.nearness(row, column), correction) {
+  claim step > 0.0 or result <= 0.0
+  claim step < 0.0 or result >= 0.0
+  claim if is_fault and is_nearer_stopped(@cells, patch, patch.nearness(row, column), step) {
     result == 0.0
   }
 
   nearness = patch.nearness(row, column)
-  step = rate * correction / patch.concentration()
   if is_fault { return nearness * @held_back(step, patch, nearness) }
 
   offer = nearness * step
+  proof cutoff_decides(self, patch, (row, column), step, cutoff)
+  if nearness > cutoff { return offer }
+
+  // What a cell declines is offered again and again, and would wind up the farther ones.
+  if patch.is_nearer(cutoff, nearness) { return 0.0 }
   if @would_overshoot(@cell_at(row, column), offer) { 0.0 } else { offer }
+}
+
+// The nearness of the nearest cell that declines its share, or zero if none does.
+fn TrimTable.nearest_declining(self, patch: Patch, step: F64) -> F64 {
+  require @base.has(patch), step.abs() <= 1e41
+
+  claim is_cutoff(@cells, patch, step, @tuning.fault_share, result)
+
+  var nearest = 0.0
+  for row in [patch.rows.first, patch.rows.last] {
+    for column in [patch.columns.first, patch.columns.last] {
+      nearness = patch.nearness(row, column)
+      if nearness > nearest and @would_overshoot(@cell_at(row, column), nearness * step) {
+        nearest = nearness
+      }
+    }
+  }
+
+  nearest
 }
 
 // A lone point can leave its nearest cell with more than the error there. Without this test, that
 // could list a fault that no report has suggested.
 fn TrimTable.would_overshoot(self, cell: Cell, share: F64) -> Bool {
+  claim result == overshoots(cell, share, @tuning.fault_share)
+
   trim = cell.nudged_trim(share)
   is_outward = (share > 0.0 and trim > 0.0) or (share < 0.0 and trim < 0.0)
   is_outward and @tuning.suggests_fault(trim, cell.limit)

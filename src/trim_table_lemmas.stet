@@ -136,6 +136,46 @@ spec fn are_forgotten_up_to(
   }
 }
 
+// No cell that declines its share is nearer than `cutoff`, and one is that near unless it's zero.
+spec fn is_cutoff(
+  cells: [List<Cell>],
+  patch: Patch,
+  step: F64,
+  fault_share: F64,
+  cutoff: F64,
+) -> Bool {
+  opaque
+
+  is_highest = every row in patch.rows.first..patch.rows.last + 1 {
+    every column in patch.columns.first..patch.columns.last + 1 {
+      patch.nearness(row, column) <= cutoff
+        or not overshoots(cells[row][column], patch.nearness(row, column) * step, fault_share)
+    }
+  }
+
+  is_reached = any row in patch.rows.first..patch.rows.last + 1 {
+    any column in patch.columns.first..patch.columns.last + 1 {
+      patch.nearness(row, column) == cutoff
+        and overshoots(cells[row][column], patch.nearness(row, column) * step, fault_share)
+    }
+  }
+
+  is_highest and (cutoff == 0.0 or is_reached)
+}
+
+proof fn cutoff_decides(trims: TrimTable, patch: Patch, at: (Int, Int), step: F64, cutoff: F64) {
+  require trims.base.has(patch), patch.has(at.0, at.1), step.abs() <= 1e41
+  require is_cutoff(trims.cells, patch, step, trims.tuning.fault_share, cutoff)
+
+  spec own = patch.nearness(at.0, at.1)
+  claim is_nearer_declining(trims.cells, patch, own, step, trims.tuning.fault_share)
+    == (cutoff > own + patch.margin)
+  claim if own > cutoff {
+    not (cutoff > own + patch.margin)
+      and not overshoots(trims.cells[at.0][at.1], own * step, trims.tuning.fault_share)
+  }
+}
+
 spec fn are_set_up_alike(before: TrimTable, after: TrimTable) -> Bool {
   identical(before.base, after.base) and identical(before.tuning, after.tuning)
 }
@@ -313,6 +353,7 @@ proof fn rules_follow(
   require are_same_outside(before.cells, after.cells, patch)
 
   claim is_fault or after.has_no_new_fault(before.cells)
+  claim is_fault or are_cut_off(before.cells, after.cells, patch, step, before.tuning.fault_share)
   claim if not is_fault
       and are_free(before.cells, after.cells, patch, step, before.tuning.fault_share) {
     before.is_about(patch, after.setting_in(patch) - before.setting_in(patch), rate * correction)
@@ -327,7 +368,11 @@ proof fn rules_follow(
     shares_add_up(before, after, patch, correction, rate)
   }
 
-  if not is_fault { no_fault_is_added(before, after, patch, correction, rate) }
+  if not is_fault {
+    no_fault_is_added(before, after, patch, correction, rate)
+    farther_cells_are_cut_off(before, after, patch, step)
+  }
+
   only_nearer_cells_hold_back(before, after, patch, correction, rate, is_fault)
   nearer_cells_learn_more(before, after, patch, correction, rate, is_fault)
   confidence_is_earned(before, after, patch, rate, is_right)
@@ -404,27 +449,21 @@ proof fn no_fault_is_added(
     }
   } by {
     if patch.has(row, column) {
-      cell_stays_unlisted(after, before.cells[row][column], cell, patch.nearness(row, column), step)
+      cell_stays_unlisted(
+        after,
+        before.cells[row][column],
+        cell,
+        patch.nearness(row, column) * step,
+      )
     }
   }
 }
 
-proof fn cell_stays_unlisted(
-  trims: TrimTable,
-  before: Cell,
-  after: Cell,
-  nearness: Share,
-  step: F64,
-) {
-  require step.abs() <= 1e41, after.limit == before.limit
-
-  spec share = if overshoots(before, nearness * step, trims.tuning.fault_share) {
-    0.0
-  } else {
-    nearness * step
-  }
-
-  require after.trim == trim_after(before, share)
+proof fn cell_stays_unlisted(trims: TrimTable, before: Cell, after: Cell, share: F64) {
+  require share.abs() <= 1e41, after.limit == before.limit
+  require after.trim == before.trim
+    or (after.trim == trim_after(before, share)
+      and not overshoots(before, share, trims.tuning.fault_share))
 
   claim if trims.is_at_fault_level(after) { trims.is_at_fault_level(before) }
 }
@@ -455,8 +494,17 @@ proof fn only_nearer_cells_hold_back(
   }
 }
 
+proof fn farther_cells_are_cut_off(before: TrimTable, after: TrimTable, patch: Patch, step: F64) {
+  require identical(before.base, after.base), before.base.has(patch)
+  require have_learned(before.cells, after.cells, patch, step, false, before.tuning.fault_share)
+
+  claim are_cut_off(before.cells, after.cells, patch, step, before.tuning.fault_share)
+}
+
 proof fn step_is_bounded(patch: Patch, correction: Number, rate: Share) {
-  claim step_for(patch, correction, rate).abs() <= 1e41
+  spec step = step_for(patch, correction, rate)
+  claim step.abs() <= 1e41
+  claim (correction > 0.0 or step <= 0.0) and (correction < 0.0 or step >= 0.0)
 }
 
 proof fn nearer_cells_learn_more(
@@ -517,34 +565,62 @@ proof fn pair_is_favored(
 
   spec nearness = patch.nearness(near.0, near.1)
   spec farness = patch.nearness(far.0, far.1)
-  spec taught = after.cells[near.0][near.1]
-  spec was_free =
-    is_free(before.cells[near.0][near.1], taught, nearness * step, before.tuning.fault_share)
-  if nearness > farness + patch.margin and (is_fault or was_free) {
-    spec is_declined =
-      overshoots(before.cells[far.0][far.1], farness * step, before.tuning.fault_share)
-    spec near_step = if is_fault { held_step(before.cells, patch, nearness, step) } else { step }
-    spec far_step = if is_fault {
-      held_step(before.cells, patch, farness, step)
-    } else if is_declined {
-      0.0
-    } else {
-      step
-    }
-
+  spec (near_cell, far_cell) = (before.cells[near.0][near.1], before.cells[far.0][far.1])
+  spec (near_trim, far_trim) = (after.cells[near.0][near.1].trim, after.cells[far.0][far.1].trim)
+  spec fault_share = before.tuning.fault_share
+  if nearness > farness + patch.margin and is_fault {
+    spec near_step = held_step(before.cells, patch, nearness, step)
+    spec far_step = held_step(before.cells, patch, farness, step)
     farther_cells_are_held_more(before, patch, near, farness, step)
-    prove taught.trim == trim_after(before.cells[near.0][near.1], nearness * near_step)
-    prove after.cells[far.0][far.1].trim
-      == trim_after(before.cells[far.0][far.1], farness * far_step)
+    prove near_trim == trim_after(near_cell, nearness * near_step)
+    prove far_trim == trim_after(far_cell, farness * far_step)
     nearer_gains_more(
-      before.cells[near.0][near.1],
-      nearness,
-      near_step,
-      before.cells[far.0][far.1],
-      farness,
-      far_step,
+      near_cell, near_trim, nearness, near_step, far_cell, far_trim, farness, far_step,
     )
+  } else if nearness > farness + patch.margin and near_cell.limit > 0.0 {
+    if is_nearer_declining(before.cells, patch, farness, step, fault_share)
+        or overshoots(far_cell, farness * step, fault_share) {
+      prove far_trim == trim_after(far_cell, 0.0)
+      no_gain_is_less(near_cell, near_trim, nearness, far_cell, far_trim, farness)
+    } else {
+      nearer_cell_is_free(before, patch, near, farness, step)
+      prove near_trim == trim_after(near_cell, nearness * step)
+      prove far_trim == trim_after(far_cell, farness * step)
+      nearer_gains_more(near_cell, near_trim, nearness, step, far_cell, far_trim, farness, step)
+    }
   }
+}
+
+// If nothing cuts off a farther cell, a nearer one takes its whole share.
+proof fn nearer_cell_is_free(
+  trims: TrimTable,
+  patch: Patch,
+  near: (Int, Int),
+  farness: Share,
+  step: F64,
+) {
+  require trims.base.has(patch), patch.has(near.0, near.1), step.abs() <= 1e41
+
+  spec cell = trims.cells[near.0][near.1]
+  spec nearness = patch.nearness(near.0, near.1)
+
+  require nearness > farness + patch.margin, cell.limit > 0.0
+  require not is_nearer_declining(trims.cells, patch, farness, step, trims.tuning.fault_share)
+
+  claim not is_nearer_declining(trims.cells, patch, nearness, step, trims.tuning.fault_share)
+  claim not overshoots(cell, nearness * step, trims.tuning.fault_share)
+  claim (cell.trim + nearness * step).abs() <= cell.limit
+
+  share_fits(cell, nearness * step, trims.tuning.fault_share)
+}
+
+// The fault level comes before the limit.
+proof fn share_fits(cell: Cell, share: F64, fault_share: Share) {
+  require share.abs() <= 1e41, cell.limit > 0.0, not overshoots(cell, share, fault_share)
+
+  claim (cell.trim + share).abs() <= cell.limit
+
+  prove fault_share * cell.limit <= cell.limit
 }
 
 // A farther cell is left with no more of the step than a nearer one, and the nearer has room for

@@ -63,6 +63,43 @@ spec fn overshoots(cell: Cell, share: F64, fault_share: F64) -> Bool {
   trim != 0.0 and ((share > 0.0 and trim >= level) or (share < 0.0 and trim <= -level))
 }
 
+// One of the patch's cells declines its share, and is nearer than `own` by more than rounding.
+spec fn is_nearer_declining(
+  cells: [List<Cell>],
+  patch: Patch,
+  own: F64,
+  step: F64,
+  fault_share: F64,
+) -> Bool {
+  opaque
+
+  any row in patch.rows.first..patch.rows.last + 1 {
+    any column in patch.columns.first..patch.columns.last + 1 {
+      patch.nearness(row, column) > own + patch.margin
+        and overshoots(cells[row][column], patch.nearness(row, column) * step, fault_share)
+    }
+  }
+}
+
+// Each of the patch's cells has kept its trim if a nearer one declined its share.
+spec fn are_cut_off(
+  before: [List<Cell>],
+  after: [List<Cell>],
+  patch: Patch,
+  step: F64,
+  fault_share: F64,
+) -> Bool {
+  opaque
+
+  every row in patch.rows.first..patch.rows.last + 1 {
+    every column in patch.columns.first..patch.columns.last + 1 {
+      if is_nearer_declining(before, patch, patch.nearness(row, column), step, fault_share) {
+        after[row][column].trim == before[row][column].trim
+      }
+    }
+  }
+}
+
 // What's left of a cell's share, once nearer cells have held it back or the cell has declined it.
 spec fn share_for(
   cells: [List<Cell>],
@@ -75,6 +112,7 @@ spec fn share_for(
 ) -> F64 {
   nearness = patch.nearness(row, column)
   if is_fault { return nearness * held_step(cells, patch, nearness, step) }
+  if is_nearer_declining(cells, patch, nearness, step, fault_share) { return 0.0 }
   if overshoots(cells[row][column], nearness * step, fault_share) { 0.0 } else { nearness * step }
 }
 
@@ -108,8 +146,8 @@ spec fn have_nearer_room(cells: [List<Cell>], patch: Patch, own: F64, step: F64)
   }
 }
 
-// If all the nearer cells had room, a cell has been held by its own limit alone, or outside a fault
-// by its own fault level.
+// A cell has been held by its own limit alone, if all the nearer cells had room in a fault, or if
+// neither it nor any of them declined its share outside one.
 spec fn are_unhindered(
   before: [List<Cell>],
   after: [List<Cell>],
@@ -122,15 +160,16 @@ spec fn are_unhindered(
 
   every row in patch.rows.first..patch.rows.last + 1 {
     every column in patch.columns.first..patch.columns.last + 1 {
-      if have_nearer_room(before, patch, patch.nearness(row, column), step)
-          and (is_fault
-            or not overshoots(
-              before[row][column],
-              patch.nearness(row, column) * step,
-              fault_share,
-            )) {
-        after[row][column].trim
-          == trim_after(before[row][column], patch.nearness(row, column) * step)
+      nearness = patch.nearness(row, column)
+      is_let_through = if is_fault {
+        have_nearer_room(before, patch, nearness, step)
+      } else {
+        not is_nearer_declining(before, patch, nearness, step, fault_share)
+          and not overshoots(before[row][column], nearness * step, fault_share)
+      }
+
+      if is_let_through {
+        after[row][column].trim == trim_after(before[row][column], nearness * step)
       }
     }
   }

@@ -85,6 +85,7 @@ fn Model.part_allowed(self, i: Int, share: F64) -> F64 {
 // Whether a share would carry a trim to the fault level, on the side that it pushes toward. Returns
 // none right at the level.
 fn Model.overshoots(self, i: Int, share: F64) -> Bool? {
+  if @limits[i] == 0.0 { return false }
   reach = if share > 0.0 { @trims[i] + share } else { -(@trims[i] + share) }
   excess = reach - @tuning.fault_share * @limits[i]
   if is_close(excess, 0.0) { none } else { excess > 0.0 }
@@ -222,14 +223,16 @@ fn Model.learn(
   rate = elapsed.float_seconds() / (elapsed + @tuning.learning_time).float_seconds()
   shares = near.map(weight => rate * correction * weight / dot(near, near))
   allowed = List.filled_by(shares.size, i => @part_allowed(i, shares[i]))
+  declined = List.filled_by(shares.size, i => {
+    not is_fault and (@overshoots(i, shares[i]) else is_close(cells_if_tied[i].trim, @trims[i]))
+  })
+
   for i, share in shares {
-    var taken = allowed[i]
+    var taken = if declined[i] { 0.0 } else { allowed[i] }
     for other, weight in near {
       if is_fault and weight > near[i] { taken = min(taken, allowed[other]) }
+      if declined[other] and weight > near[i] { taken = 0.0 }
     }
-
-    is_declined = @overshoots(i, share) else is_close(cells_if_tied[i].trim, @trims[i])
-    if is_declined and not is_fault { taken = 0.0 }
 
     @trims[i] = (@trims[i] + taken * share).clamp(-@limits[i], @limits[i])
     @confidences[i] += rate

@@ -1,8 +1,8 @@
 // In a report that doesn't suggest a fault, a cell declines a share that would take it to its fault
-// level.
-import selftrim { TrimTable, Tuning }
+// level, and then no farther cell takes any.
+import selftrim { Grid, TrimTable, Tuning }
 import ./helpers {
-  at, four_cells, has_trims, is_close, quick_tuning, report, rounded_trims, table_with_trim,
+  Ruler, at, four_cells, has_trims, is_close, quick_tuning, report, rounded_trims, table_with_trim,
   wary_tuning,
 }
 
@@ -16,14 +16,15 @@ fn steady_from(trim: F64, tuning: Tuning = quick_tuning) -> TrimTable {
 
 fn listed(trims: TrimTable) -> List<Int> { trims.faults().map(fault => Int(fault.column)) }
 
-test "an even error below the fault level is learned at a lone point, and lists no fault" {
-  var trims = TrimTable(four_cells(), quick_tuning), correction = 2.8
+test "an even error at a lone point lists no fault, and is learned until the nearest cell declines" {
+  (error, left) = each((2.7, 0.0), (2.8, 2.8 / 32.0))
+  var trims = TrimTable(four_cells(), quick_tuning), correction = error
   for _ in 0..=200 {
     expect not trims.learn(at(2.9, 2.9), edit correction, 1s).suggests_fault
     expect trims.faults().is_empty()
   }
 
-  expect correction.abs() < 0.001
+  expect is_close(correction, left)
 }
 
 test "a share that would reach the fault level stays in the correction" {
@@ -31,8 +32,8 @@ test "a share that would reach the fault level stays in the correction" {
   var trims = steady_from(3.9 * sign), correction = 0.5 * sign
   outcome = trims.learn(point, edit correction, 1s)
   expect not outcome.suggests_fault and listed(trims).is_empty()
-  expect has_trims(trims, [3.9 * sign, 0.1 * sign])
-  expect is_close(outcome.moved, 0.025 * sign) and is_close(correction, 0.475 * sign)
+  expect has_trims(trims, [3.9 * sign, 0.0])
+  expect outcome.moved == 0.0 and correction == 0.5 * sign
 }
 
 test "a report that suggests a fault still takes a cell past the fault level" {
@@ -42,7 +43,7 @@ test "a report that suggests a fault still takes a cell past the fault level" {
 }
 
 test "outside a fault, a listed cell only moves back toward zero" {
-  (needed, expected) = each((0.5, [4.5, 0.1]), (-0.5, [4.2, -0.1]))
+  (needed, expected) = each((0.5, [4.5, 0.0]), (-0.5, [4.2, -0.1]))
   var trims = steady_from(4.5)
   expect not report(edit trims, point, needed).suggests_fault
   expect has_trims(trims, expected) and listed(trims) == [0]
@@ -53,19 +54,20 @@ test "a share that lands exactly on the fault level is declined, even where that
   start = (5.0 * fault_share - 0.375) * sign
   var trims = steady_from(start, Tuning { ..quick_tuning, fault_share })
   expect not report(edit trims, point, 0.625 * sign).suggests_fault
-  expect has_trims(trims, [start, 0.125 * sign])
+  expect has_trims(trims, [start, 0.0])
 }
 
 test "a listed cell declines a share that would list it on the other side" {
   var trims = steady_from(4.5, Tuning { ..quick_tuning, learning_time: 1us })
   expect not report(edit trims, point, -7.25).suggests_fault
-  expect trims.cells[0][0].trim == 4.5 and trims.cells[0][1].trim < -2.8
+  expect has_trims(trims, [4.5, 0.0])
 }
 
-test "a cell that declines its share gains confidence like any other" {
+test "a cell that declines its share gains confidence like any other, and so does a farther one" {
   var trims = steady_from(3.99)
   _ = report(edit trims, point, 0.1)
-  expect has_trims(trims, [3.99, 0.02]) and trims.cells[0][0].confidence == 0.375
+  expect has_trims(trims, [3.99, 0.0])
+  expect trims.cells[0].map(cell => cell.confidence) == [0.375, 0.125]
 }
 
 test "a cell that declines its share stops a farther cell, but not a nearer or equally near one" {
@@ -91,4 +93,30 @@ test "a cell that isn't the nearest stops those beyond it when it declines" {
   _ = report(edit trims, at(2.0, 4.0), 1.0)
   expect report(edit trims, at(2.0, 4.0), 1.0).moved.to_fixed(4) == "0.3258"
   expect rounded_trims(trims) == "0.6787 0.0000 3.9500 0.0000"
+}
+
+test "a cell that declines stops just those that are farther on paper, on any axes" (
+  across: Ruler,
+  down: Ruler,
+) {
+  base =
+    Grid([across.mark(0), across.mark(6)], [down.mark(0), down.mark(6)], [[1.0, 1.0], [1.0, 1.0]])
+  for x in 1..6 {
+    for y in 1..6 {
+      nearness = [(6 - x) * (6 - y), x * (6 - y), (6 - x) * y, x * y]
+      for full in 0..4 {
+        var saved = TrimTable(base, quick_tuning).snapshot()
+        saved.cells[full / 2][full % 2].trim = 3.999
+        var trims = TrimTable.restore(base, quick_tuning, saved)
+        for _ in 0..2 {
+          expect not report(edit trims, at(across.mark(x), down.mark(y)), 0.5).suggests_fault
+        }
+
+        for i, cell in trims.cells.flat_map(row => copy row) {
+          has_kept_trim = cell.trim == saved.cells[i / 2][i % 2].trim
+          expect has_kept_trim == (i == full or nearness[i] < nearness[full])
+        }
+      }
+    }
+  }
 }
