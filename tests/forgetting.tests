@@ -1,9 +1,9 @@
 // Forgetting starts a block of cells afresh, and keeps what the others have learned.
 import json
-import selftrim { BadBlock, Block, Grid, Outcome, Snapshot, TrimTable, Tuning }
+import selftrim { BadBlock, Block, Grid, Outcome, SavedCell, Snapshot, TrimTable, Tuning }
 import ./helpers {
   at, has_trims, record, reloaded, report, run_at, sample_grid, sample_tuning, stay_at,
-  suspect_times, wary_tuning,
+  suspect_times, two_cells, wary_tuning,
 }
 
 fn block(rows: (Int, Int), columns: (Int, Int)) -> Block {
@@ -140,4 +140,21 @@ test "a cell with a confirmed fault isn't forgotten or counted until it's cleare
 
   expect trims.clear_fault(0, 0)
   expect trims.forget(whole_grid) == 1 and trims.cells == new_table().cells
+}
+
+test "a block with a confirmed fault is refused until that's cleared, and nothing changes" {
+  var saved = TrimTable(two_cells(), wary_tuning).snapshot()
+  saved.cells[0][0] = SavedCell { trim: 3.0, confidence: 0.9, vouched_trim: 3.0 }
+  var trims = TrimTable.restore(two_cells(), wary_tuning, saved)
+  for _ in 0..4 { _ = report(edit trims, origin, 1.5) }
+  faulty = trims.snapshot()
+  expect trims.confirmed_faults() == [record(0, 0.0, 4.5)]
+
+  expect trims.forget(block((0, 0), (0, 1))) fails _
+  expect trims.snapshot() == faulty and report(edit trims, origin, 1.5).activity == :paused
+  expect trims.forget(block((0, 0), (0, 2))) fails :outside_grid
+  expect trims.forget(one_cell(0, 1)) == 0
+
+  expect trims.clear_fault(0, 0)
+  expect trims.forget(block((0, 0), (0, 1))) == 1 and trims.setting(origin) == 10.0
 }
