@@ -271,9 +271,8 @@ internal fn Cell.clear_fault(edit self) -> Bool {
   true
 }
 
-// Unless it has a confirmed fault, the cell has nothing left but its limit.
+// The cell has nothing left but its limit.
 internal spec fn is_forgotten(before: Cell, after: Cell) -> Bool {
-  if before.confirmed_fault is not none { return identical(after, before) }
   identical(after.limit, before.limit)
     and after.trim == 0.0
     and after.vouched_trim == 0.0

@@ -560,7 +560,7 @@ pub fn TrimTable.forget(edit self, block: Block) -> Size fails BadBlock {
 
   claim if fails { identical(self, old self) }
 
-  // The block's cells start afresh, and no other changes.
+  // Every one of the block's cells starts afresh, and no other changes.
   claim if succeeds {
     every row, cells in old @cells {
       every column, cell in cells {
