@@ -1,7 +1,7 @@
 # Notes
 
 ## Open questions
-- Should forgetting a block also clear its confirmed faults? The ticket says that the block's cells start afresh, and doesn't mention confirmed faults, but rule 14 says that nothing changes such a cell until I clear it. For now rule 14 wins: that cell is left as it is and isn't counted, and the rest of the block is forgotten. To forget it too, clear its fault first.
+None.
 
 ## Rules that must always hold
 1. My base table never changes.
@@ -21,7 +21,7 @@
 15. With a confirmation time, a report that suggests a fault never moves a trim away from its vouched trim.
 16. Restoring never confirms or clears a fault.
 17. Forgetting changes no cell outside the block.
-18. A refused block changes nothing, not even the wait for steadiness.
+18. A block is either forgotten whole, or refused with nothing changed, not even the wait for steadiness.
 19. The count that forgetting gives is exactly the number of cells that changed.
 20. In a report in which a cell declines its share, no farther cell's trim moves.
 

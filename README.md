@@ -50,7 +50,7 @@ demo/main.stet is a whole program, in which a worn engine learns its fuel table 
 | `faults()` | The cells whose trims suggest a fault. |
 | `confirmed_faults()` | A record of each confirmed fault, row by row, with its `row` and `column`, and the confirming report's `point` and `need`. |
 | `clear_fault(row, column)`, `clear_all_faults()` | Clears one confirmed fault, or all. It returns false if there was none to clear. |
-| `forget(block)` | Starts a block of cells afresh, and returns how many changed. It fails if the block is outside the grid or reversed. |
+| `forget(block)` | Starts a block of cells afresh, and returns how many changed. It fails if the block is outside the grid, is reversed or contains a confirmed fault. |
 | `snapshot()` | What has been learned, with the suspect times and confirmed faults, as a `Snapshot` that `json.encode` can write. |
 | `TrimTable.restore(base, tuning, snapshot)` | A table that carries on from there. It fails if the base table differs, or a trim is over its limit. A trim that was saved without a vouched trim, as earlier versions' were, counts as vouched. |
 
@@ -60,9 +60,9 @@ After replacing a part that matters in only one range, *forget* that block of ce
 changed = trims.forget(selftrim.Block { first_row: 0, last_row: 0, first_column: 0, last_column: 1 })
 ```
 
-Rows and columns count from zero, and both ends are included. Each cell's trim, vouched trim, confidence and suspect time become zero, and its limit stays. A cell in which all four were already zero isn't counted. The wait for steadiness starts again, even if no cell changed. A block that reaches `:outside_grid`, or is `:reversed` because its first row or column comes after its last, fails with that `BadBlock` and changes nothing, not even the wait.
+Rows and columns count from zero, and both ends are included. Each cell's trim, vouched trim, confidence and suspect time become zero, and its limit stays. A cell in which all four were already zero isn't counted. The wait for steadiness starts again, even if no cell changed. A block that reaches `:outside_grid`, or is `:reversed` because its first row or column comes after its last, fails with that `BadBlock`. Any other block that contains a confirmed fault fails with `:confirmed_fault(row, column)`, which names the first such cell, row by row. A refused block changes nothing, not even the wait.
 
-**Stop your loop first.** Forgetting takes no correction, so the settings change at once, including those between the block and its neighbors. **A cell with a confirmed fault isn't forgotten** or counted, though the rest of the block is, so clear the fault first. To forget everything, call `clear_all_faults()` and then forget the whole grid, or make a new table.
+**Stop your loop first.** Forgetting takes no correction, so the settings change at once, including those between the block and its neighbors. Only clearing removes a confirmed fault, so **clear a block's faults before you forget it.** To forget everything, call `clear_all_faults()` and then forget the whole grid, or make a new table.
 
 For a curve, give the grid one row and `[0.0]` as its y axis, and use `y: 0.0` in each point. A grid or a reading is refused if it has a NaN, an infinity or a number beyond ±1e40.
 
@@ -154,9 +154,9 @@ The proofs are about the real floating-point arithmetic, and hold for every grid
 - Clearing removes the record, and sets the suspect time and the confidence to zero, in just the cells that you name and that have a confirmed fault. It changes nothing else, and says truly whether it cleared any.
 
 **Forgetting**
-- Forgetting sets the trim, vouched trim, confidence and suspect time to zero in each of the block's cells that has no confirmed fault. It changes no other cell and no limit, adds to neither list of faults, and starts the wait for steadiness again.
+- Forgetting sets the trim, vouched trim, confidence and suspect time to zero in every one of the block's cells. It changes no other cell and no limit, adds to neither list of faults, and starts the wait for steadiness again.
 - The count is exactly the number of cells that changed.
-- A block is refused exactly when it reaches outside the grid or is reversed, and the reason given is true. It then changes nothing, not even the wait.
+- A block is refused exactly when it reaches outside the grid, is reversed or contains a confirmed fault. The reason given is true, and only names a confirmed fault if neither of the others applies. That's then the block's first, row by row. A refused block changes nothing, not even the wait.
 
 **Snapshots**
 - A new table has no trims, confidence, suspect times or confirmed faults. A snapshot has exactly the table's trims, confidences, vouched trims, suspect times and records, and a restored table has exactly the snapshot's, under any accuracy or confirmation time.

@@ -4,13 +4,15 @@ import ./grid { Grid }
 // Rows and columns count from zero, and both ends are included.
 pub data Block { first_row: Int, last_row: Int, first_column: Int, last_column: Int }
 
-pub type BadBlock = outside_grid | reversed
+pub type BadBlock = outside_grid | reversed | confirmed_fault(row: Size, column: Size)
 
 pub BadBlock is Shown {
   fn text(self) -> Text {
     match self {
       :outside_grid => "the block reaches outside the grid"
       :reversed => "the block's first row or column comes after its last"
+      :confirmed_fault(row, column) =>
+        "the cell in row {row}, column {column} has a confirmed fault to clear first"
     }
   }
 }

@@ -281,14 +281,13 @@ internal spec fn is_forgotten(before: Cell, after: Cell) -> Bool {
     and after.confirmed_fault is none
 }
 
-// Starts afresh under the same limit, and returns whether that changed anything. A cell with a
-// confirmed fault is left as it is, since only clearing may change it.
+// Starts afresh under the same limit, and returns whether that changed anything.
 internal fn Cell.forget(edit self) -> Bool {
   claim is_forgotten(old self, self)
   claim if result { self != old self } else { identical(self, old self) }
 
   blank = Cell.blank(@limit)
-  if @is_frozen() or self == blank { return false }
+  if self == blank { return false }
   self = blank
   true
 }

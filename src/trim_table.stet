@@ -538,15 +538,15 @@ pub fn TrimTable.clear_all_faults(edit self) -> Bool {
   had_faults
 }
 
-// Starts a block's cells afresh, as after replacing a part, and returns how many changed. A cell
-// with a confirmed fault is left as it is, so clear that first. The settings change at once, and
+// Starts a block's cells afresh, as after replacing a part, and returns how many changed. A block
+// that contains a confirmed fault is refused, so clear that first. The settings change at once, and
 // the wait for steadiness starts again.
 pub fn TrimTable.forget(edit self, block: Block) -> Size fails BadBlock {
   spec height = (old @base).y.size()
   spec width = (old @base).x.size()
-  claim succeeds
-    == (0 <= block.first_row <= block.last_row < height
-      and 0 <= block.first_column <= block.last_column < width)
+  spec is_well_formed = 0 <= block.first_row <= block.last_row < height
+    and 0 <= block.first_column <= block.last_column < width
+  claim succeeds == (is_well_formed and has_no_fault_before(old @cells, block, height, 0))
 
   // A refusal gives a true reason, and changes nothing, not even the wait for steadiness.
   claim if fails :outside_grid {
@@ -556,6 +556,13 @@ pub fn TrimTable.forget(edit self, block: Block) -> Size fails BadBlock {
 
   claim if fails :reversed {
     block.first_row > block.last_row or block.first_column > block.last_column
+  }
+
+  claim if fails :confirmed_fault(row, column) {
+    is_well_formed
+      and block.has(row, column)
+      and (old @cells)[row][column].confirmed_fault is not none
+      and has_no_fault_before(old @cells, block, row, column)
   }
 
   claim if fails { identical(self, old self) }
@@ -582,6 +589,14 @@ pub fn TrimTable.forget(edit self, block: Block) -> Size fails BadBlock {
 
   if not block.is_inside(@base) { fail :outside_grid }
   if block.is_reversed() { fail :reversed }
+
+  for row in block.first_row..block.last_row + 1 {
+    for column in block.first_column..block.last_column + 1 {
+      invariant has_no_fault_before(@cells, block, row, column)
+
+      if @cells[row][column].is_frozen() { fail :confirmed_fault(row, column) }
+    }
+  }
 
   proof no_change_counts_nothing(@cells)
 

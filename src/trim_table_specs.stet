@@ -461,6 +461,22 @@ spec fn has_confirmed_fault(cells: [List<Cell>], patch: Patch) -> Bool {
   }
 }
 
+// Going row by row, none of the block's cells before this row and column has a confirmed fault.
+spec fn has_no_fault_before(
+  cells: [List<Cell>],
+  block: Block,
+  next_row: Int,
+  next_column: Int,
+) -> Bool {
+  every row in 0..cells.size {
+    every column, cell in cells[row] {
+      if block.has(row, column) and (row, column) < (next_row, next_column) {
+        cell.confirmed_fault is none
+      }
+    }
+  }
+}
+
 // No suspect time or confirmed fault has changed.
 spec fn have_same_suspicion(before: [List<Cell>], after: [List<Cell>]) -> Bool {
   every row in 0..before.size {

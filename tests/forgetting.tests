@@ -2,8 +2,8 @@
 import json
 import selftrim { BadBlock, Block, Grid, Outcome, SavedCell, Snapshot, TrimTable, Tuning }
 import ./helpers {
-  at, has_trims, record, reloaded, report, run_at, sample_grid, sample_tuning, stay_at,
-  suspect_times, two_cells, wary_tuning,
+  at, has_trims, record, reloaded, report, run_at, sample_grid, sample_tuning, two_cells,
+  wary_tuning,
 }
 
 fn block(rows: (Int, Int), columns: (Int, Int)) -> Block {
@@ -76,6 +76,8 @@ test "a block that's outside the grid or reversed is refused, and nothing is for
 test "a refused block says what's wrong" {
   expect "{BadBlock.outside_grid}" == "the block reaches outside the grid"
   expect "{BadBlock.reversed}" == "the block's first row or column comes after its last"
+  expect "{BadBlock.confirmed_fault(1, 2)}"
+    == "the cell in row 1, column 2 has a confirmed fault to clear first"
 }
 
 test "the wait starts again even if no cell changed, but not after a refused block" {
@@ -130,18 +132,6 @@ test "each forgotten cell keeps its own limit" {
   expect trims.cells == TrimTable(sample_grid(), tuning).cells
 }
 
-test "a cell with a confirmed fault isn't forgotten or counted until it's cleared" {
-  var trims = learned_table()
-  _ = stay_at(edit trims, 0.0, [2.5; 3])
-  faulty = trims.cells[0][0]
-  expect trims.forget(whole_grid) == 4 and trims.forget(one_cell(0, 0)) == 0
-  expect trims.cells[0][0] == faulty and trims.confirmed_faults() == [record(0, 0.0, 4.5)]
-  expect has_trims(trims, [0.5, 0.0, 0.0, 0.0, 0.0, 0.0]) and suspect_times(trims)[0] == 3s
-
-  expect trims.clear_fault(0, 0)
-  expect trims.forget(whole_grid) == 1 and trims.cells == new_table().cells
-}
-
 test "a block with a confirmed fault is refused until that's cleared, and nothing changes" {
   var saved = TrimTable(two_cells(), wary_tuning).snapshot()
   saved.cells[0][0] = SavedCell { trim: 3.0, confidence: 0.9, vouched_trim: 3.0 }
@@ -150,11 +140,28 @@ test "a block with a confirmed fault is refused until that's cleared, and nothin
   faulty = trims.snapshot()
   expect trims.confirmed_faults() == [record(0, 0.0, 4.5)]
 
-  expect trims.forget(block((0, 0), (0, 1))) fails _
+  expect trims.forget(block((0, 0), (0, 1))) fails :confirmed_fault(0, 0)
   expect trims.snapshot() == faulty and report(edit trims, origin, 1.5).activity == :paused
   expect trims.forget(block((0, 0), (0, 2))) fails :outside_grid
   expect trims.forget(one_cell(0, 1)) == 0
 
   expect trims.clear_fault(0, 0)
   expect trims.forget(block((0, 0), (0, 1))) == 1 and trims.setting(origin) == 10.0
+}
+
+test "the refusal names the block's first confirmed fault, and spares the cells before it" {
+  var trims = learned_table()
+  for point in [at(10.0, 10.0), at(20.0, 0.0)] {
+    for _ in 0..4 { _ = report(edit trims, point, 4.5) }
+  }
+
+  faulty = trims.snapshot()
+  expect trims.forget(whole_grid) fails :confirmed_fault(0, 2)
+  expect trims.forget(block((0, 1), (0, 1))) fails :confirmed_fault(1, 1)
+  expect trims.forget(block((1, 0), (0, 2))) fails :reversed
+  expect trims.snapshot() == faulty
+
+  expect trims.forget(block((0, 0), (0, 1))) == 2 and trims.confirmed_faults().size == 2
+  expect trims.clear_all_faults()
+  expect trims.forget(whole_grid) == 2 and trims.cells == new_table().cells
 }

@@ -161,11 +161,14 @@ fn Model.forget(edit self, block: Block, cells_if_tied: [Cell]) -> Int? {
   if not (0 <= first_row <= last_row < @y.size) { return none }
   if not (0 <= first_column <= last_column < @x.size) { return none }
 
-  var changed = 0
-  for i, record in @records {
-    is_inside = first_row <= i / @x.size <= last_row and first_column <= i % @x.size <= last_column
-    if not is_inside or record is not none { continue }
+  inside = List.filled_by(@base.size, i => i).filter(i => {
+    first_row <= i / @x.size <= last_row and first_column <= i % @x.size <= last_column
+  })
 
+  if inside.any(i => @records[i] is not none) { return none }
+
+  var changed = 0
+  for i in inside {
     tied = cells_if_tied[i]
     trim = if is_close(@trims[i], 0.0) { F64(tied.trim) } else { @trims[i] }
     vouched = if is_close(@vouched_trims[i], 0.0) {
