@@ -66,3 +66,19 @@ test "with a confirmation time, a stuck sensor leaves a record and doesn't spoil
   _ = drive(edit wary, edit motor)
   expect wary.cells[1][1].is_well_learned() and wary.confirmed_faults().is_empty()
 }
+
+test "a sensor that works for half a second between two stuck spells doesn't spoil it either" {
+  point = route[1]
+  var trims = TrimTable(factory_table(), wary_tuning), motor = Engine {}, correction = 0.0
+  for (time, is_stuck) in [(2m, false), (10s, true), (500ms, false), (20s, true)] {
+    for _ in 0..time / tick {
+      reading = if is_stuck { 0.015 } else { motor.shortfall }
+      correction += integral_gain * reading * tick.float_seconds()
+      _ = trims.learn(point, edit correction, tick)
+      motor.run(point, trims.setting(point) + correction, tick)
+    }
+  }
+
+  expect trims.confirmed_faults().map(fault => fault.point) == [point]
+  expect trims.setting(point).to_fixed(2) == "5.02"
+}

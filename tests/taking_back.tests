@@ -1,7 +1,8 @@
 // Confirming a fault returns the cells around it to their vouched trims.
 import selftrim { Outcome, SavedCell, TrimTable }
 import ./helpers {
-  at, has_trims, is_close, record, stay_at, suspect_times, two_cells, wary_tuning, worn_table,
+  at, has_trims, is_close, record, report, stay_at, suspect_times, two_cells, wary_tuning,
+  worn_table,
 }
 
 // Makes three steady reports, of which the last confirms a fault. Returns what that one moved, and
@@ -78,4 +79,12 @@ test "a nearer cell at its limit doesn't keep a farther one from being taken bac
 
   expect confirm_at(edit trims, 2.5, 1.0) == (0.25, 0.75)
   expect has_trims(trims, [5.0, 1.0])
+}
+
+test "a trim is only vouched for once its cell is well learned" {
+  (reports, confidence, vouched, moved) = each((2, 0.5, 0.5, -1.5), (3, 0.75, 2.0, 0.0))
+  var trims = table_of(SavedCell { trim: 2.0, confidence: 0.0, vouched_trim: 0.5 })
+  for _ in 0..reports { _ = report(edit trims, at(0.0, 0.0), 0.0) }
+  expect trims.cells[0][0].confidence == confidence and trims.cells[0][0].vouched_trim == vouched
+  expect confirm_at(edit trims, 0.0, 2.5) == (moved, 2.5 - moved)
 }
