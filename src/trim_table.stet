@@ -39,6 +39,8 @@ pub type TrimTable {
   claim every pub method except [clear_fault, clear_all_faults] {
     have_kept_faults(old @cells, @cells)
   }
+  // Taking back never returns to a trim that the table learned without trusting it.
+  claim every pub method except [forget] { have_vouched_for_trusted(old @cells, @cells) }
 
 // What the table made of a report. It only learns from one that's `learning`.
 pub type Activity =

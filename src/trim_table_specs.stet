@@ -555,6 +555,19 @@ spec fn have_kept_faults(before: [List<Cell>], after: [List<Cell>]) -> Bool {
   }
 }
 
+// A vouched trim has only changed to the trim of a cell that's well learned.
+spec fn have_vouched_for_trusted(before: [List<Cell>], after: [List<Cell>]) -> Bool {
+  opaque
+
+  every row in 0..before.size {
+    every column, cell in before[row] {
+      now = after[row][column]
+      now.vouched_trim == cell.vouched_trim
+        or (now.is_well_learned() and now.vouched_trim == now.trim)
+    }
+  }
+}
+
 // Every trim is between where it was and its vouched trim, which hasn't changed.
 spec fn have_not_strayed(before: [List<Cell>], after: [List<Cell>]) -> Bool {
   opaque
