@@ -77,7 +77,7 @@ For a curve, give the grid one row and `[0.0]` as its y axis, and use `y: 0.0` i
 
 A cell's *nearness* to a point is its weight in the interpolation, from 0 to 1, and it's offered a share of the correction in proportion to that. While a steady correction is within `accuracy`, the cell's confidence rises toward its nearness, and otherwise it falls. It's well learned above 0.5, so only a point that's close to a cell can make it so.
 
-A report that's learned from *vouches* for a cell if its correction is within `accuracy` and the cell's nearness is over a half. The trim that the last such report left is the cell's *vouched trim*. If any other report would leave a surrounding cell well learned, with a trim more than `accuracy` from that, its confidence becomes 0, and has to be earned again.
+A report that's learned from *vouches* for a cell if its correction is within `accuracy`, the cell's nearness is over a half, and it leaves the cell well learned. The trim that the last such report left is the cell's *vouched trim*. If any other report would leave a surrounding cell well learned, with a trim more than `accuracy` from that, its confidence becomes 0, and has to be earned again.
 
 "Well learned" means that the table was right near the cell. The cell's own trim may be off until it's visited from other sides, since a lone point can't tell an even error from a slope.
 
@@ -99,7 +99,7 @@ A steady report that's on the grid, or within the tolerances of it, counts for i
 
 A report that suggests a fault, and leaves the suspect time at or over the confirmation time, *confirms* a fault there. The record has that report's point and its *need*, which is the interpolated trim plus the correction, before anything moved. From then on the cell doesn't change, and every steady report on the grid that it surrounds is `:paused`, even if you restore the table with no confirmation time. `faults()` is a separate list, which goes by trims alone.
 
-If the confirming report is on the grid, the surrounding cells are *taken back* to their vouched trims, as far as their limits allow, apart from any whose own fault was confirmed earlier. That undoes what those cells have learned since they were last vouched for, whether or not it came from the fault, and it comes off your correction as `moved`. A cell keeps its confidence, unless it would be left well learned more than `accuracy` from its vouched trim. **A drift that's slow enough to be vouched for isn't taken back,** and a cell that was never vouched for goes back to zero. If the confirming report is just off the grid, nothing is taken back, and the cell keeps what it learned from the fault.
+If the confirming report is on the grid, the surrounding cells are *taken back* to their vouched trims, as far as their limits allow, apart from any whose own fault was confirmed earlier. That undoes what those cells have learned since they were last vouched for, whether or not it came from the fault, and it comes off your correction as `moved`. A cell keeps its confidence, unless it would be left well learned more than `accuracy` from its vouched trim. **A drift that's slow enough to be vouched for isn't taken back.** And **a cell that has never been well learned goes back to zero,** unless it was restored with a vouched trim. If the confirming report is just off the grid, nothing is taken back, and the cell keeps what it learned from the fault.
 
 After a repair, clear the fault. That removes its record, and sets the cell's suspect time and confidence to zero. The trim stays, and the point doesn't have to settle again. To drop the trim too, forget the cell once it's cleared.
 
@@ -138,7 +138,7 @@ The proofs are about the real floating-point arithmetic, and hold for every grid
 **Confidence and faults**
 - Learning raises a cell's confidence only if the correction is within `accuracy`, and then no higher than the cell's nearness. It lowers it only if the correction is larger, or the trim is left more than `accuracy` from its vouched trim. The exact amounts are in src/cell.stet, and are proved too.
 - A cell is well learned exactly when its confidence is over 0.5. A report can only make it so if the cell's nearness is over 0.5 by more than the margin.
-- A report that vouches for a cell sets its vouched trim, and no other report changes that. No report leaves a cell that it teaches well learned with a trim more than `accuracy` from its vouched trim.
+- A report that vouches for a cell sets its vouched trim, and no other report changes that. So apart from forgetting, a vouched trim only ever changes to the trim of a cell that's then well learned. No report leaves a cell that it teaches well learned with a trim more than `accuracy` from its vouched trim.
 - A report is judged for a fault if its point is steady, and is on the grid or within both tolerances of it. It suggests one exactly when it's judged, and the interpolated trim plus the correction reaches `fault_share` of the interpolated limit, in either direction. A sum of zero never does.
 - `faults()` names just the cells at the fault level, and so every cell whose trim has run into a limit other than zero. It lists each once, row by row, with that cell's own point and trim.
 - A report that doesn't suggest a fault never adds a cell to that list.
@@ -178,6 +178,6 @@ The proofs are about the real floating-point arithmetic, and hold for every grid
 | How far the setting moves | About 1e-11 of the combined sizes of the move and the surrounding base settings and trims, plus 3e-15 |
 | One cell's gain against another's, each times the other's nearness | 1e-11 of the combined sizes of the two trims and the nearer cell's gain, plus 1e-12 |
 
-**Only tested:** that a closed loop converges and its cells do become well learned, that no report suggests a fault when the demo's engine is 12% off everywhere, that an hour's idle with a leak just under the fault level spares the cells around it, that taking back undoes the demo's stuck sensor, that the margin and the extra millionth keep a tie that's written in decimals (for numbers of up to a billion times the spacing or the tolerance), that a snapshot reads back from JSON, even one that an earlier version wrote, and the wording of the errors' messages. A slow model also checks trims, confidence, suspect times, outcomes, both lists of faults, clearing and forgetting over whole runs, on generated grids and tunings.
+**Only tested:** that a closed loop converges and its cells do become well learned, that no report suggests a fault when the demo's engine is 12% off everywhere, that an hour's idle with a leak just under the fault level spares the cells around it, that taking back undoes the demo's stuck sensor, even if that works for half a second partway through, that the margin and the extra millionth keep a tie that's written in decimals (for numbers of up to a billion times the spacing or the tolerance), that a snapshot reads back from JSON, even one that an earlier version wrote, and the wording of the errors' messages. A slow model also checks trims, confidence, suspect times, outcomes, both lists of faults, clearing and forgetting over whole runs, on generated grids and tunings.
 
 **Checked at run time:** the ranges of a `Tuning`'s fields, in the code that builds one. Times are positive, shares are from 0 to 1, and amounts aren't negative. For a number from outside, use `Period.of`, `Share.of` or `Magnitude.of`, which return none where a plain value would panic.

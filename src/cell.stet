@@ -8,7 +8,8 @@ pub type Cell {
   pub readonly trim: Number = 0.0,
   // This rises while feedback has little to do near the cell, and falls while it has more.
   pub readonly confidence: Share = 0.0,
-  // The trim as it was left by the last report that found the table right, close to this cell.
+  // The trim as it was left by the last report that found the table right, close to this cell, and
+  // left the cell well learned.
   pub readonly vouched_trim: Number = 0.0,
   // This rises while the reports that are nearest to this cell suggest a fault, and falls while
   // they don't. They only count if there's a confirmation time.
@@ -97,9 +98,9 @@ spec fn confidence_after(cell: Cell, nearness: F64, margin: F64, rate: F64, is_r
   min(cell.confidence + rate * (goal - cell.confidence), goal)
 }
 
-// A report that finds the table right close to a cell vouches for the trim that it leaves. Any
-// other keeps the vouched trim, and takes all the confidence of a cell that would be well learned
-// too far from it.
+// A report that finds the table right close to a cell, and leaves the cell well learned, vouches
+// for the trim that it leaves. Any other keeps the vouched trim, and takes all the confidence of a
+// cell that would be well learned too far from it.
 internal spec fn is_judged(
   before: Cell,
   after: Cell,
@@ -112,7 +113,7 @@ internal spec fn is_judged(
   opaque
 
   usual = confidence_after(before, nearness, margin, rate, is_right)
-  if is_right and nearness > 0.5 + margin {
+  if is_right and nearness > 0.5 + margin and usual > 0.5 {
     after.vouched_trim == after.trim and after.confidence == usual
   } else {
     after.vouched_trim == before.vouched_trim
@@ -137,7 +138,8 @@ internal fn Cell.judge(
 
   if is_right { @trust(nearness, margin, rate) } else { @doubt(nearness, rate) }
 
-  if is_right and nearness > 0.5 + margin {
+  // One right report isn't enough, since a correction that's swinging passes through zero.
+  if is_right and nearness > 0.5 + margin and @is_well_learned() {
     @vouched_trim = @trim
   } else {
     // A neighbor's learning can drag a cell off while hardly denting its confidence.

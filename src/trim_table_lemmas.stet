@@ -265,6 +265,7 @@ proof fn counting_moves_nothing(
   claim after.has_no_new_fault(before.cells)
   claim have_followed(before.cells, after.cells, correction)
   claim have_not_strayed(before.cells, after.cells)
+  claim have_vouched_for_trusted(before.cells, after.cells)
   claim are_spared(before.cells, after.cells, patch, correction)
   claim identical(after.setting_in(patch), before.setting_in(patch))
 }
@@ -329,6 +330,7 @@ proof fn taking_back_follows(before: TrimTable, moved: TrimTable, after: TrimTab
 
   claim are_taken_back(before.cells, after.cells, patch, before.tuning.accuracy)
   claim have_not_strayed(before.cells, after.cells)
+  claim have_vouched_for_trusted(before.cells, after.cells)
   claim have_kept_faults(before.cells, moved.cells)
 }
 
@@ -363,6 +365,7 @@ proof fn rules_follow(
   claim favor_nearer(before.cells, after.cells, patch, is_fault)
   claim have_earned(before.cells, after.cells, patch, is_right, before.tuning.accuracy)
   claim are_trustworthy(after.cells, patch, before.tuning.accuracy)
+  claim have_vouched_for_trusted(before.cells, after.cells)
 
   if not is_fault and are_free(before.cells, after.cells, patch, step, before.tuning.fault_share) {
     shares_add_up(before, after, patch, correction, rate)
@@ -724,9 +727,11 @@ proof fn confidence_is_earned(
 
   require identical(before.base, after.base), before.base.has(patch)
   require have_judged(before.cells, after.cells, patch, rate, is_right, accuracy)
+  require are_same_outside(before.cells, after.cells, patch)
 
   claim have_earned(before.cells, after.cells, patch, is_right, accuracy)
   claim are_trustworthy(after.cells, patch, accuracy)
+  claim have_vouched_for_trusted(before.cells, after.cells)
 
   prove every row in patch.rows.first..patch.rows.last + 1 {
     every column in patch.columns.first..patch.columns.last + 1 {

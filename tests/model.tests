@@ -245,7 +245,13 @@ fn Model.learn(
         -near[i] * @confidences[i]
       }
 
-    if correction.abs() <= @tuning.accuracy and near[i] > 0.5 {
+    confidence = if is_close(@confidences[i], 0.5) {
+      F64(cells_if_tied[i].confidence)
+    } else {
+      @confidences[i]
+    }
+
+    if correction.abs() <= @tuning.accuracy and near[i] > 0.5 and confidence > 0.5 {
       @vouched_trims[i] = @trims[i]
     } else if near[i] > 0.0 and (@has_strayed(i) else (cells_if_tied[i].confidence == 0.0)) {
       @confidences[i] = 0.0
