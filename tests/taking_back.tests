@@ -1,8 +1,8 @@
 // Confirming a fault returns the cells around it to their vouched trims.
-import selftrim { Outcome, SavedCell, TrimTable }
+import selftrim { ConfirmedFault, Outcome, SavedCell, TrimTable }
 import ./helpers {
-  at, has_trims, is_close, record, report, stay_at, suspect_times, two_cells, wary_tuning,
-  worn_table,
+  at, four_cells, has_trims, is_close, record, report, stay_at, suspect_times, two_cells,
+  wary_tuning, worn_table,
 }
 
 // Makes three steady reports, of which the last confirms a fault. Returns what that one moved, and
@@ -54,6 +54,35 @@ test "a fault that's confirmed off the grid isn't taken back, then or later" {
   (moved, correction) = confirm_at(edit trims, 7.5, 3.0)
   expect trims.confirmed_faults() == [record(0, -1.0, 5.0), record(1, 7.5, 4.25)]
   expect has_trims(trims, [2.0, 0.2]) and is_close(moved, -0.6) and is_close(correction, 3.6)
+}
+
+const drifted = SavedCell { trim: 3.0, confidence: 0.0, vouched_trim: 1.0 }
+const unvouched = SavedCell { trim: 2.0, confidence: 0.0, vouched_trim: 0.0 }
+
+test "a fault that's confirmed just off the grid is taken back, once" {
+  var trims = table_of(drifted, unvouched), correction = 1.5
+  for _ in 0..3 { _ = report(edit trims, at(0.0, 0.0), 1.5) }
+
+  suspected = Outcome { activity: :off_grid, suggests_fault: true }
+  expect trims.learn(at(-0.01, 0.0), edit correction, 1s)
+    == Outcome { ..suspected, moved: -2.0, confirms_fault: true }
+  expect correction == 3.5 and has_trims(trims, [1.0, 2.0])
+  expect trims.confirmed_faults() == [record(0, -0.01, 4.5)]
+
+  expect trims.learn(at(-0.01, 0.0), edit correction, 1s) == suspected
+  expect correction == 3.5 and has_trims(trims, [1.0, 2.0])
+}
+
+test "beside an edge, the cells on that edge are taken back, and no others" {
+  var saved = TrimTable(four_cells(), wary_tuning).snapshot()
+  saved.cells[0] = [drifted, unvouched]
+  saved.cells[1][0] = unvouched
+  var trims = TrimTable.restore(four_cells(), wary_tuning, saved)
+  point = at(-0.5, 2.5)
+  for _ in 0..3 { _ = report(edit trims, point, 1.5) }
+
+  expect report(edit trims, point, 1.5).moved == -2.0 and has_trims(trims, [1.0, 2.0, 0.0, 0.0])
+  expect trims.confirmed_faults() == [ConfirmedFault { row: 0, column: 0, point, need: 4.25 }]
 }
 
 test "a point that's farther off the grid confirms nothing" {
