@@ -404,8 +404,8 @@ pub fn TrimTable.learn(edit self, point: Point, edit correction: F64, elapsed: D
 
   claim if succeeds { result.confirms_fault == have_confirmed(old @cells, @cells) }
 
-  // A report on the grid that confirms a fault takes back the cells around it.
-  claim if succeeds and result.confirms_fault and @base.covers(point) {
+  // Every report that confirms a fault takes back the cells around it.
+  claim if succeeds and result.confirms_fault {
     are_taken_back(old @cells, @cells, @base.patch(point), @tuning.accuracy)
   }
 

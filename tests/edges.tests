@@ -1,6 +1,8 @@
 // A steady point that's just off the grid is judged at the edge, and teaches nothing.
-import selftrim { Grid, Outcome, Steadiness, TrimTable, Tuning }
-import ./helpers { Ruler, at, quick_tuning, report, table_with_trim, two_cells }
+import selftrim { Grid, Outcome, SavedCell, Steadiness, TrimTable, Tuning }
+import ./helpers {
+  Ruler, at, four_cells, quick_tuning, report, table_with_trim, two_cells, wary_tuning,
+}
 
 test "a large correction just off the grid suggests a fault once it's steady, and is left alone" {
   (x, needed) = each((-1.0, 4.0), (11.0, -4.0))
@@ -52,4 +54,47 @@ test "a point is judged up to each tolerance beyond every edge, and not a digit 
         == (x.abs() <= 1 + x_counts and y.abs() <= 1 + y_counts)
     }
   }
+}
+
+type Trim = Int where -5 <= it <= 5
+type Vouched = Int where -6 <= it <= 6
+type Quarters = Int where 0 <= it <= 4
+
+test "a fault leaves the same table just off any edge or corner as at the nearest point on it" (
+  start: [(Trim, Vouched, Quarters); 4],
+  is_negative: Bool,
+) {
+  var saved = TrimTable(four_cells(), wary_tuning).snapshot()
+  for i, (trim, vouched, quarters) in start {
+    saved.cells[i / 2][i % 2] = SavedCell {
+      trim: F64(trim),
+      confidence: F64(quarters) / 4.0,
+      vouched_trim: F64(vouched),
+    }
+  }
+
+  places = [-1.0, -0.01, 0.0, 3.0, 5.0, 10.0, 10.5]
+  for x in places {
+    for y in places {
+      var outside = TrimTable.restore(four_cells(), wary_tuning, saved), on_edge = copy outside
+      var correction = if is_negative { -10.0 } else { 10.0 }, edge_correction = correction
+      for _ in 0..5 {
+        outcome = outside.learn(at(x, y), edit correction, 1s)
+        expected =
+          on_edge.learn(at(x.clamp(0.0, 10.0), y.clamp(0.0, 10.0)), edit edge_correction, 1s)
+        expect Outcome { ..outcome, activity: expected.activity } == expected
+        expect correction == edge_correction and learning_of(outside) == learning_of(on_edge)
+      }
+
+      expect not outside.confirmed_faults().is_empty()
+    }
+  }
+}
+
+fn learning_of(trims: TrimTable) -> List<[F64; 3]> {
+  trims.cells.flat_map(row => row.map(cell => [
+    F64(cell.trim),
+    F64(cell.confidence),
+    F64(cell.vouched_trim),
+  ]))
 }
