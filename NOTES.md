@@ -7,7 +7,7 @@ None.
 1. My base table never changes.
 2. No trim ever exceeds its limit, even when it's taken back.
 3. Nothing is learned until the operating point has been steady, and then only by the cells that surround it.
-4. Whatever moves into the table comes off my fast correction, so the combined output doesn't jump. That goes for taking back too. Forgetting takes no correction, and changes the settings at once.
+4. Whatever moves into the table comes off my fast correction, so the combined output doesn't jump. That goes for taking back too, on the grid or just off it. Forgetting takes no correction, and changes the settings at once.
 5. A trim never moves against my correction, except by being taken back or forgotten.
 6. A bad reading, such as a NaN, is refused and spoils nothing that was learned.
 7. A trim that has grown to its limit is always flagged.
@@ -16,7 +16,7 @@ None.
 10. No cell holds back a nearer cell, or an equally near one.
 11. A report that doesn't suggest a fault never adds a cell to the list of faults.
 12. Learning never leaves a cell well learned that it has moved more than the accuracy from its vouched trim.
-13. A point off the grid changes no trim, confidence or vouched trim, and leaves my correction alone.
+13. A point off the grid changes no trim, confidence or vouched trim, and leaves my correction alone, unless its report confirms a fault and so takes back.
 14. Once a cell's fault is confirmed, nothing changes that cell, its suspect time or its record until I clear it.
 15. With a confirmation time, a report that suggests a fault never moves a trim away from its vouched trim.
 16. Restoring never confirms or clears a fault.

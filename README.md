@@ -85,7 +85,7 @@ A cell takes as much of its share as its limit allows. If that's only a part, or
 
 In a report that suggests no fault, a cell *declines* its whole share if taking it would leave its trim at or beyond its fault level, in the correction's direction. That level is `fault_share` of its limit. So only a report that suggests a fault can add a cell to `faults()`. When a cell declines, every farther cell takes none of its own share, while nearer and equally near ones aren't held back. So **at a lone point, part of an error near the fault level may be left to feedback.**
 
-A point off the grid teaches nothing, and is `:off_grid`. But if it's steady, and off by no more than the steadiness tolerance on each axis, it can still suggest a fault, by the trim and the limit at the edge.
+A point off the grid teaches nothing, and is `:off_grid`. But if it's steady, and off by no more than the steadiness tolerance on each axis, it can still suggest a fault, by the trim and the limit at the edge. It only changes a trim or your correction if it confirms one, as described below.
 
 Decimals such as 0.1 are inexact as floats, so two nearnesses count as equal if they're within a *margin*. That's 1e-12, and grows to at most 1e-6 where breakpoints are large beside their spacing. So cells that are equally near on paper count as equal, and a point midway between two vouches for neither, for breakpoints of up to a billion times their spacing.
 
@@ -99,7 +99,7 @@ A steady report that's on the grid, or within the tolerances of it, counts for i
 
 A report that suggests a fault, and leaves the suspect time at or over the confirmation time, *confirms* a fault there. The record has that report's point and its *need*, which is the interpolated trim plus the correction, before anything moved. From then on the cell doesn't change, and every steady report on the grid that it surrounds is `:paused`, even if you restore the table with no confirmation time. `faults()` is a separate list, which goes by trims alone.
 
-If the confirming report is on the grid, the surrounding cells are *taken back* to their vouched trims, as far as their limits allow, apart from any whose own fault was confirmed earlier. That undoes what those cells have learned since they were last vouched for, whether or not it came from the fault, and it comes off your correction as `moved`. A cell keeps its confidence, unless it would be left well learned more than `accuracy` from its vouched trim. **A drift that's slow enough to be vouched for isn't taken back.** And **a cell that has never been well learned goes back to zero,** unless it was restored with a vouched trim. If the confirming report is just off the grid, nothing is taken back, and the cell keeps what it learned from the fault.
+In the confirming report, the surrounding cells are *taken back* to their vouched trims, as far as their limits allow, apart from any whose own fault was confirmed earlier. That undoes what those cells have learned since they were last vouched for, whether or not it came from the fault, and it comes off your correction as `moved`. A cell keeps its confidence, unless it would be left well learned more than `accuracy` from its vouched trim. **A drift that's slow enough to be vouched for isn't taken back.** And **a cell that has never been well learned goes back to zero,** unless it was restored with a vouched trim. A confirming report that's just off the grid takes back exactly as one at the nearest point of the edge would, though it's still `:off_grid`, and its record has the point that you reported.
 
 After a repair, clear the fault. That removes its record, and sets the cell's suspect time and confidence to zero. The trim stays, and the point doesn't have to settle again. To drop the trim too, forget the cell once it's cleared.
 
@@ -129,7 +129,7 @@ The proofs are about the real floating-point arithmetic, and hold for every grid
   - If the report suggests a fault, and a nearer cell has room for only a part of its share, this cell takes at most that part of its own.
   - If the report suggests no fault, the cell declines a share that would leave its trim at or beyond the fault level, in the correction's direction. It also takes nothing if a nearer cell declines, so in a report in which a cell declines, no farther cell's trim moves.
 - If a report that's learned from doesn't suggest a fault, and no surrounding cell declines its share or ends at its limit, the setting at its point moves by `elapsed / (elapsed + learning_time)` of the correction, apart from rounding.
-- `moved` is exactly how far the setting at the point rose, and exactly what was subtracted from the correction. So the setting plus the correction is the same after `learn` as before, apart from rounding. That goes for taking back too.
+- `moved` is exactly how far the setting at the point rose, and exactly what was subtracted from the correction. So the setting plus the correction is the same after `learn` as before, apart from rounding. That goes for taking back too, on the grid or just off it.
 - No report moves a trim against its correction, except by taking it back.
 - A nearer cell is offered more than a farther one, and the farther never learns more for its nearness than the nearer does, apart from rounding. The exception is a nearer cell whose limit is zero, in a report that suggests no fault.
 - If a surrounding cell is at its limit in the correction's direction, a report that suggests a fault moves no farther cell's trim, except by taking it back.
@@ -146,7 +146,7 @@ The proofs are about the real floating-point arithmetic, and hold for every grid
 **Confirmed faults**
 - With a confirmation time, a report that's judged counts for just its nearest cells, apart from any with a confirmed fault. It adds its elapsed time to their suspect times if it suggests a fault, and otherwise subtracts it, down to zero.
 - It confirms a fault in such a cell exactly when it suggests one, and leaves the suspect time at or over the confirmation time. The record has its point and need. `confirms_fault` is true exactly when a cell has gained a confirmed fault.
-- A confirming report that's on the grid returns the surrounding cells to their vouched trims, as far as their limits allow, apart from any whose fault was confirmed earlier. No other report takes anything back.
+- A confirming report returns the surrounding cells to their vouched trims, as far as their limits allow, apart from any whose fault was confirmed earlier. Just off the grid, those are the cells around the nearest point of the edge. No other report takes anything back.
 - With no confirmation time, no report changes a suspect time or confirms a fault.
 - Once a cell's fault is confirmed, no call changes that cell, its suspect time or its record, until you clear it.
 - With a confirmation time, a report that suggests a fault leaves every trim between where it was and its vouched trim.

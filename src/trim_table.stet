@@ -45,7 +45,7 @@ pub type TrimTable {
 // What the table made of a report. It only learns from one that's `learning`.
 pub type Activity =
   | late  // More than the settle time has passed since the last report, so the wait starts again.
-  | off_grid  // No cells surround the point.
+  | off_grid  // The point is beyond the grid's edge.
   | settling  // The point hasn't been steady for long enough.
   | learning
   | paused  // The point is steady and on the grid, but a fault is being kept out of the table.
@@ -370,9 +370,7 @@ pub fn TrimTable.learn(edit self, point: Point, edit correction: F64, elapsed: D
 
   // Unless it learns or takes back, it leaves the correction and what was learned alone. With no
   // confirmation time, it then changes no cell at all.
-  claim if fails
-      or not (result.activity == :learning
-        or (result.activity == :paused and result.confirms_fault)) {
+  claim if fails or not (result.activity == :learning or result.confirms_fault) {
     identical(correction, old correction)
       and have_same_learning(old @cells, @cells)
       and (@tuning.confirmation_time is not none or identical(@cells, old @cells))
@@ -448,7 +446,7 @@ pub fn TrimTable.learn(edit self, point: Point, edit correction: F64, elapsed: D
   spec untaught = self
   spec need = (old self).need_at(point, needed)
   prove evidence.need == need
-  if activity == :off_grid or (activity == :paused and not confirms_fault) {
+  if activity != :learning and not confirms_fault {
     @count(patch, elapsed, suggests_fault, evidence)
     proof counting_moves_nothing(untaught, self, patch, needed)
     proof counting_follows(untaught, untaught, self, patch, elapsed, suggests_fault, evidence, need)

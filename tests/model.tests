@@ -206,12 +206,9 @@ fn Model.learn(
   is_fault = @is_excessive(before + correction, dot(near, @limits)) else is_fault_if_tied
   was_confirmed = @records.map(record => record is not none)
   confirms_fault = @count(point, before + correction, elapsed, is_fault)
-  if activity == :off_grid {
-    return Outcome { activity, suggests_fault: is_fault, confirms_fault }
-  }
-
   is_beside_fault = any i, weight in near { weight > 0.0 and was_confirmed[i] }
-  if is_beside_fault or (is_fault and @tuning.confirmation_time is not none) {
+  is_paused = is_beside_fault or (is_fault and @tuning.confirmation_time is not none)
+  if is_paused or activity == :off_grid {
     for i, weight in near {
       if not confirms_fault or weight == 0.0 or was_confirmed[i] { continue }
 
@@ -220,7 +217,12 @@ fn Model.learn(
     }
 
     moved = dot(near, @trims) - before
-    return Outcome { activity: :paused, moved, suggests_fault: is_fault, confirms_fault }
+    return Outcome {
+      activity: if activity == :off_grid { activity } else { :paused },
+      moved,
+      suggests_fault: is_fault,
+      confirms_fault,
+    }
   }
 
   rate = elapsed.float_seconds() / (elapsed + @tuning.learning_time).float_seconds()

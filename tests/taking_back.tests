@@ -1,5 +1,5 @@
 // Confirming a fault returns the cells around it to their vouched trims.
-import selftrim { ConfirmedFault, Outcome, SavedCell, TrimTable }
+import selftrim { ConfirmedFault, Evidence, Outcome, SavedCell, TrimTable }
 import ./helpers {
   at, four_cells, has_trims, is_close, record, report, stay_at, suspect_times, two_cells,
   wary_tuning, worn_table,
@@ -43,13 +43,11 @@ test "a cell that doesn't surround the point isn't taken back" {
   expect has_trims(trims, [0.5, 1.0])
 }
 
-test "a fault that's confirmed off the grid isn't taken back, then or later" {
-  var trims = worn_table(), needed = 3.0
-  suspected = Outcome { activity: :off_grid, suggests_fault: true }
-  expect stay_at(edit trims, -1.0, [3.0, 3.0]) == [suspected, suspected]
-  expect trims.learn(at(-1.0, 0.0), edit needed, 1s)
-    == Outcome { ..suspected, confirms_fault: true }
-  expect has_trims(trims, [2.0, 1.0]) and needed == 3.0
+test "a cell whose fault was confirmed earlier isn't taken back with its neighbor" {
+  evidence = Evidence { point: at(-1.0, 0.0), need: 5.0 }
+  var saved = worn_table().snapshot()
+  saved.cells[0][0].confirmed_fault = evidence
+  var trims = TrimTable.restore(two_cells(), wary_tuning, saved)
 
   (moved, correction) = confirm_at(edit trims, 7.5, 3.0)
   expect trims.confirmed_faults() == [record(0, -1.0, 5.0), record(1, 7.5, 4.25)]
