@@ -227,6 +227,11 @@ pub fn TrimTable.learn(edit self, point: Point, edit correction: F64, elapsed: D
         and (old self).needs_too_much(point, old correction))
   }
 
+  // A need that's within the accuracy never raises an alarm, however small the limit is.
+  claim if succeeds and (old self).need_at(point, old correction).abs() <= @tuning.accuracy {
+    not result.suggests_fault
+  }
+
   // Only a report that suggests a fault can add a cell to the list of faults.
   claim if fails or not result.suggests_fault { @has_no_new_fault(old @cells) }
 
@@ -276,9 +281,15 @@ pub fn TrimTable.learn(edit self, point: Point, edit correction: F64, elapsed: D
     )
   }
 
-  // A farther cell never outruns a nearer one, so an error at one point can't wind it up.
+  // A farther cell never outruns a nearer one, so an error at one point can't wind it up. Beside a
+  // limit of zero, that goes for a fault and for noise.
   claim if succeeds and result.activity == :learning {
-    favor_nearer(old @cells, @cells, @base.patch(point), result.suggests_fault)
+    favor_nearer(
+      old @cells,
+      @cells,
+      @base.patch(point),
+      result.suggests_fault or (old correction).abs() <= @tuning.accuracy,
+    )
   }
 
   // No cell holds back a nearer cell, or an equally near one.

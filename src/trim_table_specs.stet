@@ -176,12 +176,12 @@ spec fn are_unhindered(
 }
 
 // Of any two of the patch's cells, the farther has learned no more for its nearness than the
-// nearer. Outside a fault, that leaves out a nearer cell whose limit is zero.
+// nearer. A nearer cell whose limit is zero only counts if `includes_zero_limits` is set.
 spec fn favor_nearer(
   before: [List<Cell>],
   after: [List<Cell>],
   patch: Patch,
-  is_fault: Bool,
+  includes_zero_limits: Bool,
 ) -> Bool {
   opaque
 
@@ -189,7 +189,14 @@ spec fn favor_nearer(
     every column in patch.columns.first..patch.columns.last + 1 {
       every far_row in patch.rows.first..patch.rows.last + 1 {
         every far_column in patch.columns.first..patch.columns.last + 1 {
-          is_favored(before, after, patch, (row, column), (far_row, far_column), is_fault)
+          is_favored(
+            before,
+            after,
+            patch,
+            (row, column),
+            (far_row, far_column),
+            includes_zero_limits,
+          )
         }
       }
     }
@@ -202,12 +209,13 @@ spec fn is_favored(
   patch: Patch,
   near: (Int, Int),
   far: (Int, Int),
-  is_fault: Bool,
+  includes_zero_limits: Bool,
 ) -> Bool {
   opaque
 
   (nearness, farness) = (patch.nearness(near.0, near.1), patch.nearness(far.0, far.1))
-  if nearness > farness + patch.margin and (is_fault or before[near.0][near.1].limit > 0.0) {
+  if nearness > farness + patch.margin
+      and (includes_zero_limits or before[near.0][near.1].limit > 0.0) {
     gains_more(
       before[near.0][near.1],
       after[near.0][near.1].trim,
