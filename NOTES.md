@@ -11,7 +11,7 @@ None.
 5. A trim never moves against my correction, except by being taken back or forgotten.
 6. A bad reading, such as a NaN, is refused and spoils nothing that was learned.
 7. A trim that has grown to its limit is always flagged.
-8. A report that's learned from, and offers anything, offers a nearer cell more than a farther one. The nearer cell also learns more, unless neither learns anything, or its limit is zero and the report suggests no fault.
+8. A report that's learned from, and offers anything, offers a nearer cell more than a farther one. The nearer cell also learns more, unless neither learns anything, or its limit is zero, the report suggests no fault and the correction is over the accuracy.
 9. However long a fault lasts at one point, once the nearest cell is at its limit, learning from reports that suggest the fault pushes no farther cell in that direction.
 10. No cell holds back a nearer cell, or an equally near one.
 11. A report that doesn't suggest a fault never adds a cell to the list of faults.
@@ -24,6 +24,7 @@ None.
 18. A block is either forgotten whole, or refused with nothing changed, not even the wait for steadiness.
 19. The count that forgetting gives is exactly the number of cells that changed.
 20. In a report in which a cell declines its share, no farther cell's trim moves.
+21. A need that's within the accuracy never suggests a fault.
 
 ## Other rules
 - A table has two axes.

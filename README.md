@@ -71,8 +71,8 @@ For a curve, give the grid one row and `[0.0]` as its y axis, and use `y: 0.0` i
 | `limit` | How far a trim may go either way: `:fixed(amount)`, or `:share_of_base(share)` of each cell's base setting. |
 | `steadiness` | A point is steady once it has stayed within both tolerances of where it arrived for `settle_time`. Report at least that often, since a longer gap is `:late` and starts the wait again. Each tolerance gets an extra millionth of itself for rounding, so that 1.1 is within 0.1 of 1.0. |
 | `learning_time` | About two thirds of a correction moves in this much steady time. Make it several times your loop's response time. |
-| `accuracy` | The largest correction at which the table counts as right. Keep it above your loop's noise. |
-| `fault_share` | The share of the limit from which a correction suggests a fault. It's 0.8 unless you set it. |
+| `accuracy` | The largest correction at which the table counts as right, and the largest need that never suggests a fault. Keep it above your loop's noise. |
+| `fault_share` | The share of the limit from which the trim plus the correction, or *need*, suggests a fault, if it's also over `accuracy`. It's 0.8 unless you set it. |
 | `confirmation_time` | How much suspect time confirms a fault. If you leave it out, no fault is confirmed, and one is learned like any other error. |
 
 A cell's *nearness* to a point is its weight in the interpolation, from 0 to 1, and it's offered a share of the correction in proportion to that. While a steady correction is within `accuracy`, the cell's confidence rises toward its nearness, and otherwise it falls. It's well learned above 0.5, so only a point that's close to a cell can make it so.
@@ -83,7 +83,7 @@ A report that's learned from *vouches* for a cell if its correction is within `a
 
 A cell takes as much of its share as its limit allows. If that's only a part, or none, and the report suggests a fault, every farther cell takes at most that same part of its own share. So once the nearest cell is at its limit, learning from such reports stops pushing the farther ones that way. Whatever isn't taken stays in the correction.
 
-In a report that suggests no fault, a cell *declines* its whole share if taking it would leave its trim at or beyond its fault level, in the correction's direction. That level is `fault_share` of its limit. So only a report that suggests a fault can add a cell to `faults()`. When a cell declines, every farther cell takes none of its own share, while nearer and equally near ones aren't held back. So **at a lone point, part of an error near the fault level may be left to feedback.**
+In a report that suggests no fault, a cell *declines* its whole share if taking it would leave its trim at or beyond its fault level, in the correction's direction. That level is `fault_share` of its limit. So only a report that suggests a fault can add a cell to `faults()`. When a cell declines, every farther cell takes none of its own share, while nearer and equally near ones aren't held back. So **at a lone point, part of an error near the fault level may be left to feedback.** A cell whose limit is zero declines if the correction is within `accuracy`, and otherwise doesn't, so its neighbors learn a real error for it, but not noise.
 
 A point off the grid teaches nothing, and is `:off_grid`. But if it's steady, and off by no more than the steadiness tolerance on each axis, it can still suggest a fault, by the trim and the limit at the edge. It only changes a trim or your correction if it confirms one, as described below.
 
@@ -97,7 +97,7 @@ With a `confirmation_time`, a report that suggests a fault is `:paused`, and isn
 
 A steady report that's on the grid, or within the tolerances of it, counts for its nearest cell, or for all that are equally near. If it suggests a fault, in either direction, its elapsed time is added to the cell's *suspect time*. Otherwise that's subtracted, down to zero. Other reports and interruptions leave it alone, so short idles add up.
 
-A report that suggests a fault, and leaves the suspect time at or over the confirmation time, *confirms* a fault there. The record has that report's point and its *need*, which is the interpolated trim plus the correction, before anything moved. From then on the cell doesn't change, and every steady report on the grid that it surrounds is `:paused`, even if you restore the table with no confirmation time. `faults()` is a separate list, which goes by trims alone.
+A report that suggests a fault, and leaves the suspect time at or over the confirmation time, *confirms* a fault there. The record has that report's point and its need, which is the interpolated trim plus the correction, before anything moved. From then on the cell doesn't change, and every steady report on the grid that it surrounds is `:paused`, even if you restore the table with no confirmation time. `faults()` is a separate list, which goes by trims alone.
 
 In the confirming report, the surrounding cells are *taken back* to their vouched trims, as far as their limits allow, apart from any whose own fault was confirmed earlier. That undoes what those cells have learned since they were last vouched for, whether or not it came from the fault, and it comes off your correction as `moved`. A cell keeps its confidence, unless it would be left well learned more than `accuracy` from its vouched trim. **A drift that's slow enough to be vouched for isn't taken back.** And **a cell that has never been well learned goes back to zero,** unless it was restored with a vouched trim. A confirming report that's just off the grid takes back exactly as one at the nearest point of the edge would, though it's still `:off_grid`, and its record has the point that you reported.
 
@@ -127,11 +127,11 @@ The proofs are about the real floating-point arithmetic, and hold for every grid
 **How much it learns**
 - In a report that's learned from, each surrounding cell is offered a share in proportion to its nearness. It takes exactly as much as its limit allows, with two exceptions:
   - If the report suggests a fault, and a nearer cell has room for only a part of its share, this cell takes at most that part of its own.
-  - If the report suggests no fault, the cell declines a share that would leave its trim at or beyond the fault level, in the correction's direction. It also takes nothing if a nearer cell declines, so in a report in which a cell declines, no farther cell's trim moves.
+  - If the report suggests no fault, the cell declines a share that would leave its trim at or beyond the fault level, in the correction's direction, or if its limit is zero, any share of a correction that's within `accuracy`. It also takes nothing if a nearer cell declines, so in a report in which a cell declines, no farther cell's trim moves.
 - If a report that's learned from doesn't suggest a fault, and no surrounding cell declines its share or ends at its limit, the setting at its point moves by `elapsed / (elapsed + learning_time)` of the correction, apart from rounding.
 - `moved` is exactly how far the setting at the point rose, and exactly what was subtracted from the correction. So the setting plus the correction is the same after `learn` as before, apart from rounding. That goes for taking back too, on the grid or just off it.
 - No report moves a trim against its correction, except by taking it back.
-- A nearer cell is offered more than a farther one, and the farther never learns more for its nearness than the nearer does, apart from rounding. The exception is a nearer cell whose limit is zero, in a report that suggests no fault.
+- A nearer cell is offered more than a farther one, and the farther never learns more for its nearness than the nearer does, apart from rounding. The exception is a nearer cell whose limit is zero, in a report that suggests no fault and whose correction is over `accuracy`.
 - If a surrounding cell is at its limit in the correction's direction, a report that suggests a fault moves no farther cell's trim, except by taking it back.
 - No cell holds back a nearer or an equally near one: a cell is held by its own limit alone if every nearer cell has room for its share, in a report that suggests a fault, or if neither it nor a nearer cell declines, in any other.
 
@@ -139,7 +139,7 @@ The proofs are about the real floating-point arithmetic, and hold for every grid
 - Learning raises a cell's confidence only if the correction is within `accuracy`, and then no higher than the cell's nearness. It lowers it only if the correction is larger, or the trim is left more than `accuracy` from its vouched trim. The exact amounts are in src/cell.stet, and are proved too.
 - A cell is well learned exactly when its confidence is over 0.5. A report can only make it so if the cell's nearness is over 0.5 by more than the margin.
 - A report that vouches for a cell sets its vouched trim, and no other report changes that. So apart from forgetting, a vouched trim only ever changes to the trim of a cell that's then well learned. No report leaves a cell that it teaches well learned with a trim more than `accuracy` from its vouched trim.
-- A report is judged for a fault if its point is steady, and is on the grid or within both tolerances of it. It suggests one exactly when it's judged, and the interpolated trim plus the correction reaches `fault_share` of the interpolated limit, in either direction. A sum of zero never does.
+- A report is judged for a fault if its point is steady, and is on the grid or within both tolerances of it. It suggests one exactly when it's judged, and the interpolated trim plus the correction reaches `fault_share` of the interpolated limit and is over `accuracy`, in either direction.
 - `faults()` names just the cells at the fault level, and so every cell whose trim has run into a limit other than zero. It lists each once, row by row, with that cell's own point and trim.
 - A report that doesn't suggest a fault never adds a cell to that list.
 

@@ -54,9 +54,9 @@ pub data Outcome {
   activity: Activity,
   // How much the setting at the point rose, and so how much was taken off the correction.
   moved: F64 = 0.0,
-  // Whether the trim and the correction together reach the fault level at this point. This shows a
-  // sudden fault before it has been learned. It's only judged at a steady point that's on the
-  // grid, or off it by no more than the steadiness tolerances.
+  // Whether the trim and the correction together reach the fault level at this point, and are over
+  // the accuracy. This shows a sudden fault before it has been learned. It's only judged at a
+  // steady point that's on the grid, or off it by no more than the steadiness tolerances.
   suggests_fault: Bool = false,
   // Whether this report added to the list of confirmed faults.
   confirms_fault: Bool = false,
@@ -164,7 +164,7 @@ pub fn TrimTable.faults(self) -> List<Fault> {
       invariant @are_listed(row, cells[..column], faults)
       invariant are_in_order(faults) and every fault in faults { comes_before(fault, row, column) }
 
-      if @tuning.suggests_fault(cell.trim, cell.limit) {
+      if @tuning.reaches_fault_level(cell.trim, cell.limit) {
         faults.push(Fault { row, column, point: @base.point_at(row, column), trim: cell.trim })
       }
     }
@@ -218,8 +218,8 @@ pub fn TrimTable.learn(edit self, point: Point, edit correction: F64, elapsed: D
       and correction == old correction - result.moved
   }
 
-  // A report suggests a fault exactly when it's steady, on or near the grid, and at the fault
-  // level.
+  // A report suggests a fault exactly when it's steady, on or near the grid, at the fault level
+  // and over the accuracy.
   claim if succeeds {
     result.suggests_fault
       == (@tuning.steadiness.is_steady(@stay)
@@ -235,6 +235,8 @@ pub fn TrimTable.learn(edit self, point: Point, edit correction: F64, elapsed: D
   // Only a report that suggests a fault can add a cell to the list of faults.
   claim if fails or not result.suggests_fault { @has_no_new_fault(old @cells) }
 
+  spec is_right = (old correction).abs() <= (old @tuning).accuracy
+
   // Each surrounding cell takes its share, unless it declines that or a nearer cell holds it back.
   claim if succeeds and result.activity == :learning {
     have_learned(
@@ -243,6 +245,7 @@ pub fn TrimTable.learn(edit self, point: Point, edit correction: F64, elapsed: D
       @base.patch(point),
       step_for(@base.patch(point), old correction, @tuning.rate(elapsed)),
       result.suggests_fault,
+      is_right,
       @tuning.fault_share,
     )
   }
@@ -277,6 +280,7 @@ pub fn TrimTable.learn(edit self, point: Point, edit correction: F64, elapsed: D
       @cells,
       @base.patch(point),
       step_for(@base.patch(point), old correction, @tuning.rate(elapsed)),
+      is_right,
       @tuning.fault_share,
     )
   }
@@ -284,12 +288,7 @@ pub fn TrimTable.learn(edit self, point: Point, edit correction: F64, elapsed: D
   // A farther cell never outruns a nearer one, so an error at one point can't wind it up. Beside a
   // limit of zero, that goes for a fault and for noise.
   claim if succeeds and result.activity == :learning {
-    favor_nearer(
-      old @cells,
-      @cells,
-      @base.patch(point),
-      result.suggests_fault or (old correction).abs() <= @tuning.accuracy,
-    )
+    favor_nearer(old @cells, @cells, @base.patch(point), result.suggests_fault or is_right)
   }
 
   // No cell holds back a nearer cell, or an equally near one.
@@ -300,6 +299,7 @@ pub fn TrimTable.learn(edit self, point: Point, edit correction: F64, elapsed: D
       @base.patch(point),
       step_for(@base.patch(point), old correction, @tuning.rate(elapsed)),
       result.suggests_fault,
+      is_right,
       @tuning.fault_share,
     )
   }
@@ -312,20 +312,14 @@ pub fn TrimTable.learn(edit self, point: Point, edit correction: F64, elapsed: D
       @cells,
       @base.patch(point),
       @tuning.rate(elapsed),
-      (old correction).abs() <= @tuning.accuracy,
+      is_right,
       @tuning.accuracy,
     )
   }
 
   // No cell is trusted for a report that showed the table to be wrong, or that was far from it.
   claim if succeeds and result.activity == :learning {
-    have_earned(
-      old @cells,
-      @cells,
-      @base.patch(point),
-      (old correction).abs() <= @tuning.accuracy,
-      @tuning.accuracy,
-    )
+    have_earned(old @cells, @cells, @base.patch(point), is_right, @tuning.accuracy)
   }
 
   // No cell is left well learned with a trim that's more than the accuracy from its vouched trim.
@@ -708,6 +702,7 @@ fn TrimTable.spread(edit self, patch: Patch, correction: Number, rate: Share, is
     patch,
     step_for(patch, correction, rate),
     is_fault,
+    correction.abs() <= @tuning.accuracy,
     @tuning.fault_share,
   )
   claim have_judged(
@@ -733,9 +728,10 @@ fn TrimTable.spread(edit self, patch: Patch, correction: Number, rate: Share, is
 
   // The shares are all worked out first, since each depends on the room that other cells start
   // with.
-  cutoff = if is_fault { 0.0 } else { @nearest_declining(patch, step) }
-  shares = patch.map((row, column) => @share(patch, row, column, step, is_fault, cutoff))
   is_accurate = correction.abs() <= @tuning.accuracy
+  cutoff = if is_fault { 0.0 } else { @nearest_declining(patch, step, is_accurate) }
+  shares =
+    patch.map((row, column) => @share(patch, row, column, step, is_fault, is_accurate, cutoff))
   for row in patch.rows.first..patch.rows.last + 1 {
     invariant have_followed(old @cells, @cells, correction)
 
@@ -748,6 +744,7 @@ fn TrimTable.spread(edit self, patch: Patch, correction: Number, rate: Share, is
         patch,
         step,
         is_fault,
+        is_accurate,
         @tuning.fault_share,
         row,
         column,
@@ -765,7 +762,8 @@ fn TrimTable.spread(edit self, patch: Patch, correction: Number, rate: Share, is
 
       nearness = patch.nearness(row, column)
       share = shares[row - patch.rows.first][column - patch.columns.first]
-      spec offered = share_for(old @cells, patch, row, column, step, is_fault, @tuning.fault_share)
+      spec offered =
+        share_for(old @cells, patch, row, column, step, is_fault, is_accurate, @tuning.fault_share)
       edit cell = @cells[row][column]
       proof equal_shares(cell, share, offered)
       cell.nudge(share)
@@ -783,12 +781,15 @@ fn TrimTable.share(
   column: Size,
   step: F64,
   is_fault: Bool,
+  is_accurate: Bool,
   cutoff: F64,
 ) -> F64 {
   proved require @base.has(patch), patch.has(row, column), step.abs() <= 1e41
-  proved require is_fault or is_cutoff(@cells, patch, step, @tuning.fault_share, cutoff)
+  proved require is_fault
+    or is_cutoff(@cells, patch, step, is_accurate, @tuning.fault_share, cutoff)
 
-  claim result == share_for(@cells, patch, row, column, step, is_fault, @tuning.fault_share)
+  claim result
+    == share_for(@cells, patch, row, column, step, is_fault, is_accurate, @tuning.fault_share)
   claim not result.is_nan()
   claim step > 0.0 or result <= 0.0
   claim step < 0.0 or result >= 0.0
@@ -800,25 +801,26 @@ fn TrimTable.share(
   if is_fault { return nearness * @held_back(step, patch, nearness) }
 
   offer = nearness * step
-  proof cutoff_decides(self, patch, (row, column), step, cutoff)
+  proof cutoff_decides(self, patch, (row, column), step, is_accurate, cutoff)
   if nearness > cutoff { return offer }
 
   // What a cell declines is offered again and again, and would wind up the farther ones.
   if patch.is_nearer(cutoff, nearness) { return 0.0 }
-  if @would_overshoot(@cell_at(row, column), offer) { 0.0 } else { offer }
+  if @would_decline(@cell_at(row, column), offer, is_accurate) { 0.0 } else { offer }
 }
 
 // The nearness of the nearest cell that declines its share, or zero if none does.
-fn TrimTable.nearest_declining(self, patch: Patch, step: F64) -> F64 {
+fn TrimTable.nearest_declining(self, patch: Patch, step: F64, is_accurate: Bool) -> F64 {
   require @base.has(patch), step.abs() <= 1e41
 
-  claim is_cutoff(@cells, patch, step, @tuning.fault_share, result)
+  claim is_cutoff(@cells, patch, step, is_accurate, @tuning.fault_share, result)
 
   var nearest = 0.0
   for row in [patch.rows.first, patch.rows.last] {
     for column in [patch.columns.first, patch.columns.last] {
       nearness = patch.nearness(row, column)
-      if nearness > nearest and @would_overshoot(@cell_at(row, column), nearness * step) {
+      if nearness > nearest
+          and @would_decline(@cell_at(row, column), nearness * step, is_accurate) {
         nearest = nearness
       }
     }
@@ -827,14 +829,17 @@ fn TrimTable.nearest_declining(self, patch: Patch, step: F64) -> F64 {
   nearest
 }
 
-// A lone point can leave its nearest cell with more than the error there. Without this test, that
-// could list a fault that no report has suggested.
-fn TrimTable.would_overshoot(self, cell: Cell, share: F64) -> Bool {
-  claim result == overshoots(cell, share, @tuning.fault_share)
+fn TrimTable.would_decline(self, cell: Cell, share: F64, is_accurate: Bool) -> Bool {
+  claim result == declines(cell, share, is_accurate, @tuning.fault_share)
 
+  // A cell that can't be trimmed leaves a real error to its neighbors, but not noise.
+  if cell.limit == 0.0 { return is_accurate }
+
+  // A lone point can leave its nearest cell with more than the error there. Without this test, that
+  // could list a fault that no report has suggested.
   trim = cell.nudged_trim(share)
   is_outward = (share > 0.0 and trim > 0.0) or (share < 0.0 and trim < 0.0)
-  is_outward and @tuning.suggests_fault(trim, cell.limit)
+  is_outward and @tuning.reaches_fault_level(trim, cell.limit)
 }
 
 // Cuts `step` down to what there's room for in each of the patch's cells that's nearer than `own`.

@@ -9,6 +9,7 @@ spec fn have_taken(
   patch: Patch,
   step: F64,
   is_fault: Bool,
+  is_right: Bool,
   fault_share: F64,
   next_row: Int,
   next_column: Int,
@@ -16,8 +17,10 @@ spec fn have_taken(
   every row in 0..before.size {
     every column, cell in before[row] {
       if patch.has(row, column) and (row < next_row or (row == next_row and column < next_column)) {
-        after[row][column].trim
-          == trim_after(cell, share_for(before, patch, row, column, step, is_fault, fault_share))
+        after[row][column].trim == trim_after(
+          cell,
+          share_for(before, patch, row, column, step, is_fault, is_right, fault_share),
+        )
       } else {
         identical(after[row][column], cell)
       }
@@ -141,6 +144,7 @@ spec fn is_cutoff(
   cells: [List<Cell>],
   patch: Patch,
   step: F64,
+  is_right: Bool,
   fault_share: F64,
   cutoff: F64,
 ) -> Bool {
@@ -149,30 +153,42 @@ spec fn is_cutoff(
   is_highest = every row in patch.rows.first..patch.rows.last + 1 {
     every column in patch.columns.first..patch.columns.last + 1 {
       patch.nearness(row, column) <= cutoff
-        or not overshoots(cells[row][column], patch.nearness(row, column) * step, fault_share)
+        or not declines(
+          cells[row][column],
+          patch.nearness(row, column) * step,
+          is_right,
+          fault_share,
+        )
     }
   }
 
   is_reached = any row in patch.rows.first..patch.rows.last + 1 {
     any column in patch.columns.first..patch.columns.last + 1 {
       patch.nearness(row, column) == cutoff
-        and overshoots(cells[row][column], patch.nearness(row, column) * step, fault_share)
+        and declines(cells[row][column], patch.nearness(row, column) * step, is_right, fault_share)
     }
   }
 
   is_highest and (cutoff == 0.0 or is_reached)
 }
 
-proof fn cutoff_decides(trims: TrimTable, patch: Patch, at: (Int, Int), step: F64, cutoff: F64) {
+proof fn cutoff_decides(
+  trims: TrimTable,
+  patch: Patch,
+  at: (Int, Int),
+  step: F64,
+  is_right: Bool,
+  cutoff: F64,
+) {
   require trims.base.has(patch), patch.has(at.0, at.1), step.abs() <= 1e41
-  require is_cutoff(trims.cells, patch, step, trims.tuning.fault_share, cutoff)
+  require is_cutoff(trims.cells, patch, step, is_right, trims.tuning.fault_share, cutoff)
 
   spec own = patch.nearness(at.0, at.1)
-  claim is_nearer_declining(trims.cells, patch, own, step, trims.tuning.fault_share)
+  claim is_nearer_declining(trims.cells, patch, own, step, is_right, trims.tuning.fault_share)
     == (cutoff > own + patch.margin)
   claim if own > cutoff {
     not (cutoff > own + patch.margin)
-      and not overshoots(trims.cells[at.0][at.1], own * step, trims.tuning.fault_share)
+      and not declines(trims.cells[at.0][at.1], own * step, is_right, trims.tuning.fault_share)
   }
 }
 
@@ -350,34 +366,39 @@ proof fn rules_follow(
   spec step = step_for(patch, correction, rate)
   spec is_right = correction.abs() <= before.tuning.accuracy
 
-  require have_learned(before.cells, after.cells, patch, step, is_fault, before.tuning.fault_share)
+  require have_learned(
+    before.cells, after.cells, patch, step, is_fault, is_right, before.tuning.fault_share,
+  )
   require have_judged(before.cells, after.cells, patch, rate, is_right, before.tuning.accuracy)
   require are_same_outside(before.cells, after.cells, patch)
 
   claim is_fault or after.has_no_new_fault(before.cells)
-  claim is_fault or are_cut_off(before.cells, after.cells, patch, step, before.tuning.fault_share)
+  claim is_fault
+    or are_cut_off(before.cells, after.cells, patch, step, is_right, before.tuning.fault_share)
   claim if not is_fault
       and are_free(before.cells, after.cells, patch, step, before.tuning.fault_share) {
     before.is_about(patch, after.setting_in(patch) - before.setting_in(patch), rate * correction)
   }
 
-  claim are_unhindered(before.cells, after.cells, patch, step, is_fault, before.tuning.fault_share)
-  claim favor_nearer(before.cells, after.cells, patch, is_fault)
+  claim are_unhindered(
+    before.cells, after.cells, patch, step, is_fault, is_right, before.tuning.fault_share,
+  )
+  claim favor_nearer(before.cells, after.cells, patch, is_fault or is_right)
   claim have_earned(before.cells, after.cells, patch, is_right, before.tuning.accuracy)
   claim are_trustworthy(after.cells, patch, before.tuning.accuracy)
   claim have_vouched_for_trusted(before.cells, after.cells)
 
   if not is_fault and are_free(before.cells, after.cells, patch, step, before.tuning.fault_share) {
-    shares_add_up(before, after, patch, correction, rate)
+    shares_add_up(before, after, patch, correction, rate, is_right)
   }
 
   if not is_fault {
-    no_fault_is_added(before, after, patch, correction, rate)
-    farther_cells_are_cut_off(before, after, patch, step)
+    no_fault_is_added(before, after, patch, correction, rate, is_right)
+    farther_cells_are_cut_off(before, after, patch, step, is_right)
   }
 
-  only_nearer_cells_hold_back(before, after, patch, correction, rate, is_fault)
-  nearer_cells_learn_more(before, after, patch, correction, rate, is_fault)
+  only_nearer_cells_hold_back(before, after, patch, correction, rate, is_fault, is_right)
+  nearer_cells_learn_more(before, after, patch, correction, rate, is_fault, is_right)
   confidence_is_earned(before, after, patch, rate, is_right)
 }
 
@@ -387,6 +408,7 @@ proof fn shares_add_up(
   patch: Patch,
   correction: Number,
   rate: Share,
+  is_right: Bool,
 ) {
   require identical(before.base, after.base),
     identical(before.tuning, after.tuning),
@@ -397,6 +419,7 @@ proof fn shares_add_up(
     patch,
     step_for(patch, correction, rate),
     false,
+    is_right,
     before.tuning.fault_share,
   )
   require are_free(
@@ -433,6 +456,7 @@ proof fn no_fault_is_added(
   patch: Patch,
   correction: Number,
   rate: Share,
+  is_right: Bool,
 ) {
   require identical(before.base, after.base),
     identical(before.tuning, after.tuning),
@@ -440,7 +464,9 @@ proof fn no_fault_is_added(
 
   spec step = step_for(patch, correction, rate)
 
-  require have_learned(before.cells, after.cells, patch, step, false, before.tuning.fault_share)
+  require have_learned(
+    before.cells, after.cells, patch, step, false, is_right, before.tuning.fault_share,
+  )
   require are_same_outside(before.cells, after.cells, patch)
 
   claim after.has_no_new_fault(before.cells)
@@ -478,14 +504,19 @@ proof fn only_nearer_cells_hold_back(
   correction: Number,
   rate: Share,
   is_fault: Bool,
+  is_right: Bool,
 ) {
   require identical(before.base, after.base), before.base.has(patch)
 
   spec step = step_for(patch, correction, rate)
 
-  require have_learned(before.cells, after.cells, patch, step, is_fault, before.tuning.fault_share)
+  require have_learned(
+    before.cells, after.cells, patch, step, is_fault, is_right, before.tuning.fault_share,
+  )
 
-  claim are_unhindered(before.cells, after.cells, patch, step, is_fault, before.tuning.fault_share)
+  claim are_unhindered(
+    before.cells, after.cells, patch, step, is_fault, is_right, before.tuning.fault_share,
+  )
 
   step_is_bounded(patch, correction, rate)
   prove every row in patch.rows.first..patch.rows.last + 1 {
@@ -497,11 +528,19 @@ proof fn only_nearer_cells_hold_back(
   }
 }
 
-proof fn farther_cells_are_cut_off(before: TrimTable, after: TrimTable, patch: Patch, step: F64) {
+proof fn farther_cells_are_cut_off(
+  before: TrimTable,
+  after: TrimTable,
+  patch: Patch,
+  step: F64,
+  is_right: Bool,
+) {
   require identical(before.base, after.base), before.base.has(patch)
-  require have_learned(before.cells, after.cells, patch, step, false, before.tuning.fault_share)
+  require have_learned(
+    before.cells, after.cells, patch, step, false, is_right, before.tuning.fault_share,
+  )
 
-  claim are_cut_off(before.cells, after.cells, patch, step, before.tuning.fault_share)
+  claim are_cut_off(before.cells, after.cells, patch, step, is_right, before.tuning.fault_share)
 }
 
 proof fn step_is_bounded(patch: Patch, correction: Number, rate: Share) {
@@ -517,6 +556,7 @@ proof fn nearer_cells_learn_more(
   correction: Number,
   rate: Share,
   is_fault: Bool,
+  is_right: Bool,
 ) {
   require identical(before.base, after.base),
     identical(before.tuning, after.tuning),
@@ -524,9 +564,11 @@ proof fn nearer_cells_learn_more(
 
   spec step = step_for(patch, correction, rate)
 
-  require have_learned(before.cells, after.cells, patch, step, is_fault, before.tuning.fault_share)
+  require have_learned(
+    before.cells, after.cells, patch, step, is_fault, is_right, before.tuning.fault_share,
+  )
 
-  claim favor_nearer(before.cells, after.cells, patch, is_fault)
+  claim favor_nearer(before.cells, after.cells, patch, is_fault or is_right)
 
   step_is_bounded(patch, correction, rate)
   prove every row in patch.rows.first..patch.rows.last + 1 {
@@ -539,13 +581,22 @@ proof fn nearer_cells_learn_more(
             patch,
             (row, column),
             (far_row, far_column),
-            is_fault,
+            is_fault or is_right,
           )
         }
       }
     }
   } by {
-    pair_is_favored(before, after, patch, (row, column), (far_row, far_column), step, is_fault)
+    pair_is_favored(
+      before,
+      after,
+      patch,
+      (row, column),
+      (far_row, far_column),
+      step,
+      is_fault,
+      is_right,
+    )
   }
 }
 
@@ -557,14 +608,17 @@ proof fn pair_is_favored(
   far: (Int, Int),
   step: F64,
   is_fault: Bool,
+  is_right: Bool,
 ) {
   require identical(before.base, after.base),
     identical(before.tuning, after.tuning),
     before.base.has(patch)
   require patch.has(near.0, near.1), patch.has(far.0, far.1), step.abs() <= 1e41
-  require have_learned(before.cells, after.cells, patch, step, is_fault, before.tuning.fault_share)
+  require have_learned(
+    before.cells, after.cells, patch, step, is_fault, is_right, before.tuning.fault_share,
+  )
 
-  claim is_favored(before.cells, after.cells, patch, near, far, is_fault)
+  claim is_favored(before.cells, after.cells, patch, near, far, is_fault or is_right)
 
   spec nearness = patch.nearness(near.0, near.1)
   spec farness = patch.nearness(far.0, far.1)
@@ -580,13 +634,13 @@ proof fn pair_is_favored(
     nearer_gains_more(
       near_cell, near_trim, nearness, near_step, far_cell, far_trim, farness, far_step,
     )
-  } else if nearness > farness + patch.margin and near_cell.limit > 0.0 {
-    if is_nearer_declining(before.cells, patch, farness, step, fault_share)
-        or overshoots(far_cell, farness * step, fault_share) {
+  } else if nearness > farness + patch.margin and (is_right or near_cell.limit > 0.0) {
+    if is_nearer_declining(before.cells, patch, farness, step, is_right, fault_share)
+        or declines(far_cell, farness * step, is_right, fault_share) {
       prove far_trim == trim_after(far_cell, 0.0)
       no_gain_is_less(near_cell, near_trim, nearness, far_cell, far_trim, farness)
     } else {
-      nearer_cell_is_free(before, patch, near, farness, step)
+      nearer_cell_is_free(before, patch, near, farness, step, is_right)
       prove near_trim == trim_after(near_cell, nearness * step)
       prove far_trim == trim_after(far_cell, farness * step)
       nearer_gains_more(near_cell, near_trim, nearness, step, far_cell, far_trim, farness, step)
@@ -601,17 +655,22 @@ proof fn nearer_cell_is_free(
   near: (Int, Int),
   farness: Share,
   step: F64,
+  is_right: Bool,
 ) {
   require trims.base.has(patch), patch.has(near.0, near.1), step.abs() <= 1e41
 
   spec cell = trims.cells[near.0][near.1]
   spec nearness = patch.nearness(near.0, near.1)
 
-  require nearness > farness + patch.margin, cell.limit > 0.0
-  require not is_nearer_declining(trims.cells, patch, farness, step, trims.tuning.fault_share)
+  require nearness > farness + patch.margin, is_right or cell.limit > 0.0
+  require not is_nearer_declining(
+    trims.cells, patch, farness, step, is_right, trims.tuning.fault_share,
+  )
 
-  claim not is_nearer_declining(trims.cells, patch, nearness, step, trims.tuning.fault_share)
-  claim not overshoots(cell, nearness * step, trims.tuning.fault_share)
+  claim not is_nearer_declining(
+    trims.cells, patch, nearness, step, is_right, trims.tuning.fault_share,
+  )
+  claim not declines(cell, nearness * step, is_right, trims.tuning.fault_share)
   claim (cell.trim + nearness * step).abs() <= cell.limit
 
   share_fits(cell, nearness * step, trims.tuning.fault_share)

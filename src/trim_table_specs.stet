@@ -63,12 +63,18 @@ spec fn overshoots(cell: Cell, share: F64, fault_share: F64) -> Bool {
   trim != 0.0 and ((share > 0.0 and trim >= level) or (share < 0.0 and trim <= -level))
 }
 
+// In a report that suggests no fault, the cell takes none of its share.
+spec fn declines(cell: Cell, share: F64, is_right: Bool, fault_share: F64) -> Bool {
+  if cell.limit == 0.0 { is_right } else { overshoots(cell, share, fault_share) }
+}
+
 // One of the patch's cells declines its share, and is nearer than `own` by more than rounding.
 spec fn is_nearer_declining(
   cells: [List<Cell>],
   patch: Patch,
   own: F64,
   step: F64,
+  is_right: Bool,
   fault_share: F64,
 ) -> Bool {
   opaque
@@ -76,7 +82,7 @@ spec fn is_nearer_declining(
   any row in patch.rows.first..patch.rows.last + 1 {
     any column in patch.columns.first..patch.columns.last + 1 {
       patch.nearness(row, column) > own + patch.margin
-        and overshoots(cells[row][column], patch.nearness(row, column) * step, fault_share)
+        and declines(cells[row][column], patch.nearness(row, column) * step, is_right, fault_share)
     }
   }
 }
@@ -87,13 +93,21 @@ spec fn are_cut_off(
   after: [List<Cell>],
   patch: Patch,
   step: F64,
+  is_right: Bool,
   fault_share: F64,
 ) -> Bool {
   opaque
 
   every row in patch.rows.first..patch.rows.last + 1 {
     every column in patch.columns.first..patch.columns.last + 1 {
-      if is_nearer_declining(before, patch, patch.nearness(row, column), step, fault_share) {
+      if is_nearer_declining(
+        before,
+        patch,
+        patch.nearness(row, column),
+        step,
+        is_right,
+        fault_share,
+      ) {
         after[row][column].trim == before[row][column].trim
       }
     }
@@ -108,12 +122,17 @@ spec fn share_for(
   column: Size,
   step: F64,
   is_fault: Bool,
+  is_right: Bool,
   fault_share: F64,
 ) -> F64 {
   nearness = patch.nearness(row, column)
   if is_fault { return nearness * held_step(cells, patch, nearness, step) }
-  if is_nearer_declining(cells, patch, nearness, step, fault_share) { return 0.0 }
-  if overshoots(cells[row][column], nearness * step, fault_share) { 0.0 } else { nearness * step }
+  if is_nearer_declining(cells, patch, nearness, step, is_right, fault_share) { return 0.0 }
+  if declines(cells[row][column], nearness * step, is_right, fault_share) {
+    0.0
+  } else {
+    nearness * step
+  }
 }
 
 // Each of the patch's cells has taken as much of its share as its limit allows.
@@ -123,13 +142,14 @@ spec fn have_learned(
   patch: Patch,
   step: F64,
   is_fault: Bool,
+  is_right: Bool,
   fault_share: F64,
 ) -> Bool {
   every row in patch.rows.first..patch.rows.last + 1 {
     every column in patch.columns.first..patch.columns.last + 1 {
       after[row][column].trim == trim_after(
         before[row][column],
-        share_for(before, patch, row, column, step, is_fault, fault_share),
+        share_for(before, patch, row, column, step, is_fault, is_right, fault_share),
       )
     }
   }
@@ -154,6 +174,7 @@ spec fn are_unhindered(
   patch: Patch,
   step: F64,
   is_fault: Bool,
+  is_right: Bool,
   fault_share: F64,
 ) -> Bool {
   opaque
@@ -164,8 +185,8 @@ spec fn are_unhindered(
       is_let_through = if is_fault {
         have_nearer_room(before, patch, nearness, step)
       } else {
-        not is_nearer_declining(before, patch, nearness, step, fault_share)
-          and not overshoots(before[row][column], nearness * step, fault_share)
+        not is_nearer_declining(before, patch, nearness, step, is_right, fault_share)
+          and not declines(before[row][column], nearness * step, is_right, fault_share)
       }
 
       if is_let_through {
@@ -416,13 +437,14 @@ spec fn TrimTable.need_at(self, point: Point, correction: F64) -> F64 {
   @base.interpolate(point, (row, column) => @cells[row][column].trim) + correction
 }
 
-// The trim at the point and the correction add up to the fault level of the limit there.
+// The trim at the point and the correction add up to the fault level of the limit there, and to
+// more than the accuracy.
 spec fn TrimTable.needs_too_much(self, point: Point, correction: F64) -> Bool {
   opaque
 
   need = @need_at(point, correction)
   limit = @base.interpolate(point, (row, column) => @cells[row][column].limit)
-  need != 0.0 and need.abs() >= @tuning.fault_share * limit
+  need.abs() > @tuning.accuracy and need.abs() >= @tuning.fault_share * limit
 }
 
 // The fault names a cell that's at the fault level, and has that cell's point and trim.

@@ -13,7 +13,8 @@ pub data Tuning {
   learning_time: Period,
   // A correction no larger than this means that the table is right. Keep it above the loop's noise.
   accuracy: Magnitude,
-  // A correction suggests a fault once it reaches this share of the limit.
+  // A correction suggests a fault once it reaches this share of the limit, and is over the
+  // accuracy.
   fault_share: Share = 0.8,
   // If this is set, a report that suggests a fault isn't learned from, and the fault is confirmed
   // once a cell's suspect time reaches this.
@@ -43,6 +44,11 @@ internal fn Tuning.rate(self, elapsed: Duration) -> F64 {
 }
 
 // Zero is left out so that a cell whose limit is zero isn't flagged from the start.
-internal fn Tuning.suggests_fault(self, correction: F64, limit: F64) -> Bool {
-  correction != 0.0 and correction.abs() >= @fault_share * limit
+internal fn Tuning.reaches_fault_level(self, amount: F64, limit: F64) -> Bool {
+  amount != 0.0 and amount.abs() >= @fault_share * limit
+}
+
+// Where the limit is zero or tiny, mere noise reaches the fault level.
+internal fn Tuning.suggests_fault(self, need: F64, limit: F64) -> Bool {
+  @reaches_fault_level(need, limit) and need.abs() > @accuracy
 }

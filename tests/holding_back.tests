@@ -73,8 +73,9 @@ test "a cell that's moving away from its limit holds nothing back" {
   expect has_trims(trims, [4.8125, 4.9375]) and is_close(correction, -0.46875)
 }
 
-test "a limit of zero holds a farther cell back, but only in a report that suggests a fault" {
-  (needed, is_fault, trim, left) = each((0.25, false, 1.0, 0.0), (1.0, true, 0.0, 1.0))
+test "a limit of zero holds a farther cell back, in a fault or once the correction is accurate" {
+  // Outside a fault, each report moves a fortieth, and the 37th leaves less than the accuracy.
+  (needed, is_fault, left) = each((0.25, false, 0.25 * 0.975.powi(37)), (1.0, true, 1.0))
   point = at(2.0, 0.0)
   base = Grid([0.0, 8.0], [0.0], [[0.0, 10.0]])
   var trims = steady_table(base, :share_of_base(0.2), [0.0, 0.0], point), correction = needed
@@ -82,7 +83,7 @@ test "a limit of zero holds a farther cell back, but only in a report that sugge
     expect trims.learn(point, edit correction, 1s).suggests_fault == is_fault
   }
 
-  expect has_trims(trims, [0.0, trim]) and is_close(correction, left)
+  expect has_trims(trims, [0.0, 4.0 * (needed - left)]) and is_close(correction, left)
 }
 
 test "a cell that isn't the nearest holds back those beyond it" {

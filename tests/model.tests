@@ -76,6 +76,12 @@ fn Model.is_excessive(self, amount: F64, limit: F64) -> Bool? {
   if is_close(excess, 0.0) { none } else { excess > 0.0 }
 }
 
+// Returns none if that turns on a tie with the fault level or the accuracy.
+fn Model.suggests_fault(self, need: F64, limit: F64) -> Bool? {
+  excess = need.abs() - max(@tuning.fault_share * limit, @tuning.accuracy)
+  if is_close(excess, 0.0) { none } else { excess > 0.0 }
+}
+
 // The part of a share that a cell's limit lets it take.
 fn Model.part_allowed(self, i: Int, share: F64) -> F64 {
   room = if share > 0.0 { @limits[i] - @trims[i] } else { @limits[i] + @trims[i] }
@@ -85,7 +91,6 @@ fn Model.part_allowed(self, i: Int, share: F64) -> F64 {
 // Whether a share would carry a trim to the fault level, on the side that it pushes toward. Returns
 // none right at the level.
 fn Model.overshoots(self, i: Int, share: F64) -> Bool? {
-  if @limits[i] == 0.0 { return false }
   reach = if share > 0.0 { @trims[i] + share } else { -(@trims[i] + share) }
   excess = reach - @tuning.fault_share * @limits[i]
   if is_close(excess, 0.0) { none } else { excess > 0.0 }
@@ -203,7 +208,7 @@ fn Model.learn(
 
   near = @weights(point)
   before = dot(near, @trims)
-  is_fault = @is_excessive(before + correction, dot(near, @limits)) else is_fault_if_tied
+  is_fault = @suggests_fault(before + correction, dot(near, @limits)) else is_fault_if_tied
   was_confirmed = @records.map(record => record is not none)
   confirms_fault = @count(point, before + correction, elapsed, is_fault)
   is_beside_fault = any i, weight in near { weight > 0.0 and was_confirmed[i] }
@@ -229,7 +234,9 @@ fn Model.learn(
   shares = near.map(weight => rate * correction * weight / dot(near, near))
   allowed = List.filled_by(shares.size, i => @part_allowed(i, shares[i]))
   declined = List.filled_by(shares.size, i => {
-    not is_fault and (@overshoots(i, shares[i]) else is_close(cells_if_tied[i].trim, @trims[i]))
+    if is_fault { return false }
+    if @limits[i] == 0.0 { return correction.abs() <= @tuning.accuracy }
+    @overshoots(i, shares[i]) else is_close(cells_if_tied[i].trim, @trims[i])
   })
 
   for i, share in shares {
