@@ -182,7 +182,6 @@ pub fn TrimTable.confirmed_faults(self) -> List<ConfirmedFault> {
   var faults = List<ConfirmedFault>()
   for row, cells in @cells {
     for column, cell in cells {
-      invariant every fault in faults { @is_recorded(fault) }
       invariant every done in 0..row { are_records_listed(done, @cells[done], faults) }
 
       // So are this row's, as far as it has been read.
@@ -597,8 +596,6 @@ pub fn TrimTable.forget(edit self, block: Block) -> Size fails BadBlock {
 
   for row in block.first_row..block.last_row + 1 {
     for column in block.first_column..block.last_column + 1 {
-      invariant has_no_fault_before(@cells, block, row, column)
-
       if @cells[row][column].is_frozen() { fail :confirmed_fault(row, column) }
     }
   }

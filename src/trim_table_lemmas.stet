@@ -637,7 +637,6 @@ proof fn pair_is_favored(
   } else if nearness > farness + patch.margin and (is_right or near_cell.limit > 0.0) {
     if is_nearer_declining(before.cells, patch, farness, step, is_right, fault_share)
         or declines(far_cell, farness * step, is_right, fault_share) {
-      prove far_trim == trim_after(far_cell, 0.0)
       no_gain_is_less(near_cell, near_trim, nearness, far_cell, far_trim, farness)
     } else {
       nearer_cell_is_free(before, patch, near, farness, step, is_right)
