@@ -38,7 +38,7 @@ None.
 - A saved vouched trim may be beyond the cell's limit, so that a narrower limit only refuses a snapshot for its trims.
 - Learning is as fast between cells as on one, unless a limit or a fault level is in the way. A lone point between cells can leave the nearest with a trim of up to about one and a half times the error there, until points around it even that out.
 - The list of cells at the fault level isn't latched: a cell leaves it when the trim falls back. A trim of zero is never flagged, even if its limit is zero.
-- Rules 8 to 10 are the rules about shares, which taking back doesn't follow. So it can move a farther cell in the fault's direction, toward its vouched trim, while the nearest is at its limit.
+- Rules 8 to 10 and 20 are the rules about shares, which taking back doesn't follow. So it can move a farther cell in the fault's direction, toward its vouched trim, while the nearest is at its limit.
 - A report whose nearest cell already has a confirmed fault doesn't count for the next nearest.
 - Clearing all faults leaves alone the suspect time of a cell that has none, and says whether it cleared any.
 - A cell with a confirmed fault gets the new tuning's limit when it's restored, like any other.

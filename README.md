@@ -81,9 +81,9 @@ A report that's learned from *vouches* for a cell if its correction is within `a
 
 "Well learned" means that the table was right near the cell. The cell's own trim may be off until it's visited from other sides, since a lone point can't tell an even error from a slope.
 
-A cell takes as much of its share as its limit allows. If that's only a part, or none, and the report suggests a fault, every farther cell takes at most that same part of its own share. So once the nearest cell is at its limit, learning from such reports stops pushing the farther ones that way. Whatever isn't taken stays in the correction.
+A cell takes as much of its share as its limit allows. If that's only a part, or none, and the report suggests a fault, every farther cell takes at most that same part of its own share. So once the nearest cell is at its limit, learning from such reports stops pushing the farther ones that way.
 
-In a report that suggests no fault, a cell *declines* its whole share if taking it would leave its trim at or beyond its fault level, in the correction's direction. That level is `fault_share` of its limit. So only a report that suggests a fault can add a cell to `faults()`. When a cell declines, every farther cell takes none of its own share, while nearer and equally near ones aren't held back. So **at a lone point, part of an error near the fault level may be left to feedback.** A cell whose limit is zero declines if the correction is within `accuracy`, and otherwise doesn't, so its neighbors learn a real error for it, but not noise.
+In a report that suggests no fault, a cell *declines* its whole share if taking it would leave its trim at or beyond its fault level, in the correction's direction. That level is `fault_share` of its limit. So only a report that suggests a fault can add a cell to `faults()`. When a cell declines, every farther cell takes none of its own share, while nearer and equally near ones aren't held back. In any report, whatever isn't taken stays in the correction. So **at a lone point, part of an error near the fault level may be left to feedback.** A cell whose limit is zero declines if the correction is within `accuracy`, and otherwise doesn't, so its neighbors learn a real error for it, but not noise.
 
 A point off the grid teaches nothing, and is `:off_grid`. But if it's steady, and off by no more than the steadiness tolerance on each axis, it can still suggest a fault, by the trim and the limit at the edge. It only changes a trim or your correction if it confirms one, as described below.
 
@@ -164,7 +164,7 @@ The proofs are about the real floating-point arithmetic, and hold for every grid
 
 **Where the proofs stop**
 - They say how the table changes, and not that its trims are right for your machine. A cell can stay well learned while a fault pauses it, or after its neighbor is forgotten. Taking back can drop good learning, or return to a trim that's out of date.
-- Only farther cells are held back. Midway between two cells, a lasting error that one declines can push the other close to its own fault level, with nothing flagged.
+- Only farther cells are held back. Midway between two cells, a lasting error that one declines can push the other close to its own fault level, with nothing flagged. So can one that's over `accuracy`, beside a cell whose limit is zero.
 - Each tolerance includes its extra millionth. The fault level and `accuracy` have no such allowance, so a value that equals either on paper can round to just above or below it.
 - A cell only counts as nearer than another if its nearness is greater by over the margin. If no breakpoint is over *n* times its distance from a neighbor, the margin is at most *n* × 2.5e-15 or 1e-12, whichever is greater, and it's never over 1e-6.
 - A share too small to change a trim's last digit isn't learned. A nearer cell is only proved to be offered more if its share is at least 1e-30 times its nearness.
@@ -178,6 +178,6 @@ The proofs are about the real floating-point arithmetic, and hold for every grid
 | How far the setting moves | About 1e-11 of the combined sizes of the move and the surrounding base settings and trims, plus 3e-15 |
 | One cell's gain against another's, each times the other's nearness | 1e-11 of the combined sizes of the two trims and the nearer cell's gain, plus 1e-12 |
 
-**Only tested:** that a closed loop converges and its cells do become well learned, that no report suggests a fault when the demo's engine is 12% off everywhere, that an hour's idle with a leak just under the fault level spares the cells around it, that taking back undoes the demo's stuck sensor, even if that works for half a second partway through, that the margin and the extra millionth keep a tie that's written in decimals (for numbers of up to a billion times the spacing or the tolerance), that a snapshot reads back from JSON, even one that an earlier version wrote, and the wording of the errors' messages. A slow model also checks trims, confidence, suspect times, outcomes, both lists of faults, clearing and forgetting over whole runs, on generated grids and tunings.
+**Only tested:** that a closed loop converges and its cells do become well learned, that no report suggests a fault when the demo's engine is 12% off everywhere, that an hour's idle with a leak just under the fault level spares the cells around it, that a confirming report just off the grid leaves the very same trims and correction as one on the edge, that taking back undoes the demo's stuck sensor, even if that works for half a second partway through, that the margin and the extra millionth keep a tie that's written in decimals (for numbers of up to a billion times the spacing or the tolerance), that a snapshot reads back from JSON, even one that an earlier version wrote, and the wording of the errors' messages. A slow model also checks trims, confidence, suspect times, outcomes, both lists of faults, clearing and forgetting over whole runs, on generated grids and tunings.
 
 **Checked at run time:** the ranges of a `Tuning`'s fields, in the code that builds one. Times are positive, shares are from 0 to 1, and amounts aren't negative. For a number from outside, use `Period.of`, `Share.of` or `Magnitude.of`, which return none where a plain value would panic.
