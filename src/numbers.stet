@@ -13,6 +13,9 @@ pub type SuspectTime = Duration where it >= 0s
 // A trim plus a correction. Each can be the largest number, and interpolating the trim rounds.
 pub type Need = F64 where -2.1e40 <= it <= 2.1e40
 
+// What a report offers a cell for each unit of its nearness, which is at most four corrections.
+pub type Step = F64 where -1e41 <= it <= 1e41
+
 // Two nearnesses count as equal unless they differ by more than this. The upper bound keeps a cell
 // that's plainly nearer from ever passing for an equal.
 pub type Margin = F64 where 1e-12 <= it <= 1e-6

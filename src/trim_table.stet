@@ -10,7 +10,7 @@ import ./cell {
 }
 import ./gains { gains_more, is_part_of, nearer_gains_more, no_gain_is_less }
 import ./grid { Grid, Patch }
-import ./numbers { Margin, Number, Share, is_number }
+import ./numbers { Margin, Number, Share, Step, is_number }
 import ./reading { BadReading, Evidence, Point }
 import ./rounding {
   Corners, blend, blend_at_an_end, blend_weighs, blend_is_between, blend_moves_as_wanted,
@@ -719,12 +719,9 @@ fn TrimTable.spread(edit self, patch: Patch, correction: Number, rate: Share, is
     }
   }
 
-  // With no limit or fault level in the way, this moves the setting by `rate` of the correction.
-  step = rate * correction / patch.concentration()
-  proof step_is_bounded(patch, correction, rate)
-
   // The shares are all worked out first, since each depends on the room that other cells start
   // with.
+  step = step_of(patch, correction, rate)
   is_accurate = correction.abs() <= @tuning.accuracy
   cutoff = if is_fault { 0.0 } else { @nearest_declining(patch, step, is_accurate) }
   shares =
@@ -769,6 +766,14 @@ fn TrimTable.spread(edit self, patch: Patch, correction: Number, rate: Share, is
   }
 }
 
+// A cell's share is its nearness times this, so that the setting at the patch's point moves by
+// `rate` of the correction if no limit or fault level is in the way.
+fn step_of(patch: Patch, correction: Number, rate: Share) -> Step {
+  claim (correction > 0.0 or result <= 0.0) and (correction < 0.0 or result >= 0.0)
+
+  rate * correction / patch.concentration()
+}
+
 // What a cell takes of its nearness times `step`. Outside a fault, `cutoff` is the nearness of the
 // nearest cell that declines its share.
 fn TrimTable.share(
@@ -776,17 +781,19 @@ fn TrimTable.share(
   patch: Patch,
   row: Size,
   column: Size,
-  step: F64,
+  step: Step,
   is_fault: Bool,
   is_accurate: Bool,
   cutoff: F64,
 ) -> F64 {
-  proved require @base.has(patch), patch.has(row, column), step.abs() <= 1e41
-  proved require is_fault
-    or is_cutoff(@cells, patch, step, is_accurate, @tuning.fault_share, cutoff)
+  require @base.has(patch), row < @base.y.size(), column < @base.x.size()
 
-  claim result
-    == share_for(@cells, patch, row, column, step, is_fault, is_accurate, @tuning.fault_share)
+  spec has_cutoff = is_cutoff(@cells, patch, step, is_accurate, @tuning.fault_share, cutoff)
+  claim if patch.has(row, column) and (is_fault or has_cutoff) {
+    result
+      == share_for(@cells, patch, row, column, step, is_fault, is_accurate, @tuning.fault_share)
+  }
+
   claim not result.is_nan()
   claim step > 0.0 or result <= 0.0
   claim step < 0.0 or result >= 0.0
@@ -798,7 +805,10 @@ fn TrimTable.share(
   if is_fault { return nearness * @held_back(step, patch, nearness) }
 
   offer = nearness * step
-  proof cutoff_decides(self, patch, (row, column), step, is_accurate, cutoff)
+  proof if patch.has(row, column) and has_cutoff {
+    cutoff_decides(self, patch, (row, column), step, is_accurate, cutoff)
+  }
+
   if nearness > cutoff { return offer }
 
   // What a cell declines is offered again and again, and would wind up the farther ones.
@@ -807,8 +817,8 @@ fn TrimTable.share(
 }
 
 // The nearness of the nearest cell that declines its share, or zero if none does.
-fn TrimTable.nearest_declining(self, patch: Patch, step: F64, is_accurate: Bool) -> F64 {
-  require @base.has(patch), step.abs() <= 1e41
+fn TrimTable.nearest_declining(self, patch: Patch, step: Step, is_accurate: Bool) -> F64 {
+  require @base.has(patch)
 
   claim is_cutoff(@cells, patch, step, is_accurate, @tuning.fault_share, result)
 

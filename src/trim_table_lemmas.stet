@@ -544,9 +544,7 @@ proof fn farther_cells_are_cut_off(
 }
 
 proof fn step_is_bounded(patch: Patch, correction: Number, rate: Share) {
-  spec step = step_for(patch, correction, rate)
-  claim step.abs() <= 1e41
-  claim (correction > 0.0 or step <= 0.0) and (correction < 0.0 or step >= 0.0)
+  claim step_for(patch, correction, rate).abs() <= 1e41
 }
 
 proof fn nearer_cells_learn_more(
