@@ -182,6 +182,7 @@ pub fn TrimTable.confirmed_faults(self) -> List<ConfirmedFault> {
   var faults = List<ConfirmedFault>()
   for row, cells in @cells {
     for column, cell in cells {
+      // The earlier rows' records are all listed.
       invariant every done in 0..row { are_records_listed(done, @cells[done], faults) }
 
       // So are this row's, as far as it has been read.
