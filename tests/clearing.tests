@@ -49,3 +49,16 @@ test "clearing all faults leaves a cell that's only suspected as it is" {
   expect trims.clear_all_faults() and not trims.clear_all_faults()
   expect trims.confirmed_faults().is_empty() and suspect_times(trims) == [2s, 0s, 0s, 0s]
 }
+
+test "a fault that comes back has to last as long again, and gets a new record" {
+  var trims = TrimTable(two_cells(), wary_tuning)
+  for _ in 0..4 { _ = report(edit trims, at(0.0, 0.0), 4.5) }
+  expect trims.clear_fault(0, 0)
+
+  for confirms_fault in [false, false, true] {
+    expect report(edit trims, at(0.0, 0.0), -4.2)
+      == Outcome { activity: :paused, suggests_fault: true, confirms_fault }
+  }
+
+  expect trims.confirmed_faults() == [record(0, 0.0, -4.2)]
+}

@@ -92,3 +92,16 @@ test "the largest need can be saved and restored" {
   _ = stay_at(edit trims, 0.0, [largest; 3])
   expect reloaded(trims, tuning).confirmed_faults() == [record(0, 0.0, 2.0 * largest)]
 }
+
+test "confirming goes by time, and not by the number of reports" {
+  var trims = TrimTable(two_cells(), wary_tuning)
+  for _ in 0..3 { _ = report(edit trims, at(0.0, 0.0), 4.5) }
+  expect suspect_times(trims) == [2s, 0s]
+
+  for (elapsed, expected) in [(0s, suspected), (600ms, suspected), (600ms, confirmed)] {
+    var correction = 4.5
+    expect trims.learn(at(0.0, 0.0), edit correction, elapsed) == expected
+  }
+
+  expect suspect_times(trims) == [3.2s, 0s]
+}

@@ -1,7 +1,7 @@
 // A steady point that's just off the grid is judged at the edge, and teaches nothing.
 import selftrim { Grid, Outcome, SavedCell, Steadiness, TrimTable, Tuning }
 import ./helpers {
-  Ruler, at, four_cells, quick_tuning, report, table_with_trim, two_cells, wary_tuning,
+  Ruler, at, four_cells, has_trims, quick_tuning, report, table_with_trim, two_cells, wary_tuning,
 }
 
 test "a large correction just off the grid suggests a fault once it's steady, and is left alone" {
@@ -27,6 +27,25 @@ test "the trim at the edge counts toward the fault level" {
   var trims = table_with_trim(3.0)
   _ = report(edit trims, at(-1.0, 0.0), 1.0)
   expect report(edit trims, at(-1.0, 0.0), 1.0).suggests_fault
+}
+
+test "beyond the grid, the trimmed setting at the edge holds" {
+  var saved = TrimTable(two_cells(), wary_tuning).snapshot()
+  saved.cells[0] = [2.0, -1.0].map(trim => SavedCell { trim, confidence: 0.0, vouched_trim: 0.0 })
+  trims = TrimTable.restore(two_cells(), wary_tuning, saved)
+  expect trims.setting(at(-50.0, 0.0)) == 12.0
+  expect trims.setting(at(99.0, 7.0)) == 9.0
+  expect trims.setting(at(2.5, -7.0)) == 11.25
+}
+
+test "a point that jitters across the edge learns from its reports that are inside" {
+  var trims = TrimTable(two_cells(), wary_tuning)
+  for _ in 0..2 {
+    expect report(edit trims, at(-0.5, 0.0), 1.0) == Outcome { activity: :off_grid }
+    expect report(edit trims, at(0.0, 0.0), 1.0) == Outcome { activity: :learning, moved: 0.5 }
+  }
+
+  expect has_trims(trims, [1.0, 0.0])
 }
 
 type Counts = Int where 0 <= it <= 4

@@ -1,8 +1,8 @@
 // Where the limit is zero or tiny, noise within the accuracy is no fault, and winds up no cell.
 import selftrim { Grid, Outcome, TrimTable, Tuning }
 import ./helpers {
-  at, has_trims, quick_tuning, record, report, rounded_trims, stay_at, suspect_times, two_cells,
-  wary_tuning,
+  at, has_trims, is_close, quick_tuning, record, report, rounded_trims, stay_at, suspect_times,
+  two_cells, wary_tuning,
 }
 
 // The first cell's limit is zero, and the second's is 2.
@@ -47,4 +47,15 @@ test "a cell at its fault level is listed, even if its trim is within the accura
   expect stay_at(edit trims, 0.0, [0.2, 0.0]).map(outcome => outcome.suggests_fault)
     == [true, false]
   expect trims.faults().map(fault => fault.trim) == [0.05]
+}
+
+test "with a fault share of zero, the accuracy alone decides what suggests a fault" {
+  var trims = TrimTable(two_cells(), Tuning { ..quick_tuning, fault_share: 0.0 })
+  point = at(0.0, 0.0)
+  _ = report(edit trims, point, 0.1)
+  expect report(edit trims, point, 0.1) == Outcome { activity: :learning }
+
+  outcome = report(edit trims, point, 0.2)
+  expect outcome.suggests_fault and is_close(outcome.moved, 0.1)
+  expect trims.faults().map(fault => fault.column) == [0] and trims.cells[0][0].confidence == 0.25
 }

@@ -1,5 +1,5 @@
 // With a confirmation time, a report that suggests a fault is counted, and isn't learned from.
-import selftrim { Grid, Outcome, TrimTable }
+import selftrim { Grid, Outcome, TrimTable, Tuning }
 import ./helpers {
   Ruler, at, four_cells, has_trims, quick_tuning, reloaded, report, stay_at, suspect_times,
   two_cells, wary_tuning,
@@ -70,4 +70,15 @@ test "a report counts for all the cells that are equally near on paper" (
       expect suspect_times(trims) == nearest.map(is_nearest => if is_nearest { 1s } else { 0s })
     }
   }
+}
+
+test "between negative base settings, the fault level goes by the interpolated limit" {
+  base = Grid([0.0, 10.0], [0.0], [[-10.0, -30.0]])
+  var trims = TrimTable(base, Tuning { ..wary_tuning, limit: :share_of_base(0.2) })
+  point = at(5.0, 0.0)
+  for _ in 0..2 { expect not report(edit trims, point, -3.1).suggests_fault }
+  expect has_trims(trims, [-1.55, -1.55])
+
+  expect report(edit trims, point, -1.7) == Outcome { activity: :paused, suggests_fault: true }
+  expect suspect_times(trims) == [1s, 1s]
 }

@@ -1,5 +1,5 @@
 // Confirming a fault returns the cells around it to their vouched trims.
-import selftrim { ConfirmedFault, Evidence, Outcome, SavedCell, TrimTable }
+import selftrim { Block, ConfirmedFault, Evidence, Outcome, SavedCell, TrimTable }
 import ./helpers {
   at, four_cells, has_trims, is_close, record, report, stay_at, suspect_times, two_cells,
   wary_tuning, worn_table,
@@ -114,4 +114,23 @@ test "a trim is only vouched for once its cell is well learned" {
   for _ in 0..reports { _ = report(edit trims, at(0.0, 0.0), 0.0) }
   expect trims.cells[0][0].confidence == confidence and trims.cells[0][0].vouched_trim == vouched
   expect confirm_at(edit trims, 0.0, 2.5) == (moved, 2.5 - moved)
+}
+
+test "a fault midway between four cells takes them all back, and each has to be cleared" {
+  var saved = TrimTable(four_cells(), wary_tuning).snapshot()
+  saved.cells[0][0] = SavedCell { trim: 2.0, confidence: 0.0, vouched_trim: 1.0 }
+  saved.cells[1][1] = SavedCell { trim: 3.0, confidence: 0.0, vouched_trim: 0.0 }
+  var trims = TrimTable.restore(four_cells(), wary_tuning, saved), correction = 3.0
+  point = at(5.0, 5.0)
+  for _ in 0..3 { expect not report(edit trims, point, 3.0).confirms_fault }
+
+  last = trims.learn(point, edit correction, 1s)
+  expect last.confirms_fault and last.moved == -1.0 and correction == 4.0
+  expect has_trims(trims, [1.0, 0.0, 0.0, 0.0])
+  expect trims.confirmed_faults()
+    == List.filled_by(4, i => ConfirmedFault { row: i / 2, column: i % 2, point, need: 4.25 })
+
+  expect trims.clear_fault(0, 0)
+  first_column = Block { first_row: 0, last_row: 1, first_column: 0, last_column: 0 }
+  expect trims.forget(first_column) fails :confirmed_fault(1, 0)
 }
