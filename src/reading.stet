@@ -23,3 +23,10 @@ pub BadReading is Shown {
     }
   }
 }
+
+// Why a report has to be refused, or none if it needn't be.
+internal fn refusal(point: Point, correction: F64, elapsed: Duration) -> BadReading? {
+  if not (is_number(point.x) and is_number(point.y)) { return :bad_point }
+  if not is_number(correction) { return :bad_correction }
+  if elapsed < 0s { :negative_time } else { none }
+}

@@ -11,7 +11,7 @@ import ./cell {
 import ./gains { gains_more, is_part_of, nearer_gains_more, no_gain_is_less }
 import ./grid { Grid, Patch }
 import ./numbers { Margin, Number, Share, Step, is_number }
-import ./reading { BadReading, Evidence, Point }
+import ./reading { BadReading, Evidence, Point, refusal }
 import ./rounding {
   Corners, blend, blend_at_an_end, blend_weighs, blend_is_between, blend_moves_as_wanted,
   corners_of, have_moved, need_is_bounded, plus, rounding, size_of,
@@ -207,133 +207,13 @@ pub fn TrimTable.learn(edit self, point: Point, edit correction: F64, elapsed: D
     fails BadReading {
   claim never allocates
 
-  // The combined output doesn't jump.
-  claim if succeeds {
-    is_bumpless((old self).setting(point), old correction, @setting(point), correction)
-  }
-
-  // `moved` is how far the setting rose, and it's what came off the correction.
-  claim if succeeds {
-    result.moved == @setting(point) - (old self).setting(point)
-      and correction == old correction - result.moved
-  }
-
-  // A report suggests a fault exactly when it's steady, on or near the grid, at the fault level
-  // and over the accuracy.
-  claim if succeeds {
-    result.suggests_fault
-      == (@tuning.steadiness.is_steady(@stay)
-        and @is_in_reach(point)
-        and (old self).needs_too_much(point, old correction))
-  }
-
-  // A need that's within the accuracy never raises an alarm, however small the limit is.
-  claim if succeeds and (old self).need_at(point, old correction).abs() <= @tuning.accuracy {
-    not result.suggests_fault
-  }
-
-  // Only a report that suggests a fault can add a cell to the list of faults.
-  claim if fails or not result.suggests_fault { @has_no_new_fault(old @cells) }
-
+  spec steadiness = (old @tuning).steadiness
+  spec around = (old @base).patch(point)
+  spec rate = (old @tuning).rate(elapsed)
+  spec step = step_for(around, old correction, rate)
   spec is_right = (old correction).abs() <= (old @tuning).accuracy
 
-  // Each surrounding cell takes its share, unless it declines that or a nearer cell holds it back.
-  claim if succeeds and result.activity == :learning {
-    have_learned(
-      old @cells,
-      @cells,
-      @base.patch(point),
-      step_for(@base.patch(point), old correction, @tuning.rate(elapsed)),
-      result.suggests_fault,
-      is_right,
-      @tuning.fault_share,
-    )
-  }
-
-  // With no limit or fault level in the way, the setting moves by `rate` of the correction.
-  claim if succeeds and result.activity == :learning and not result.suggests_fault {
-    if are_free(
-      old @cells,
-      @cells,
-      @base.patch(point),
-      step_for(@base.patch(point), old correction, @tuning.rate(elapsed)),
-      @tuning.fault_share,
-    ) {
-      (old self).is_about(@base.patch(point), result.moved, @tuning.rate(elapsed) * old correction)
-    }
-  }
-
-  // No trim moves against the correction, except by being taken back.
-  claim if succeeds and not result.confirms_fault {
-    have_followed(old @cells, @cells, old correction)
-  }
-
-  // Learning a fault pushes no cell that's farther away than one that has run into its limit.
-  claim if succeeds and result.suggests_fault and not result.confirms_fault {
-    are_spared(old @cells, @cells, @base.patch(point), old correction)
-  }
-
-  // In a report in which a cell declines its share, no farther cell's trim moves.
-  claim if succeeds and result.activity == :learning and not result.suggests_fault {
-    are_cut_off(
-      old @cells,
-      @cells,
-      @base.patch(point),
-      step_for(@base.patch(point), old correction, @tuning.rate(elapsed)),
-      is_right,
-      @tuning.fault_share,
-    )
-  }
-
-  // A farther cell never outruns a nearer one, so an error at one point can't wind it up. Beside a
-  // limit of zero, that goes for a fault and for noise.
-  claim if succeeds and result.activity == :learning {
-    favor_nearer(old @cells, @cells, @base.patch(point), result.suggests_fault or is_right)
-  }
-
-  // No cell holds back a nearer cell, or an equally near one.
-  claim if succeeds and result.activity == :learning {
-    are_unhindered(
-      old @cells,
-      @cells,
-      @base.patch(point),
-      step_for(@base.patch(point), old correction, @tuning.rate(elapsed)),
-      result.suggests_fault,
-      is_right,
-      @tuning.fault_share,
-    )
-  }
-
-  // Each surrounding cell's confidence follows whether the correction was within the accuracy, and
-  // whether the cell has been dragged off.
-  claim if succeeds and result.activity == :learning {
-    have_judged(
-      old @cells,
-      @cells,
-      @base.patch(point),
-      @tuning.rate(elapsed),
-      is_right,
-      @tuning.accuracy,
-    )
-  }
-
-  // No cell is trusted for a report that showed the table to be wrong, or that was far from it.
-  claim if succeeds and result.activity == :learning {
-    have_earned(old @cells, @cells, @base.patch(point), is_right, @tuning.accuracy)
-  }
-
-  // No cell is left well learned with a trim that's more than the accuracy from its vouched trim.
-  claim if succeeds and result.activity == :learning {
-    are_trustworthy(@cells, @base.patch(point), @tuning.accuracy)
-  }
-
-  // Only the cells that surround the point change.
-  claim every row in 0..@base.y.size() {
-    every column in 0..@base.x.size() {
-      @base.surrounds(row, column, point)
-        or identical(@cells[row][column], (old @cells)[row][column])
-    }
-  }
+  // --- Refusals ---
 
   // A report is refused exactly when it has a bad number.
   claim succeeds
@@ -344,8 +224,9 @@ pub fn TrimTable.learn(edit self, point: Point, edit correction: F64, elapsed: D
   claim if fails :bad_correction { not is_number(old correction) }
   claim if fails :negative_time { elapsed < 0s }
 
+  // --- Steadiness ---
+
   // A report carries the stay on or begins a new one, and one that's refused ends it.
-  spec steadiness = (old @tuning).steadiness
   claim if succeeds {
     identical(@stay, steadiness.stay_after(old @stay, Report { point, elapsed }))
   } else {
@@ -366,11 +247,40 @@ pub fn TrimTable.learn(edit self, point: Point, edit correction: F64, elapsed: D
     }
   }
 
+  // --- Suggesting a fault, and pausing ---
+
+  // A report suggests a fault exactly when it's steady, on or near the grid, at the fault level
+  // and over the accuracy.
+  claim if succeeds {
+    result.suggests_fault
+      == (@tuning.steadiness.is_steady(@stay)
+        and @is_in_reach(point)
+        and (old self).needs_too_much(point, old correction))
+  }
+
+  // A need that's within the accuracy never raises an alarm, however small the limit is.
+  claim if succeeds and (old self).need_at(point, old correction).abs() <= @tuning.accuracy {
+    not result.suggests_fault
+  }
+
+  // Only a report that suggests a fault can add a cell to the list of faults.
+  claim if fails or not result.suggests_fault { @has_no_new_fault(old @cells) }
+
   // It pauses beside a confirmed fault, and for a fault that it could confirm.
   claim if succeeds and result.activity is :learning | :paused {
     (result.activity == :paused)
-      == (has_confirmed_fault(old @cells, @base.patch(point))
+      == (has_confirmed_fault(old @cells, around)
         or (result.suggests_fault and @tuning.confirmation_time is not none))
+  }
+
+  // --- What any report may change ---
+
+  // Only the cells that surround the point change.
+  claim every row in 0..@base.y.size() {
+    every column in 0..@base.x.size() {
+      @base.surrounds(row, column, point)
+        or identical(@cells[row][column], (old @cells)[row][column])
+    }
   }
 
   // Unless it learns or takes back, it leaves the correction and what was learned alone. With no
@@ -381,10 +291,92 @@ pub fn TrimTable.learn(edit self, point: Point, edit correction: F64, elapsed: D
       and (@tuning.confirmation_time is not none or identical(@cells, old @cells))
   }
 
-  // Only a report that suggests a fault can confirm one, and only with a confirmation time.
-  claim if succeeds and result.confirms_fault {
-    result.suggests_fault and @tuning.confirmation_time is not none
+  // No trim moves against the correction, except by being taken back.
+  claim if succeeds and not result.confirms_fault {
+    have_followed(old @cells, @cells, old correction)
   }
+
+  // `moved` is how far the setting rose, and it's what came off the correction.
+  claim if succeeds {
+    result.moved == @setting(point) - (old self).setting(point)
+      and correction == old correction - result.moved
+  }
+
+  // The combined output doesn't jump.
+  claim if succeeds {
+    is_bumpless((old self).setting(point), old correction, @setting(point), correction)
+  }
+
+  // --- Sharing a correction ---
+
+  // Each surrounding cell takes its share, unless it declines that or a nearer cell holds it back.
+  claim if succeeds and result.activity == :learning {
+    have_learned(
+      old @cells,
+      @cells,
+      around,
+      step,
+      result.suggests_fault,
+      is_right,
+      @tuning.fault_share,
+    )
+  }
+
+  // With no limit or fault level in the way, the setting moves by `rate` of the correction.
+  claim if succeeds and result.activity == :learning and not result.suggests_fault {
+    if are_free(old @cells, @cells, around, step, @tuning.fault_share) {
+      (old self).is_about(around, result.moved, rate * old correction)
+    }
+  }
+
+  // Learning a fault pushes no cell that's farther away than one that has run into its limit.
+  claim if succeeds and result.suggests_fault and not result.confirms_fault {
+    are_spared(old @cells, @cells, around, old correction)
+  }
+
+  // In a report in which a cell declines its share, no farther cell's trim moves.
+  claim if succeeds and result.activity == :learning and not result.suggests_fault {
+    are_cut_off(old @cells, @cells, around, step, is_right, @tuning.fault_share)
+  }
+
+  // A farther cell never outruns a nearer one, so an error at one point can't wind it up. Beside a
+  // limit of zero, that goes for a fault and for noise.
+  claim if succeeds and result.activity == :learning {
+    favor_nearer(old @cells, @cells, around, result.suggests_fault or is_right)
+  }
+
+  // No cell holds back a nearer cell, or an equally near one.
+  claim if succeeds and result.activity == :learning {
+    are_unhindered(
+      old @cells,
+      @cells,
+      around,
+      step,
+      result.suggests_fault,
+      is_right,
+      @tuning.fault_share,
+    )
+  }
+
+  // --- Confidence ---
+
+  // Each surrounding cell's confidence follows whether the correction was within the accuracy, and
+  // whether the cell has been dragged off.
+  claim if succeeds and result.activity == :learning {
+    have_judged(old @cells, @cells, around, rate, is_right, @tuning.accuracy)
+  }
+
+  // No cell is trusted for a report that showed the table to be wrong, or that was far from it.
+  claim if succeeds and result.activity == :learning {
+    have_earned(old @cells, @cells, around, is_right, @tuning.accuracy)
+  }
+
+  // No cell is left well learned with a trim that's more than the accuracy from its vouched trim.
+  claim if succeeds and result.activity == :learning {
+    are_trustworthy(@cells, around, @tuning.accuracy)
+  }
+
+  // --- Confirming a fault, and taking back ---
 
   // With a confirmation time, a report that's judged for a fault counts for its nearest cells.
   // Nothing else changes a suspect time, or confirms a fault.
@@ -395,7 +387,7 @@ pub fn TrimTable.learn(edit self, point: Point, edit correction: F64, elapsed: D
     have_counted(
       old @cells,
       @cells,
-      @base.patch(point),
+      around,
       elapsed,
       result.suggests_fault,
       Evidence { point, need: (old self).need_at(point, old correction) },
@@ -405,11 +397,17 @@ pub fn TrimTable.learn(edit self, point: Point, edit correction: F64, elapsed: D
     have_same_suspicion(old @cells, @cells)
   }
 
+  // Only a report that suggests a fault can confirm one, and only with a confirmation time.
+  claim if succeeds and result.confirms_fault {
+    result.suggests_fault and @tuning.confirmation_time is not none
+  }
+
+  // `confirms_fault` says whether a cell has gained a confirmed fault.
   claim if succeeds { result.confirms_fault == have_confirmed(old @cells, @cells) }
 
   // Every report that confirms a fault takes back the cells around it.
   claim if succeeds and result.confirms_fault {
-    are_taken_back(old @cells, @cells, @base.patch(point), @tuning.accuracy)
+    are_taken_back(old @cells, @cells, around, @tuning.accuracy)
   }
 
   // With a confirmation time, a fault never moves a trim away from its vouched trim.
@@ -417,73 +415,55 @@ pub fn TrimTable.learn(edit self, point: Point, edit correction: F64, elapsed: D
     have_not_strayed(old @cells, @cells)
   }
 
-  // A refused report ends the stay, since the point could be anywhere while a sensor is out.
-  earlier = @dwell.take()
-  earlier_stay = replace(edit @stay, proof_only([]))
-  patch = @base.patch(point)
-  needed = Number.of(correction) else fail :bad_correction
-  if elapsed < 0s { fail :negative_time }
+  if refusal(point, correction, elapsed) is some(reason) {
+    // The point could be anywhere while a sensor is out.
+    @interrupt()
+    fail reason
+  }
 
-  proof standing_still_is_bumpless(@setting_in(patch), correction)
-  dwell = @tuning.steadiness.follow(earlier, point, elapsed)
-  @dwell = dwell
-  @stay = proof_only(steadiness.stay_after(earlier_stay, Report { point, elapsed }))
+  is_steady = @follow_stay(point, elapsed)
+  proof standing_still_is_bumpless(@setting_in(around), correction)
   if @tuning.steadiness.is_late(elapsed) { return Outcome { activity: :late } }
-
-  is_steady = @tuning.steadiness.has_settled(dwell)
-  is_on_grid = @base.covers(point)
   if not is_steady or not @is_near_grid(point) {
-    return Outcome { activity: if is_on_grid { :settling } else { :off_grid } }
+    return Outcome { activity: if @base.covers(point) { :settling } else { :off_grid } }
   }
 
-  suggests_fault = @is_excessive(patch, needed)
-  proof excess_is_interpolated(self, point, needed)
-  evidence = Evidence { point, need: @need_in(patch, needed) }
-  confirms_fault = suggests_fault and @would_confirm(patch, elapsed)
-  activity: Activity = if not is_on_grid {
-    :off_grid
-  } else if @is_paused(patch, suggests_fault) {
-    :paused
-  } else {
-    :learning
-  }
-
-  spec untaught = self
-  spec need = (old self).need_at(point, needed)
-  prove evidence.need == need
-  if activity != :learning and not confirms_fault {
-    @count(patch, elapsed, suggests_fault, evidence)
-    proof counting_moves_nothing(untaught, self, patch, needed)
-    proof counting_follows(untaught, untaught, self, patch, elapsed, suggests_fault, evidence, need)
-    return Outcome { activity, suggests_fault, confirms_fault }
-  }
-
-  // The move is measured, since a cell at its limit takes less than it's offered.
-  before = @setting_in(patch)
-  if confirms_fault {
-    @take_back(patch)
-  } else {
-    @spread(patch, needed, @tuning.rate(elapsed), suggests_fault)
-  }
-
-  // This comes second, since a cell can't be taken back once its fault is confirmed.
+  patch = @base.patch(point)
+  evidence = Evidence { point, need: @need_in(patch, correction) }
+  verdict = @judge(patch, evidence, elapsed)
+  moved = @move_trims(patch, correction, elapsed, verdict)
   spec uncounted = self
-  @count(patch, elapsed, suggests_fault, evidence)
-  proof counting_follows(untaught, uncounted, self, patch, elapsed, suggests_fault, evidence, need)
-  proof if confirms_fault {
-    taking_back_follows(untaught, uncounted, self, patch)
-  } else {
-    prove have_kept_faults(untaught.cells, uncounted.cells)
-    rules_follow(untaught, self, patch, needed, @tuning.rate(elapsed), suggests_fault)
+
+  // This comes after the move, since a cell can't be taken back once its fault is confirmed.
+  @count(patch, elapsed, verdict.suggests_fault, evidence)
+  proof {
+    excess_is_interpolated(old self, point, correction)
+    need = (old self).need_at(point, correction)
+    counting_follows(
+      old self,
+      uncounted,
+      self,
+      patch,
+      elapsed,
+      verdict.suggests_fault,
+      evidence,
+      need,
+    )
+    if verdict.confirms_fault {
+      taking_back_follows(old self, uncounted, self, patch)
+    } else if verdict.activity == :learning {
+      prove have_kept_faults(old @cells, uncounted.cells)
+      rules_follow(old self, self, patch, correction, rate, verdict.suggests_fault)
+    } else {
+      counting_moves_nothing(old self, self, patch, correction)
+    }
+
+    hand_over_is_bumpless((old self).setting_in(patch), @setting_in(patch), correction)
+    prove identical(moved, @setting_in(patch) - (old self).setting_in(patch))
   }
 
-  moved = @setting_in(patch) - before
-  proof hand_over_is_bumpless(before, @setting_in(patch), correction)
-  prove identical(moved, @setting_in(patch) - untaught.setting_in(patch))
-  prove (old self).is_about(patch, moved, @tuning.rate(elapsed) * needed)
-    == untaught.is_about(patch, moved, @tuning.rate(elapsed) * needed)
   correction -= moved
-  Outcome { activity, moved, suggests_fault, confirms_fault }
+  Outcome { ..verdict, moved }
 }
 
 // Starts the wait for steadiness again. Call this in place of `learn` while the correction says
@@ -620,6 +600,60 @@ pub fn TrimTable.forget(edit self, block: Block) -> Size fails BadBlock {
 
   @interrupt()
   changed.size
+}
+
+// Carries the stay on or begins a new one, and returns whether the point is now steady.
+fn TrimTable.follow_stay(edit self, point: Point, elapsed: Duration) -> Bool {
+  require elapsed >= 0s
+
+  claim identical(@stay, @tuning.steadiness.stay_after(old @stay, Report { point, elapsed }))
+  claim result == @tuning.steadiness.is_steady(@stay)
+
+  dwell = @tuning.steadiness.follow(@dwell, point, elapsed)
+  @dwell = dwell
+  @stay = proof_only(@tuning.steadiness.stay_after(@stay, Report { point, elapsed }))
+  @tuning.steadiness.has_settled(dwell)
+}
+
+// Decides what a steady report that's on or near the grid calls for. Nothing has moved yet. This
+// and `move_trims` are inline because calling them adds several percent to the cost of a report.
+inline fn TrimTable.judge(self, patch: Patch, evidence: Evidence, elapsed: Duration) -> Outcome {
+  require @base.has(patch)
+
+  suggests_fault = @tuning.suggests_fault(evidence.need, @limit_in(patch))
+  confirms_fault = suggests_fault and @would_confirm(patch, elapsed)
+  activity: Activity = if not @base.covers(evidence.point) {
+    :off_grid
+  } else if @is_paused(patch, suggests_fault) {
+    :paused
+  } else {
+    :learning
+  }
+
+  Outcome { activity, suggests_fault, confirms_fault }
+}
+
+// Takes back or learns, if the verdict calls for either, and returns how far the setting rose.
+inline fn TrimTable.move_trims(
+  edit self,
+  patch: Patch,
+  correction: Number,
+  elapsed: Duration,
+  verdict: Outcome,
+) -> F64 {
+  require @base.has(patch), elapsed >= 0s
+
+  if verdict.activity != :learning and not verdict.confirms_fault { return 0.0 }
+
+  // The move is measured, since a cell at its limit takes less than it's offered.
+  before = @setting_in(patch)
+  if verdict.confirms_fault {
+    @take_back(patch)
+  } else {
+    @spread(patch, correction, @tuning.rate(elapsed), verdict.suggests_fault)
+  }
+
+  @setting_in(patch) - before
 }
 
 fn TrimTable.is_paused(self, patch: Patch, is_fault: Bool) -> Bool {
@@ -893,11 +927,10 @@ fn TrimTable.need_in(self, patch: Patch, correction: Number) -> F64 {
   patch.blend((row, column) => @cell_at(row, column).trim) + correction
 }
 
-fn TrimTable.is_excessive(self, patch: Patch, correction: Number) -> Bool {
+fn TrimTable.limit_in(self, patch: Patch) -> F64 {
   require @base.has(patch)
 
-  limit = patch.blend((row, column) => @cell_at(row, column).limit)
-  @tuning.suggests_fault(@need_in(patch, correction), limit)
+  patch.blend((row, column) => @cell_at(row, column).limit)
 }
 
 fn TrimTable.setting_in(self, patch: Patch) -> F64 {

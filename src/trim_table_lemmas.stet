@@ -227,12 +227,12 @@ proof fn equal_shares(cell: Cell, share: F64, other: F64) {
 proof fn excess_is_interpolated(trims: TrimTable, point: Point, correction: Number) {
   require is_number(point.x), is_number(point.y)
 
-  claim trims.is_excessive(trims.base.patch(point), correction)
+  spec patch = trims.base.patch(point)
+  claim trims.tuning.suggests_fault(trims.need_in(patch, correction), trims.limit_in(patch))
     == trims.needs_too_much(point, correction)
-  claim trims.need_in(trims.base.patch(point), correction) == trims.need_at(point, correction)
+  claim trims.need_in(patch, correction) == trims.need_at(point, correction)
 
   spec grid = trims.base
-  spec patch = grid.patch(point)
   spec across =
     (grid.x.weight(patch.columns.first, point.x), grid.x.weight(patch.columns.last, point.x))
   spec down = (grid.y.weight(patch.rows.first, point.y), grid.y.weight(patch.rows.last, point.y))
