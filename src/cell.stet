@@ -62,20 +62,21 @@ internal spec fn step_within(cell: Cell, nearness: F64, step: F64) -> F64 {
 }
 
 // Where `nudge` would leave the trim.
-internal fn Cell.nudged_trim(self, step: F64) -> F64 { (@trim + step).clamp(-@limit, @limit) }
+internal fn Cell.nudged_trim(self, share: F64) -> F64 { (@trim + share).clamp(-@limit, @limit) }
 
-// Moves the trim by `step`, or by as much of it as the limit allows.
-internal fn Cell.nudge(edit self, step: F64) {
-  require not step.is_nan()
+// Moves the trim by `share`, or by as much of it as the limit allows.
+internal fn Cell.nudge(edit self, share: F64) {
+  require not share.is_nan()
 
-  claim @trim == trim_after(old self, step)
-  claim step > 0.0 or @trim <= old @trim
-  claim step < 0.0 or @trim >= old @trim
+  claim @trim == trim_after(old self, share)
+  claim share > 0.0 or @trim <= old @trim
+  claim share < 0.0 or @trim >= old @trim
 
-  @trim = @nudged_trim(step)
+  @trim = @nudged_trim(share)
 }
 
-// Cuts `step` down so that the limit has room for `nearness` times the result.
+// A step is an amount for each unit of nearness. This cuts one down until the limit has room for
+// the share that it gives this cell.
 internal fn Cell.fit(self, step: F64, nearness: F64) -> F64 {
   require nearness > 0.0, not step.is_nan()
 

@@ -28,6 +28,9 @@ pub type Grid { pub readonly x: Axis, pub readonly y: Axis, pub readonly rows: L
 // The one, two or four cells that surround a point.
 internal data Patch { rows: Span, columns: Span, margin: Margin }
 
+// A value for each of a patch's cells. `Patch.map` makes one, and `Patch.pick` reads it.
+internal type PerCell = [[F64; 2]; 2]
+
 // `rows` has a row for each breakpoint of `y`, and each row has a setting for each one of `x`.
 pub fn Grid.new(x: [F64], y: [F64], rows: [List<F64>]) -> Grid fails GridError {
   claim succeeds
@@ -159,13 +162,19 @@ internal inline fn Patch.blend(self, value_at: fn(Size, Size) -> F64) -> F64 {
   )
 }
 
-// Returns the values that `value_at` gives for the patch's cells, counting from its first.
-internal inline fn Patch.map(self, value_at: fn(Size, Size) -> F64) -> [[F64; 2]; 2] {
+// Returns the values that `value_at` gives for the patch's cells.
+internal inline fn Patch.map(self, value_at: fn(Size, Size) -> F64) -> PerCell {
   Patch { rows, columns, .. } = self
   [
     [value_at(rows.first, columns.first), value_at(rows.first, columns.last)],
     [value_at(rows.last, columns.first), value_at(rows.last, columns.last)],
   ]
+}
+
+internal fn Patch.pick(self, values: PerCell, row: Size, column: Size) -> F64 {
+  require @rows.first <= row <= @rows.last, @columns.first <= column <= @columns.last
+
+  values[row - @rows.first][column - @columns.first]
 }
 
 internal inline fn Patch.any(self, passes: fn(Size, Size) -> Bool) -> Bool {

@@ -9,7 +9,7 @@ import ./cell {
   is_judged, is_taken_back, step_within, trim_after,
 }
 import ./gains { gains_more, is_part_of, nearer_gains_more, no_gain_is_less }
-import ./grid { Grid, Patch }
+import ./grid { Grid, Patch, PerCell }
 import ./numbers { Margin, Number, Share, Step, is_number }
 import ./reading { BadReading, Evidence, Point, refusal }
 import ./rounding {
@@ -758,9 +758,12 @@ fn TrimTable.spread(edit self, patch: Patch, correction: Number, rate: Share, is
   // with.
   step = step_of(patch, correction, rate)
   is_accurate = correction.abs() <= @tuning.accuracy
-  cutoff = if is_fault { 0.0 } else { @nearest_declining(patch, step, is_accurate) }
-  shares =
-    patch.map((row, column) => @share(patch, row, column, step, is_fault, is_accurate, cutoff))
+  shares = if is_fault {
+    @shares_in_fault(patch, step)
+  } else {
+    @shares_outside_fault(patch, step, is_accurate)
+  }
+
   for row in patch.rows.first..patch.rows.last + 1 {
     invariant have_followed(old @cells, @cells, correction)
 
@@ -790,7 +793,7 @@ fn TrimTable.spread(edit self, patch: Patch, correction: Number, rate: Share, is
       )
 
       nearness = patch.nearness(row, column)
-      share = shares[row - patch.rows.first][column - patch.columns.first]
+      share = patch.pick(shares, row, column)
       spec offered =
         share_for(old @cells, patch, row, column, step, is_fault, is_accurate, @tuning.fault_share)
       edit cell = @cells[row][column]
@@ -809,46 +812,73 @@ fn step_of(patch: Patch, correction: Number, rate: Share) -> Step {
   rate * correction / patch.concentration()
 }
 
-// What a cell takes of its nearness times `step`. Outside a fault, `cutoff` is the nearness of the
-// nearest cell that declines its share.
-fn TrimTable.share(
-  self,
-  patch: Patch,
-  row: Size,
-  column: Size,
-  step: Step,
-  is_fault: Bool,
-  is_accurate: Bool,
-  cutoff: F64,
-) -> F64 {
-  require @base.has(patch), row < @base.y.size(), column < @base.x.size()
+// In a report that suggests a fault, a cell's limit holds back the farther cells.
+fn TrimTable.shares_in_fault(self, patch: Patch, step: Step) -> PerCell {
+  require @base.has(patch)
 
-  spec has_cutoff = is_cutoff(@cells, patch, step, is_accurate, @tuning.fault_share, cutoff)
-  claim if patch.has(row, column) and (is_fault or has_cutoff) {
-    result
-      == share_for(@cells, patch, row, column, step, is_fault, is_accurate, @tuning.fault_share)
+  claim every row in patch.rows.first..patch.rows.last + 1 {
+    every column in patch.columns.first..patch.columns.last + 1 {
+      (share, nearness) = (patch.pick(result, row, column), patch.nearness(row, column))
+      share == nearness * held_step(@cells, patch, nearness, step)
+        and goes_with(share, step)
+        and if is_nearer_stopped(@cells, patch, nearness, step) { share == 0.0 }
+    }
   }
 
-  claim not result.is_nan()
-  claim step > 0.0 or result <= 0.0
-  claim step < 0.0 or result >= 0.0
-  claim if is_fault and is_nearer_stopped(@cells, patch, patch.nearness(row, column), step) {
-    result == 0.0
+  patch.map((row, column) => {
+    nearness = patch.nearness(row, column)
+    nearness * @held_back(step, patch, nearness)
+  })
+}
+
+// Cuts `step` down to what there's room for in each of the patch's cells that's nearer than `own`.
+// Without this, what they can't take of a lasting fault would be offered to the farther cells again
+// and again, until those were at their limits too.
+fn TrimTable.held_back(self, step: F64, patch: Patch, own: Share) -> F64 {
+  require @base.has(patch), not step.is_nan()
+
+  claim result == held_step(@cells, patch, own, step)
+  claim 0.0 <= result <= step or step <= result <= 0.0
+  claim if is_nearer_stopped(@cells, patch, own, 1.0) { result <= 0.0 }
+  claim if is_nearer_stopped(@cells, patch, own, -1.0) { result >= 0.0 }
+
+  var held = step
+  for row in [patch.rows.first, patch.rows.last] {
+    for column in [patch.columns.first, patch.columns.last] {
+      nearness = patch.nearness(row, column)
+      if patch.is_nearer(nearness, own) { held = @cell_at(row, column).fit(held, nearness) }
+    }
   }
 
-  nearness = patch.nearness(row, column)
-  if is_fault { return nearness * @held_back(step, patch, nearness) }
+  held
+}
 
-  offer = nearness * step
-  proof if patch.has(row, column) and has_cutoff {
-    cutoff_decides(self, patch, (row, column), step, is_accurate, cutoff)
+// In any other report, a cell takes its whole share or none. It takes none if it or a nearer cell
+// declines, since what's declined is offered again and again, and would wind up the farther cells.
+fn TrimTable.shares_outside_fault(self, patch: Patch, step: Step, is_accurate: Bool) -> PerCell {
+  require @base.has(patch)
+
+  claim every row in patch.rows.first..patch.rows.last + 1 {
+    every column in patch.columns.first..patch.columns.last + 1 {
+      share = patch.pick(result, row, column)
+      share == share_for(@cells, patch, row, column, step, false, is_accurate, @tuning.fault_share)
+        and goes_with(share, step)
+    }
   }
 
-  if nearness > cutoff { return offer }
+  cutoff = @nearest_declining(patch, step, is_accurate)
+  patch.map((row, column) => {
+    proof cutoff_decides(self, patch, (row, column), step, is_accurate, cutoff)
+    nearness = patch.nearness(row, column)
+    share = nearness * step
+    prove goes_with(share, step)
 
-  // What a cell declines is offered again and again, and would wind up the farther ones.
-  if patch.is_nearer(cutoff, nearness) { return 0.0 }
-  if @would_decline(@cell_at(row, column), offer, is_accurate) { 0.0 } else { offer }
+    // Finding the cutoff showed that no nearer cell declines. That's every cell in most reports, so
+    // it saves time not to ask them again.
+    if nearness > cutoff { return share }
+    if patch.is_nearer(cutoff, nearness) { return 0.0 }
+    if @would_decline(@cell_at(row, column), share, is_accurate) { 0.0 } else { share }
+  })
 }
 
 // The nearness of the nearest cell that declines its share, or zero if none does.
@@ -882,28 +912,6 @@ fn TrimTable.would_decline(self, cell: Cell, share: F64, is_accurate: Bool) -> B
   trim = cell.nudged_trim(share)
   is_outward = (share > 0.0 and trim > 0.0) or (share < 0.0 and trim < 0.0)
   is_outward and @tuning.reaches_fault_level(trim, cell.limit)
-}
-
-// Cuts `step` down to what there's room for in each of the patch's cells that's nearer than `own`.
-// Without this, what they can't take of a lasting fault would be offered to the farther cells again
-// and again, until those were at their limits too.
-fn TrimTable.held_back(self, step: F64, patch: Patch, own: Share) -> F64 {
-  require @base.has(patch), not step.is_nan()
-
-  claim result == held_step(@cells, patch, own, step)
-  claim 0.0 <= result <= step or step <= result <= 0.0
-  claim if is_nearer_stopped(@cells, patch, own, 1.0) { result <= 0.0 }
-  claim if is_nearer_stopped(@cells, patch, own, -1.0) { result >= 0.0 }
-
-  var held = step
-  for row in [patch.rows.first, patch.rows.last] {
-    for column in [patch.columns.first, patch.columns.last] {
-      nearness = patch.nearness(row, column)
-      if patch.is_nearer(nearness, own) { held = @cell_at(row, column).fit(held, nearness) }
-    }
-  }
-
-  held
 }
 
 // Far beyond its edge the table may simply be wrong, so a correction there suggests nothing.

@@ -139,6 +139,11 @@ spec fn are_forgotten_up_to(
   }
 }
 
+// The share is a number, and isn't against the step.
+spec fn goes_with(share: F64, step: F64) -> Bool {
+  not share.is_nan() and (step > 0.0 or share <= 0.0) and (step < 0.0 or share >= 0.0)
+}
+
 // No cell that declines its share is nearer than `cutoff`, and one is that near unless it's zero.
 spec fn is_cutoff(
   cells: [List<Cell>],
