@@ -91,8 +91,14 @@ internal fn Cell.fit(self, step: F64, nearness: F64) -> F64 {
 // Confidence covers `rate` of the way up to the cell's nearness if the table was right, and
 // otherwise loses `rate` times its nearness of what it had. On the way up, a nearness that's within
 // `margin` above a half counts as a half.
-spec fn confidence_after(cell: Cell, nearness: F64, margin: F64, rate: F64, is_right: Bool) -> F64 {
-  if not is_right { return cell.confidence * (1.0 - rate * nearness) }
+spec fn confidence_after(
+  cell: Cell,
+  nearness: F64,
+  margin: F64,
+  rate: F64,
+  is_accurate: Bool,
+) -> F64 {
+  if not is_accurate { return cell.confidence * (1.0 - rate * nearness) }
 
   goal = if 0.5 < nearness <= 0.5 + margin { 0.5 } else { nearness }
   if cell.confidence >= goal { return cell.confidence }
@@ -102,19 +108,19 @@ spec fn confidence_after(cell: Cell, nearness: F64, margin: F64, rate: F64, is_r
 // A report that finds the table right close to a cell, and leaves the cell well learned, vouches
 // for the trim that it leaves. Any other keeps the vouched trim, and takes all the confidence of a
 // cell that would be well learned too far from it.
-internal spec fn is_judged(
+internal spec fn is_trust_updated(
   before: Cell,
   after: Cell,
   nearness: F64,
   margin: F64,
   rate: F64,
-  is_right: Bool,
+  is_accurate: Bool,
   accuracy: F64,
 ) -> Bool {
   opaque
 
-  usual = confidence_after(before, nearness, margin, rate, is_right)
-  if is_right and nearness > 0.5 + margin and usual > 0.5 {
+  usual = confidence_after(before, nearness, margin, rate, is_accurate)
+  if is_accurate and nearness > 0.5 + margin and usual > 0.5 {
     after.vouched_trim == after.trim and after.confidence == usual
   } else {
     after.vouched_trim == before.vouched_trim
@@ -126,21 +132,22 @@ internal spec fn is_dragged(cell: Cell, accuracy: F64) -> Bool {
   (cell.trim - cell.vouched_trim).abs() > accuracy
 }
 
-// Records whether the table was right at a point. Call it once the trim has moved.
-internal fn Cell.judge(
+// Updates the confidence and the vouched trim, by whether a report's correction was within the
+// accuracy. Call it once the trim has moved.
+internal fn Cell.update_trust(
   edit self,
   nearness: Share,
   margin: Margin,
   rate: Share,
-  is_right: Bool,
+  is_accurate: Bool,
   accuracy: Magnitude,
 ) {
-  claim is_judged(old self, self, nearness, margin, rate, is_right, accuracy)
+  claim is_trust_updated(old self, self, nearness, margin, rate, is_accurate, accuracy)
 
-  if is_right { @trust(nearness, margin, rate) } else { @doubt(nearness, rate) }
+  if is_accurate { @trust(nearness, margin, rate) } else { @doubt(nearness, rate) }
 
   // One right report isn't enough, since a correction that's swinging passes through zero.
-  if is_right and nearness > 0.5 + margin and @is_well_learned() {
+  if is_accurate and nearness > 0.5 + margin and @is_well_learned() {
     @vouched_trim = @trim
   } else {
     // A neighbor's learning can drag a cell off while hardly denting its confidence.
@@ -180,7 +187,7 @@ internal spec fn is_taken_back(before: Cell, after: Cell, accuracy: F64) -> Bool
 internal fn Cell.take_back(edit self, accuracy: Magnitude) {
   claim is_taken_back(old self, self, accuracy)
 
-  if @is_frozen() { return }
+  if @has_confirmed_fault() { return }
   @trim = @vouched_trim.clamp(-@limit, @limit)
   @distrust_if_dragged(accuracy)
 }
@@ -204,11 +211,11 @@ fn Cell.trust(edit self, nearness: Share, margin: Margin, rate: Share) {
 // Records that the table was wrong at a point.
 fn Cell.doubt(edit self, nearness: Share, rate: Share) { @confidence *= 1.0 - rate * nearness }
 
-internal fn Cell.is_frozen(self) -> Bool { @confirmed_fault is not none }
+internal fn Cell.has_confirmed_fault(self) -> Bool { @confirmed_fault is not none }
 
 // Whether `count` would confirm a fault, given a report that suggests one.
 internal fn Cell.would_confirm(self, elapsed: Duration, confirmation_time: Period) -> Bool {
-  not @is_frozen() and @suspect_time + elapsed >= confirmation_time
+  not @has_confirmed_fault() and @suspect_time + elapsed >= confirmation_time
 }
 
 // A report that suggests a fault adds its time, and confirms the fault if that's then enough. Any
@@ -217,13 +224,14 @@ internal spec fn is_counted(
   before: Cell,
   after: Cell,
   elapsed: Duration,
-  is_fault: Bool,
+  suggests_fault: Bool,
   evidence: Evidence,
   confirmation_time: Duration,
 ) -> Bool {
-  time = before.suspect_time + if is_fault { elapsed } else { -min(elapsed, before.suspect_time) }
+  time = before.suspect_time
+    + if suggests_fault { elapsed } else { -min(elapsed, before.suspect_time) }
   after.suspect_time == time
-    and if is_fault and time >= confirmation_time {
+    and if suggests_fault and time >= confirmation_time {
       after.confirmed_fault == evidence
     } else {
       after.confirmed_fault is none
@@ -234,21 +242,25 @@ internal spec fn is_counted(
 internal fn Cell.count(
   edit self,
   elapsed: Duration,
-  is_fault: Bool,
+  suggests_fault: Bool,
   evidence: Evidence,
   confirmation_time: Period,
 ) {
   require elapsed >= 0s, evidence.is_valid()
 
   claim if (old self).confirmed_fault is none {
-    is_counted(old self, self, elapsed, is_fault, evidence, confirmation_time)
+    is_counted(old self, self, elapsed, suggests_fault, evidence, confirmation_time)
   } else {
     identical(self, old self)
   }
 
-  if @is_frozen() { return }
-  if is_fault and @would_confirm(elapsed, confirmation_time) { @confirmed_fault = evidence }
-  @suspect_time = if is_fault { @suspect_time + elapsed } else { max(@suspect_time - elapsed, 0s) }
+  if @has_confirmed_fault() { return }
+  if suggests_fault and @would_confirm(elapsed, confirmation_time) { @confirmed_fault = evidence }
+  @suspect_time = if suggests_fault {
+    @suspect_time + elapsed
+  } else {
+    max(@suspect_time - elapsed, 0s)
+  }
 }
 
 // If the cell had a confirmed fault, it has lost that, its suspect time and its confidence. Nothing
@@ -267,7 +279,7 @@ internal spec fn is_cleared(before: Cell, after: Cell) -> Bool {
 
 // Returns false, and changes nothing, if the cell has no confirmed fault.
 internal fn Cell.clear_fault(edit self) -> Bool {
-  if not @is_frozen() { return false }
+  if not @has_confirmed_fault() { return false }
   @confirmed_fault = none
   @suspect_time = 0s
   @confidence = 0.0

@@ -6,7 +6,7 @@ import ./axis { Span }
 import ./block { BadBlock, Block }
 import ./cell {
   Cell, has_same_learning, has_same_suspicion, is_cleared, is_counted, is_dragged, is_forgotten,
-  is_judged, is_taken_back, step_within, trim_after,
+  is_taken_back, is_trust_updated, step_within, trim_after,
 }
 import ./gains { gains_more, is_part_of, nearer_gains_more, no_gain_is_less }
 import ./grid { Grid, Patch, PerCell }
@@ -37,7 +37,7 @@ pub type TrimTable {
   }
   // Once a cell's fault is confirmed, nothing changes the cell until it's cleared.
   claim every pub method except [clear_fault, clear_all_faults] {
-    have_kept_faults(old @cells, @cells)
+    have_kept_confirmed_faults(old @cells, @cells)
   }
   // Taking back never returns to a trim that the table learned without trusting it.
   claim every pub method except [forget] { have_vouched_for_trusted(old @cells, @cells) }
@@ -211,7 +211,7 @@ pub fn TrimTable.learn(edit self, point: Point, edit correction: F64, elapsed: D
   spec around = (old @base).patch(point)
   spec rate = (old @tuning).rate(elapsed)
   spec step = step_for(around, old correction, rate)
-  spec is_right = (old correction).abs() <= (old @tuning).accuracy
+  spec is_accurate = (old correction).abs() <= (old @tuning).accuracy
 
   // --- Refusals ---
 
@@ -264,12 +264,12 @@ pub fn TrimTable.learn(edit self, point: Point, edit correction: F64, elapsed: D
   }
 
   // Only a report that suggests a fault can add a cell to the list of faults.
-  claim if fails or not result.suggests_fault { @has_no_new_fault(old @cells) }
+  claim if fails or not result.suggests_fault { @has_none_newly_at_fault_level(old @cells) }
 
   // It pauses beside a confirmed fault, and for a fault that it could confirm.
   claim if succeeds and result.activity is :learning | :paused {
     (result.activity == :paused)
-      == (has_confirmed_fault(old @cells, around)
+      == (is_beside_confirmed_fault(old @cells, around)
         or (result.suggests_fault and @tuning.confirmation_time is not none))
   }
 
@@ -317,7 +317,7 @@ pub fn TrimTable.learn(edit self, point: Point, edit correction: F64, elapsed: D
       around,
       step,
       result.suggests_fault,
-      is_right,
+      is_accurate,
       @tuning.fault_share,
     )
   }
@@ -336,13 +336,13 @@ pub fn TrimTable.learn(edit self, point: Point, edit correction: F64, elapsed: D
 
   // In a report in which a cell declines its share, no farther cell's trim moves.
   claim if succeeds and result.activity == :learning and not result.suggests_fault {
-    are_cut_off(old @cells, @cells, around, step, is_right, @tuning.fault_share)
+    are_cut_off(old @cells, @cells, around, step, is_accurate, @tuning.fault_share)
   }
 
   // A farther cell never outruns a nearer one, so an error at one point can't wind it up. Beside a
   // limit of zero, that goes for a fault and for noise.
   claim if succeeds and result.activity == :learning {
-    favor_nearer(old @cells, @cells, around, result.suggests_fault or is_right)
+    favor_nearer(old @cells, @cells, around, result.suggests_fault or is_accurate)
   }
 
   // No cell holds back a nearer cell, or an equally near one.
@@ -353,7 +353,7 @@ pub fn TrimTable.learn(edit self, point: Point, edit correction: F64, elapsed: D
       around,
       step,
       result.suggests_fault,
-      is_right,
+      is_accurate,
       @tuning.fault_share,
     )
   }
@@ -363,12 +363,12 @@ pub fn TrimTable.learn(edit self, point: Point, edit correction: F64, elapsed: D
   // Each surrounding cell's confidence follows whether the correction was within the accuracy, and
   // whether the cell has been dragged off.
   claim if succeeds and result.activity == :learning {
-    have_judged(old @cells, @cells, around, rate, is_right, @tuning.accuracy)
+    have_updated_trust(old @cells, @cells, around, rate, is_accurate, @tuning.accuracy)
   }
 
   // No cell is trusted for a report that showed the table to be wrong, or that was far from it.
   claim if succeeds and result.activity == :learning {
-    have_earned(old @cells, @cells, around, is_right, @tuning.accuracy)
+    have_earned(old @cells, @cells, around, is_accurate, @tuning.accuracy)
   }
 
   // No cell is left well learned with a trim that's more than the accuracy from its vouched trim.
@@ -452,7 +452,7 @@ pub fn TrimTable.learn(edit self, point: Point, edit correction: F64, elapsed: D
     if verdict.confirms_fault {
       taking_back_follows(old self, uncounted, self, patch)
     } else if verdict.activity == :learning {
-      prove have_kept_faults(old @cells, uncounted.cells)
+      prove have_kept_confirmed_faults(old @cells, uncounted.cells)
       rules_follow(old self, self, patch, correction, rate, verdict.suggests_fault)
     } else {
       counting_moves_nothing(old self, self, patch, correction)
@@ -511,7 +511,7 @@ pub fn TrimTable.clear_all_faults(edit self) -> Bool {
 
   claim identical(@stay, old @stay)
 
-  had_faults = @cells.any(cells => cells.any(cell => cell.is_frozen()))
+  had_any = @cells.any(cells => cells.any(cell => cell.has_confirmed_fault()))
   for row in 0..@base.y.size() {
     for column in 0..@base.x.size() {
       invariant identical(@stay, old @stay) and are_cleared_up_to(old @cells, @cells, row, column)
@@ -520,7 +520,7 @@ pub fn TrimTable.clear_all_faults(edit self) -> Bool {
     }
   }
 
-  had_faults
+  had_any
 }
 
 // Starts a block's cells afresh, as after replacing a part, and returns how many changed. A block
@@ -531,7 +531,7 @@ pub fn TrimTable.forget(edit self, block: Block) -> Size fails BadBlock {
   spec width = (old @base).x.size()
   spec is_well_formed = 0 <= block.first_row <= block.last_row < height
     and 0 <= block.first_column <= block.last_column < width
-  claim succeeds == (is_well_formed and has_no_fault_before(old @cells, block, height, 0))
+  claim succeeds == (is_well_formed and has_no_confirmed_fault_before(old @cells, block, height, 0))
 
   // A refusal gives a true reason, and changes nothing, not even the wait for steadiness.
   claim if fails :outside_grid {
@@ -547,7 +547,7 @@ pub fn TrimTable.forget(edit self, block: Block) -> Size fails BadBlock {
     is_well_formed
       and block.has(row, column)
       and (old @cells)[row][column].confirmed_fault is not none
-      and has_no_fault_before(old @cells, block, row, column)
+      and has_no_confirmed_fault_before(old @cells, block, row, column)
   }
 
   claim if fails { identical(self, old self) }
@@ -570,14 +570,14 @@ pub fn TrimTable.forget(edit self, block: Block) -> Size fails BadBlock {
   }
 
   // Forgetting never raises a false alarm.
-  claim @has_no_new_fault(old @cells) and not have_confirmed(old @cells, @cells)
+  claim @has_none_newly_at_fault_level(old @cells) and not have_confirmed(old @cells, @cells)
 
   if not block.is_inside(@base) { fail :outside_grid }
   if block.is_reversed() { fail :reversed }
 
   for row in block.first_row..block.last_row + 1 {
     for column in block.first_column..block.last_column + 1 {
-      if @cells[row][column].is_frozen() { fail :confirmed_fault(row, column) }
+      if @cells[row][column].has_confirmed_fault() { fail :confirmed_fault(row, column) }
     }
   }
 
@@ -656,11 +656,11 @@ inline fn TrimTable.move_trims(
   @setting_in(patch) - before
 }
 
-fn TrimTable.is_paused(self, patch: Patch, is_fault: Bool) -> Bool {
+fn TrimTable.is_paused(self, patch: Patch, suggests_fault: Bool) -> Bool {
   require @base.has(patch)
 
-  (is_fault and @tuning.confirmation_time is not none)
-    or patch.any((row, column) => @cell_at(row, column).is_frozen())
+  (suggests_fault and @tuning.confirmation_time is not none)
+    or patch.any((row, column) => @cell_at(row, column).has_confirmed_fault())
 }
 
 // Whether `count` would confirm a fault, given a report that suggests one.
@@ -675,12 +675,18 @@ fn TrimTable.would_confirm(self, patch: Patch, elapsed: Duration) -> Bool {
 }
 
 // Counts a report that was judged for a fault toward the suspect time of its nearest cells.
-fn TrimTable.count(edit self, patch: Patch, elapsed: Duration, is_fault: Bool, evidence: Evidence) {
+fn TrimTable.count(
+  edit self,
+  patch: Patch,
+  elapsed: Duration,
+  suggests_fault: Bool,
+  evidence: Evidence,
+) {
   require @base.has(patch), elapsed >= 0s, evidence.is_valid()
 
   claim have_same_learning(old @cells, @cells) and are_same_outside(old @cells, @cells, patch)
   claim if @tuning.confirmation_time is some(time) {
-    have_counted(old @cells, @cells, patch, elapsed, is_fault, evidence, time)
+    have_counted(old @cells, @cells, patch, elapsed, suggests_fault, evidence, time)
   } else {
     identical(@cells, old @cells)
   }
@@ -693,7 +699,7 @@ fn TrimTable.count(edit self, patch: Patch, elapsed: Duration, is_fault: Bool, e
         @cells,
         patch,
         elapsed,
-        is_fault,
+        suggests_fault,
         evidence,
         confirmation_time,
         row,
@@ -702,7 +708,7 @@ fn TrimTable.count(edit self, patch: Patch, elapsed: Duration, is_fault: Bool, e
 
       proof nearest_is_found(patch, row, column)
       if patch.is_nearest(row, column) {
-        @cells[row][column].count(elapsed, is_fault, evidence, confirmation_time)
+        @cells[row][column].count(elapsed, suggests_fault, evidence, confirmation_time)
       }
     }
   }
@@ -724,8 +730,15 @@ fn TrimTable.take_back(edit self, patch: Patch) {
   }
 }
 
-// Moves each of the patch's cells by its share of a correction, and updates its confidence.
-fn TrimTable.spread(edit self, patch: Patch, correction: Number, rate: Share, is_fault: Bool) {
+// Moves each of the patch's cells by its share of a correction, and updates its confidence and
+// vouched trim.
+fn TrimTable.spread(
+  edit self,
+  patch: Patch,
+  correction: Number,
+  rate: Share,
+  suggests_fault: Bool,
+) {
   require @base.has(patch)
 
   claim have_learned(
@@ -733,11 +746,11 @@ fn TrimTable.spread(edit self, patch: Patch, correction: Number, rate: Share, is
     @cells,
     patch,
     step_for(patch, correction, rate),
-    is_fault,
+    suggests_fault,
     correction.abs() <= @tuning.accuracy,
     @tuning.fault_share,
   )
-  claim have_judged(
+  claim have_updated_trust(
     old @cells,
     @cells,
     patch,
@@ -747,7 +760,7 @@ fn TrimTable.spread(edit self, patch: Patch, correction: Number, rate: Share, is
   )
   claim have_followed(old @cells, @cells, correction)
   claim have_same_suspicion(old @cells, @cells)
-  claim if is_fault { are_spared(old @cells, @cells, patch, correction) }
+  claim if suggests_fault { are_spared(old @cells, @cells, patch, correction) }
   claim every row in 0..@base.y.size() {
     every column in 0..@base.x.size() {
       patch.has(row, column) or identical(@cells[row][column], (old @cells)[row][column])
@@ -758,7 +771,7 @@ fn TrimTable.spread(edit self, patch: Patch, correction: Number, rate: Share, is
   // with.
   step = step_of(patch, correction, rate)
   is_accurate = correction.abs() <= @tuning.accuracy
-  shares = if is_fault {
+  shares = if suggests_fault {
     @shares_in_fault(patch, step)
   } else {
     @shares_outside_fault(patch, step, is_accurate)
@@ -769,19 +782,19 @@ fn TrimTable.spread(edit self, patch: Patch, correction: Number, rate: Share, is
 
     for column in patch.columns.first..patch.columns.last + 1 {
       // A cell that's beyond a stopped one has a share of zero.
-      invariant if is_fault { are_spared(old @cells, @cells, patch, correction) }
+      invariant if suggests_fault { are_spared(old @cells, @cells, patch, correction) }
       invariant have_taken(
         old @cells,
         @cells,
         patch,
         step,
-        is_fault,
+        suggests_fault,
         is_accurate,
         @tuning.fault_share,
         row,
         column,
       )
-      invariant are_judged_up_to(
+      invariant have_updated_trust_up_to(
         old @cells,
         @cells,
         patch,
@@ -794,12 +807,20 @@ fn TrimTable.spread(edit self, patch: Patch, correction: Number, rate: Share, is
 
       nearness = patch.nearness(row, column)
       share = patch.pick(shares, row, column)
-      spec offered =
-        share_for(old @cells, patch, row, column, step, is_fault, is_accurate, @tuning.fault_share)
+      spec offered = share_for(
+        old @cells,
+        patch,
+        row,
+        column,
+        step,
+        suggests_fault,
+        is_accurate,
+        @tuning.fault_share,
+      )
       edit cell = @cells[row][column]
       proof equal_shares(cell, share, offered)
       cell.nudge(share)
-      cell.judge(nearness, patch.margin, rate, is_accurate, @tuning.accuracy)
+      cell.update_trust(nearness, patch.margin, rate, is_accurate, @tuning.accuracy)
     }
   }
 }

@@ -77,12 +77,12 @@ pub proof fn well_learned_is_earned(
   after: Cell,
   nearness: Share,
   margin: Margin,
-  is_right: Bool,
+  is_accurate: Bool,
   accuracy: F64,
 ) {
-  require is_earned(before, after, nearness, margin, is_right, accuracy)
+  require is_earned(before, after, nearness, margin, is_accurate, accuracy)
 
   claim if after.is_well_learned() and not before.is_well_learned() {
-    is_right and nearness > 0.5 + margin
+    is_accurate and nearness > 0.5 + margin
   }
 }

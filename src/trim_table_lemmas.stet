@@ -8,8 +8,8 @@ spec fn have_taken(
   after: [List<Cell>],
   patch: Patch,
   step: F64,
-  is_fault: Bool,
-  is_right: Bool,
+  suggests_fault: Bool,
+  is_accurate: Bool,
   fault_share: F64,
   next_row: Int,
   next_column: Int,
@@ -19,7 +19,7 @@ spec fn have_taken(
       if patch.has(row, column) and (row < next_row or (row == next_row and column < next_column)) {
         after[row][column].trim == trim_after(
           cell,
-          share_for(before, patch, row, column, step, is_fault, is_right, fault_share),
+          share_for(before, patch, row, column, step, suggests_fault, is_accurate, fault_share),
         )
       } else {
         identical(after[row][column], cell)
@@ -29,12 +29,12 @@ spec fn have_taken(
 }
 
 // The same for their confidences.
-spec fn are_judged_up_to(
+spec fn have_updated_trust_up_to(
   before: [List<Cell>],
   after: [List<Cell>],
   patch: Patch,
   rate: F64,
-  is_right: Bool,
+  is_accurate: Bool,
   accuracy: F64,
   next_row: Int,
   next_column: Int,
@@ -42,13 +42,13 @@ spec fn are_judged_up_to(
   every row in patch.rows.first..patch.rows.last + 1 {
     every column in patch.columns.first..patch.columns.last + 1 {
       if row < next_row or (row == next_row and column < next_column) {
-        is_judged(
+        is_trust_updated(
           before[row][column],
           after[row][column],
           patch.nearness(row, column),
           patch.margin,
           rate,
-          is_right,
+          is_accurate,
           accuracy,
         )
       }
@@ -62,7 +62,7 @@ spec fn are_counted_up_to(
   after: [List<Cell>],
   patch: Patch,
   elapsed: Duration,
-  is_fault: Bool,
+  suggests_fault: Bool,
   evidence: Evidence,
   confirmation_time: Duration,
   next_row: Int,
@@ -74,7 +74,7 @@ spec fn are_counted_up_to(
           and (row < next_row or (row == next_row and column < next_column))
           and is_among_nearest(patch, row, column)
           and cell.confirmed_fault is none {
-        is_counted(cell, after[row][column], elapsed, is_fault, evidence, confirmation_time)
+        is_counted(cell, after[row][column], elapsed, suggests_fault, evidence, confirmation_time)
       } else {
         identical(after[row][column], cell)
       }
@@ -149,7 +149,7 @@ spec fn is_cutoff(
   cells: [List<Cell>],
   patch: Patch,
   step: F64,
-  is_right: Bool,
+  is_accurate: Bool,
   fault_share: F64,
   cutoff: F64,
 ) -> Bool {
@@ -161,7 +161,7 @@ spec fn is_cutoff(
         or not declines(
           cells[row][column],
           patch.nearness(row, column) * step,
-          is_right,
+          is_accurate,
           fault_share,
         )
     }
@@ -170,7 +170,12 @@ spec fn is_cutoff(
   is_reached = any row in patch.rows.first..patch.rows.last + 1 {
     any column in patch.columns.first..patch.columns.last + 1 {
       patch.nearness(row, column) == cutoff
-        and declines(cells[row][column], patch.nearness(row, column) * step, is_right, fault_share)
+        and declines(
+          cells[row][column],
+          patch.nearness(row, column) * step,
+          is_accurate,
+          fault_share,
+        )
     }
   }
 
@@ -182,18 +187,18 @@ proof fn cutoff_decides(
   patch: Patch,
   at: (Int, Int),
   step: F64,
-  is_right: Bool,
+  is_accurate: Bool,
   cutoff: F64,
 ) {
   require trims.base.has(patch), patch.has(at.0, at.1), step.abs() <= 1e41
-  require is_cutoff(trims.cells, patch, step, is_right, trims.tuning.fault_share, cutoff)
+  require is_cutoff(trims.cells, patch, step, is_accurate, trims.tuning.fault_share, cutoff)
 
   spec own = patch.nearness(at.0, at.1)
-  claim is_nearer_declining(trims.cells, patch, own, step, is_right, trims.tuning.fault_share)
+  claim is_nearer_declining(trims.cells, patch, own, step, is_accurate, trims.tuning.fault_share)
     == (cutoff > own + patch.margin)
   claim if own > cutoff {
     not (cutoff > own + patch.margin)
-      and not declines(trims.cells[at.0][at.1], own * step, is_right, trims.tuning.fault_share)
+      and not declines(trims.cells[at.0][at.1], own * step, is_accurate, trims.tuning.fault_share)
   }
 }
 
@@ -283,7 +288,7 @@ proof fn counting_moves_nothing(
     before.base.has(patch)
   require have_same_learning(before.cells, after.cells)
 
-  claim after.has_no_new_fault(before.cells)
+  claim after.has_none_newly_at_fault_level(before.cells)
   claim have_followed(before.cells, after.cells, correction)
   claim have_not_strayed(before.cells, after.cells)
   claim have_vouched_for_trusted(before.cells, after.cells)
@@ -304,7 +309,7 @@ proof fn counting_follows(
   after: TrimTable,
   patch: Patch,
   elapsed: Duration,
-  is_fault: Bool,
+  suggests_fault: Bool,
   evidence: Evidence,
   need: F64,
 ) {
@@ -313,7 +318,7 @@ proof fn counting_follows(
     have_same_learning(moved.cells, after.cells)
   require evidence.need == need
   require if before.tuning.confirmation_time is some(time) {
-    have_counted(moved.cells, after.cells, patch, elapsed, is_fault, evidence, time)
+    have_counted(moved.cells, after.cells, patch, elapsed, suggests_fault, evidence, time)
   } else {
     identical(after.cells, moved.cells)
   }
@@ -324,16 +329,16 @@ proof fn counting_follows(
       after.cells,
       patch,
       elapsed,
-      is_fault,
+      suggests_fault,
       Evidence { ..evidence, need },
       time,
     )
   }
 
   claim have_confirmed(before.cells, after.cells)
-    == (is_fault and before.would_confirm(patch, elapsed))
-  claim if have_kept_faults(before.cells, moved.cells) {
-    have_kept_faults(before.cells, after.cells)
+    == (suggests_fault and before.would_confirm(patch, elapsed))
+  claim if have_kept_confirmed_faults(before.cells, moved.cells) {
+    have_kept_confirmed_faults(before.cells, after.cells)
   }
 
   nearest_is_found(patch, patch.rows.first, patch.columns.first)
@@ -352,7 +357,7 @@ proof fn taking_back_follows(before: TrimTable, moved: TrimTable, after: TrimTab
   claim are_taken_back(before.cells, after.cells, patch, before.tuning.accuracy)
   claim have_not_strayed(before.cells, after.cells)
   claim have_vouched_for_trusted(before.cells, after.cells)
-  claim have_kept_faults(before.cells, moved.cells)
+  claim have_kept_confirmed_faults(before.cells, moved.cells)
 }
 
 // The rules that users rely on follow from the exact amounts that `spread` claims.
@@ -362,49 +367,52 @@ proof fn rules_follow(
   patch: Patch,
   correction: Number,
   rate: Share,
-  is_fault: Bool,
+  suggests_fault: Bool,
 ) {
   require identical(before.base, after.base),
     identical(before.tuning, after.tuning),
     before.base.has(patch)
 
   spec step = step_for(patch, correction, rate)
-  spec is_right = correction.abs() <= before.tuning.accuracy
+  spec is_accurate = correction.abs() <= before.tuning.accuracy
 
   require have_learned(
-    before.cells, after.cells, patch, step, is_fault, is_right, before.tuning.fault_share,
+    before.cells, after.cells, patch, step, suggests_fault, is_accurate, before.tuning.fault_share,
   )
-  require have_judged(before.cells, after.cells, patch, rate, is_right, before.tuning.accuracy)
+  require have_updated_trust(
+    before.cells, after.cells, patch, rate, is_accurate, before.tuning.accuracy,
+  )
   require are_same_outside(before.cells, after.cells, patch)
 
-  claim is_fault or after.has_no_new_fault(before.cells)
-  claim is_fault
-    or are_cut_off(before.cells, after.cells, patch, step, is_right, before.tuning.fault_share)
-  claim if not is_fault
+  claim suggests_fault or after.has_none_newly_at_fault_level(before.cells)
+  claim suggests_fault
+    or are_cut_off(before.cells, after.cells, patch, step, is_accurate, before.tuning.fault_share)
+  claim if not suggests_fault
       and are_free(before.cells, after.cells, patch, step, before.tuning.fault_share) {
     before.is_about(patch, after.setting_in(patch) - before.setting_in(patch), rate * correction)
   }
 
   claim are_unhindered(
-    before.cells, after.cells, patch, step, is_fault, is_right, before.tuning.fault_share,
+    before.cells, after.cells, patch, step, suggests_fault, is_accurate, before.tuning.fault_share,
   )
-  claim favor_nearer(before.cells, after.cells, patch, is_fault or is_right)
-  claim have_earned(before.cells, after.cells, patch, is_right, before.tuning.accuracy)
+  claim favor_nearer(before.cells, after.cells, patch, suggests_fault or is_accurate)
+  claim have_earned(before.cells, after.cells, patch, is_accurate, before.tuning.accuracy)
   claim are_trustworthy(after.cells, patch, before.tuning.accuracy)
   claim have_vouched_for_trusted(before.cells, after.cells)
 
-  if not is_fault and are_free(before.cells, after.cells, patch, step, before.tuning.fault_share) {
-    shares_add_up(before, after, patch, correction, rate, is_right)
+  if not suggests_fault
+      and are_free(before.cells, after.cells, patch, step, before.tuning.fault_share) {
+    shares_add_up(before, after, patch, correction, rate, is_accurate)
   }
 
-  if not is_fault {
-    no_fault_is_added(before, after, patch, correction, rate, is_right)
-    farther_cells_are_cut_off(before, after, patch, step, is_right)
+  if not suggests_fault {
+    no_fault_is_added(before, after, patch, correction, rate, is_accurate)
+    farther_cells_are_cut_off(before, after, patch, step, is_accurate)
   }
 
-  only_nearer_cells_hold_back(before, after, patch, correction, rate, is_fault, is_right)
-  nearer_cells_learn_more(before, after, patch, correction, rate, is_fault, is_right)
-  confidence_is_earned(before, after, patch, rate, is_right)
+  only_nearer_cells_hold_back(before, after, patch, correction, rate, suggests_fault, is_accurate)
+  nearer_cells_learn_more(before, after, patch, correction, rate, suggests_fault, is_accurate)
+  confidence_is_earned(before, after, patch, rate, is_accurate)
 }
 
 proof fn shares_add_up(
@@ -413,7 +421,7 @@ proof fn shares_add_up(
   patch: Patch,
   correction: Number,
   rate: Share,
-  is_right: Bool,
+  is_accurate: Bool,
 ) {
   require identical(before.base, after.base),
     identical(before.tuning, after.tuning),
@@ -424,7 +432,7 @@ proof fn shares_add_up(
     patch,
     step_for(patch, correction, rate),
     false,
-    is_right,
+    is_accurate,
     before.tuning.fault_share,
   )
   require are_free(
@@ -461,7 +469,7 @@ proof fn no_fault_is_added(
   patch: Patch,
   correction: Number,
   rate: Share,
-  is_right: Bool,
+  is_accurate: Bool,
 ) {
   require identical(before.base, after.base),
     identical(before.tuning, after.tuning),
@@ -470,11 +478,11 @@ proof fn no_fault_is_added(
   spec step = step_for(patch, correction, rate)
 
   require have_learned(
-    before.cells, after.cells, patch, step, false, is_right, before.tuning.fault_share,
+    before.cells, after.cells, patch, step, false, is_accurate, before.tuning.fault_share,
   )
   require are_same_outside(before.cells, after.cells, patch)
 
-  claim after.has_no_new_fault(before.cells)
+  claim after.has_none_newly_at_fault_level(before.cells)
 
   step_is_bounded(patch, correction, rate)
   prove every row, cells in after.cells {
@@ -508,19 +516,19 @@ proof fn only_nearer_cells_hold_back(
   patch: Patch,
   correction: Number,
   rate: Share,
-  is_fault: Bool,
-  is_right: Bool,
+  suggests_fault: Bool,
+  is_accurate: Bool,
 ) {
   require identical(before.base, after.base), before.base.has(patch)
 
   spec step = step_for(patch, correction, rate)
 
   require have_learned(
-    before.cells, after.cells, patch, step, is_fault, is_right, before.tuning.fault_share,
+    before.cells, after.cells, patch, step, suggests_fault, is_accurate, before.tuning.fault_share,
   )
 
   claim are_unhindered(
-    before.cells, after.cells, patch, step, is_fault, is_right, before.tuning.fault_share,
+    before.cells, after.cells, patch, step, suggests_fault, is_accurate, before.tuning.fault_share,
   )
 
   step_is_bounded(patch, correction, rate)
@@ -538,14 +546,14 @@ proof fn farther_cells_are_cut_off(
   after: TrimTable,
   patch: Patch,
   step: F64,
-  is_right: Bool,
+  is_accurate: Bool,
 ) {
   require identical(before.base, after.base), before.base.has(patch)
   require have_learned(
-    before.cells, after.cells, patch, step, false, is_right, before.tuning.fault_share,
+    before.cells, after.cells, patch, step, false, is_accurate, before.tuning.fault_share,
   )
 
-  claim are_cut_off(before.cells, after.cells, patch, step, is_right, before.tuning.fault_share)
+  claim are_cut_off(before.cells, after.cells, patch, step, is_accurate, before.tuning.fault_share)
 }
 
 proof fn step_is_bounded(patch: Patch, correction: Number, rate: Share) {
@@ -558,8 +566,8 @@ proof fn nearer_cells_learn_more(
   patch: Patch,
   correction: Number,
   rate: Share,
-  is_fault: Bool,
-  is_right: Bool,
+  suggests_fault: Bool,
+  is_accurate: Bool,
 ) {
   require identical(before.base, after.base),
     identical(before.tuning, after.tuning),
@@ -568,10 +576,10 @@ proof fn nearer_cells_learn_more(
   spec step = step_for(patch, correction, rate)
 
   require have_learned(
-    before.cells, after.cells, patch, step, is_fault, is_right, before.tuning.fault_share,
+    before.cells, after.cells, patch, step, suggests_fault, is_accurate, before.tuning.fault_share,
   )
 
-  claim favor_nearer(before.cells, after.cells, patch, is_fault or is_right)
+  claim favor_nearer(before.cells, after.cells, patch, suggests_fault or is_accurate)
 
   step_is_bounded(patch, correction, rate)
   prove every row in patch.rows.first..patch.rows.last + 1 {
@@ -584,7 +592,7 @@ proof fn nearer_cells_learn_more(
             patch,
             (row, column),
             (far_row, far_column),
-            is_fault or is_right,
+            suggests_fault or is_accurate,
           )
         }
       }
@@ -597,8 +605,8 @@ proof fn nearer_cells_learn_more(
       (row, column),
       (far_row, far_column),
       step,
-      is_fault,
-      is_right,
+      suggests_fault,
+      is_accurate,
     )
   }
 }
@@ -610,25 +618,25 @@ proof fn pair_is_favored(
   near: (Int, Int),
   far: (Int, Int),
   step: F64,
-  is_fault: Bool,
-  is_right: Bool,
+  suggests_fault: Bool,
+  is_accurate: Bool,
 ) {
   require identical(before.base, after.base),
     identical(before.tuning, after.tuning),
     before.base.has(patch)
   require patch.has(near.0, near.1), patch.has(far.0, far.1), step.abs() <= 1e41
   require have_learned(
-    before.cells, after.cells, patch, step, is_fault, is_right, before.tuning.fault_share,
+    before.cells, after.cells, patch, step, suggests_fault, is_accurate, before.tuning.fault_share,
   )
 
-  claim is_favored(before.cells, after.cells, patch, near, far, is_fault or is_right)
+  claim is_favored(before.cells, after.cells, patch, near, far, suggests_fault or is_accurate)
 
   spec nearness = patch.nearness(near.0, near.1)
   spec farness = patch.nearness(far.0, far.1)
   spec (near_cell, far_cell) = (before.cells[near.0][near.1], before.cells[far.0][far.1])
   spec (near_trim, far_trim) = (after.cells[near.0][near.1].trim, after.cells[far.0][far.1].trim)
   spec fault_share = before.tuning.fault_share
-  if nearness > farness + patch.margin and is_fault {
+  if nearness > farness + patch.margin and suggests_fault {
     spec near_step = held_step(before.cells, patch, nearness, step)
     spec far_step = held_step(before.cells, patch, farness, step)
     farther_cells_are_held_more(before, patch, near, farness, step)
@@ -637,12 +645,12 @@ proof fn pair_is_favored(
     nearer_gains_more(
       near_cell, near_trim, nearness, near_step, far_cell, far_trim, farness, far_step,
     )
-  } else if nearness > farness + patch.margin and (is_right or near_cell.limit > 0.0) {
-    if is_nearer_declining(before.cells, patch, farness, step, is_right, fault_share)
-        or declines(far_cell, farness * step, is_right, fault_share) {
+  } else if nearness > farness + patch.margin and (is_accurate or near_cell.limit > 0.0) {
+    if is_nearer_declining(before.cells, patch, farness, step, is_accurate, fault_share)
+        or declines(far_cell, farness * step, is_accurate, fault_share) {
       no_gain_is_less(near_cell, near_trim, nearness, far_cell, far_trim, farness)
     } else {
-      nearer_cell_is_free(before, patch, near, farness, step, is_right)
+      nearer_cell_is_free(before, patch, near, farness, step, is_accurate)
       prove near_trim == trim_after(near_cell, nearness * step)
       prove far_trim == trim_after(far_cell, farness * step)
       nearer_gains_more(near_cell, near_trim, nearness, step, far_cell, far_trim, farness, step)
@@ -657,22 +665,22 @@ proof fn nearer_cell_is_free(
   near: (Int, Int),
   farness: Share,
   step: F64,
-  is_right: Bool,
+  is_accurate: Bool,
 ) {
   require trims.base.has(patch), patch.has(near.0, near.1), step.abs() <= 1e41
 
   spec cell = trims.cells[near.0][near.1]
   spec nearness = patch.nearness(near.0, near.1)
 
-  require nearness > farness + patch.margin, is_right or cell.limit > 0.0
+  require nearness > farness + patch.margin, is_accurate or cell.limit > 0.0
   require not is_nearer_declining(
-    trims.cells, patch, farness, step, is_right, trims.tuning.fault_share,
+    trims.cells, patch, farness, step, is_accurate, trims.tuning.fault_share,
   )
 
   claim not is_nearer_declining(
-    trims.cells, patch, nearness, step, is_right, trims.tuning.fault_share,
+    trims.cells, patch, nearness, step, is_accurate, trims.tuning.fault_share,
   )
-  claim not declines(cell, nearness * step, is_right, trims.tuning.fault_share)
+  claim not declines(cell, nearness * step, is_accurate, trims.tuning.fault_share)
   claim (cell.trim + nearness * step).abs() <= cell.limit
 
   share_fits(cell, nearness * step, trims.tuning.fault_share)
@@ -782,15 +790,15 @@ proof fn confidence_is_earned(
   after: TrimTable,
   patch: Patch,
   rate: Share,
-  is_right: Bool,
+  is_accurate: Bool,
 ) {
   spec accuracy = before.tuning.accuracy
 
   require identical(before.base, after.base), before.base.has(patch)
-  require have_judged(before.cells, after.cells, patch, rate, is_right, accuracy)
+  require have_updated_trust(before.cells, after.cells, patch, rate, is_accurate, accuracy)
   require are_same_outside(before.cells, after.cells, patch)
 
-  claim have_earned(before.cells, after.cells, patch, is_right, accuracy)
+  claim have_earned(before.cells, after.cells, patch, is_accurate, accuracy)
   claim are_trustworthy(after.cells, patch, accuracy)
   claim have_vouched_for_trusted(before.cells, after.cells)
 
@@ -801,7 +809,7 @@ proof fn confidence_is_earned(
         after.cells[row][column],
         patch.nearness(row, column),
         patch.margin,
-        is_right,
+        is_accurate,
         accuracy,
       )
     }
@@ -812,7 +820,7 @@ proof fn confidence_is_earned(
       patch.nearness(row, column),
       patch.margin,
       rate,
-      is_right,
+      is_accurate,
       accuracy,
     )
   }
@@ -824,12 +832,12 @@ proof fn cell_earns(
   nearness: Share,
   margin: Margin,
   rate: Share,
-  is_right: Bool,
+  is_accurate: Bool,
   accuracy: F64,
 ) {
-  require is_judged(before, after, nearness, margin, rate, is_right, accuracy)
+  require is_trust_updated(before, after, nearness, margin, rate, is_accurate, accuracy)
 
-  claim is_earned(before, after, nearness, margin, is_right, accuracy)
+  claim is_earned(before, after, nearness, margin, is_accurate, accuracy)
 
   prove 0.0 <= 1.0 - rate * nearness <= 1.0
   prove before.confidence * (1.0 - rate * nearness) <= before.confidence * 1.0

@@ -64,8 +64,8 @@ spec fn overshoots(cell: Cell, share: F64, fault_share: F64) -> Bool {
 }
 
 // In a report that suggests no fault, the cell takes none of its share.
-spec fn declines(cell: Cell, share: F64, is_right: Bool, fault_share: F64) -> Bool {
-  if cell.limit == 0.0 { is_right } else { overshoots(cell, share, fault_share) }
+spec fn declines(cell: Cell, share: F64, is_accurate: Bool, fault_share: F64) -> Bool {
+  if cell.limit == 0.0 { is_accurate } else { overshoots(cell, share, fault_share) }
 }
 
 // One of the patch's cells declines its share, and is nearer than `own` by more than rounding.
@@ -74,7 +74,7 @@ spec fn is_nearer_declining(
   patch: Patch,
   own: F64,
   step: F64,
-  is_right: Bool,
+  is_accurate: Bool,
   fault_share: F64,
 ) -> Bool {
   opaque
@@ -82,7 +82,12 @@ spec fn is_nearer_declining(
   any row in patch.rows.first..patch.rows.last + 1 {
     any column in patch.columns.first..patch.columns.last + 1 {
       patch.nearness(row, column) > own + patch.margin
-        and declines(cells[row][column], patch.nearness(row, column) * step, is_right, fault_share)
+        and declines(
+          cells[row][column],
+          patch.nearness(row, column) * step,
+          is_accurate,
+          fault_share,
+        )
     }
   }
 }
@@ -93,7 +98,7 @@ spec fn are_cut_off(
   after: [List<Cell>],
   patch: Patch,
   step: F64,
-  is_right: Bool,
+  is_accurate: Bool,
   fault_share: F64,
 ) -> Bool {
   opaque
@@ -105,7 +110,7 @@ spec fn are_cut_off(
         patch,
         patch.nearness(row, column),
         step,
-        is_right,
+        is_accurate,
         fault_share,
       ) {
         after[row][column].trim == before[row][column].trim
@@ -121,14 +126,14 @@ spec fn share_for(
   row: Size,
   column: Size,
   step: F64,
-  is_fault: Bool,
-  is_right: Bool,
+  suggests_fault: Bool,
+  is_accurate: Bool,
   fault_share: F64,
 ) -> F64 {
   nearness = patch.nearness(row, column)
-  if is_fault { return nearness * held_step(cells, patch, nearness, step) }
-  if is_nearer_declining(cells, patch, nearness, step, is_right, fault_share) { return 0.0 }
-  if declines(cells[row][column], nearness * step, is_right, fault_share) {
+  if suggests_fault { return nearness * held_step(cells, patch, nearness, step) }
+  if is_nearer_declining(cells, patch, nearness, step, is_accurate, fault_share) { return 0.0 }
+  if declines(cells[row][column], nearness * step, is_accurate, fault_share) {
     0.0
   } else {
     nearness * step
@@ -141,15 +146,15 @@ spec fn have_learned(
   after: [List<Cell>],
   patch: Patch,
   step: F64,
-  is_fault: Bool,
-  is_right: Bool,
+  suggests_fault: Bool,
+  is_accurate: Bool,
   fault_share: F64,
 ) -> Bool {
   every row in patch.rows.first..patch.rows.last + 1 {
     every column in patch.columns.first..patch.columns.last + 1 {
       after[row][column].trim == trim_after(
         before[row][column],
-        share_for(before, patch, row, column, step, is_fault, is_right, fault_share),
+        share_for(before, patch, row, column, step, suggests_fault, is_accurate, fault_share),
       )
     }
   }
@@ -173,8 +178,8 @@ spec fn are_unhindered(
   after: [List<Cell>],
   patch: Patch,
   step: F64,
-  is_fault: Bool,
-  is_right: Bool,
+  suggests_fault: Bool,
+  is_accurate: Bool,
   fault_share: F64,
 ) -> Bool {
   opaque
@@ -182,11 +187,11 @@ spec fn are_unhindered(
   every row in patch.rows.first..patch.rows.last + 1 {
     every column in patch.columns.first..patch.columns.last + 1 {
       nearness = patch.nearness(row, column)
-      is_let_through = if is_fault {
+      is_let_through = if suggests_fault {
         have_nearer_room(before, patch, nearness, step)
       } else {
-        not is_nearer_declining(before, patch, nearness, step, is_right, fault_share)
-          and not declines(before[row][column], nearness * step, is_right, fault_share)
+        not is_nearer_declining(before, patch, nearness, step, is_accurate, fault_share)
+          and not declines(before[row][column], nearness * step, is_accurate, fault_share)
       }
 
       if is_let_through {
@@ -290,23 +295,23 @@ spec fn TrimTable.is_about(self, patch: Patch, moved: F64, wanted: F64) -> Bool 
   (moved - wanted).abs() <= 3.0 * rounding(size + (wanted / patch.concentration()).abs())
 }
 
-spec fn have_judged(
+spec fn have_updated_trust(
   before: [List<Cell>],
   after: [List<Cell>],
   patch: Patch,
   rate: F64,
-  is_right: Bool,
+  is_accurate: Bool,
   accuracy: F64,
 ) -> Bool {
   every row in patch.rows.first..patch.rows.last + 1 {
     every column in patch.columns.first..patch.columns.last + 1 {
-      is_judged(
+      is_trust_updated(
         before[row][column],
         after[row][column],
         patch.nearness(row, column),
         patch.margin,
         rate,
-        is_right,
+        is_accurate,
         accuracy,
       )
     }
@@ -330,7 +335,7 @@ spec fn have_earned(
   before: [List<Cell>],
   after: [List<Cell>],
   patch: Patch,
-  is_right: Bool,
+  is_accurate: Bool,
   accuracy: F64,
 ) -> Bool {
   opaque
@@ -342,7 +347,7 @@ spec fn have_earned(
         after[row][column],
         patch.nearness(row, column),
         patch.margin,
-        is_right,
+        is_accurate,
         accuracy,
       )
     }
@@ -354,10 +359,10 @@ spec fn is_earned(
   after: Cell,
   nearness: F64,
   margin: F64,
-  is_right: Bool,
+  is_accurate: Bool,
   accuracy: F64,
 ) -> Bool {
-  if is_right {
+  if is_accurate {
     (after.confidence >= before.confidence or is_dragged(after, accuracy))
       and after.confidence <= max(before.confidence, nearness)
       and (nearness > 0.5 + margin or after.confidence <= max(before.confidence, 0.5))
@@ -408,7 +413,7 @@ spec fn TrimTable.is_at_fault_level(self, cell: Cell) -> Bool {
 }
 
 // Every cell that's at the fault level was already there.
-spec fn TrimTable.has_no_new_fault(self, before: [List<Cell>]) -> Bool {
+spec fn TrimTable.has_none_newly_at_fault_level(self, before: [List<Cell>]) -> Bool {
   opaque
 
   every row, cells in @cells {
@@ -483,7 +488,7 @@ spec fn have_same_learning(before: [List<Cell>], after: [List<Cell>]) -> Bool {
 }
 
 // One of the patch's cells has a confirmed fault.
-spec fn has_confirmed_fault(cells: [List<Cell>], patch: Patch) -> Bool {
+spec fn is_beside_confirmed_fault(cells: [List<Cell>], patch: Patch) -> Bool {
   any row in patch.rows.first..patch.rows.last + 1 {
     any column in patch.columns.first..patch.columns.last + 1 {
       cells[row][column].confirmed_fault is not none
@@ -492,7 +497,7 @@ spec fn has_confirmed_fault(cells: [List<Cell>], patch: Patch) -> Bool {
 }
 
 // Going row by row, none of the block's cells before this row and column has a confirmed fault.
-spec fn has_no_fault_before(
+spec fn has_no_confirmed_fault_before(
   cells: [List<Cell>],
   block: Block,
   next_row: Int,
@@ -531,7 +536,7 @@ spec fn have_counted(
   after: [List<Cell>],
   patch: Patch,
   elapsed: Duration,
-  is_fault: Bool,
+  suggests_fault: Bool,
   evidence: Evidence,
   confirmation_time: Duration,
 ) -> Bool {
@@ -540,7 +545,7 @@ spec fn have_counted(
   every row in 0..before.size {
     every column, cell in before[row] {
       if is_among_nearest(patch, row, column) and cell.confirmed_fault is none {
-        is_counted(cell, after[row][column], elapsed, is_fault, evidence, confirmation_time)
+        is_counted(cell, after[row][column], elapsed, suggests_fault, evidence, confirmation_time)
       } else {
         has_same_suspicion(cell, after[row][column])
       }
@@ -575,7 +580,7 @@ spec fn are_taken_back(
 }
 
 // Every cell that had a confirmed fault is just as it was.
-spec fn have_kept_faults(before: [List<Cell>], after: [List<Cell>]) -> Bool {
+spec fn have_kept_confirmed_faults(before: [List<Cell>], after: [List<Cell>]) -> Bool {
   opaque
 
   every row in 0..before.size {

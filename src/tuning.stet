@@ -13,8 +13,8 @@ pub data Tuning {
   learning_time: Period,
   // A correction no larger than this means that the table is right. Keep it above the loop's noise.
   accuracy: Magnitude,
-  // A correction suggests a fault once it reaches this share of the limit, and is over the
-  // accuracy.
+  // This share of the limit is the fault level. A report suggests a fault if its need, which is the
+  // trim plus the correction, reaches that level and is over the accuracy.
   fault_share: Share = 0.8,
   // If this is set, a report that suggests a fault isn't learned from, and the fault is confirmed
   // once a cell's suspect time reaches this.

@@ -15,10 +15,10 @@ test "a fault is confirmed once, and then its cell stays as it is" {
   expect trims.confirmed_faults() == [record(0, 0.0, 4.5)] and trims.faults().is_empty()
   expect suspect_times(trims) == [3s, 0s] and has_trims(trims, [0.0, 0.0])
 
-  frozen = trims.cells
+  when_confirmed = trims.cells
   expect report(edit trims, at(0.0, 0.0), 4.8) == suspected
   for _ in 0..4 { expect report(edit trims, at(0.0, 0.0), 0.0) == paused }
-  expect trims.cells == frozen and trims.cells[0][0].confidence == 0.0
+  expect trims.cells == when_confirmed and trims.cells[0][0].confidence == 0.0
 }
 
 test "short idles add up, also across saving and restoring" {

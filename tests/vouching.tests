@@ -110,11 +110,14 @@ test "learning never leaves a cell well learned that it has moved too far from i
     var correction = 0.0
     for step in 0..12 {
       if step == 0 or not visit.is_carried { correction = F64(visit.error) / 20.0 }
-      is_right = correction.abs() <= accuracy
+      is_accurate = correction.abs() <= accuracy
       if trims.learn(at(F64(x), F64(y)), edit correction, 1s).activity != :learning { continue }
 
       for i, cell in trims.cells.flat_map(row => copy row) {
-        if is_right and percent_near[i] > 50 and cell.is_well_learned() { vouched[i] = cell.trim }
+        if is_accurate and percent_near[i] > 50 and cell.is_well_learned() {
+          vouched[i] = cell.trim
+        }
+
         expect cell.vouched_trim == vouched[i]
         if percent_near[i] > 0 and cell.is_well_learned() {
           expect (cell.trim - vouched[i]).abs() <= accuracy
