@@ -150,19 +150,21 @@ pub fn TrimTable.faults(self) -> List<Fault> {
   // The list has the cells at the fault level, and no others.
   claim every row, cells in @cells { @are_listed(row, cells, result) }
   claim every fault in result { @is_real(fault) }
-  claim are_in_order(result)
+  claim are_in_order(result, fault => (fault.row, fault.column))
 
   var faults = List<Fault>()
   for row, cells in @cells {
     invariant every fault in faults { @is_real(fault) }
     invariant every done in 0..row { @are_listed(done, @cells[done], faults) }
-    invariant are_in_order(faults) and every fault in faults { fault.row < row }
+    invariant are_in_order(faults, fault => (fault.row, fault.column))
+      and every fault in faults { fault.row < row }
 
     for column, cell in cells {
       invariant every fault in faults { @is_real(fault) }
       invariant every done in 0..row { @are_listed(done, @cells[done], faults) }
       invariant @are_listed(row, cells[..column], faults)
-      invariant are_in_order(faults) and every fault in faults { comes_before(fault, row, column) }
+      invariant are_in_order(faults, fault => (fault.row, fault.column))
+        and every fault in faults { (fault.row, fault.column) < (row, column) }
 
       if @tuning.reaches_fault_level(cell.trim, cell.limit) {
         faults.push(Fault { row, column, point: @base.point_at(row, column), trim: cell.trim })
@@ -177,7 +179,7 @@ pub fn TrimTable.faults(self) -> List<Fault> {
 pub fn TrimTable.confirmed_faults(self) -> List<ConfirmedFault> {
   claim every row, cells in @cells { are_records_listed(row, cells, result) }
   claim every fault in result { @is_recorded(fault) }
-  claim are_records_in_order(result)
+  claim are_in_order(result, fault => (fault.row, fault.column))
 
   var faults = List<ConfirmedFault>()
   for row, cells in @cells {
@@ -187,7 +189,7 @@ pub fn TrimTable.confirmed_faults(self) -> List<ConfirmedFault> {
 
       // So are this row's, as far as it has been read.
       invariant are_records_listed(row, cells[..column], faults)
-      invariant are_records_in_order(faults)
+      invariant are_in_order(faults, fault => (fault.row, fault.column))
         and every fault in faults { (fault.row, fault.column) < (row, column) }
 
       if cell.confirmed_fault is some(evidence) {
@@ -512,9 +514,13 @@ pub fn TrimTable.clear_all_faults(edit self) -> Bool {
   claim identical(@stay, old @stay)
 
   had_any = @cells.any(cells => cells.any(cell => cell.has_confirmed_fault()))
+  spec block = whole_of(@base)
   for row in 0..@base.y.size() {
     for column in 0..@base.x.size() {
-      invariant identical(@stay, old @stay) and are_cleared_up_to(old @cells, @cells, row, column)
+      invariant identical(@stay, old @stay)
+      invariant are_done_up_to(old @cells, @cells, block, (row, column), (was, now, _) => {
+        is_cleared(was, now)
+      })
 
       _ = @clear_fault(row, column)
     }
@@ -586,10 +592,15 @@ pub fn TrimTable.forget(edit self, block: Block) -> Size fails BadBlock {
   // Nothing limits a grid's rows times its columns, so a counter would need a guard that can panic.
   var changed = List<(Int, Int)>()
   for row in block.first_row..block.last_row + 1 {
-    invariant are_forgotten_up_to(old @cells, @cells, block, row, 0)
+    invariant are_done_up_to(old @cells, @cells, block, (row, 0), (was, now, _) => {
+      is_forgotten(was, now)
+    })
 
     for column in block.first_column..block.last_column + 1 {
-      invariant are_forgotten_up_to(old @cells, @cells, block, row, column)
+      invariant are_done_up_to(old @cells, @cells, block, (row, column), (was, now, _) => {
+        is_forgotten(was, now)
+      })
+
       invariant changed.size == count_changed(old @cells, @cells)
 
       spec earlier = @cells
@@ -692,19 +703,16 @@ fn TrimTable.count(
   }
 
   confirmation_time = @tuning.confirmation_time else return
+  spec block = block_of(patch)
   for row in patch.rows.first..patch.rows.last + 1 {
     for column in patch.columns.first..patch.columns.last + 1 {
-      invariant are_counted_up_to(
-        old @cells,
-        @cells,
-        patch,
-        elapsed,
-        suggests_fault,
-        evidence,
-        confirmation_time,
-        row,
-        column,
-      )
+      invariant are_done_up_to(old @cells, @cells, block, (row, column), (was, now, at) => {
+        if is_among_nearest(patch, at.0, at.1) and was.confirmed_fault is none {
+          is_counted(was, now, elapsed, suggests_fault, evidence, confirmation_time)
+        } else {
+          identical(now, was)
+        }
+      })
 
       proof nearest_is_found(patch, row, column)
       if patch.is_nearest(row, column) {
@@ -721,9 +729,12 @@ fn TrimTable.take_back(edit self, patch: Patch) {
   claim are_taken_back(old @cells, @cells, patch, @tuning.accuracy)
   claim have_same_suspicion(old @cells, @cells) and are_same_outside(old @cells, @cells, patch)
 
+  spec block = block_of(patch)
   for row in patch.rows.first..patch.rows.last + 1 {
     for column in patch.columns.first..patch.columns.last + 1 {
-      invariant are_taken_back_up_to(old @cells, @cells, patch, @tuning.accuracy, row, column)
+      invariant are_done_up_to(old @cells, @cells, block, (row, column), (was, now, _) => {
+        is_taken_back(was, now, @tuning.accuracy)
+      })
 
       @cells[row][column].take_back(@tuning.accuracy)
     }
@@ -761,11 +772,7 @@ fn TrimTable.spread(
   claim have_followed(old @cells, @cells, correction)
   claim have_same_suspicion(old @cells, @cells)
   claim if suggests_fault { are_spared(old @cells, @cells, patch, correction) }
-  claim every row in 0..@base.y.size() {
-    every column in 0..@base.x.size() {
-      patch.has(row, column) or identical(@cells[row][column], (old @cells)[row][column])
-    }
-  }
+  claim are_same_outside(old @cells, @cells, patch)
 
   // The shares are all worked out first, since each depends on the room that other cells start
   // with.
@@ -777,46 +784,26 @@ fn TrimTable.spread(
     @shares_outside_fault(patch, step, is_accurate)
   }
 
+  spec start = @cells
+  spec fault_share = @tuning.fault_share
+  spec block = block_of(patch)
   for row in patch.rows.first..patch.rows.last + 1 {
     invariant have_followed(old @cells, @cells, correction)
 
     for column in patch.columns.first..patch.columns.last + 1 {
       // A cell that's beyond a stopped one has a share of zero.
       invariant if suggests_fault { are_spared(old @cells, @cells, patch, correction) }
-      invariant have_taken(
-        old @cells,
-        @cells,
-        patch,
-        step,
-        suggests_fault,
-        is_accurate,
-        @tuning.fault_share,
-        row,
-        column,
-      )
-      invariant have_updated_trust_up_to(
-        old @cells,
-        @cells,
-        patch,
-        rate,
-        is_accurate,
-        @tuning.accuracy,
-        row,
-        column,
-      )
+      invariant are_done_up_to(old @cells, @cells, block, (row, column), (was, now, at) => {
+        due = share_for(start, patch, at.0, at.1, step, suggests_fault, is_accurate, fault_share)
+        own = patch.nearness(at.0, at.1)
+        now.trim == trim_after(was, due)
+          and is_trust_updated(was, now, own, patch.margin, rate, is_accurate, @tuning.accuracy)
+      })
 
       nearness = patch.nearness(row, column)
       share = patch.pick(shares, row, column)
-      spec offered = share_for(
-        old @cells,
-        patch,
-        row,
-        column,
-        step,
-        suggests_fault,
-        is_accurate,
-        @tuning.fault_share,
-      )
+      spec offered =
+        share_for(start, patch, row, column, step, suggests_fault, is_accurate, fault_share)
       edit cell = @cells[row][column]
       proof equal_shares(cell, share, offered)
       cell.nudge(share)

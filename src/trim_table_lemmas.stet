@@ -2,136 +2,20 @@
 
 part of trim_table
 
-// The patch's cells have taken their shares up to this row and column, and no other has changed.
-spec fn have_taken(
-  before: [List<Cell>],
-  after: [List<Cell>],
-  patch: Patch,
-  step: F64,
-  suggests_fault: Bool,
-  is_accurate: Bool,
-  fault_share: F64,
-  next_row: Int,
-  next_column: Int,
-) -> Bool {
-  every row in 0..before.size {
-    every column, cell in before[row] {
-      if patch.has(row, column) and (row < next_row or (row == next_row and column < next_column)) {
-        after[row][column].trim == trim_after(
-          cell,
-          share_for(before, patch, row, column, step, suggests_fault, is_accurate, fault_share),
-        )
-      } else {
-        identical(after[row][column], cell)
-      }
-    }
-  }
-}
-
-// The same for their confidences.
-spec fn have_updated_trust_up_to(
-  before: [List<Cell>],
-  after: [List<Cell>],
-  patch: Patch,
-  rate: F64,
-  is_accurate: Bool,
-  accuracy: F64,
-  next_row: Int,
-  next_column: Int,
-) -> Bool {
-  every row in patch.rows.first..patch.rows.last + 1 {
-    every column in patch.columns.first..patch.columns.last + 1 {
-      if row < next_row or (row == next_row and column < next_column) {
-        is_trust_updated(
-          before[row][column],
-          after[row][column],
-          patch.nearness(row, column),
-          patch.margin,
-          rate,
-          is_accurate,
-          accuracy,
-        )
-      }
-    }
-  }
-}
-
-// The same for counting a report.
-spec fn are_counted_up_to(
-  before: [List<Cell>],
-  after: [List<Cell>],
-  patch: Patch,
-  elapsed: Duration,
-  suggests_fault: Bool,
-  evidence: Evidence,
-  confirmation_time: Duration,
-  next_row: Int,
-  next_column: Int,
-) -> Bool {
-  every row in 0..before.size {
-    every column, cell in before[row] {
-      if patch.has(row, column)
-          and (row < next_row or (row == next_row and column < next_column))
-          and is_among_nearest(patch, row, column)
-          and cell.confirmed_fault is none {
-        is_counted(cell, after[row][column], elapsed, suggests_fault, evidence, confirmation_time)
-      } else {
-        identical(after[row][column], cell)
-      }
-    }
-  }
-}
-
-// The same for taking back.
-spec fn are_taken_back_up_to(
-  before: [List<Cell>],
-  after: [List<Cell>],
-  patch: Patch,
-  accuracy: F64,
-  next_row: Int,
-  next_column: Int,
-) -> Bool {
-  every row in 0..before.size {
-    every column, cell in before[row] {
-      if patch.has(row, column) and (row < next_row or (row == next_row and column < next_column)) {
-        is_taken_back(cell, after[row][column], accuracy)
-      } else {
-        identical(after[row][column], cell)
-      }
-    }
-  }
-}
-
-// The same for clearing every cell's fault.
-spec fn are_cleared_up_to(
-  before: [List<Cell>],
-  after: [List<Cell>],
-  next_row: Int,
-  next_column: Int,
-) -> Bool {
-  every row in 0..before.size {
-    every column, cell in before[row] {
-      if row < next_row or (row == next_row and column < next_column) {
-        is_cleared(cell, after[row][column])
-      } else {
-        identical(after[row][column], cell)
-      }
-    }
-  }
-}
-
-// The same for forgetting a block.
-spec fn are_forgotten_up_to(
+// A loop is going through a block row by row, and has reached `next`. Each cell that it has passed
+// meets `is_done`, and no other has changed. `is_done` gets a cell as it was and as it is now, and
+// its row and column.
+spec fn are_done_up_to(
   before: [List<Cell>],
   after: [List<Cell>],
   block: Block,
-  next_row: Int,
-  next_column: Int,
+  next: (Int, Int),
+  is_done: fn(Cell, Cell, (Size, Size)) -> Bool,
 ) -> Bool {
   every row in 0..before.size {
     every column, cell in before[row] {
-      if block.has(row, column) and (row < next_row or (row == next_row and column < next_column)) {
-        is_forgotten(cell, after[row][column])
+      if block.has(row, column) and (row, column) < next {
+        is_done(cell, after[row][column], (row, column))
       } else {
         identical(after[row][column], cell)
       }
@@ -139,9 +23,22 @@ spec fn are_forgotten_up_to(
   }
 }
 
-// The share is a number, and isn't against the step.
-spec fn goes_with(share: F64, step: F64) -> Bool {
-  not share.is_nan() and (step > 0.0 or share <= 0.0) and (step < 0.0 or share >= 0.0)
+spec fn block_of(patch: Patch) -> Block {
+  Block {
+    first_row: patch.rows.first,
+    last_row: patch.rows.last,
+    first_column: patch.columns.first,
+    last_column: patch.columns.last,
+  }
+}
+
+spec fn whole_of(base: Grid) -> Block {
+  Block {
+    first_row: 0,
+    last_row: base.y.size() - 1,
+    first_column: 0,
+    last_column: base.x.size() - 1,
+  }
 }
 
 // No cell that declines its share is nearer than `cutoff`, and one is that near unless it's zero.
@@ -204,14 +101,6 @@ proof fn cutoff_decides(
 
 spec fn are_set_up_alike(before: TrimTable, after: TrimTable) -> Bool {
   identical(before.base, after.base) and identical(before.tuning, after.tuning)
-}
-
-spec fn are_same_outside(before: [List<Cell>], after: [List<Cell>], patch: Patch) -> Bool {
-  every row in 0..before.size {
-    every column, cell in before[row] {
-      patch.has(row, column) or identical(after[row][column], cell)
-    }
-  }
 }
 
 proof fn hand_over_is_bumpless(before: F64, after: F64, correction: F64) {
@@ -283,9 +172,7 @@ proof fn counting_moves_nothing(
   patch: Patch,
   correction: Number,
 ) {
-  require identical(before.base, after.base),
-    identical(before.tuning, after.tuning),
-    before.base.has(patch)
+  require are_set_up_alike(before, after), before.base.has(patch)
   require have_same_learning(before.cells, after.cells)
 
   claim after.has_none_newly_at_fault_level(before.cells)
@@ -369,9 +256,7 @@ proof fn rules_follow(
   rate: Share,
   suggests_fault: Bool,
 ) {
-  require identical(before.base, after.base),
-    identical(before.tuning, after.tuning),
-    before.base.has(patch)
+  require are_set_up_alike(before, after), before.base.has(patch)
 
   spec step = step_for(patch, correction, rate)
   spec is_accurate = correction.abs() <= before.tuning.accuracy
@@ -423,9 +308,7 @@ proof fn shares_add_up(
   rate: Share,
   is_accurate: Bool,
 ) {
-  require identical(before.base, after.base),
-    identical(before.tuning, after.tuning),
-    before.base.has(patch)
+  require are_set_up_alike(before, after), before.base.has(patch)
   require have_learned(
     before.cells,
     after.cells,
@@ -471,9 +354,7 @@ proof fn no_fault_is_added(
   rate: Share,
   is_accurate: Bool,
 ) {
-  require identical(before.base, after.base),
-    identical(before.tuning, after.tuning),
-    before.base.has(patch)
+  require are_set_up_alike(before, after), before.base.has(patch)
 
   spec step = step_for(patch, correction, rate)
 
@@ -519,7 +400,7 @@ proof fn only_nearer_cells_hold_back(
   suggests_fault: Bool,
   is_accurate: Bool,
 ) {
-  require identical(before.base, after.base), before.base.has(patch)
+  require are_set_up_alike(before, after), before.base.has(patch)
 
   spec step = step_for(patch, correction, rate)
 
@@ -548,7 +429,7 @@ proof fn farther_cells_are_cut_off(
   step: F64,
   is_accurate: Bool,
 ) {
-  require identical(before.base, after.base), before.base.has(patch)
+  require are_set_up_alike(before, after), before.base.has(patch)
   require have_learned(
     before.cells, after.cells, patch, step, false, is_accurate, before.tuning.fault_share,
   )
@@ -569,9 +450,7 @@ proof fn nearer_cells_learn_more(
   suggests_fault: Bool,
   is_accurate: Bool,
 ) {
-  require identical(before.base, after.base),
-    identical(before.tuning, after.tuning),
-    before.base.has(patch)
+  require are_set_up_alike(before, after), before.base.has(patch)
 
   spec step = step_for(patch, correction, rate)
 
@@ -621,9 +500,7 @@ proof fn pair_is_favored(
   suggests_fault: Bool,
   is_accurate: Bool,
 ) {
-  require identical(before.base, after.base),
-    identical(before.tuning, after.tuning),
-    before.base.has(patch)
+  require are_set_up_alike(before, after), before.base.has(patch)
   require patch.has(near.0, near.1), patch.has(far.0, far.1), step.abs() <= 1e41
   require have_learned(
     before.cells, after.cells, patch, step, suggests_fault, is_accurate, before.tuning.fault_share,
@@ -794,7 +671,7 @@ proof fn confidence_is_earned(
 ) {
   spec accuracy = before.tuning.accuracy
 
-  require identical(before.base, after.base), before.base.has(patch)
+  require are_set_up_alike(before, after), before.base.has(patch)
   require have_updated_trust(before.cells, after.cells, patch, rate, is_accurate, accuracy)
   require are_same_outside(before.cells, after.cells, patch)
 

@@ -21,6 +21,14 @@ spec fn is_bumpless(setting: F64, correction: F64, new_setting: F64, new_correct
   jump.abs() <= 1e-14 * (setting.abs() + new_setting.abs() + correction.abs()) + 1e-50
 }
 
+spec fn are_same_outside(before: [List<Cell>], after: [List<Cell>], patch: Patch) -> Bool {
+  every row in 0..before.size {
+    every column, cell in before[row] {
+      patch.has(row, column) or identical(after[row][column], cell)
+    }
+  }
+}
+
 // No trim has risen unless the correction is positive, or fallen unless it's negative.
 spec fn have_followed(before: [List<Cell>], after: [List<Cell>], correction: F64) -> Bool {
   after.size == before.size and every row in 0..before.size {
@@ -34,6 +42,11 @@ spec fn have_followed(before: [List<Cell>], after: [List<Cell>], correction: F64
 // A cell's share of a correction is its nearness times this.
 spec fn step_for(patch: Patch, correction: F64, rate: F64) -> F64 {
   rate * correction / patch.concentration()
+}
+
+// The share is a number, and isn't against the step.
+spec fn goes_with(share: F64, step: F64) -> Bool {
+  not share.is_nan() and (step > 0.0 or share <= 0.0) and (step < 0.0 or share >= 0.0)
 }
 
 // The largest part of `step` for which there's room in every cell that's nearer than `own`.
@@ -462,13 +475,9 @@ spec fn TrimTable.is_real(self, fault: Fault) -> Bool {
     and @base.y.breakpoints.get(fault.row) == fault.point.y
 }
 
-spec fn comes_before(fault: Fault, row: Int, column: Int) -> Bool {
-  fault.row < row or (fault.row == row and fault.column < column)
-}
-
-// They go row by row, so no cell is there twice.
-spec fn are_in_order(faults: [Fault]) -> Bool {
-  every i in 1..faults.size { comes_before(faults[i - 1], faults[i].row, faults[i].column) }
+// They go row by row, so no cell is there twice. `place_of` gives an item's row and column.
+spec fn are_in_order<T: Exact>(items: [T], place_of: fn(T) -> (Int, Int)) -> Bool {
+  every i in 1..items.size { place_of(items[i - 1]) < place_of(items[i]) }
 }
 
 // Each of these cells of a row is in `faults` if it's at the fault level.
@@ -629,12 +638,6 @@ spec fn are_records_listed(row: Int, cells: [Cell], faults: [ConfirmedFault]) ->
     if cell.confirmed_fault is not none {
       faults.any(fault => fault.row == row and fault.column == column)
     }
-  }
-}
-
-spec fn are_records_in_order(faults: [ConfirmedFault]) -> Bool {
-  every i in 1..faults.size {
-    (faults[i - 1].row, faults[i - 1].column) < (faults[i].row, faults[i].column)
   }
 }
 
