@@ -1,5 +1,7 @@
 import selftrim { Grid, TrimTable, Tuning }
-import ./helpers { Ruler, at, cells_where, is_close, run_at, sample_table, sample_tuning }
+import ./helpers {
+  Ruler, all_cells, at, cells_where, is_close, nearnesses, run_at, sample_table, sample_tuning,
+}
 
 fn well_learned(trims: TrimTable) -> List<(Int, Int)> {
   cells_where(trims, cell => cell.is_well_learned())
@@ -50,14 +52,10 @@ test "a point vouches for just the cells whose nearness is over a half, on any a
   base = Grid(xs, ys, [[100.0, 100.0], [100.0, 100.0]])
   for x in 0..=8 {
     for y in 0..=5 {
-      nearness = [[(8 - x) * (5 - y), x * (5 - y)], [(8 - x) * y, x * y]]
+      nearness = nearnesses((x, y), (8, 5))
       var trims = TrimTable(base, Tuning { ..sample_tuning, learning_time: 1ms })
       run_at(edit trims, at(across.mark(x), down.mark(y)), 1.0, seconds: 12)
-      for row, cells in trims.cells {
-        for column, cell in cells {
-          expect cell.is_well_learned() == (2 * nearness[row][column] > 8 * 5)
-        }
-      }
+      for i, cell in all_cells(trims) { expect cell.is_well_learned() == (2 * nearness[i] > 8 * 5) }
     }
   }
 }

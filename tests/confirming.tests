@@ -1,8 +1,8 @@
 // A fault that lasts is confirmed and remembered, and pauses learning around its cell.
 import selftrim { ConfirmedFault, Outcome, TrimTable, Tuning }
 import ./helpers {
-  at, bad_numbers, four_cells, has_trims, quick_tuning, record, reloaded, report, stay_at,
-  suspect_times, table_with_trim, two_cells, wary_tuning,
+  at, bad_numbers, four_cells, has_trims, quick_tuning, record, reloaded, report, saved_cell,
+  stay_at, suspect_times, table_of, two_cells, wary_tuning,
 }
 
 const paused = Outcome { activity: :paused }
@@ -88,7 +88,7 @@ test "restoring with a shorter one doesn't confirm a fault, and nor does a healt
 test "the largest need can be saved and restored" {
   tuning = Tuning { ..wary_tuning, limit: :fixed(1e40) }
   largest = each(1e40, -1e40)
-  var trims = table_with_trim(largest, tuning)
+  var trims = table_of(two_cells(), tuning, [saved_cell(largest)])
   _ = stay_at(edit trims, 0.0, [largest; 3])
   expect reloaded(trims, tuning).confirmed_faults() == [record(0, 0.0, 2.0 * largest)]
 }

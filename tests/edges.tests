@@ -1,7 +1,8 @@
 // A steady point that's just off the grid is judged at the edge, and teaches nothing.
-import selftrim { Grid, Outcome, SavedCell, Steadiness, TrimTable, Tuning }
+import selftrim { Grid, Outcome, Steadiness, TrimTable, Tuning }
 import ./helpers {
-  Ruler, at, four_cells, has_trims, quick_tuning, report, table_with_trim, two_cells, wary_tuning,
+  Ruler, all_cells, at, four_cells, has_trims, quick_tuning, report, saved_cell, table_of,
+  two_cells, wary_tuning,
 }
 
 test "a large correction just off the grid suggests a fault once it's steady, and is left alone" {
@@ -24,15 +25,14 @@ test "a smaller correction there doesn't, and nor does a point that's farther of
 }
 
 test "the trim at the edge counts toward the fault level" {
-  var trims = table_with_trim(3.0)
+  var trims = table_of(two_cells(), quick_tuning, [saved_cell(3.0)])
   _ = report(edit trims, at(-1.0, 0.0), 1.0)
   expect report(edit trims, at(-1.0, 0.0), 1.0).suggests_fault
 }
 
 test "beyond the grid, the trimmed setting at the edge holds" {
-  var saved = TrimTable(two_cells(), wary_tuning).snapshot()
-  saved.cells[0] = [2.0, -1.0].map(trim => SavedCell { trim, confidence: 0.0, vouched_trim: 0.0 })
-  trims = TrimTable.restore(two_cells(), wary_tuning, saved)
+  trims =
+    table_of(two_cells(), wary_tuning, [2.0, -1.0].map(trim => saved_cell(trim, vouched: 0.0)))
   expect trims.setting(at(-50.0, 0.0)) == 12.0
   expect trims.setting(at(99.0, 7.0)) == 9.0
   expect trims.setting(at(2.5, -7.0)) == 11.25
@@ -83,19 +83,14 @@ test "a fault leaves the same table just off any edge or corner as at the neares
   start: [(Trim, Vouched, Quarters); 4],
   is_negative: Bool,
 ) {
-  var saved = TrimTable(four_cells(), wary_tuning).snapshot()
-  for i, (trim, vouched, quarters) in start {
-    saved.cells[i / 2][i % 2] = SavedCell {
-      trim: F64(trim),
-      confidence: F64(quarters) / 4.0,
-      vouched_trim: F64(vouched),
-    }
-  }
+  cells = start.map(((trim, vouched, quarters)) => {
+    saved_cell(F64(trim), confidence: F64(quarters) / 4.0, vouched: F64(vouched))
+  })
 
   places = [-1.0, -0.01, 0.0, 3.0, 5.0, 10.0, 10.5]
   for x in places {
     for y in places {
-      var outside = TrimTable.restore(four_cells(), wary_tuning, saved), on_edge = copy outside
+      var outside = table_of(four_cells(), wary_tuning, cells), on_edge = copy outside
       var correction = if is_negative { -10.0 } else { 10.0 }, edge_correction = correction
       for _ in 0..5 {
         outcome = outside.learn(at(x, y), edit correction, 1s)
@@ -111,9 +106,5 @@ test "a fault leaves the same table just off any edge or corner as at the neares
 }
 
 fn learning_of(trims: TrimTable) -> List<[F64; 3]> {
-  trims.cells.flat_map(row => row.map(cell => [
-    F64(cell.trim),
-    F64(cell.confidence),
-    F64(cell.vouched_trim),
-  ]))
+  all_cells(trims).map(cell => [F64(cell.trim), F64(cell.confidence), F64(cell.vouched_trim)])
 }

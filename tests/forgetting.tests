@@ -1,9 +1,9 @@
 // Forgetting starts a block of cells afresh, and keeps what the others have learned.
 import json
-import selftrim { BadBlock, Block, Grid, Outcome, SavedCell, Snapshot, TrimTable, Tuning }
+import selftrim { BadBlock, Block, Grid, Outcome, TrimTable, Tuning }
 import ./helpers {
-  at, has_trims, record, reloaded, report, run_at, sample_grid, sample_tuning, two_cells,
-  wary_tuning,
+  at, has_trims, record, reloaded, report, run_at, sample_grid, sample_tuning, saved_cell,
+  table_from_json, table_of, two_cells, wary_tuning,
 }
 
 fn block(rows: (Int, Int), columns: (Int, Int)) -> Block {
@@ -22,14 +22,11 @@ fn six_cells() -> Grid {
 fn new_table() -> TrimTable { TrimTable(six_cells(), wary_tuning) }
 
 fn learned_table() -> TrimTable {
-  saved = json.decode<Snapshot>(
-    `{"x":[0,10,20],"y":[0,10],"base":[[10,10,10],[10,10,10]],"cells":[[`
-      + `{"trim":2,"confidence":0.3,"vouched_trim":0.5},{"trim":4.5,"confidence":0.9},`
-      + `{"trim":0,"confidence":0}],[{"trim":-1,"confidence":0.8},{"trim":0,"confidence":0.6},`
-      + `{"trim":-4,"confidence":0.2}]]}`
-  )
-
-  TrimTable.restore(six_cells(), wary_tuning, saved)
+  text = `{"x":[0,10,20],"y":[0,10],"base":[[10,10,10],[10,10,10]],"cells":[[`
+    + `{"trim":2,"confidence":0.3,"vouched_trim":0.5},{"trim":4.5,"confidence":0.9},`
+    + `{"trim":0,"confidence":0}],[{"trim":-1,"confidence":0.8},{"trim":0,"confidence":0.6},`
+    + `{"trim":-4,"confidence":0.2}]]}`
+  table_from_json(six_cells(), wary_tuning, text)
 }
 
 test "a forgotten cell has its base setting, and is neither well learned nor flagged" {
@@ -115,12 +112,8 @@ test "a cell with only a suspect time is counted" {
 }
 
 test "a cell with only a trim or a vouched trim is counted, unless that's a negative zero" {
-  var saved = new_table().snapshot()
-  saved.cells[0][0].vouched_trim = 0.5
-  saved.cells[0][1].trim = 1e-300
-  saved.cells[0][1].vouched_trim = 0.0
-  saved.cells[0][2].trim = -0.0
-  var trims = TrimTable.restore(six_cells(), wary_tuning, saved)
+  cells = [saved_cell(0.0, vouched: 0.5), saved_cell(1e-300, vouched: 0.0), saved_cell(-0.0)]
+  var trims = table_of(six_cells(), wary_tuning, cells)
   expect trims.forget(whole_grid) == 2 and trims.cells == new_table().cells
 }
 
@@ -133,9 +126,7 @@ test "each forgotten cell keeps its own limit" {
 }
 
 test "a block with a confirmed fault is refused until that's cleared, and nothing changes" {
-  var saved = TrimTable(two_cells(), wary_tuning).snapshot()
-  saved.cells[0][0] = SavedCell { trim: 3.0, confidence: 0.9, vouched_trim: 3.0 }
-  var trims = TrimTable.restore(two_cells(), wary_tuning, saved)
+  var trims = table_of(two_cells(), wary_tuning, [saved_cell(3.0, confidence: 0.9, vouched: 3.0)])
   for _ in 0..4 { _ = report(edit trims, origin, 1.5) }
   faulty = trims.snapshot()
   expect trims.confirmed_faults() == [record(0, 0.0, 4.5)]

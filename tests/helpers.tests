@@ -1,6 +1,6 @@
 import json
 import selftrim {
-  Cell, ConfirmedFault, Grid, Outcome, Point, Snapshot, Steadiness, TrimTable, Tuning,
+  Cell, ConfirmedFault, Grid, Outcome, Point, SavedCell, Snapshot, Steadiness, TrimTable, Tuning,
 }
 
 pub fn at(x: F64, y: F64) -> Point { Point { x, y } }
@@ -57,21 +57,33 @@ pub fn two_cells() -> Grid { Grid([0.0, 10.0], [0.0], [[10.0, 10.0]]) }
 
 pub fn four_cells() -> Grid { Grid([0.0, 10.0], [0.0, 10.0], [[10.0, 10.0], [10.0, 10.0]]) }
 
-// A table of two cells, whose first starts with this trim.
-pub fn table_with_trim(trim: F64, tuning: Tuning = quick_tuning) -> TrimTable {
-  var saved = TrimTable(two_cells(), tuning).snapshot()
-  saved.cells[0][0].trim = trim
-  TrimTable.restore(two_cells(), tuning, saved)
+// If `vouched` is left out, the trim itself counts as vouched.
+pub fn saved_cell(trim: F64, confidence: F64 = 0.0, vouched: F64? = none) -> SavedCell {
+  SavedCell { trim, confidence, vouched_trim: vouched }
+}
+
+// Four cells, of which only the one at `index` has a trim.
+pub fn one_trim(index: Int, trim: F64) -> List<SavedCell> {
+  List.filled_by(4, i => saved_cell(if i == index { trim } else { 0.0 }))
+}
+
+// Restores a table whose cells begin with these, row by row. The rest are blank.
+pub fn table_of(base: Grid, tuning: Tuning, cells: [SavedCell]) -> TrimTable {
+  var saved = TrimTable(base, tuning).snapshot()
+  for i, cell in cells { saved.cells[i / base.x.size()][i % base.x.size()] = cell }
+  TrimTable.restore(base, tuning, saved)
+}
+
+pub fn table_from_json(base: Grid, tuning: Tuning, text: Str) -> TrimTable {
+  TrimTable.restore(base, tuning, json.decode<Snapshot>(text))
 }
 
 // Both cells have moved since they were vouched for. An earlier version wrote this snapshot.
 pub fn worn_table() -> TrimTable {
-  saved = json.decode<Snapshot>(
+  text =
     `{"x":[0,10],"y":[0],"base":[[10,10]],"cells":[[{"trim":2,"confidence":0.3,"vouched_trim":0.5},`
       + `{"trim":1,"confidence":0.3,"vouched_trim":0.2}]]}`
-  )
-
-  TrimTable.restore(two_cells(), wary_tuning, saved)
+  table_from_json(two_cells(), wary_tuning, text)
 }
 
 // Makes one report, a second after the last, and drops what's left of its correction.
@@ -90,7 +102,7 @@ pub fn stay_at(edit trims: TrimTable, x: F64, corrections: [F64]) -> List<Outcom
 
 // Saves a table as JSON, and restores it.
 pub fn reloaded(trims: TrimTable, tuning: Tuning) -> TrimTable {
-  TrimTable.restore(trims.base, tuning, json.decode<Snapshot>(json.encode(trims.snapshot())))
+  table_from_json(trims.base, tuning, json.encode(trims.snapshot()))
 }
 
 // The record of a fault in a table that has one row.
@@ -99,19 +111,20 @@ pub fn record(column: Size, x: F64, need: F64) -> ConfirmedFault {
 }
 
 // These go row by row.
+pub fn all_cells(trims: TrimTable) -> List<Cell> { trims.cells.flat_map(row => copy row) }
+
 pub fn suspect_times(trims: TrimTable) -> List<Duration> {
-  trims.cells.flat_map(row => row.map(cell => cell.suspect_time))
+  all_cells(trims).map(cell => cell.suspect_time)
 }
 
 // The trims are these, row by row.
 pub fn has_trims(trims: TrimTable, expected: [F64]) -> Bool {
-  cells = trims.cells.flat_map(row => copy row)
-  every i, cell in cells { is_close(cell.trim, expected[i]) }
+  every i, cell in all_cells(trims) { is_close(cell.trim, expected[i]) }
 }
 
 // The trims to four places, row by row.
 pub fn rounded_trims(trims: TrimTable) -> Text {
-  trims.cells.flat_map(row => row.map(cell => cell.trim.to_fixed(4))).join(" ")
+  all_cells(trims).map(cell => cell.trim.to_fixed(4)).join(" ")
 }
 
 // Returns the row and column of each cell that passes the test.
@@ -128,6 +141,15 @@ pub fn cells_where(trims: TrimTable, matches: fn(Cell) -> Bool) -> List<(Int, In
 
 pub fn trimmed_cells(trims: TrimTable) -> List<(Int, Int)> {
   cells_where(trims, cell => cell.trim != 0.0)
+}
+
+pub type Tenths = Int where 0 <= it <= 10
+
+// The nearnesses of four cells, row by row, to a point that's `offset` from the first when they're
+// `spacing` apart. Each is multiplied by both spacings, which makes it a whole number and so exact.
+pub fn nearnesses(offset: (Int, Int), spacing: (Int, Int)) -> [Int; 4] {
+  ((x, y), (width, height)) = (offset, spacing)
+  [(width - x) * (height - y), x * (height - y), (width - x) * y, x * y]
 }
 
 type Origin = Int where -1_000_000_000 <= it <= 1_000_000_000

@@ -1,18 +1,16 @@
 // In a report that suggests a fault, a cell's limit holds back the cells that are farther away.
 import selftrim { Grid, Limit, Point, Steadiness, TrimTable, Tuning }
-import ./helpers { Ruler, at, has_trims, is_close, sample_tuning }
+import ./helpers {
+  Ruler, Tenths, all_cells, at, has_trims, is_close, nearnesses, one_trim, report, sample_tuning,
+  saved_cell, table_of,
+}
 
 // Makes a table that has these trims, row by row, and is already steady at `point`.
 fn steady_table(base: Grid, limit: Limit, start: [F64], point: Point) -> TrimTable {
   steadiness = Steadiness { ..sample_tuning.steadiness, settle_time: 1s }
   tuning = Tuning { ..sample_tuning, limit, steadiness }
-  var saved = TrimTable(base, tuning).snapshot()
-  for i, trim in start {
-    saved.cells[i / base.x.size()][i % base.x.size()].trim = trim
-  }
-
-  var trims = TrimTable.restore(base, tuning, saved), correction = 0.0
-  _ = trims.learn(point, edit correction, 1s)
+  var trims = table_of(base, tuning, start.map(trim => saved_cell(trim)))
+  _ = report(edit trims, point, 0.0)
   trims
 }
 
@@ -97,9 +95,9 @@ test "a cell that isn't the nearest holds back those beyond it" {
 // Tenths are inexact, so rounding often tells apart two cells that are equally near.
 test "anywhere between four cells, one at its limit stops just those that are farther" {
   (x, y, full) = (each(1..10), each(1..10), each(0..4))
-  nearness = [(10 - x) * (10 - y), x * (10 - y), (10 - x) * y, x * y]
+  nearness = nearnesses((x, y), (10, 10))
   point = at(F64(11 + x) / 10.0, F64(y))
-  start = List.filled_by(4, i => if i == full { 5.0 } else { 0.0 })
+  start = one_trim(full, 5.0).map(cell => cell.trim)
   var trims = steady_square([1.1, 2.1], [0.0, 10.0], start, point), correction = 4.5
   expect trims.learn(point, edit correction, 1s).suggests_fault
 
@@ -116,13 +114,13 @@ test "which cells are stopped doesn't depend on where the axes lie, or on their 
   (xs, ys) = ([across.mark(0), across.mark(6)], [down.mark(0), down.mark(6)])
   for x in 1..6 {
     for y in 1..6 {
-      nearness = [(6 - x) * (6 - y), x * (6 - y), (6 - x) * y, x * y]
+      nearness = nearnesses((x, y), (6, 6))
       point = at(across.mark(x), down.mark(y))
       for full in 0..4 {
-        start = List.filled_by(4, i => if i == full { 5.0 } else { 0.0 })
+        start = one_trim(full, 5.0).map(cell => cell.trim)
         var trims = steady_square(xs, ys, start, point), correction = 4.5
         expect trims.learn(point, edit correction, 1s).suggests_fault
-        for i, cell in trims.cells.flat_map(row => copy row) {
+        for i, cell in all_cells(trims) {
           expect (cell.trim == start[i]) == (i == full or nearness[i] < nearness[full])
         }
       }
@@ -146,8 +144,6 @@ test "so does one that's plainly nearer, however large the breakpoints are" {
   expect has_trims(trims, [5.0, 0.0]) and correction == 10.0
 }
 
-type Tenths = Int where 0 <= it <= 10
-
 test "however long a fault lasts, no cell learns more for its nearness than a nearer one" (
   x: Tenths,
   y: Tenths,
@@ -155,7 +151,7 @@ test "however long a fault lasts, no cell learns more for its nearness than a ne
   excess: u8,
   is_negative: Bool,
 ) {
-  nearness = [(10 - x) * (10 - y), x * (10 - y), (10 - x) * y, x * y]
+  nearness = nearnesses((x, y), (10, 10))
   point = at(F64(x), F64(y))
   base = Grid([0.0, 10.0], [0.0, 10.0], settings.chunks(2).map(row => row.map(n => F64(n))))
   var trims = steady_table(base, :share_of_base(0.2), [], point)
@@ -168,7 +164,7 @@ test "however long a fault lasts, no cell learns more for its nearness than a ne
   }
 
   expect is_close(trims.setting(point) + correction, output)
-  learned = trims.cells.flat_map(row => row.map(cell => cell.trim.abs()))
+  learned = all_cells(trims).map(cell => cell.trim.abs())
   for near in 0..4 {
     for far in 0..4 {
       if nearness[far] < nearness[near] {

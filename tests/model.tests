@@ -4,7 +4,7 @@ import selftrim {
   Activity, Block, Cell, ConfirmedFault, Grid, Outcome, Period, Point, Steadiness, TrimTable,
   Tuning,
 }
-import ./helpers { at, bad_numbers, is_close, sample_grid, sample_tuning }
+import ./helpers { Tenths, all_cells, at, bad_numbers, is_close, sample_grid, sample_tuning }
 
 // This is greatest at a breakpoint, and falls to 0 at each of its neighbors.
 fn tent(axis: [F64], index: Int, value: F64) -> F64 {
@@ -328,7 +328,7 @@ fn expect_same_forgetting(
     last_column: columns.first + columns.reach,
   }
 
-  if model.forget(block, trims.cells.flat_map(row => copy row)) is some(changed) {
+  if model.forget(block, all_cells(trims)) is some(changed) {
     expect trims.forget(block) == changed
   } else {
     expect trims.forget(block) fails _
@@ -396,7 +396,7 @@ fn expect_same_run(
 
       var correction = needed
       outcome = trims.learn(point, edit correction, elapsed)
-      cells = trims.cells.flat_map(row => copy row)
+      cells = all_cells(trims)
       expected = model.learn(point, needed, elapsed, outcome.suggests_fault, cells)
       expect outcome.activity == expected.activity
       expect outcome.suggests_fault == expected.suggests_fault
@@ -440,7 +440,6 @@ test "a table agrees with the model" (
 
 type Gap = Int where 1 <= it <= 7
 type Gaps = List<Gap> where it.size <= 3
-type Tenths = Int where 0 <= it <= 10
 type Wait = Int where 1 <= it <= 5
 
 data Side { start: i8, gaps: Gaps, tolerance: Ticks }

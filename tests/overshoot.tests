@@ -2,14 +2,14 @@
 // level, and then no farther cell takes any.
 import selftrim { Grid, TrimTable, Tuning }
 import ./helpers {
-  Ruler, at, four_cells, has_trims, is_close, quick_tuning, report, rounded_trims, table_with_trim,
-  wary_tuning,
+  Ruler, all_cells, at, four_cells, has_trims, is_close, nearnesses, one_trim, quick_tuning, report,
+  rounded_trims, saved_cell, table_of, two_cells, wary_tuning,
 }
 
 const point = at(2.5, 0.0)
 
 fn steady_from(trim: F64, tuning: Tuning = quick_tuning) -> TrimTable {
-  var trims = table_with_trim(trim, tuning)
+  var trims = table_of(two_cells(), tuning, [saved_cell(trim)])
   _ = report(edit trims, point, 0.0)
   trims
 }
@@ -78,7 +78,7 @@ test "a cell that declines its share stops a farther cell, but not a nearer or e
     (8.0, 0.5, "3.9500 0.2941", "0.2353"),
   )
 
-  var trims = table_with_trim(3.95, wary_tuning), correction = needed
+  var trims = table_of(two_cells(), wary_tuning, [saved_cell(3.95)]), correction = needed
   _ = report(edit trims, at(x, 0.0), needed)
   outcome = trims.learn(at(x, 0.0), edit correction, 1s)
   expect outcome.activity == :learning and not outcome.suggests_fault
@@ -87,9 +87,7 @@ test "a cell that declines its share stops a farther cell, but not a nearer or e
 }
 
 test "a cell that isn't the nearest stops those beyond it when it declines" {
-  var saved = TrimTable(four_cells(), wary_tuning).snapshot()
-  saved.cells[1][0].trim = 3.95
-  var trims = TrimTable.restore(four_cells(), wary_tuning, saved)
+  var trims = table_of(four_cells(), wary_tuning, one_trim(2, 3.95))
   _ = report(edit trims, at(2.0, 4.0), 1.0)
   expect report(edit trims, at(2.0, 4.0), 1.0).moved.to_fixed(4) == "0.3258"
   expect rounded_trims(trims) == "0.6787 0.0000 3.9500 0.0000"
@@ -103,17 +101,16 @@ test "a cell that declines stops just those that are farther on paper, on any ax
     Grid([across.mark(0), across.mark(6)], [down.mark(0), down.mark(6)], [[1.0, 1.0], [1.0, 1.0]])
   for x in 1..6 {
     for y in 1..6 {
-      nearness = [(6 - x) * (6 - y), x * (6 - y), (6 - x) * y, x * y]
+      nearness = nearnesses((x, y), (6, 6))
       for full in 0..4 {
-        var saved = TrimTable(base, quick_tuning).snapshot()
-        saved.cells[full / 2][full % 2].trim = 3.999
-        var trims = TrimTable.restore(base, quick_tuning, saved)
+        start = one_trim(full, 3.999)
+        var trims = table_of(base, quick_tuning, start)
         for _ in 0..2 {
           expect not report(edit trims, at(across.mark(x), down.mark(y)), 0.5).suggests_fault
         }
 
-        for i, cell in trims.cells.flat_map(row => copy row) {
-          has_kept_trim = cell.trim == saved.cells[i / 2][i % 2].trim
+        for i, cell in all_cells(trims) {
+          has_kept_trim = cell.trim == start[i].trim
           expect has_kept_trim == (i == full or nearness[i] < nearness[full])
         }
       }

@@ -3,8 +3,8 @@ import selftrim {
   Evidence, Grid, Number, RestoreError, Share, Snapshot, SuspectTime, TrimTable, Tuning,
 }
 import ./helpers {
-  at, bad_numbers, record, reloaded, run_at, sample_grid, sample_table, sample_tuning,
-  suspect_times, two_cells,
+  at, bad_numbers, record, reloaded, run_at, sample_grid, sample_table, sample_tuning, saved_cell,
+  suspect_times, table_from_json, table_of, two_cells,
 }
 
 fn used_table() -> TrimTable {
@@ -25,12 +25,7 @@ test "every trim and confidence comes back exactly from JSON" {
 fn check_round_trip(number: F64, confidence: F64) {
   base = Grid([number], [-number], [[number]])
   tuning = Tuning { ..sample_tuning, limit: :share_of_base(1.0) }
-  var saved = TrimTable(base, tuning).snapshot()
-  saved.cells[0][0].trim = number
-  saved.cells[0][0].confidence = confidence
-
-  text = json.encode(TrimTable.restore(base, tuning, saved).snapshot())
-  cell = TrimTable.restore(base, tuning, json.decode<Snapshot>(text)).cells[0][0]
+  cell = reloaded(table_of(base, tuning, [saved_cell(number, confidence)]), tuning).cells[0][0]
   expect cell.trim == number and cell.confidence == confidence
 }
 
@@ -91,12 +86,9 @@ test "the limit may change, unless a trim would then exceed it" {
 }
 
 test "a snapshot that an earlier version saved still loads" {
-  saved = json.decode<Snapshot>(
-    `{"x":[0,8],"y":[0],"base":[[100,100]],`
-      + `"cells":[[{"trim":5,"confidence":0},{"trim":5,"confidence":0}]]}`
-  )
-
-  trims = TrimTable.restore(Grid([0.0, 8.0], [0.0], [[100.0, 100.0]]), sample_tuning, saved)
+  text = `{"x":[0,8],"y":[0],"base":[[100,100]],`
+    + `"cells":[[{"trim":5,"confidence":0},{"trim":5,"confidence":0}]]}`
+  trims = table_from_json(Grid([0.0, 8.0], [0.0], [[100.0, 100.0]]), sample_tuning, text)
   expect trims.trimmed_rows() == [[105.0, 105.0]]
   expect suspect_times(trims) == [0s, 0s] and trims.confirmed_faults().is_empty()
 }
@@ -134,7 +126,7 @@ test "a suspect time and a record are only written for a cell that has them" {
   text = `{"x":[0,10],"y":[0],"base":[[10,10]],"cells":[[{"trim":1,"confidence":0},`
     + `{"trim":0,"confidence":0,"suspect_time":3.5,`
     + `"confirmed_fault":{"point":{"x":9,"y":0},"need":4.5}}]]}`
-  trims = TrimTable.restore(two_cells(), sample_tuning, json.decode<Snapshot>(text))
+  trims = table_from_json(two_cells(), sample_tuning, text)
   expect suspect_times(trims) == [0s, 3.5s] and trims.confirmed_faults() == [record(1, 9.0, 4.5)]
   expect json.encode(trims.snapshot()) == text
 }

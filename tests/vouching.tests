@@ -1,7 +1,9 @@
 // A cell is only well learned while its trim is within the accuracy of where it was vouched for.
 import json
 import selftrim { Snapshot, TrimTable, Tuning }
-import ./helpers { at, four_cells, quick_tuning, report, two_cells }
+import ./helpers {
+  Tenths, all_cells, at, four_cells, nearnesses, quick_tuning, report, table_from_json, two_cells,
+}
 
 const near_second = at(9.0, 0.0)
 
@@ -16,7 +18,7 @@ fn vouched_table() -> TrimTable {
 
 // The point has just arrived near the second cell here too.
 fn restored(text: Str, tuning: Tuning = quick_tuning) -> TrimTable {
-  var trims = TrimTable.restore(two_cells(), tuning, json.decode<Snapshot>(text))
+  var trims = table_from_json(two_cells(), tuning, text)
   _ = report(edit trims, near_second, 0.0)
   trims
 }
@@ -94,8 +96,6 @@ test "a finer accuracy changes no confidence until a report teaches the cell" {
   expect strict.cells[0][0].confidence == 0.0
 }
 
-type Tenths = Int where 0 <= it <= 10
-
 // A visit ends with the table being saved and restored, if it has a new accuracy.
 data Visit { x: Tenths, y: Tenths, error: i8, is_carried: Bool, new_accuracy: Tenths? }
 
@@ -105,7 +105,7 @@ test "learning never leaves a cell well learned that it has moved too far from i
   var trims = TrimTable(four_cells(), quick_tuning), vouched = [0.0; 4]
   for visit in visits {
     Visit { x, y, .. } = visit
-    percent_near = [(10 - x) * (10 - y), x * (10 - y), (10 - x) * y, x * y]
+    percent_near = nearnesses((x, y), (10, 10))
     accuracy = trims.tuning.accuracy
     var correction = 0.0
     for step in 0..12 {
@@ -113,7 +113,7 @@ test "learning never leaves a cell well learned that it has moved too far from i
       is_accurate = correction.abs() <= accuracy
       if trims.learn(at(F64(x), F64(y)), edit correction, 1s).activity != :learning { continue }
 
-      for i, cell in trims.cells.flat_map(row => copy row) {
+      for i, cell in all_cells(trims) {
         if is_accurate and percent_near[i] > 50 and cell.is_well_learned() {
           vouched[i] = cell.trim
         }
