@@ -6,6 +6,7 @@ import ./engine { Engine, factory_table }
 const tick = 20ms
 const time_at_each_point = 10s
 const integral_gain = 4.0  // per second
+const stuck_shortfall = 0.015
 
 const tuning = Tuning {
   limit: :share_of_base(0.2),
@@ -24,15 +25,22 @@ const route = [
   Point { x: 2900.0, y: 39.0 },
 ]
 
+// Runs the feedback loop for one tick, on the shortfall that the sensor shows, and returns the fuel
+// to inject.
+fn control(edit trims: TrimTable, point: Point, edit correction: F64, shortfall: F64) -> F64 {
+  correction += integral_gain * shortfall * tick.float_seconds()
+  _ = trims.learn(point, edit correction, tick)
+  trims.setting(point) + correction
+}
+
 // Drives the route once, and returns the mean size of the correction that feedback had to make.
 fn drive(edit trims: TrimTable, edit motor: Engine) -> F64 {
   ticks = time_at_each_point / tick
   var correction = 0.0, effort = 0.0
   for point in route {
     for _ in 0..ticks {
-      correction += integral_gain * motor.shortfall * tick.float_seconds()
-      _ = trims.learn(point, edit correction, tick)
-      motor.run(point, trims.setting(point) + correction, tick)
+      fuel = control(edit trims, point, edit correction, motor.shortfall)
+      motor.run(point, fuel, tick)
       effort += correction.abs()
     }
   }
@@ -43,11 +51,9 @@ fn drive(edit trims: TrimTable, edit motor: Engine) -> F64 {
 // Cruises for 20 seconds while the sensor keeps saying that a little fuel is missing, so that the
 // correction winds up.
 fn cruise_with_stuck_sensor(edit trims: TrimTable) {
-  stuck_shortfall = 0.015
   var correction = 0.0
   for _ in 0..20s / tick {
-    correction += integral_gain * stuck_shortfall * tick.float_seconds()
-    _ = trims.learn(route[1], edit correction, tick)
+    _ = control(edit trims, route[1], edit correction, stuck_shortfall)
   }
 }
 

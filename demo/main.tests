@@ -31,9 +31,8 @@ test "a long idle with a leak that's just under the fault level spares the cells
   // This engine has the demo's sensor, but none of its wear.
   var correction = 0.0, shortfall = 0.0
   for _ in 0..1h / tick {
-    correction += integral_gain * shortfall * tick.float_seconds()
-    _ = trims.learn(idle, edit correction, tick)
-    shortfall += (right - trims.setting(idle) - correction - shortfall) / 6.0
+    fuel = control(edit trims, idle, edit correction, shortfall)
+    shortfall += (right - fuel - shortfall) / 6.0
   }
 
   expect trims.setting(Point { x: 1000.0, y: 40.0 }).to_fixed(2) == "4.42"
@@ -72,10 +71,9 @@ test "a sensor that works for half a second between two stuck spells doesn't spo
   var trims = TrimTable(factory_table(), wary_tuning), motor = Engine {}, correction = 0.0
   for (time, is_stuck) in [(2m, false), (10s, true), (500ms, false), (20s, true)] {
     for _ in 0..time / tick {
-      reading = if is_stuck { 0.015 } else { motor.shortfall }
-      correction += integral_gain * reading * tick.float_seconds()
-      _ = trims.learn(point, edit correction, tick)
-      motor.run(point, trims.setting(point) + correction, tick)
+      reading = if is_stuck { stuck_shortfall } else { motor.shortfall }
+      fuel = control(edit trims, point, edit correction, reading)
+      motor.run(point, fuel, tick)
     }
   }
 
