@@ -59,6 +59,8 @@ fn Model.new(grid: Grid, tuning: Tuning) -> Model {
   }
 }
 
+fn Model.indexes(self) -> List<Int> { List.filled_by(@base.size, i => i) }
+
 // Points and breakpoints are multiples of a quarter, so only the last division rounds, and cells
 // that are equally near get exactly equal weights.
 fn Model.weights(self, point: Point) -> List<F64> {
@@ -70,38 +72,38 @@ fn Model.weights(self, point: Point) -> List<F64> {
   heights.map(height => height / total)
 }
 
-// Returns none right at the fault level, where rounding decides.
+// What the table made of a report. The model only takes its word in a tie, which rounding decides.
+data TableAnswer { suggests_fault: Bool, cells: List<Cell> }
+
+// Returns none in a tie.
+fn is_positive(excess: F64) -> Bool? {
+  if is_close(excess, 0.0) { none } else { excess > 0.0 }
+}
+
 fn Model.is_excessive(self, amount: F64, limit: F64) -> Bool? {
-  excess = amount.abs() - @tuning.fault_share * limit
-  if is_close(excess, 0.0) { none } else { excess > 0.0 }
+  is_positive(amount.abs() - @tuning.fault_share * limit)
 }
 
-// Returns none if that turns on a tie with the fault level or the accuracy.
-fn Model.suggests_fault(self, need: F64, limit: F64) -> Bool? {
-  excess = need.abs() - max(@tuning.fault_share * limit, @tuning.accuracy)
-  if is_close(excess, 0.0) { none } else { excess > 0.0 }
+fn Model.suggests_fault(self, need: F64, limit: F64, if_tied: TableAnswer) -> Bool {
+  level = max(@tuning.fault_share * limit, @tuning.accuracy)
+  is_positive(need.abs() - level) else if_tied.suggests_fault
 }
 
-// The part of a share that a cell's limit lets it take.
-fn Model.part_allowed(self, i: Int, share: F64) -> F64 {
-  room = if share > 0.0 { @limits[i] - @trims[i] } else { @limits[i] + @trims[i] }
-  if share.abs() <= room { 1.0 } else { room / share.abs() }
-}
-
-// Whether a share would carry a trim to the fault level, on the side that it pushes toward. Returns
-// none right at the level.
-fn Model.overshoots(self, i: Int, share: F64) -> Bool? {
+// Whether a share would carry a trim to the fault level, on the side that it pushes toward.
+fn Model.overshoots(self, i: Int, share: F64, if_tied: TableAnswer) -> Bool {
   reach = if share > 0.0 { @trims[i] + share } else { -(@trims[i] + share) }
-  excess = reach - @tuning.fault_share * @limits[i]
-  if is_close(excess, 0.0) { none } else { excess > 0.0 }
+  level = @tuning.fault_share * @limits[i]
+  is_positive(reach - level) else is_close(if_tied.cells[i].trim, @trims[i])
 }
 
-// Whether a cell is well learned, and too far from its vouched trim. Returns none if that turns on
-// a tie.
-fn Model.has_strayed(self, i: Int) -> Bool? {
+fn Model.is_well_learned(self, i: Int, if_tied: TableAnswer) -> Bool {
+  is_positive(@confidences[i] - 0.5) else (if_tied.cells[i].confidence > 0.5)
+}
+
+// Whether a cell is well learned, and too far from its vouched trim.
+fn Model.has_strayed(self, i: Int, if_tied: TableAnswer) -> Bool {
   excess = (@trims[i] - @vouched_trims[i]).abs() - @tuning.accuracy
-  closest = min(excess, @confidences[i] - 0.5)
-  if is_close(closest, 0.0) { none } else { closest > 0.0 }
+  is_positive(min(excess, @confidences[i] - 0.5)) else (if_tied.cells[i].confidence == 0.0)
 }
 
 fn Model.watch(edit self, point: Point, elapsed: Duration) -> Activity {
@@ -132,15 +134,21 @@ fn Model.is_in_reach(self, point: Point) -> Bool {
 }
 
 // Counts a report that was judged for a fault, and returns whether it confirmed one.
-fn Model.count(edit self, point: Point, need: F64, elapsed: Duration, is_fault: Bool) -> Bool {
+fn Model.count(
+  edit self,
+  point: Point,
+  need: F64,
+  elapsed: Duration,
+  suggests_fault: Bool,
+) -> Bool {
   confirmation_time = @tuning.confirmation_time else return false
   near = @weights(point)
   var has_confirmed = false
   for i, weight in near {
     if @records[i] is not none or near.any(other => other > weight) { continue }
 
-    @suspect_times[i] = max(0s, @suspect_times[i] + if is_fault { elapsed } else { -elapsed })
-    if is_fault and @suspect_times[i] >= confirmation_time {
+    @suspect_times[i] = max(0s, @suspect_times[i] + if suggests_fault { elapsed } else { -elapsed })
+    if suggests_fault and @suspect_times[i] >= confirmation_time {
       @records[i] = ConfirmedFault { row: i / @x.size, column: i % @x.size, point, need }
       has_confirmed = true
     }
@@ -166,7 +174,7 @@ fn Model.forget(edit self, block: Block, cells_if_tied: [Cell]) -> Int? {
   if not (0 <= first_row <= last_row < @y.size) { return none }
   if not (0 <= first_column <= last_column < @x.size) { return none }
 
-  inside = List.filled_by(@base.size, i => i).filter(i => {
+  inside = @indexes().filter(i => {
     first_row <= i / @x.size <= last_row and first_column <= i % @x.size <= last_column
   })
 
@@ -193,81 +201,98 @@ fn Model.forget(edit self, block: Block, cells_if_tied: [Cell]) -> Int? {
   changed
 }
 
-// Where rounding decides, the model takes the table's word, which is `is_fault_if_tied` and
-// `cells_if_tied`.
 fn Model.learn(
   edit self,
   point: Point,
   correction: F64,
   elapsed: Duration,
-  is_fault_if_tied: Bool,
-  cells_if_tied: [Cell],
+  if_tied: TableAnswer,
 ) -> Outcome {
-  activity = @watch(point, elapsed)
+  var activity = @watch(point, elapsed)
   if not (@is_steady() and @is_in_reach(point)) { return Outcome { activity } }
 
   near = @weights(point)
   before = dot(near, @trims)
-  is_fault = @suggests_fault(before + correction, dot(near, @limits)) else is_fault_if_tied
-  was_confirmed = @records.map(record => record is not none)
-  confirms_fault = @count(point, before + correction, elapsed, is_fault)
-  is_beside_fault = any i, weight in near { weight > 0.0 and was_confirmed[i] }
-  is_paused = is_beside_fault or (is_fault and @tuning.confirmation_time is not none)
-  if is_paused or activity == :off_grid {
-    for i, weight in near {
-      if not confirms_fault or weight == 0.0 or was_confirmed[i] { continue }
+  need = before + correction
+  suggests_fault = @suggests_fault(need, dot(near, @limits), if_tied)
+  if activity == :learning and @is_paused(near, suggests_fault) { activity = :paused }
 
-      @trims[i] = @vouched_trims[i].clamp(-@limits[i], @limits[i])
-      if @has_strayed(i) else (cells_if_tied[i].confidence == 0.0) { @confidences[i] = 0.0 }
-    }
-
-    moved = dot(near, @trims) - before
-    return Outcome {
-      activity: if activity == :off_grid { activity } else { :paused },
-      moved,
-      suggests_fault: is_fault,
-      confirms_fault,
-    }
+  movable = @indexes().filter(i => near[i] > 0.0 and @records[i] is none)
+  confirms_fault = @count(point, need, elapsed, suggests_fault)
+  if confirms_fault {
+    for i in movable { @take_back(i, if_tied) }
   }
 
-  rate = elapsed.float_seconds() / (elapsed + @tuning.learning_time).float_seconds()
-  shares = near.map(weight => rate * correction * weight / dot(near, near))
-  allowed = List.filled_by(shares.size, i => @part_allowed(i, shares[i]))
-  declined = List.filled_by(shares.size, i => {
-    if is_fault { return false }
-    if @limits[i] == 0.0 { return correction.abs() <= @tuning.accuracy }
-    @overshoots(i, shares[i]) else is_close(cells_if_tied[i].trim, @trims[i])
-  })
+  if activity == :learning {
+    rate = elapsed.float_seconds() / (elapsed + @tuning.learning_time).float_seconds()
+    is_accurate = correction.abs() <= @tuning.accuracy
+    @share_out(rate * correction, near, suggests_fault, is_accurate, if_tied)
+    for i in movable { @update_trust(i, near[i], rate, is_accurate, if_tied) }
+  }
 
+  Outcome { activity, moved: dot(near, @trims) - before, suggests_fault, confirms_fault }
+}
+
+fn Model.is_paused(self, near: [F64], suggests_fault: Bool) -> Bool {
+  (suggests_fault and @tuning.confirmation_time is not none)
+    or any i, weight in near { weight > 0.0 and @records[i] is not none }
+}
+
+fn Model.take_back(edit self, i: Int, if_tied: TableAnswer) {
+  @trims[i] = @vouched_trims[i].clamp(-@limits[i], @limits[i])
+  if @has_strayed(i, if_tied) { @confidences[i] = 0.0 }
+}
+
+// Offers the cells the shares that would move the setting by `amount`.
+fn Model.share_out(
+  edit self,
+  amount: F64,
+  near: [F64],
+  suggests_fault: Bool,
+  is_accurate: Bool,
+  if_tied: TableAnswer,
+) {
+  shares = near.map(weight => amount * weight / dot(near, near))
+  allowed = @indexes().map(i => @part_allowed(i, shares[i]))
+  declined =
+    @indexes().map(i => not suggests_fault and @declines(i, shares[i], is_accurate, if_tied))
   for i, share in shares {
     var taken = if declined[i] { 0.0 } else { allowed[i] }
-    for other, weight in near {
-      if is_fault and weight > near[i] { taken = min(taken, allowed[other]) }
-      if declined[other] and weight > near[i] { taken = 0.0 }
+    for nearer in @indexes().filter(other => near[other] > near[i]) {
+      if suggests_fault { taken = min(taken, allowed[nearer]) }
+      if declined[nearer] { taken = 0.0 }
     }
 
     @trims[i] = (@trims[i] + taken * share).clamp(-@limits[i], @limits[i])
-    @confidences[i] += rate
-      * if correction.abs() <= @tuning.accuracy {
-        max(0.0, near[i] - @confidences[i])
-      } else {
-        -near[i] * @confidences[i]
-      }
-
-    confidence = if is_close(@confidences[i], 0.5) {
-      F64(cells_if_tied[i].confidence)
-    } else {
-      @confidences[i]
-    }
-
-    if correction.abs() <= @tuning.accuracy and near[i] > 0.5 and confidence > 0.5 {
-      @vouched_trims[i] = @trims[i]
-    } else if near[i] > 0.0 and (@has_strayed(i) else (cells_if_tied[i].confidence == 0.0)) {
-      @confidences[i] = 0.0
-    }
   }
+}
 
-  Outcome { activity, moved: dot(near, @trims) - before, suggests_fault: is_fault }
+// The part of a share that a cell's limit lets it take.
+fn Model.part_allowed(self, i: Int, share: F64) -> F64 {
+  room = if share > 0.0 { @limits[i] - @trims[i] } else { @limits[i] + @trims[i] }
+  if share.abs() <= room { 1.0 } else { room / share.abs() }
+}
+
+fn Model.declines(self, i: Int, share: F64, is_accurate: Bool, if_tied: TableAnswer) -> Bool {
+  if @limits[i] == 0.0 { is_accurate } else { @overshoots(i, share, if_tied) }
+}
+
+// Updates a cell's confidence and vouched trim, once its trim has moved.
+fn Model.update_trust(
+  edit self,
+  i: Int,
+  nearness: F64,
+  rate: F64,
+  is_accurate: Bool,
+  if_tied: TableAnswer,
+) {
+  @confidences[i] += rate
+    * if is_accurate { max(0.0, nearness - @confidences[i]) } else { -nearness * @confidences[i] }
+  if is_accurate and nearness > 0.5 and @is_well_learned(i, if_tied) {
+    @vouched_trims[i] = @trims[i]
+  } else if @has_strayed(i, if_tied) {
+    @confidences[i] = 0.0
+  }
 }
 
 fn expect_same_cells(trims: TrimTable, model: Model) {
@@ -396,10 +421,11 @@ fn expect_same_run(
 
       var correction = needed
       outcome = trims.learn(point, edit correction, elapsed)
-      cells = all_cells(trims)
-      expected = model.learn(point, needed, elapsed, outcome.suggests_fault, cells)
+      answer = TableAnswer { suggests_fault: outcome.suggests_fault, cells: all_cells(trims) }
+      expected = model.learn(point, needed, elapsed, answer)
       expect outcome.activity == expected.activity
       expect outcome.suggests_fault == expected.suggests_fault
+      expect outcome.confirms_fault == expected.confirms_fault
       expect is_close(outcome.moved, expected.moved)
       expect is_close(trims.setting(point) + correction, output)
       expect_same_cells(trims, model)
