@@ -16,14 +16,18 @@
 13. A block is either forgotten whole, or refused with nothing changed, not even the wait for steadiness. Forgetting changes no cell outside the block, and gives exactly the number of cells that changed.
 
 ## Other rules
+- A new table has no trims, vouched trims, confidence, suspect times or confirmed faults.
+- `setting` refuses a point that has a bad number, and no other.
 - Time spent just beyond the grid's edge counts toward settling, so a point that jitters across the edge learns from its reports that are inside.
 - A point on a grid line is surrounded by two cells, and a point on a cell by that cell alone.
+- The margin for equal nearnesses is 1e-12, and only grows where breakpoints are large beside their spacing.
 - Outside a fault, a listed cell also declines a share so large that it would be listed on the other side of zero.
 - After restoring under a finer accuracy, a cell that's now too far from its vouched trim loses its confidence in the next report that teaches it without vouching for it, even if its trim doesn't move.
-- A saved vouched trim may be beyond the cell's limit, so that a narrower limit only refuses a snapshot for its trims.
+- A saved value is out of range if it's a confidence outside 0 to 1, a negative suspect time or a bad number, though a need may be up to ±2.1e40. A saved vouched trim may be beyond the cell's limit, so that a narrower limit only refuses a snapshot for its trims.
 - A lone point between cells can leave the nearest with a trim of up to about one and a half times the error there, until points around it even that out.
 - The list of cells at the fault level isn't latched: a cell leaves it when the trim falls back. A trim of zero is never flagged, even if its limit is zero.
 - Taking back doesn't follow rule 8. So it can move a farther cell in the fault's direction, toward its vouched trim, while the nearest is at its limit.
+- A cell that's taken back keeps its confidence, unless its limit would leave it well learned more than the accuracy from its vouched trim. Its confidence then becomes 0.
 - A report whose nearest cell already has a confirmed fault doesn't count for the next nearest.
 - Restoring gives the new tuning's limit even to a cell with a confirmed fault.
 - A block that both reaches outside the grid and is reversed is refused as `:outside_grid`.

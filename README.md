@@ -1,12 +1,14 @@
 # selftrim
 
-A lookup table that learns lasting corrections from the effort that a feedback loop keeps spending.
+This package is a lookup table that learns from a feedback loop.
 
-You supply a grid of base settings, and report the operating point and the correction that feedback is making. While the point is steady, the table moves that correction into the surrounding cells as *trims*, so that the next visit starts right. It shows which cells are well learned, and flags corrections that suggest a fault. Given a confirmation time, it also confirms a fault that lasts, remembers it and keeps it out of the table. It reads no clock and no files.
+Many controllers look up a starting setting in a *base table*, and let feedback add a *correction* for whatever is still wrong. The table has two axes, such as speed and load, and a *cell* for each pair of their breakpoints. The present speed and load are the operating *point*.
 
-## Using it
+You make a *report* of the point and the correction on each pass of your loop. While the point holds still, the package moves the correction into the surrounding cells, so that the next visit starts right. What a cell has learned is its *trim*, which is added to its base setting. The package also shows which cells you can trust, and flags corrections that suggest a fault. It reads no clock and no files.
 
-Add it with `stet add PATH_TO_THIS_FOLDER control/selftrim`.
+## An example
+
+In your project, run `stet add PATH_TO_THIS_FOLDER control/selftrim`. Then save this as example.stet, and run `stet run example.stet`.
 
 ```stet
 import control/selftrim { Grid, Point, Steadiness, TrimTable, Tuning }
@@ -16,168 +18,140 @@ fn main() {
   loads = [20.0, 100.0]  // y, one for each row
   base = Grid(speeds, loads, [[2.5, 3.0, 3.5], [9.0, 10.0, 12.0]])
   var trims = TrimTable(base, Tuning {
-    limit: :share_of_base(0.2),
+    limit: :share_of_base(0.2),  // No trim may exceed 20% of its base setting.
+    // Learning waits until the point has stayed this still for a second.
     steadiness: Steadiness { x_tolerance: 100.0, y_tolerance: 3.0, settle_time: 1s },
-    learning_time: 5s,
-    accuracy: 0.03,
+    learning_time: 5s,  // This sets how fast a correction moves into the table.
+    accuracy: 0.03,  // A correction this small means that the table is right.
   })
 
   point = Point { x: 2800.0, y: 25.0 }
   var correction = 0.0
   for _ in 0..3000 {
     output = trims.setting(point) + correction
-    correction += 0.1 * (3.6 - output)  // This stands for your feedback loop.
+    correction += 0.1 * (3.6 - output)  // This stands for your feedback loop, which wants 3.6.
     _ = trims.learn(point, edit correction, 20ms)
   }
 
   Console.print(trims.setting(point).to_fixed(3))  // 3.600
   Console.print(correction.to_fixed(3))  // 0.000
-  Console.print("{trims.cells[0][1].is_well_learned()}")  // true
 }
 ```
 
-`learn` takes whatever it moves off `correction`, so **pass the variable that your loop keeps**, such as a PI controller's integral term, and not a copy. The correction is added to the setting, and has the same units.
+`setting` returns the base setting plus the trim, interpolated between the surrounding cells. Beyond the grid, the edge's setting holds. `learn` makes a report, given the time since the last one. Together they take about 0.1 µs.
 
-demo/main.stet is a whole program, in which a worn engine learns its fuel table and then springs a leak. It also shows a stuck sensor's fault being confirmed and cleared. Build it with `stet build demo/main.stet -o tmp/demo`, and run `tmp/demo`.
+`learn` takes whatever it moves off `correction`, which keeps your output from jumping. So **pass the variable that your loop keeps**, such as a PI controller's integral term, and not a copy. It has the same units as the setting. While your loop is open, warming up or saturated, call `interrupt()` instead.
 
-| Call | What it gives |
-|-|-|
-| `setting(point)` | The base setting plus the trim, interpolated. Beyond the grid, the edge's setting holds. |
-| `learn(point, edit correction, elapsed)` | An `Outcome`, with the `activity` (`:learning`, `:paused`, `:settling`, `:off_grid` or `:late`), how much `moved`, whether the trim plus the correction `suggests_fault` there, and whether this report `confirms_fault`. |
-| `interrupt()` | Starts the wait for steadiness again. Call it in place of `learn` while your loop is open, warming up or saturated. |
-| `cells[row][column]` | A cell's `trim`, `limit`, `confidence`, `vouched_trim`, `suspect_time`, `confirmed_fault` and `is_well_learned()`. |
-| `trimmed_rows()` | Every cell's trimmed setting. The base settings are in `base.rows`. |
-| `faults()` | The cells whose trims suggest a fault. |
-| `confirmed_faults()` | A record of each confirmed fault, row by row, with its `row` and `column`, and the confirming report's `point` and `need`. |
-| `clear_fault(row, column)`, `clear_all_faults()` | Clears one confirmed fault, or all. It returns false if there was none to clear. |
-| `forget(block)` | Starts a block of cells afresh, and returns how many changed. It fails if the block is outside the grid, is reversed or contains a confirmed fault. |
-| `snapshot()` | What has been learned, with the suspect times and confirmed faults, as a `Snapshot` that `json.encode` can write. |
-| `TrimTable.restore(base, tuning, snapshot)` | A table that carries on from there. It fails if the base table differs, or a trim is over its limit. A trim that was saved without a vouched trim, as earlier versions' were, counts as vouched. |
+You can read a cell as `cells[row][column]`, counting from zero. `trimmed_rows()` returns all the trimmed settings, and `base.rows` has the base ones. For a curve, give the grid one row and `[0.0]` as its y axis, and use `y: 0.0` in each point.
 
-After replacing a part that matters in only one range, *forget* that block of cells:
+`stet run demo/main.stet`, in this folder, shows a worn engine that learns its fuel table, springs a leak and has a sensor stick.
 
-```stet
-changed = trims.forget(selftrim.Block { first_row: 0, last_row: 0, first_column: 0, last_column: 1 })
-```
+## How it learns
 
-Rows and columns count from zero, and both ends are included. Each cell's trim, vouched trim, confidence and suspect time become zero, and its limit stays. A cell in which all four were already zero isn't counted. The wait for steadiness starts again, even if no cell changed. A block that reaches `:outside_grid`, or is `:reversed` because its first row or column comes after its last, fails with that `BadBlock`. Any other block that contains a confirmed fault fails with `:confirmed_fault(row, column)`, which names the first such cell, row by row. A refused block changes nothing, not even the wait.
+**It waits for a steady point.** A point is *steady* once it has stayed within both tolerances of where it arrived for `settle_time`. Report at least that often, since a longer gap starts the wait again. So does `interrupt()`, or a refused report. A report is refused if it has a negative time or a *bad number*, which is a NaN, an infinity or one beyond ±1e40. **A tolerance has to cover a ripple from peak to peak,** since each report is compared with the one that started the wait.
 
-**Stop your loop first.** Forgetting takes no correction, so the settings change at once, including those between the block and its neighbors. Only clearing removes a confirmed fault, so **clear a block's faults before you forget it.** To forget everything, call `clear_all_faults()` and then forget the whole grid, or make a new table.
+**It shares the correction by nearness.** A cell's *nearness* is its weight in the interpolation. That's the product of a weight for each axis, which is 1 at the cell and falls in a straight line to 0 at its neighbors. A steady report on the grid offers each surrounding cell a *share* in proportion to its nearness. Taken whole, the shares move the setting by `elapsed / (elapsed + learning_time)` of the correction, so about two thirds of it moves in `learning_time`. Make that several times your loop's response time. A point off the grid teaches nothing.
 
-For a curve, give the grid one row and `[0.0]` as its y axis, and use `y: 0.0` in each point. A grid or a reading is refused if it has a NaN, an infinity or a number beyond ±1e40.
+**It keeps each trim within a limit.** A cell takes only as much of its share as its `limit` allows, in either direction. That's either `:fixed(amount)` or `:share_of_base(share)`.
 
-| Tuning | What it sets |
-|-|-|
-| `limit` | How far a trim may go either way: `:fixed(amount)`, or `:share_of_base(share)` of each cell's base setting. |
-| `steadiness` | A point is steady once it has stayed within both tolerances of where it arrived for `settle_time`. Report at least that often, since a longer gap is `:late` and starts the wait again. Each tolerance gets an extra millionth of itself for rounding, so that 1.1 is within 0.1 of 1.0. |
-| `learning_time` | About two thirds of a correction moves in this much steady time. Make it several times your loop's response time. |
-| `accuracy` | The largest correction at which the table counts as right, and the largest need that never suggests a fault. Keep it above your loop's noise. |
-| `fault_share` | The share of the limit from which the trim plus the correction, or *need*, suggests a fault, if it's also over `accuracy`. It's 0.8 unless you set it. |
-| `confirmation_time` | How much suspect time confirms a fault. If you leave it out, no fault is confirmed, and one is learned like any other error. |
+## Which cells to trust
 
-A cell's *nearness* to a point is its weight in the interpolation, from 0 to 1, and it's offered a share of the correction in proportion to that. While a steady correction is within `accuracy`, the cell's confidence rises toward its nearness, and otherwise it falls. It's well learned above 0.5, so only a point that's close to a cell can make it so.
+A correction is *accurate* if it's no larger than `accuracy`, which you should keep above your loop's noise. While the table learns from accurate corrections, each surrounding cell's `confidence` rises toward its nearness, and while it learns from larger ones, that falls. The exact amounts are in src/cell.stet. Above 0.5 the cell is *well learned*, as its `is_well_learned()` says, so only a point that's close to a cell can make it so.
 
-A report that's learned from *vouches* for a cell if its correction is within `accuracy`, the cell's nearness is over a half, and it leaves the cell well learned. The trim that the last such report left is the cell's *vouched trim*. If any other report would leave a surrounding cell well learned, with a trim more than `accuracy` from that, its confidence becomes 0, and has to be earned again.
+"Well learned" means that the table was right near the cell. **The cell's own trim may be off** until it's visited from other sides, since a lone point can't tell an even error from a slope.
 
-"Well learned" means that the table was right near the cell. The cell's own trim may be off until it's visited from other sides, since a lone point can't tell an even error from a slope.
+A report that's learned from *vouches* for a cell if its correction is accurate, the cell's nearness is over a half, and it leaves the cell well learned. The trim that the last such report left is the cell's `vouched_trim`. If any other learning would leave a surrounding cell well learned, with a trim more than `accuracy` from that, its confidence becomes 0.
 
-A cell takes as much of its share as its limit allows. If that's only a part, or none, and the report suggests a fault, every farther cell takes at most that same part of its own share. So once the nearest cell is at its limit, learning from such reports stops pushing the farther ones that way.
+## Noticing a fault
 
-In a report that suggests no fault, a cell *declines* its whole share if taking it would leave its trim at or beyond its fault level, in the correction's direction. That level is `fault_share` of its limit. So only a report that suggests a fault can add a cell to `faults()`. When a cell declines, every farther cell takes none of its own share, while nearer and equally near ones aren't held back. In any report, whatever isn't taken stays in the correction. So **at a lone point, part of an error near the fault level may be left to feedback.** A cell whose limit is zero declines if the correction is within `accuracy`, and otherwise doesn't, so its neighbors learn a real error for it, but not noise.
+A report's *need* is the interpolated trim plus the correction. The *fault level* is the limit times the tuning's `fault_share`, which is 0.8 unless you set it. A steady report is *judged* if it's on the grid, or within the tolerances of the edge, whose trim and limit it then uses. It *suggests a fault* if its need, in either direction, reaches the interpolated fault level and is over `accuracy`. Separately, `faults()` lists the cells whose own trims have reached their fault levels.
 
-A point off the grid teaches nothing, and is `:off_grid`. But if it's steady, and off by no more than the steadiness tolerance on each axis, it can still suggest a fault, by the trim and the limit at the edge. It only changes a trim or your correction if it confirms one, as described below.
+Two rules keep trouble at one point from spoiling the cells around it. Neither lets a cell hold back a nearer or an equally near one, and whatever isn't taken stays in your correction.
 
-Decimals such as 0.1 are inexact as floats, so two nearnesses count as equal if they're within a *margin*. That's 1e-12, and grows to at most 1e-6 where breakpoints are large beside their spacing. So cells that are equally near on paper count as equal, and a point midway between two vouches for neither, for breakpoints of up to a billion times their spacing.
-
-`setting` and `learn` together take about 0.1 µs.
+- In a report that suggests a fault, if a cell has room for only a part of its share, each farther cell takes at most that part of its own. So a cell at its limit stops them.
+- In any other report, a cell *declines* its whole share if that would leave its trim at or beyond its fault level, in the correction's direction. Farther cells then take none of theirs. A cell whose limit is zero declines just when the correction is accurate, so its neighbors learn a real error for it, but not noise. **At a lone point, part of an error near the fault level may be left to feedback.**
 
 ## Confirming a fault
 
-With a `confirmation_time`, a report that suggests a fault is `:paused`, and isn't learned from. So **an error at the fault level is left to feedback,** even if it's only wear.
+By default, a fault is learned like any other error. If you give the tuning a `confirmation_time`, a report that suggests a fault is *paused*, which means that it isn't learned from. So **an error at the fault level is left to feedback,** even if it's only wear.
 
-A steady report that's on the grid, or within the tolerances of it, counts for its nearest cell, or for all that are equally near. If it suggests a fault, in either direction, its elapsed time is added to the cell's *suspect time*. Otherwise that's subtracted, down to zero. Other reports and interruptions leave it alone, so short idles add up.
+Each judged report then counts for its nearest cell, or for all that are equally near. If it suggests a fault, its elapsed time is added to the cell's `suspect_time`, and otherwise that's subtracted, down to zero. Other reports and interruptions leave it alone, so short idles add up. A report that suggests a fault, and leaves the suspect time at or over the confirmation time, *confirms* a fault there. **A point that jitters between cells splits its suspect time among them,** so confirming can take about four times as long.
 
-A report that suggests a fault, and leaves the suspect time at or over the confirmation time, *confirms* a fault there. The record has that report's point and its need, which is the interpolated trim plus the correction, before anything moved. From then on the cell doesn't change, and every steady report on the grid that it surrounds is `:paused`, even if you restore the table with no confirmation time. `faults()` is a separate list, which goes by trims alone.
+The cell's `confirmed_fault` records that report's point, and its need before anything moved. `confirmed_faults()` lists these records. From then on the cell doesn't change, and every steady report on the grid that it surrounds is paused, with or without a confirmation time.
 
-In the confirming report, the surrounding cells are *taken back* to their vouched trims, as far as their limits allow, apart from any whose own fault was confirmed earlier. That undoes what those cells have learned since they were last vouched for, whether or not it came from the fault, and it comes off your correction as `moved`. A cell keeps its confidence, unless it would be left well learned more than `accuracy` from its vouched trim. **A drift that's slow enough to be vouched for isn't taken back.** And **a cell that has never been well learned goes back to zero,** unless it was restored with a vouched trim. A confirming report that's just off the grid takes back exactly as one at the nearest point of the edge would, though it's still `:off_grid`, and its record has the point that you reported.
+The confirming report also *takes back* the surrounding cells to their vouched trims, as far as their limits allow, and your correction makes up the difference. Just off the grid, those are the cells around the nearest point of the edge. A cell whose own fault was confirmed earlier stays as it is. Taking back can do too little or too much:
 
-After a repair, clear the fault. That removes its record, and sets the cell's suspect time and confidence to zero. The trim stays, and the point doesn't have to settle again. To drop the trim too, forget the cell once it's cleared.
+- **What a fault teaches isn't taken back if it ends before it's confirmed.**
+- **A drift that's slow enough to be vouched for isn't taken back.**
+- It undoes all that those cells learned since they were last vouched for, so it can drop good learning, or return to a trim that's out of date. **A cell that has never been well learned goes back to zero,** unless it was loaded with a vouched trim from a saved table.
+
+## What a report returns
+
+`learn` returns an `Outcome`, which says how much `moved` from the correction to the setting, and whether the report `suggests_fault` or `confirms_fault`. Its `activity` is the first of these that applies.
+
+| Activity | Meaning |
+|-|-|
+| `:late` | The time since the last report is over `settle_time`. |
+| `:off_grid` | The point is beyond the grid's edge. |
+| `:settling` | The point isn't steady yet. |
+| `:paused` | A fault is being kept out of the table. |
+| `:learning` | The table learned from the report. |
+
+## Saving what was learned
+
+`snapshot()` returns what the cells hold, as a `Snapshot` that `json.encode` can write. `TrimTable.restore(base, tuning, snapshot)` makes a table that carries on from there, once the point has settled again. The tuning may differ, but restoring fails if the base table differs, a trim is over its new limit or a saved value is out of range. A trim that was saved without a vouched trim, as earlier versions' were, counts as vouched.
+
+## After a repair
+
+`clear_fault(row, column)` *clears* a confirmed fault, and `clear_all_faults()` clears every one. Each returns false if there was none. Clearing removes the record, and sets that cell's suspect time and confidence to zero. The trim stays, and the point doesn't have to settle again.
+
+To drop trims too, as after replacing a part that matters in only one range, *forget* a block of cells. `forget` takes a `Block`, whose `first_row`, `last_row`, `first_column` and `last_column` are all included. It sets each cell's trim, vouched trim, confidence and suspect time to zero, and returns how many cells changed. The wait for steadiness starts again, even if none did.
+
+**Stop your loop before you forget.** It takes no correction, so the settings change at once, including those between the block and its neighbors. Also **clear a block's faults first.** A block is refused, with nothing changed, if it reaches `:outside_grid` or is `:reversed`, or else if it has a `:confirmed_fault(row, column)`, which names the first, row by row.
 
 ## What's proved
 
-The proofs are about the real floating-point arithmetic, and hold for every grid, tuning and report. A *bad number* is a NaN, an infinity or one beyond ±1e40.
+The proofs are about the real floating-point arithmetic, and hold for every grid, tuning and report.
 
-**The table**
-- A grid is refused exactly when it has a bad number, an axis that's empty or doesn't rise, or rows that don't match its axes.
-- The base table is the one that you gave, and never changes.
-- Each cell's limit is the one that the tuning gives it. No trim exceeds its limit, even in a restored table.
-- A cell's nearness is the product of a weight for each axis, which is 1 at the cell and falls in a straight line to 0 at its neighbors.
-- `setting` is the interpolation, by those weights, of the surrounding cells' base settings plus their trims. On a cell it's exactly that cell's, and elsewhere it's between the surrounding cells' lowest and highest, apart from rounding. It refuses only a point with a bad number. `trimmed_rows()` is each base setting plus its trim.
-- When a grid, a report or a snapshot is refused, the reason given is true, and so is any row or column that it names.
+- The base table never changes, and no trim exceeds the limit that the tuning gives it, even in a restored table.
+- A report changes only the cells that surround its point. Unless it learns or takes back, it changes no trim, confidence, vouched trim or correction.
+- Your output doesn't jump. The setting plus the correction is the same after `learn` as before, apart from rounding.
+- No report moves a trim against its correction, except by taking it back.
+- A nearer cell is offered more than a farther one, and the farther never learns more for its nearness, apart from rounding. The exception is a nearer cell whose limit is zero, in a report that's neither accurate nor suggests a fault.
+- A trim that has run into a limit other than zero is always in `faults()`. A report that suggests no fault never adds to that list.
+- With a confirmation time, a report that suggests a fault leaves every trim between where it was and its vouched trim.
+- No call changes a cell with a confirmed fault until you clear it.
+- A table's own snapshot always restores under the same tuning, and a restored table holds exactly what was saved.
 - No call panics, and `learn` doesn't allocate.
 
-**When it learns**
-- A report is refused exactly when it has a bad number or a negative time, and then changes no cell.
-- A report starts the wait for steadiness again if it's `:late`, or is outside either tolerance of the report that started the wait. So does the first one in a new or restored table, or after a refused report, an `interrupt()` or forgetting a block. No other does.
-- A point is steady exactly when the elapsed times since the report that started the wait add up to `settle_time` or more.
-- `activity` is `:learning` or `:paused` exactly when the point is steady and on the grid, and otherwise gives a true reason. Such a report is paused exactly when a surrounding cell has a confirmed fault, or it suggests a fault and there's a confirmation time.
-- A report that neither learns nor takes back changes no trim, confidence, vouched trim or correction.
-- A report changes only the cells that surround its point.
+The table is also proved to follow the rules above for interpolating, steadiness, sharing, confidence, vouching, judging, pausing, suspect time, confirming, taking back, clearing and forgetting. Each field of an `Outcome` is true, and each list of faults has just the right cells, once each, row by row. A report, a block or a snapshot is refused exactly when those rules say so, and a grid exactly when it has a bad number, an axis that's empty or doesn't rise, or rows that don't match its axes. The reason given is always true.
 
-**How much it learns**
-- In a report that's learned from, each surrounding cell is offered a share in proportion to its nearness. It takes exactly as much as its limit allows, with two exceptions:
-  - If the report suggests a fault, and a nearer cell has room for only a part of its share, this cell takes at most that part of its own.
-  - If the report suggests no fault, the cell declines a share that would leave its trim at or beyond the fault level, in the correction's direction, or if its limit is zero, any share of a correction that's within `accuracy`. It also takes nothing if a nearer cell declines, so in a report in which a cell declines, no farther cell's trim moves.
-- If a report that's learned from doesn't suggest a fault, and no surrounding cell declines its share or ends at its limit, the setting at its point moves by `elapsed / (elapsed + learning_time)` of the correction, apart from rounding.
-- `moved` is exactly how far the setting at the point rose, and exactly what was subtracted from the correction. So the setting plus the correction is the same after `learn` as before, apart from rounding. That goes for taking back too, on the grid or just off it.
-- No report moves a trim against its correction, except by taking it back.
-- A nearer cell is offered more than a farther one, and the farther never learns more for its nearness than the nearer does, apart from rounding. The exception is a nearer cell whose limit is zero, in a report that suggests no fault and whose correction is over `accuracy`.
-- If a surrounding cell is at its limit in the correction's direction, a report that suggests a fault moves no farther cell's trim, except by taking it back.
-- No cell holds back a nearer or an equally near one: a cell is held by its own limit alone if every nearer cell has room for its share, in a report that suggests a fault, or if neither it nor a nearer cell declines, in any other.
+### Where the proofs stop
 
-**Confidence and faults**
-- Learning raises a cell's confidence only if the correction is within `accuracy`, and then no higher than the cell's nearness. It lowers it only if the correction is larger, or the trim is left more than `accuracy` from its vouched trim. The exact amounts are in src/cell.stet, and are proved too.
-- A cell is well learned exactly when its confidence is over 0.5. A report can only make it so if the cell's nearness is over 0.5 by more than the margin.
-- A report that vouches for a cell sets its vouched trim, and no other report changes that. So apart from forgetting, a vouched trim only ever changes to the trim of a cell that's then well learned. No report leaves a cell that it teaches well learned with a trim more than `accuracy` from its vouched trim.
-- A report is judged for a fault if its point is steady, and is on the grid or within both tolerances of it. It suggests one exactly when it's judged, and the interpolated trim plus the correction reaches `fault_share` of the interpolated limit and is over `accuracy`, in either direction.
-- `faults()` names just the cells at the fault level, and so every cell whose trim has run into a limit other than zero. It lists each once, row by row, with that cell's own point and trim.
-- A report that doesn't suggest a fault never adds a cell to that list.
-
-**Confirmed faults**
-- With a confirmation time, a report that's judged counts for just its nearest cells, apart from any with a confirmed fault. It adds its elapsed time to their suspect times if it suggests a fault, and otherwise subtracts it, down to zero.
-- It confirms a fault in such a cell exactly when it suggests one, and leaves the suspect time at or over the confirmation time. The record has its point and need. `confirms_fault` is true exactly when a cell has gained a confirmed fault.
-- A confirming report returns the surrounding cells to their vouched trims, as far as their limits allow, apart from any whose fault was confirmed earlier. Just off the grid, those are the cells around the nearest point of the edge. No other report takes anything back.
-- With no confirmation time, no report changes a suspect time or confirms a fault.
-- Once a cell's fault is confirmed, no call changes that cell, its suspect time or its record, until you clear it.
-- With a confirmation time, a report that suggests a fault leaves every trim between where it was and its vouched trim.
-- `confirmed_faults()` has just the cells' records, each once, row by row.
-- Clearing removes the record, and sets the suspect time and the confidence to zero, in just the cells that you name and that have a confirmed fault. It changes nothing else, and says truly whether it cleared any.
-
-**Forgetting**
-- Forgetting sets the trim, vouched trim, confidence and suspect time to zero in every one of the block's cells. It changes no other cell and no limit, adds to neither list of faults, and starts the wait for steadiness again.
-- The count is exactly the number of cells that changed.
-- A block is refused exactly when it reaches outside the grid, is reversed or contains a confirmed fault. The reason given is true, and only names a confirmed fault if neither of the others applies. That's then the block's first, row by row. A refused block changes nothing, not even the wait.
-
-**Snapshots**
-- A new table has no trims, confidence, suspect times or confirmed faults. A snapshot has exactly the table's trims, confidences, vouched trims, suspect times and records, and a restored table has exactly the snapshot's, under any accuracy or confirmation time.
-- A snapshot is refused exactly when it doesn't match the base table, or has a trim over its limit, a confidence outside 0 to 1, a negative suspect time or a bad number, though a need may be up to ±2.1e40. A table's own snapshot always restores, under the same tuning.
-
-**Where the proofs stop**
-- They say how the table changes, and not that its trims are right for your machine. A cell can stay well learned while a fault pauses it, or after its neighbor is forgotten. Taking back can drop good learning, or return to a trim that's out of date.
+- They say how the table changes, and not that its trims are right for your machine. A cell can stay well learned while a fault pauses it, or after its neighbor is forgotten.
 - Only farther cells are held back. Midway between two cells, a lasting error that one declines can push the other close to its own fault level, with nothing flagged. So can one that's over `accuracy`, beside a cell whose limit is zero.
-- Each tolerance includes its extra millionth. The fault level and `accuracy` have no such allowance, so a value that equals either on paper can round to just above or below it.
-- A cell only counts as nearer than another if its nearness is greater by over the margin. If no breakpoint is over *n* times its distance from a neighbor, the margin is at most *n* × 2.5e-15 or 1e-12, whichever is greater, and it's never over 1e-6.
+- Decimals such as 0.1 are inexact as floats, so each tolerance gets an extra millionth of itself. The fault level and `accuracy` have no such allowance, so a value that equals either on paper can round to just above or below it.
+- For the same reason, a nearness only counts as greater than another, or than a half, if it's so by over a *margin*. If no breakpoint is over *n* times its distance from a neighbor, that's at most *n* × 2.5e-15 or 1e-12, whichever is greater, and it's never over 1e-6.
 - A share too small to change a trim's last digit isn't learned. A nearer cell is only proved to be offered more if its share is at least 1e-30 times its nearness.
 
-"Apart from rounding" allows this much:
+The proofs allow this much for rounding:
 
 | In | At most |
 |-|-|
 | The setting plus the correction | 1e-14 of the combined sizes of the correction and the two settings, plus 1e-50 |
-| A setting between cells | 1e-14 of the lowest or highest one's size, plus 1e-15 |
-| How far the setting moves | About 1e-11 of the combined sizes of the move and the surrounding base settings and trims, plus 3e-15 |
-| One cell's gain against another's, each times the other's nearness | 1e-11 of the combined sizes of the two trims and the nearer cell's gain, plus 1e-12 |
+| A setting's staying between those of its cells | 1e-14 of the lowest or highest one's size, plus 1e-15 |
+| How far the setting moves, in a report that suggests no fault, if no cell declines or ends at its limit | About 1e-11 of the combined sizes of the move and the surrounding base settings and trims, plus 3e-15 |
+| What one cell learns against another, each times the other's nearness | 1e-11 of the combined sizes of the two trims and what the nearer learns, plus 1e-12 |
 
-**Only tested:** that a closed loop converges and its cells do become well learned, that no report suggests a fault when the demo's engine is 12% off everywhere, that an hour's idle with a leak just under the fault level spares the cells around it, that a confirming report just off the grid leaves the very same trims and correction as one on the edge, that taking back undoes the demo's stuck sensor, even if that works for half a second partway through, that the margin and the extra millionth keep a tie that's written in decimals (for numbers of up to a billion times the spacing or the tolerance), that a snapshot reads back from JSON, even one that an earlier version wrote, and the wording of the errors' messages. A slow model also checks trims, confidence, suspect times, outcomes, both lists of faults, clearing and forgetting over whole runs, on generated grids and tunings.
+### What's only tested
 
-**Checked at run time:** the ranges of a `Tuning`'s fields, in the code that builds one. Times are positive, shares are from 0 to 1, and amounts aren't negative. For a number from outside, use `Period.of`, `Share.of` or `Magnitude.of`, which return none where a plain value would panic.
+- A closed loop converges, and its cells do become well learned.
+- No report suggests a fault when the demo's engine is 12% off everywhere, and an hour's idle with a leak just under the fault level spares the cells around it.
+- Taking back undoes the demo's stuck sensor, even if that works for half a second partway through.
+- A confirming report just off the grid leaves the very same trims and correction as one on the edge.
+- The margin and the extra millionth keep a tie that's written in decimals, for numbers of up to a billion times the spacing or the tolerance.
+- A snapshot reads back from JSON, even one that an earlier version wrote.
+- The errors' messages have the right wording.
+- Whole runs agree with a slow, plain model, on generated grids and tunings.
+
+The ranges of a `Tuning`'s fields are checked at run time, in the code that builds one. Times are positive, shares are from 0 to 1, and amounts aren't negative. For a number from outside, use `Period.of`, `Share.of` or `Magnitude.of`, which return none where **a plain value that's out of range would panic.**
