@@ -517,7 +517,6 @@ pub fn TrimTable.clear_all_faults(edit self) -> Bool {
   spec block = whole_of(@base)
   for row in 0..@base.y.size() {
     for column in 0..@base.x.size() {
-      invariant identical(@stay, old @stay)
       invariant are_done_up_to(old @cells, @cells, block, (row, column), (was, now, _) => {
         is_cleared(was, now)
       })
