@@ -124,7 +124,8 @@ internal fn Grid.has(self, patch: Patch) -> Bool {
   patch.rows.last < @y.size() and patch.columns.last < @x.size()
 }
 
-internal fn Grid.patch(self, point: Point) -> Patch fails BadReading {
+// This is inline because both `setting` and `learn` call it on each pass of a control loop.
+internal inline fn Grid.patch(self, point: Point) -> Patch fails BadReading {
   claim succeeds == (is_number(point.x) and is_number(point.y))
   claim if succeeds { @has(result) }
 
